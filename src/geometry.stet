@@ -1,0 +1,66 @@
+// Exact geometry on the triangle of all mixtures of three elements.
+//
+// A point is kept as its three counts of atoms, and is never divided by their total. Those are
+// homogeneous coordinates, so each test here is the sign of a sum of products of whole numbers.
+
+// This keeps the hull's determinants, which multiply four counts and an energy, within 128 bits.
+pub const max_atoms = 10_000
+
+pub type Count = Int where 0 <= it <= max_atoms
+pub type Coefficient = Int where -max_atoms * max_atoms <= it <= max_atoms * max_atoms
+
+// How many atoms of each element a compound's formula has.
+pub data Formula { a: Count, b: Count, c: Count } where 1 <= a + b + c <= max_atoms
+
+pub const pure_elements = [
+  Formula { a: 1, b: 0, c: 0 },
+  Formula { a: 0, b: 1, c: 0 },
+  Formula { a: 0, b: 0, c: 1 },
+]
+
+pub fn Formula.atoms(self) -> Count { @a + @b + @c }
+
+// Returns the smallest formula that has the same proportions.
+pub fn Formula.reduced(self) -> Formula {
+  divisor = @a.gcd(@b).gcd(@c)
+  Formula { a: @a / divisor, b: @b / divisor, c: @c / divisor }
+}
+
+// A directed line, which holds the points whose dot product with these coefficients is zero.
+pub data Line { a: Coefficient, b: Coefficient, c: Coefficient }
+
+pub fn line_through(from: Formula, to: Formula) -> Line {
+  Line {
+    a: from.b * to.c - from.c * to.b,
+    b: from.c * to.a - from.a * to.c,
+    c: from.a * to.b - from.b * to.a,
+  }
+}
+
+// The result is positive if the point is on the line's left, and zero if it's on the line. The
+// pure elements are in counterclockwise order, so the third is left of the line through the others.
+pub fn Line.side(self, point: Formula) -> Int { @a * point.a + @b * point.b + @c * point.c }
+
+// The result is positive if the points are in counterclockwise order, and zero if they're in line.
+pub fn turn(first: Formula, second: Formula, third: Formula) -> Int {
+  line_through(first, second).side(third)
+}
+
+// The positions of three compounds in a list, in counterclockwise order.
+pub type Triangle = [Size; 3]
+
+// Returns the triangle's edges, each directed so that the triangle is on its left.
+pub fn edges_of(triangle: Triangle) -> [(Size, Size); 3] {
+  [(triangle[0], triangle[1]), (triangle[1], triangle[2]), (triangle[2], triangle[0])]
+}
+
+test "a point is left of a line, on it or right of it" {
+  [a, b, c] = pure_elements
+  expect turn(a, b, c) > 0 and turn(b, a, c) < 0
+  expect turn(a, b, Formula { a: 2, b: 7, c: 0 }) == 0
+}
+
+test "reducing a formula divides out the common factor" {
+  expect Formula { a: 8, b: 56, c: 4 }.reduced() == Formula { a: 2, b: 14, c: 1 }
+  expect Formula { a: 0, b: 0, c: 12 }.reduced() == pure_elements[2]
+}
