@@ -18,6 +18,11 @@ pub const pure_elements = [
   Formula { a: 0, b: 0, c: 1 },
 ]
 
+// Returns none if there are no atoms, or too many.
+pub fn formula_of(a: Count, b: Count, c: Count) -> Formula? {
+  if 1 <= a + b + c <= max_atoms { Formula { a, b, c } } else { none }
+}
+
 pub fn Formula.atoms(self) -> Count { @a + @b + @c }
 
 // Returns the smallest formula that has the same proportions.

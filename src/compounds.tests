@@ -1,0 +1,37 @@
+test "energies are scaled to the finest place that any of them uses" {
+  expect parse(
+    "\u{feff}# Nd Fe B\r\nα-Fe\t0 1 0  0\r\n\n Nd2Fe14B 2 14 1 -0.061\nFeB 0 1 1 -3.8e-1"
+  )
+    == [
+      Compound { name: "α-Fe", formula: Formula { a: 0, b: 1, c: 0 }, energy: 0 },
+      Compound { name: "Nd2Fe14B", formula: Formula { a: 2, b: 14, c: 1 }, energy: -61 },
+      Compound { name: "FeB", formula: Formula { a: 0, b: 1, c: 1 }, energy: -380 },
+    ]
+}
+
+test "the largest formula and the longest energy are accepted" {
+  compounds = parse("X 9998 1 1 -999.999999999999999999\nY 10000 0 0 1e-18")
+  expect compounds.map(compound => compound.energy) == [1 - energy_limit, 1]
+}
+
+fn mistake_in(line: [u8]) -> Mistake? {
+  _ = parse(concat(["Fe 0 1 0 1e-18\n# comment\n", line])) catch bad {
+    return if bad.line_number == 3 { bad.mistake } else { none }
+  }
+
+  none
+}
+
+expect mistake_in("X 1 1 1") == :wrong_field_count
+expect mistake_in("X 1 1 1 0 0") == :wrong_field_count
+expect mistake_in("X\u{1b}[2J 1 1 1 0") == :bad_name
+expect mistake_in(concat([[u8(0xff)], " 1 1 1 0"])) == :bad_name
+expect mistake_in("Fe 0 1 0 0.1") == :repeated_name(1)
+expect mistake_in("X 1 -1 1 0") == :bad_count
+expect mistake_in("X 1 0.5 1 0") == :bad_count
+expect mistake_in("X 1 10001 1 0") == :bad_count
+expect mistake_in("X 0 0 0 0") == :bad_total
+expect mistake_in("X 9999 1 1 0") == :bad_total
+expect mistake_in("X 1 1 1 nan") == :bad_energy
+expect mistake_in("X 1 1 1 -1000") == :energy_too_long
+expect mistake_in("X 1 1 1 1e999") == :energy_too_long
