@@ -1,0 +1,65 @@
+import ./compounds { Compound }
+import ./hull
+import ./samples { Sample, bowl, named, with_pure_elements }
+
+// Searches from every mixture of this many atoms. A mixture that's on a line is sent both ways.
+fn expect_right_triangles(compounds: [Compound], atoms: Int) {
+  corners = compounds.map(compound => compound.formula)
+  triangles = hull.lowest_surface(compounds)
+  search_graph = build_graph(corners, triangles)
+  for a in 0..=atoms {
+    for b in 0..=atoms - a {
+      point = Formula { a, b, c: atoms - a - b }
+      for least_left in [0, 1] {
+        found = triangles[search_graph.search(line => line.side(point) >= least_left)]
+        expect edges_of(found).all(((from, to)) => turn(corners[from], corners[to], point) >= 0)
+      }
+    }
+  }
+}
+
+test "a search ends in a triangle that holds the mixture" (samples: List<Sample>) {
+  expect_right_triangles(with_pure_elements(samples), 24)
+}
+
+test "so it does when many corners are on the same walls" (bumps: u8, seed: Int) {
+  expect_right_triangles(bowl(10, Int(bumps) % 30, seed), 30)
+}
+
+fn graph_for(compounds: [Compound]) -> Graph {
+  build_graph(compounds.map(compound => compound.formula), hull.lowest_surface(compounds))
+}
+
+test "a map of one triangle needs no tests" {
+  expect graph_for(with_pure_elements([])) == Graph { nodes: [], root: link_to_triangle(0) }
+}
+
+fn longest_search(search_graph: Graph) -> Int {
+  var depths = List<Int>()
+  for node in search_graph.nodes {
+    left = if node.left < 0 { 0 } else { depths[node.left] }
+    right = if node.right < 0 { 0 } else { depths[node.right] }
+    depths.push(1 + max(left, right))
+  }
+
+  depths[search_graph.root]
+}
+
+test "the graph of 1,600 triangles is small and shallow" {
+  search_graph = graph_for(bowl(40, 0, 0))
+  expect search_graph.nodes.size < 5 * 1600 and longest_search(search_graph) < 60
+}
+
+// On a regular grid no floor crosses a wall, so the graph would be a tree.
+test "the graph of an irregular map shares its branches" {
+  search_graph = graph_for(bowl(40, 20, 0))
+  links = search_graph.nodes.flat_map(node => [node.left, node.right]).filter(link => link >= 0)
+  expect Set.of(links).size < links.size
+}
+
+test "so is the graph of a fan of 500 slivers" {
+  var list: List<(Formula, Int)> = [(geometry.pure_elements[1], 0)]
+  for a in 0..=500 { list.push((Formula { a, b: 0, c: 500 - a }, a * a)) }
+  search_graph = graph_for(named(list))
+  expect search_graph.nodes.size < 5 * 500 and longest_search(search_graph) < 40
+}
