@@ -7,7 +7,7 @@
 pub const max_atoms = 10_000
 
 pub type Count = Int where 0 <= it <= max_atoms
-pub type Coefficient = Int where -max_atoms * max_atoms <= it <= max_atoms * max_atoms
+pub type Coefficient = i32 where -max_atoms * max_atoms <= it <= max_atoms * max_atoms
 
 // How many atoms of each element a compound's formula has.
 pub data Formula { a: Count, b: Count, c: Count } where 1 <= a + b + c <= max_atoms
@@ -36,9 +36,9 @@ pub data Line { a: Coefficient, b: Coefficient, c: Coefficient }
 
 pub fn line_through(from: Formula, to: Formula) -> Line {
   Line {
-    a: from.b * to.c - from.c * to.b,
-    b: from.c * to.a - from.a * to.c,
-    c: from.a * to.b - from.b * to.a,
+    a: i32(from.b * to.c - from.c * to.b),
+    b: i32(from.c * to.a - from.a * to.c),
+    c: i32(from.a * to.b - from.b * to.a),
   }
 }
 

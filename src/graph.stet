@@ -6,7 +6,11 @@ pub type Link = i32
 
 pub fn link_to_triangle(triangle: Size) -> Link { Link(-1 - triangle) }
 
-pub fn triangle_at(link: Link) -> Size { -1 - Int(link) }
+pub fn triangle_at(link: Link) -> Size {
+  require link < 0
+
+  -1 - Int(link)
+}
 
 // A mixture that's exactly on the line may take either link. It's then on the edge of whichever
 // triangle it reaches, and the triangles on both sides of an edge give the same answer.

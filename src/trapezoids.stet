@@ -36,7 +36,9 @@ pub fn build_graph(corners: [Formula], triangles: [Triangle]) -> Graph {
 // Whether the first point is further left than the second.
 fn is_before(first: Formula, second: Formula) -> Bool { wall_at(second).side(first) > 0 }
 
-fn wall_at(point: Formula) -> Line { Line { a: point.b, b: point.b - point.atoms(), c: point.b } }
+fn wall_at(point: Formula) -> Line {
+  Line { a: i32(point.b), b: i32(point.b - point.atoms()), c: i32(point.b) }
+}
 
 // An edge that runs from left to right, and the triangle that's above it.
 data Floor { from: Formula, to: Formula, triangle: Size }

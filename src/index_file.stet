@@ -1,0 +1,122 @@
+// Packs a phase map into bytes, and unpacks it. Every number is little-endian.
+//
+//   signature   "PHASEMAP", and a u32 for the version, which is 1
+//   products    a u32 count. Each has three u16 counts of atoms, a u32 length and a UTF-8 name
+//   triangles   a u32 count. Each has three u32 positions of products, in rising order
+//   nodes       a u32 count. Each has a line's three i32 coefficients, and its left and right links
+//   root        a link
+//   checksum    the CRC-32 of all that's before it
+//
+// A link is an i32: the position of an earlier node, or -1 minus the position of a triangle.
+
+import crc
+import cursor { Cursor }
+import ./compounds
+import ./geometry { Coefficient, Count, Line, formula_of }
+import ./graph { Graph, Link, Node, triangle_at }
+import ./phase_map { PhaseMap, Product }
+
+const signature = "PHASEMAP"
+const version = 1
+
+pub table BadIndex | message: Str {
+  not_an_index     | "this isn't a phase map index"
+  other_version    | "this index is from another version of the program, so compile it again"
+  damaged          | "this index is damaged, so compile it again"
+}
+
+pub fn encode(map: PhaseMap) -> List<u8> {
+  var out = copy signature.bytes
+  out.put_le32(version)
+
+  out.put_le32(u32(map.products.size))
+  for product in map.products {
+    formula = product.formula
+    for count in [formula.a, formula.b, formula.c] { out.put_le16(u16(count)) }
+    out.put_le32(u32(product.name.size))
+    out.extend(product.name)
+  }
+
+  out.put_le32(u32(map.triangles.size))
+  for triangle in map.triangles {
+    for corner in triangle { out.put_le32(corner) }
+  }
+
+  out.put_le32(u32(map.graph.nodes.size))
+  for node in map.graph.nodes {
+    for number in [node.line.a, node.line.b, node.line.c] { out.put_le32(u32.wrap(number)) }
+    for link in [node.left, node.right] { out.put_le32(u32.wrap(link)) }
+  }
+
+  out.put_le32(u32.wrap(map.graph.root))
+  out.put_le32(crc.crc32(0, out))
+  out
+}
+
+pub fn decode(file: [u8]) -> PhaseMap fails BadIndex {
+  claim never panics
+
+  if not file.starts_with(signature) { fail :not_an_index }
+  start = signature.size + 4
+  end = file.size - 4
+  if end < start { fail :damaged }
+  if file.load_le32(signature.size) != version { fail :other_version }
+  if file.load_le32(end) != crc.crc32(0, file[..end]) { fail :damaged }
+  read_map(file[start..end]) catch _ { fail :damaged }
+}
+
+// The checksum catches accidents. This also makes sure that every search ends, and that it stays
+// inside the lists. A list grows only as its items are read, so a false count takes no memory.
+fn read_map(body: [u8]) -> PhaseMap {
+  var input = cursor.new(body)
+  var products = List<Product>(), triangles = List<[u32; 3]>(), nodes = List<Node>()
+  for _ in 0..input.le32() { products.push(read_product(edit input)) }
+
+  for _ in 0..input.le32() {
+    corners = [input.le32(), input.le32(), input.le32()]
+    if not (corners[0] < corners[1] < corners[2] < products.size) { fail BadIndex.damaged }
+    triangles.push(corners)
+  }
+
+  for _ in 0..input.le32() {
+    line = read_line(edit input)
+    left = read_link(edit input, nodes.size, triangles.size)
+    right = read_link(edit input, nodes.size, triangles.size)
+    nodes.push(Node { line, left, right })
+  }
+
+  root = read_link(edit input, nodes.size, triangles.size)
+  if not input.is_at_end() { fail BadIndex.damaged }
+  PhaseMap { products, triangles, graph: Graph { nodes, root } }
+}
+
+fn read_product(edit input: Cursor) -> Product {
+  (some(a), some(b), some(c)) = (
+    Count.of(input.le16()),
+    Count.of(input.le16()),
+    Count.of(input.le16()),
+  ) else fail BadIndex.damaged
+  formula = formula_of(a, b, c) else fail BadIndex.damaged
+  name_size = input.le32()
+  name = compounds.parse_name(input.bytes(name_size)) else fail BadIndex.damaged
+  Product { name, formula }
+}
+
+fn read_line(edit input: Cursor) -> Line {
+  Line {
+    a: read_coefficient(edit input),
+    b: read_coefficient(edit input),
+    c: read_coefficient(edit input),
+  }
+}
+
+fn read_coefficient(edit input: Cursor) -> Coefficient {
+  Coefficient.of(i32.wrap(input.le32())) else fail BadIndex.damaged
+}
+
+fn read_link(edit input: Cursor, node_count: Size, triangle_count: Size) -> Link {
+  link = i32.wrap(input.le32())
+  is_in_range = if link >= 0 { link < node_count } else { triangle_at(link) < triangle_count }
+  if not is_in_range { fail BadIndex.damaged }
+  link
+}

@@ -1,0 +1,78 @@
+import codec
+import ./samples { Sample, bowl, with_pure_elements }
+
+fn small_map() -> PhaseMap {
+  phase_map.compile(compounds.parse("A 1 0 0 0\nB 0 1 0 0\nC 0 0 1 0\nX 1 2 0 -1"))
+}
+
+test "the format, worked by hand" {
+  map = PhaseMap {
+    ..small_map(),
+    triangles: [[0, 2, 3], [1, 2, 3]],
+    graph: Graph {
+      nodes: [Node { line: Line { a: 2, b: -1, c: 0 }, left: -1, right: -2 }],
+      root: 0,
+    },
+  }
+
+  fields = """
+    50484153454d4150 01000000
+    04000000 010000000000 01000000 41  000001000000 01000000 42
+             000000000100 01000000 43  010002000000 01000000 58
+    02000000 00000000 02000000 03000000  01000000 02000000 03000000
+    01000000 02000000 ffffffff 00000000 ffffffff feffffff
+    00000000
+    """
+  body = codec.from_hex(fields.words().list().join("")) else panic("that's hex")
+  expect encode(map) == with_checksum(body)
+}
+
+fn with_checksum(body: [u8]) -> List<u8> { concat([body, crc.crc32(0, body).le_bytes()]) }
+
+test "decoding undoes encoding" (samples: List<Sample>) {
+  map = phase_map.compile(with_pure_elements(samples))
+  expect decode(encode(map)) == map
+}
+
+fn refusal(file: [u8]) -> BadIndex? {
+  _ = decode(file) catch reason { return reason }
+  none
+}
+
+test "a file that's cut short, made longer or has a bit flipped is refused" {
+  file = encode(small_map())
+  expect decode(concat([file, [u8(0)]])) fails :damaged
+  for at in 0..file.size {
+    expect refusal(file[..at]) == if at < 8 { :not_an_index } else { :damaged }
+    for bit in 0..8 {
+      var changed = copy file
+      changed[at] ^= u8(1) << bit
+      expect refusal(changed)
+        == if at < 8 { :not_an_index } else if at < 12 { :other_version } else { :damaged }
+    }
+  }
+}
+
+test "a right checksum doesn't excuse a loop or a position that's out of range" {
+  var map = small_map()
+  match each(0..5) {
+    0 => map.graph.nodes[0].left = 0
+    1 => map.graph.nodes[0].right = -3
+    2 => map.graph.root = Link(map.graph.nodes.size)
+    3 => map.triangles[0][2] = 4
+    else => map.triangles[0][0] = map.triangles[0][1]
+  }
+
+  expect decode(encode(map)) fails :damaged
+}
+
+test "a forged file is refused, or every search of it reaches a triangle" (at: u16, byte: u8) {
+  file = encode(phase_map.compile(bowl(3, 0, 0)))
+  var body = copy file[..file.size - 4]
+  body[Int(at) % body.size] = byte
+  map = decode(with_checksum(body)) catch _ { return }
+  for point in geometry.pure_elements {
+    triangle = map.triangles[map.graph.search(line => line.side(point) > 0)]
+    expect triangle.all(corner => corner < map.products.size)
+  }
+}

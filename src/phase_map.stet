@@ -1,0 +1,37 @@
+// All that's needed to answer a recipe. Compounds that aren't corners of the lowest surface are
+// left out, so no search can name one.
+import arrays
+import ./compounds { Compound }
+import ./geometry { Formula }
+import ./graph { Graph }
+import ./hull
+import ./trapezoids
+
+pub data Product { name: Text, formula: Formula }
+
+// The products are sorted by name, and each triangle lists its corners in that order. So an answer
+// on an edge reads the same from the triangles on both sides.
+pub data PhaseMap { products: List<Product>, triangles: List<[u32; 3]>, graph: Graph }
+
+pub fn compile(compounds: [Compound]) -> PhaseMap {
+  surface = hull.lowest_surface(compounds)
+  corners = Set.of(surface.flat_map(triangle => triangle)).keys().sorted_by(i => compounds[i].name)
+  var product_numbers = Map<Size, u32>()
+  for number, index in corners { product_numbers[index] = u32(number) }
+
+  PhaseMap {
+    products: corners.map(i => Product { name: compounds[i].name, formula: compounds[i].formula }),
+    triangles: surface.map(triangle => {
+      var numbers = arrays.map(triangle, index => product_numbers[index])
+      numbers.sort()
+      numbers
+    }),
+    graph: trapezoids.build_graph(compounds.map(compound => compound.formula), surface),
+  }
+}
+
+test "only the corners of the lowest surface are kept" {
+  map = compile(compounds.parse("Nd 1 0 0 0\nFe 0 1 0 0\nB 0 0 1 0\nFeB 0 1 1 -1\nFe3B 0 3 1 -0.4"))
+  expect map.products.map(product => product.name) == ["B", "Fe", "FeB", "Nd"]
+  expect map.triangles.sorted_by(corners => corners[0]) == [[0, 2, 3], [1, 2, 3]]
+}
