@@ -13,6 +13,10 @@ pub data Product { name: Text, formula: Formula }
 // on an edge reads the same from the triangles on both sides.
 pub data PhaseMap { products: List<Product>, triangles: List<[u32; 3]>, graph: Graph }
 
+pub fn PhaseMap.formulas_of(self, triangle: [u32; 3]) -> [Formula; 3] {
+  arrays.map(triangle, corner => @products[corner].formula)
+}
+
 pub fn compile(compounds: [Compound]) -> PhaseMap {
   surface = hull.lowest_surface(compounds)
   corners = Set.of(surface.flat_map(triangle => triangle)).keys().sorted_by(i => compounds[i].name)

@@ -1,0 +1,48 @@
+// Turns a line of recipe, such as `2 15 1`, into a line of answer, such as
+// `Fe 1/18 Nd2Fe14B 17/18`.
+import ./decimals
+import ./lines { is_blank_or_comment }
+import ./phase_map { PhaseMap }
+import ./shares { Recipe }
+
+pub table Refusal   | message: Str {
+  wrong_field_count | "expected three amounts"
+  bad_amount        | "an amount isn't a decimal number"
+  negative_amount   | "an amount is negative"
+  nothing_to_mix    | "all three amounts are zero"
+  wrong_triangle    | "the index led to a triangle that doesn't hold this recipe, so compile it again"
+}
+
+// Adds one line to `out`, or nothing if it fails. A line with no recipe gets a blank one, so that
+// the answers stay level with their recipes.
+pub fn answer_line(map: PhaseMap, line: [u8], edit out: List<u8>) {
+  if not is_blank_or_comment(line) { answer_recipe(map, parse_recipe(line), edit out) }
+  out.push('\n')
+}
+
+fn parse_recipe(line: [u8]) -> Recipe {
+  words = line.words().list()
+  if words.size != 3 { fail Refusal.wrong_field_count }
+  amounts = words.map(word => decimals.parse(word) else fail Refusal.bad_amount)
+  if amounts.any(amount => amount.digits.negative) { fail Refusal.negative_amount }
+  if amounts.all(amount => amount.digits.is_zero()) { fail Refusal.nothing_to_mix }
+
+  exponent = decimals.common_exponent(amounts)
+  Recipe {
+    a: amounts[0].in_units(exponent),
+    b: amounts[1].in_units(exponent),
+    c: amounts[2].in_units(exponent),
+  }
+}
+
+fn answer_recipe(map: PhaseMap, recipe: Recipe, edit out: List<u8>) {
+  triangle = map.triangles[map.graph.search(line => recipe.side_of(line).sign() > 0)]
+  split = shares.split(map.formulas_of(triangle), recipe) else fail Refusal.wrong_triangle
+  start = out.size
+  for corner, part in split.parts {
+    share = shares.share_of(part, split.whole) else continue
+    if out.size > start { out.push(' ') }
+    out.extend("{map.products[triangle[corner]].name} {share.numerator}")
+    if share.denominator.to_int() != 1 { out.extend("/{share.denominator}") }
+  }
+}

@@ -1,0 +1,127 @@
+import ./compounds { Compound }
+import ./samples { Sample, with_pure_elements }
+
+fn magnets() -> PhaseMap {
+  phase_map.compile(compounds.parse("""
+    Nd 1 0 0 0
+    Fe 0 1 0 0
+    B 0 0 1 0
+    Nd2Fe14B 2 14 1 -0.06
+    FeB 0 1 1 -0.38
+    Fe3B 0 3 1 -0.1
+    """))
+}
+
+fn answer(map: PhaseMap, line: Str) -> Text {
+  var out = List<u8>()
+  answer_line(map, line, edit out)
+  out.utf8_lossy().trim_suffix("\n")
+}
+
+test "inside a triangle, on an edge and at a corner" {
+  map = magnets()
+  expect answer(map, "2 16 2") == "Fe 1/20 FeB 1/10 Nd2Fe14B 17/20"
+  expect answer(map, "2 15 1") == "Fe 1/18 Nd2Fe14B 17/18"
+  expect answer(map, "\t0.2  1.4 1e-1 \r") == "Nd2Fe14B 1"
+  expect answer(map, "0 7 0") == "Fe 1"
+}
+
+test "a compound that's above the surface isn't named, even for its own recipe" {
+  expect answer(magnets(), "0 3 1") == "Fe 1/2 FeB 1/2"
+}
+
+test "a recipe that's a hair off an edge is told apart from one that's on it" {
+  zeros = "0".repeat(39)
+  expect answer(magnets(), "0 1 1.{zeros}1") == "B 1/2{zeros}1 FeB 2{zeros}0/2{zeros}1"
+}
+
+test "a line with no recipe gets a blank answer" {
+  expect answer(magnets(), each("", " \r", "# Nd Fe B")) == ""
+}
+
+test "a line that isn't a recipe is refused" {
+  map = magnets()
+  expect answer(map, each("1 2", "1 2 3 4", "1,5 2", "1 2 3 # note")) fails :wrong_field_count
+  expect answer(map, each("1 2 x", "1 . 3", "1 2 3.4.5", "1 2 1e1000", "1 2 3\0")) fails :bad_amount
+  expect answer(map, "1 -1e-30 1") fails :negative_amount
+  expect answer(map, each("0 0 0", "0.0 -0 0e9")) fails :nothing_to_mix
+}
+
+test "a graph that leads to the wrong triangle gives no answer" {
+  var map = magnets()
+  for edit node in map.graph.nodes { swap(edit node.left, edit node.right) }
+  expect answer(map, "2 16 2") fails :wrong_triangle
+}
+
+// The model below works from the spec's words, and uses none of the program's geometry. Every size
+// of a sample's formula divides this, so a composition is a whole number of these units.
+const units = 27_720
+
+fn composition(compound: Compound) -> [Int; 3] {
+  formula = compound.formula
+  size = formula.a + formula.b + formula.c
+  [formula.a * units / size, formula.b * units / size, formula.c * units / size]
+}
+
+// Twice the signed area of a triangle on the flat map.
+fn area(p: [Int; 3], q: [Int; 3], r: [Int; 3]) -> Int {
+  (q[0] - p[0]) * (r[1] - p[1]) - (q[1] - p[1]) * (r[0] - p[0])
+}
+
+// Whether any three compounds make this composition with less energy than energy / denominator.
+fn has_lower_mixture(list: [Compound], target: [Int; 3], energy: i128, denominator: Int) -> Bool {
+  points = list.map(compound => composition(compound))
+  for i, p in points {
+    for j, q in points[..i] {
+      for k, r in points[..j] {
+        whole = area(p, q, r)
+        parts = [area(target, q, r), area(p, target, r), area(p, q, target)]
+        if whole == 0 or parts.any(part => part.sign() == -whole.sign()) { continue }
+        mixed = list[i].energy * parts[0] + list[j].energy * parts[1] + list[k].energy * parts[2]
+        if mixed * whole.sign() * denominator < energy * whole.abs() { return true }
+      }
+    }
+  }
+
+  false
+}
+
+data Term { compound: Compound, numerator: Int, denominator: Int }
+
+fn terms_in(text: Str, list: [Compound]) -> List<Term> {
+  text.words().list().chunks(2).map(pair => {
+    (numerator, denominator) = pair[1].cut('/')
+    Term {
+      compound: list.first_where(compound => compound.name == pair[0]) else panic("a known name"),
+      numerator: numerator.to_int() else panic("a numerator"),
+      denominator: (denominator else "1").to_int() else panic("a denominator"),
+    }
+  })
+}
+
+test "every answer is a mixture of the lowest energy that reproduces the recipe" (
+  samples: List<Sample>,
+) {
+  list = with_pure_elements(samples.first_items(15))
+  map = phase_map.compile(list)
+  for a in 0..=12 {
+    for b in 0..=12 - a {
+      target = [a * units / 12, b * units / 12, (12 - a - b) * units / 12]
+      terms = terms_in(answer(map, "{a} {b} {12 - a - b}"), list)
+      expect terms.all(term => term.numerator > 0 and term.numerator.gcd(term.denominator) == 1)
+
+      var whole = 1, total = 0, mixed = [0; 3], energy: i128 = 0
+      for term in terms { whole *= term.denominator }
+      for term in terms {
+        part = term.numerator * whole / term.denominator
+        total += part
+        energy += term.compound.energy * part
+        for element in 0..3 { mixed[element] += part * composition(term.compound)[element] }
+      }
+
+      expect total == whole
+      for element in 0..3 { expect mixed[element] == target[element] * whole }
+      expect not has_lower_mixture(list, target, energy, whole)
+    }
+  }
+}
