@@ -13,9 +13,26 @@ pub table Refusal   | message: Str {
   wrong_triangle    | "the index led to a triangle that doesn't hold this recipe, so compile it again"
 }
 
+// The answers to some lines. If a line was refused, they stop just before it.
+pub data Batch { output: List<u8> = [], lines_answered: Int = 0, refusal: Refusal? = none }
+
+pub fn answer_lines(map: PhaseMap, text: [u8]) -> Batch {
+  var batch = Batch {}
+  for line in text.lines() {
+    answer_line(map, line, edit batch.output) catch refusal {
+      batch.refusal = refusal
+      break
+    }
+
+    batch.lines_answered += 1
+  }
+
+  batch
+}
+
 // Adds one line to `out`, or nothing if it fails. A line with no recipe gets a blank one, so that
 // the answers stay level with their recipes.
-pub fn answer_line(map: PhaseMap, line: [u8], edit out: List<u8>) {
+fn answer_line(map: PhaseMap, line: [u8], edit out: List<u8>) {
   if not is_blank_or_comment(line) { answer_recipe(map, parse_recipe(line), edit out) }
   out.push('\n')
 }
