@@ -3,6 +3,8 @@
 import ./decimals
 import ./lines { is_blank_or_comment }
 import ./phase_map { PhaseMap }
+import ./quick_shares
+import ./quick_text
 import ./shares { Recipe }
 
 pub table Refusal   | message: Str {
@@ -33,7 +35,12 @@ pub fn answer_lines(map: PhaseMap, text: [u8]) -> Batch {
 // Adds one line to `out`, or nothing if it fails. A line with no recipe gets a blank one, so that
 // the answers stay level with their recipes.
 fn answer_line(map: PhaseMap, line: [u8], edit out: List<u8>) {
-  if not is_blank_or_comment(line) { answer_recipe(map, parse_recipe(line), edit out) }
+  if quick_text.parse_recipe(line) is some(recipe) {
+    answer_quickly(map, recipe, edit out)
+  } else if not is_blank_or_comment(line) {
+    answer_recipe(map, parse_recipe(line), edit out)
+  }
+
   out.push('\n')
 }
 
@@ -61,5 +68,23 @@ fn answer_recipe(map: PhaseMap, recipe: Recipe, edit out: List<u8>) {
     if out.size > start { out.push(' ') }
     out.extend("{map.products[triangle[corner]].name} {share.numerator}")
     if share.denominator.to_int() != 1 { out.extend("/{share.denominator}") }
+  }
+}
+
+// This gives the same answer as `answer_recipe`.
+fn answer_quickly(map: PhaseMap, recipe: quick_shares.Recipe, edit out: List<u8>) {
+  triangle = map.triangles[map.graph.search(line => recipe.side_of(line) > 0)]
+  split = quick_shares.split(map.formulas_of(triangle), recipe) else fail Refusal.wrong_triangle
+  start = out.size
+  for corner, part in split.parts {
+    share = quick_shares.share_of(part, split.whole) else continue
+    if out.size > start { out.push(' ') }
+    out.extend(map.products[triangle[corner]].name)
+    out.push(' ')
+    quick_text.write_number(share.numerator, edit out)
+    if share.denominator != 1 {
+      out.push('/')
+      quick_text.write_number(share.denominator, edit out)
+    }
   }
 }

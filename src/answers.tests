@@ -1,3 +1,4 @@
+import random
 import ./compounds { Compound }
 import ./samples { Sample, with_pure_elements }
 
@@ -51,6 +52,68 @@ test "a graph that leads to the wrong triangle gives no answer" {
   var map = magnets()
   for edit node in map.graph.nodes { swap(edit node.left, edit node.right) }
   expect answer(map, "2 16 2") fails :wrong_triangle
+}
+
+fn general_answer(map: PhaseMap, line: Str) -> Text {
+  var out = List<u8>()
+  answer_recipe(map, parse_recipe(line), edit out)
+  out.utf8_lossy()
+}
+
+fn random_digits(edit rng: random.Rng, most: Int) -> Text {
+  List.filled_by(rng.between(0, most), _ => "{rng.below(10)}").join("")
+}
+
+test "the quick path agrees with the general one, on both sides of its limits" (seed: Int) {
+  map = phase_map.compile(compounds.parse("""
+    A 10000 0 0 0
+    B 0 9999 0 0
+    C 0 0 9973 0
+    X 9001 997 1 -1
+    Y 13 4999 4987 -2
+    Z 1 1 1 -2
+    """))
+  var rng = random.new(seed)
+  for _ in 0..20 {
+    size = rng.between(1, 21)
+    whole_size = rng.between(0, size)
+    words = List.filled_by(3, _ => {
+      "{random_digits(edit rng, whole_size)}.{random_digits(edit rng, size - whole_size)}"
+    })
+
+    expect_same_answer(map, words.join(" "))
+  }
+
+  most = "9".repeat(18)
+  for line in ["{most} {most} {most}", "0 {most} 1", "18446744073709551617 1 1", "1 .{most} 0"] {
+    expect_same_answer(map, line)
+  }
+}
+
+table Piece | text: Str {
+  zero      | "0"
+  seven     | "7"
+  number    | "12 "
+  point     | "."
+  space     | " "
+  tab       | "\t"
+  minus     | "-"
+  exponent  | "e"
+  below_0   | "/"
+  above_9   | ":"
+}
+
+test "the quick path accepts no line that the general one refuses" (pieces: List<Piece>) {
+  map = magnets()
+  middle = pieces.first_items(6).map(piece => piece.text).join("")
+  for line in ["1 2 {middle}", "0 {middle}0", "{middle}3 1", "1{middle}"] {
+    expect_same_answer(map, line)
+  }
+}
+
+fn expect_same_answer(map: PhaseMap, line: Str) {
+  expect (answer(map, line) catch refusal { refusal.name })
+    == (general_answer(map, line) catch refusal { refusal.name })
 }
 
 // The model below works from the spec's words, and uses none of the program's geometry. Every size
