@@ -73,11 +73,12 @@ fn answer_recipe(map: PhaseMap, recipe: Recipe, edit out: List<u8>) {
 
 // This gives the same answer as `answer_recipe`.
 fn answer_quickly(map: PhaseMap, recipe: quick_shares.Recipe, edit out: List<u8>) {
-  triangle = map.triangles[map.graph.search(line => recipe.side_of(line) > 0)]
+  triangle = map.triangles[recipe.triangle_in(map.graph)]
   split = quick_shares.split(map.formulas_of(triangle), recipe) else fail Refusal.wrong_triangle
+  divisors = split.divisors()
   start = out.size
   for corner, part in split.parts {
-    share = quick_shares.share_of(part, split.whole) else continue
+    share = quick_shares.share_of(part, split.whole, divisors[corner]) else continue
     if out.size > start { out.push(' ') }
     out.extend(map.products[triangle[corner]].name)
     out.push(' ')

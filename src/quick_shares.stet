@@ -1,4 +1,7 @@
 // Does what shares.stet does, in machine integers, for a recipe whose amounts have up to 18 digits.
+import arrays
+import ./divisors
+import ./graph { Graph }
 import ./geometry { Formula, Line, line_through, turn }
 import ./shares
 
@@ -9,6 +12,12 @@ pub data Recipe { a: Amount, b: Amount, c: Amount }
 
 pub fn Recipe.side_of(self, line: Line) -> i128 {
   i128(@a) * line.a + i128(@b) * line.b + i128(@c) * line.c
+}
+
+// Returns the triangle that the graph proposes. Most amounts are short enough for 64-bit tests.
+pub inline fn Recipe.triangle_in(self, graph: Graph) -> Size {
+  if max(@a, max(@b, @c)) >= 1 << 34 { return graph.search(line => @side_of(line) > 0) }
+  graph.search(line => @a * line.a + @b * line.b + @c * line.c > 0)
 }
 
 // Each corner's share of the atoms is its part, divided by the whole.
@@ -39,29 +48,33 @@ pub fn split(corners: [Formula; 3], recipe: Recipe) -> Split? {
 
 pub data Share { numerator: i128, denominator: i128 }
 
-// Returns part / whole in its lowest terms, or none for a corner that has no share.
-pub fn share_of(part: i128, whole: i128) -> Share? {
-  require 0 <= part <= whole
+// Returns each part's greatest common divisor with the whole.
+pub inline fn Split.divisors(self) -> [i128; 3] {
+  whole = u64.of(@whole) else return arrays.map(@parts, part => divisors.wide(part, @whole))
+  found = divisors.with_whole(arrays.map(@parts, part => u64(part)), whole)
+  arrays.map(found, divisor => i128(divisor))
+}
+
+// Returns part / whole with a divisor canceled, or none for a corner that has no share.
+pub inline fn share_of(part: i128, whole: i128, divisor: i128) -> Share? {
+  require 0 <= part <= whole, divisor > 0
   claim (result is none) == (part == 0)
   claim if result is some(Share { numerator, denominator }) {
     numerator > 0 and denominator > 0 and numerator * whole == part * denominator
   }
 
   if part == 0 { return none }
-  if Int.of(whole) is some(small_whole) {
-    divisor = Int(part).gcd(small_whole)
-    return Share { numerator: Int(part) / divisor, denominator: small_whole / divisor }
-  }
-
-  divisor = wide_gcd(whole, part)
-  Share { numerator: part / divisor, denominator: whole / divisor }
+  Share { numerator: divide_exactly(part, divisor), denominator: divide_exactly(whole, divisor) }
 }
 
-// Takes Euclid's steps only until the numbers fit in 64 bits, as a 128-bit division is slow.
-fn wide_gcd(larger: i128, smaller: i128) -> i128 {
-  require 0 <= smaller <= larger, larger > 0
-  claim result > 0 and larger % result == 0 and smaller % result == 0
+inline fn divide_exactly(number: i128, divisor: i128) -> i128 {
+  require number > 0, divisor > 0
+  claim result * divisor == number
 
-  if Int.of(larger) is some(small) { return small.gcd(Int(smaller)) }
-  if smaller == 0 { larger } else { wide_gcd(smaller, larger % smaller) }
+  if u64.of(number) is some(small) and u64.of(divisor) is some(by) and small % by == 0 {
+    return small / by
+  }
+
+  if number % divisor != 0 { panic("a common divisor leaves no remainder") }
+  number / divisor
 }
