@@ -49,17 +49,22 @@ fn find(index: Path, recipes: Path?) {
     fail Failure.bad_file(bad.message)
   }
 
-  // Lines are answered as they arrive, so another program can send a recipe and wait for the reply.
   var input = io.reader_or_stdin(recipes), pending = List<u8>(), lines_done = 0
-  while input.next() is some(chunk) {
-    end = (chunk.find_last('\n') else -1) + 1
+
+  // A file is read in large blocks, to keep the cores busy. A pipe's lines are answered as they
+  // arrive, so that another program can send a recipe and wait for the reply.
+  block_size = if input.size() is none { 1 } else { 1 << 20 }
+  while input.fill(block_size) > 0 {
+    block = input.buffered()
+    end = (block.find_last('\n') else -1) + 1
     if end > 0 {
-      pending.extend(chunk[..end])
+      pending.extend(block[..end])
       print_answers(map, pending, edit lines_done)
       pending.clear()
     }
 
-    pending.extend(chunk[end..])
+    pending.extend(block[end..])
+    input.skip(block.size)
   }
 
   print_answers(map, pending, edit lines_done)
@@ -67,22 +72,20 @@ fn find(index: Path, recipes: Path?) {
 
 // Prints the answers that come before the first bad line, if there is one, and then fails.
 fn print_answers(map: PhaseMap, text: [u8], edit lines_done: Int) {
-  batch = answers.answer_lines(
-    map,
-    if lines_done == 0 { lines.without_byte_order_mark(text) } else { text },
-  )
-  io.write_stdout(batch.output) catch e {
-    fail Failure.write_failed("the output is incomplete: {e}")
+  recipes = if lines_done == 0 { lines.without_byte_order_mark(text) } else { text }
+  var output = List<u8>(), refusal: answers.Refusal? = none
+  for batch in answers.answer_lines(map, recipes) {
+    output.extend(batch.output)
+    lines_done += batch.lines_answered
+    refusal = batch.refusal
+    if refusal is not none { break }
   }
 
-  lines_done += batch.lines_answered
-  if batch.refusal is some(refusal) {
-    message = "line {lines_done + 1}: {refusal.message}"
-    fail if refusal is :wrong_triangle {
-      Failure.bad_file(message)
-    } else {
-      Failure.bad_input(message)
-    }
+  io.write_stdout(output) catch e { fail Failure.write_failed("the output is incomplete: {e}") }
+  if refusal is some(reason) {
+    message = "line {lines_done + 1}: {reason.message}"
+    if reason is :wrong_triangle { fail Failure.bad_file(message) }
+    fail Failure.bad_input(message)
   }
 }
 
