@@ -25,6 +25,7 @@ pub data Split { parts: [i128; 3], whole: i128 }
 
 // Returns none if the recipe is outside the triangle.
 pub fn split(corners: [Formula; 3], recipe: Recipe) -> Split? {
+  claim (result is not none) == shares.is_inside(corners, (recipe.a, recipe.b, recipe.c))
   claim if result is some(Split { parts, whole }) {
     shares.is_true_split(
       corners,
@@ -41,6 +42,7 @@ pub fn split(corners: [Formula; 3], recipe: Recipe) -> Split? {
     recipe.side_of(line_through(r, p)) * (direction * q.atoms()),
     recipe.side_of(line_through(p, q)) * (direction * r.atoms()),
   ]
+  proof shares.cramers_rule(corners, (parts[0], parts[1], parts[2]), (recipe.a, recipe.b, recipe.c))
   whole = parts[0] + parts[1] + parts[2]
   if parts[0] < 0 or parts[1] < 0 or parts[2] < 0 or whole == 0 { return none }
   Split { parts, whole }

@@ -1,4 +1,6 @@
 // Splits a recipe among a triangle's corners, in whole numbers of any size.
+part proofs/shares
+
 import big { Integer }
 import ./geometry { Formula, Line, line_through, turn }
 
@@ -21,34 +23,74 @@ pub spec fn is_true_split(
 ) -> Bool {
   [p, q, r] = corners
   (a, b, c) = amounts
-
-  // This is how much of an element the mixture has, times the whole and the corners' sizes. Corner
-  // p brings its share, times p.a / p.atoms() of the first element, and so on.
-  (size_p, size_q, size_r) = (p.a + p.b + p.c, q.a + q.b + q.c, r.a + r.b + r.c)
-  (of_p, of_q, of_r) =
-    (parts.0 * size_q * size_r, parts.1 * size_p * size_r, parts.2 * size_p * size_q)
-  scale = whole * size_p * size_q * size_r
-
+  sizes = (size_of(p), size_of(q), size_of(r))
   parts.0 >= 0
     and parts.1 >= 0
     and parts.2 >= 0
     and whole > 0
     and parts.0 + parts.1 + parts.2 == whole
     and a + b + c > 0
-    and (of_p * p.a + of_q * q.a + of_r * r.a) * (a + b + c) == a * scale
-    and (of_p * p.b + of_q * q.b + of_r * r.b) * (a + b + c) == b * scale
-    and (of_p * p.c + of_q * q.c + of_r * r.c) * (a + b + c) == c * scale
+    and reproduces(parts, whole, (p.a, q.a, r.a), sizes, a, a + b + c)
+    and reproduces(parts, whole, (p.b, q.b, r.b), sizes, b, a + b + c)
+    and reproduces(parts, whole, (p.c, q.c, r.c), sizes, c, a + b + c)
 }
+
+// For one element, the sum of (part / whole) × (count / size) over the corners is amount / total.
+// This is that equation with its denominators multiplied out.
+spec fn reproduces(
+  parts: (Int, Int, Int),
+  whole: Int,
+  counts: (Int, Int, Int),
+  sizes: (Int, Int, Int),
+  amount: Int,
+  total: Int,
+) -> Bool {
+  mixed = parts.0 * counts.0 * sizes.1 * sizes.2
+    + parts.1 * counts.1 * sizes.0 * sizes.2
+    + parts.2 * counts.2 * sizes.0 * sizes.1
+  mixed * total == amount * whole * sizes.0 * sizes.1 * sizes.2
+}
+
+// Whether the corners make a triangle, and the recipe is inside it or on its boundary.
+pub spec fn is_inside(corners: [Formula; 3], amounts: (Int, Int, Int)) -> Bool {
+  [p, q, r] = corners
+  direction = direction_of(corners)
+  direction != 0
+    and amounts.0 + amounts.1 + amounts.2 > 0
+    and side(q, r, amounts) * direction >= 0
+    and side(r, p, amounts) * direction >= 0
+    and side(p, q, amounts) * direction >= 0
+}
+
+spec fn side(p: Formula, q: Formula, point: (Int, Int, Int)) -> Int {
+  (p.b * q.c - p.c * q.b) * point.0
+    + (p.c * q.a - p.a * q.c) * point.1
+    + (p.a * q.b - p.b * q.a) * point.2
+}
+
+spec fn direction_of(corners: [Formula; 3]) -> Int {
+  [p, q, r] = corners
+  sign_of(side(p, q, (r.a, r.b, r.c)))
+}
+
+spec fn sign_of(number: Int) -> Int {
+  if number > 0 { 1 } else if number < 0 { -1 } else { 0 }
+}
+
+spec fn size_of(formula: Formula) -> Int { formula.a + formula.b + formula.c }
+
+spec fn Recipe.amounts(self) -> (Int, Int, Int) { (@a.value(), @b.value(), @c.value()) }
 
 // Returns none if the recipe is outside the triangle. So the search graph only proposes a triangle,
 // and a mistake in the graph can't lead to a wrong share.
 pub fn split(corners: [Formula; 3], recipe: Recipe) -> Split? {
+  claim (result is not none) == is_inside(corners, recipe.amounts())
   claim if result is some(Split { parts, whole }) {
     is_true_split(
       corners,
       (parts[0].value(), parts[1].value(), parts[2].value()),
       whole.value(),
-      (recipe.a.value(), recipe.b.value(), recipe.c.value()),
+      recipe.amounts(),
     )
   }
 
@@ -60,9 +102,23 @@ pub fn split(corners: [Formula; 3], recipe: Recipe) -> Split? {
     recipe.side_of(line_through(r, p)).mul_int(direction * q.atoms()),
     recipe.side_of(line_through(p, q)).mul_int(direction * r.atoms()),
   ]
+  proof cramers_rule(
+    corners,
+    (parts[0].value(), parts[1].value(), parts[2].value()),
+    recipe.amounts(),
+  )
   whole = parts[0].add(parts[1]).add(parts[2])
-  if parts[0].negative or parts[1].negative or parts[2].negative or whole.is_zero() { return none }
+  if is_negative(parts[0]) or is_negative(parts[1]) or is_negative(parts[2]) or whole.is_zero() {
+    return none
+  }
+
   Split { parts, whole }
+}
+
+fn is_negative(number: Integer) -> Bool {
+  claim result == (number.value() < 0)
+
+  number.compare(Integer.from_int(0)) < 0
 }
 
 pub data Share { numerator: Integer, denominator: Integer }
