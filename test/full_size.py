@@ -1,0 +1,88 @@
+#!/usr/bin/env python3
+"""Runs the built program on thousands of compounds and millions of recipes.
+
+The answers are checked with Python's own fractions, so nothing here is shared with the program.
+"""
+import os
+import random
+import subprocess
+from fractions import Fraction
+
+PROGRAM = os.environ["PROGRAM"]
+rng = random.Random(1)
+
+
+def make_compounds(largest_count, noise):
+    """Returns each name's counts and energy. With no noise, nearly every compound is stable."""
+    compounds = {"A": ((1, 0, 0), "0"), "B": ((0, 1, 0), "0"), "C": ((0, 0, 1), "0")}
+    while len(compounds) < 5000:
+        counts = tuple(rng.randint(0, largest_count) * (rng.random() > 0.05) for _ in range(3))
+        if sum(counts) > 0:
+            bowl = sum((count / sum(counts)) ** 2 for count in counts) - 1
+            compounds[f"c{len(compounds)}"] = (counts, f"{bowl + noise * rng.random():.17f}")
+    return compounds
+
+
+def proportions(amounts):
+    return [Fraction(amount) / sum(amounts) for amount in amounts]
+
+
+def check_shares(recipe, answer, points):
+    words = answer.split()
+    names, shares = words[::2], [Fraction(word) for word in words[1::2]]
+    assert names == sorted(set(names)) and [str(share) for share in shares] == words[1::2], answer
+    assert min(shares) > 0 and sum(shares) == 1, answer
+    mixed = [sum(share * points[name][k] for name, share in zip(names, shares)) for k in range(3)]
+    assert mixed == proportions([Fraction(word) for word in recipe.split()]), (recipe, answer)
+
+
+def check_nothing_below(names, points):
+    """Solves for the chemical potentials of three compounds, and tries all the others on them."""
+    rows = [points[name] for name in names]
+    for k in range(3):
+        pivot = rows.pop(next(i for i in range(k, 3) if rows[i][k] != 0))
+        pivot = [x / pivot[k] for x in pivot]
+        rows = [[x - row[k] * y for x, y in zip(row, pivot)] for row in rows]
+        rows.insert(k, pivot)
+    for name, point in points.items():
+        assert point[3] >= sum(rows[k][3] * point[k] for k in range(3)), (name, names)
+
+
+def find(recipes):
+    with open("recipes", "w") as file:
+        file.write("".join(recipe + "\n" for recipe in recipes))
+    return subprocess.check_output([PROGRAM, "find", "index", "recipes"], text=True).splitlines()
+
+
+def try_map(compounds):
+    with open("compounds", "w") as file:
+        for name, (counts, energy) in compounds.items():
+            print(name, *counts, energy, file=file)
+    subprocess.check_call([PROGRAM, "compile", "compounds", "index"])
+    points = {name: proportions(counts) + [Fraction(e)] for name, (counts, e) in compounds.items()}
+
+    # These forms take the 64-bit, the 128-bit and the general path. Then come the compounds' own.
+    forms = ["{:.6f}"] * 8 + ["{:.17f}", "{:.18e}"]
+    recipes = [" ".join(form.format(rng.random()) for _ in range(3)) for form in forms * 1000]
+    recipes += ["%d %d %d" % counts for counts, _ in compounds.values()]
+    answers = find(recipes)
+    assert len(answers) == len(recipes)
+    for recipe, answer in zip(recipes, answers):
+        check_shares(recipe, answer, points)
+
+    triangles = [answer.split()[::2] for answer in answers if len(answer.split()) == 6]
+    for names in triangles[:20]:
+        check_nothing_below(names, points)
+
+    # A recipe that's on an edge names just the two ends.
+    edges = [sorted(rng.sample(names, 2)) for names in triangles]
+    on_edges = [[x + y for x, y in zip(compounds[p][0], compounds[q][0])] for p, q in edges]
+    edge_answers = find("%d %d %d" % tuple(counts) for counts in on_edges)
+    assert [answer.split()[::2] for answer in edge_answers] == edges
+
+    # That's 2,100,000 recipes.
+    assert find(recipes * 140) == answers * 140
+
+
+try_map(make_compounds(largest_count=20, noise=0.3))
+try_map(make_compounds(largest_count=3333, noise=0))
