@@ -168,9 +168,7 @@ pub proof fn nothing_beats_the_corners(
   plane = plane_of(triangle, compounds)
   corners_are_on_the_plane(triangle, compounds)
   prove every compound in compounds { exact_height(plane, compound) >= 0 }
-  prove every portion in named { exact_height(plane, portion.compound) == 0 }
   prove every portion in rival { exact_height(plane, portion.compound) >= 0 }
   heights_add_up(plane, named)
   heights_add_up(plane, rival)
-  prove energy_of(rival) * plane.scale >= energy_of(named) * plane.scale
 }

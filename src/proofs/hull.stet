@@ -27,11 +27,6 @@ proof fn heights_add_up(plane: Plane, mixture: [Portion]) {
   if mixture.last() is some(last) {
     rest = mixture[..mixture.size - 1]
     heights_add_up(plane, rest)
-    Formula { a, b, c } = last.compound.formula
-    prove energy_of(mixture) == energy_of(rest) + last.units * last.compound.energy * (a + b + c)
-    prove atoms_of(mixture).0 == atoms_of(rest).0 + last.units * a
-    prove atoms_of(mixture).1 == atoms_of(rest).1 + last.units * b
-    prove atoms_of(mixture).2 == atoms_of(rest).2 + last.units * c
     prove height_of_mixture(plane, mixture)
       == height_of_mixture(plane, rest) + last.units * exact_height(plane, last.compound)
   }

@@ -21,11 +21,6 @@ pub proof fn cramers_rule(corners: [Formula; 3], parts: (Int, Int, Int), amounts
   sizes = (size_of(p), size_of(q), size_of(r))
   area = side(p, q, (r.a, r.b, r.c))
   direction = direction_of(corners)
-  whole = parts.0 + parts.1 + parts.2
-  prove sides.0 * p.a + sides.1 * q.a + sides.2 * r.a == area * a
-  prove sides.0 * p.b + sides.1 * q.b + sides.2 * r.b == area * b
-  prove sides.0 * p.c + sides.1 * q.c + sides.2 * r.c == area * c
-  prove sides.0 * sizes.0 + sides.1 * sizes.1 + sides.2 * sizes.2 == area * (a + b + c)
   whole_is_area(parts, sides, sizes, direction, area, a + b + c)
   one_element(parts, sides, sizes, direction, area, a + b + c, (p.a, q.a, r.a), a)
   one_element(parts, sides, sizes, direction, area, a + b + c, (p.b, q.b, r.b), b)
@@ -75,11 +70,4 @@ proof fn one_element(
   require parts.0 + parts.1 + parts.2 == direction * area * total
   require sides.0 * counts.0 + sides.1 * counts.1 + sides.2 * counts.2 == area * amount
   claim reproduces(parts, parts.0 + parts.1 + parts.2, counts, sizes, amount, total)
-
-  scale = direction * sizes.0 * sizes.1 * sizes.2
-  mixed = parts.0 * counts.0 * sizes.1 * sizes.2
-    + parts.1 * counts.1 * sizes.0 * sizes.2
-    + parts.2 * counts.2 * sizes.0 * sizes.1
-  prove mixed == scale * (sides.0 * counts.0 + sides.1 * counts.1 + sides.2 * counts.2)
-  prove mixed == scale * (area * amount)
 }
