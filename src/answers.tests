@@ -197,3 +197,15 @@ test "every answer is a mixture of the lowest energy that reproduces the recipe"
     }
   }
 }
+
+test "no mixture of other compounds even ties with a product" (samples: List<Sample>) {
+  list = with_pure_elements(samples.first_items(25))
+  for product in phase_map.compile(list).products {
+    compound = list.first_where(each => each.name == product.name) else panic("a known name")
+    others = list.filter(other => composition(other) != composition(compound))
+
+    // No triangle's area is this large, so no mixture is above the product by less than one part.
+    parts = 2 * units * units
+    expect not has_lower_mixture(others, composition(compound), compound.energy * parts + 1, parts)
+  }
+}

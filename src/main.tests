@@ -82,6 +82,16 @@ test "files that can't be used" with scenarios {
   })
 }
 
+test "an index whose graph leads astray gives no answer" with scenarios {
+  var map = phase_map.compile(compounds.parse(magnets))
+  for edit node in map.graph.nodes { swap(edit node.left, edit node.right) }
+  with_index(() => {
+    write_file("index", index_file.encode(map))
+    expect run_command("find index", input: "2 16 2\n")
+      == failure(2, "line 1: {answers.Refusal.wrong_triangle.message}")
+  })
+}
+
 test "lost output is reported" with scenarios {
   with_index(() => {
     process = start_command("find index recipes")
