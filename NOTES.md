@@ -4,6 +4,7 @@
 - **Is an energy per atom or per formula unit?** It's taken to be per atom, as the materials databases give it.
 - **Are shares by atoms, by formula units or by weight?** They're by atoms, as recipes are. That's the one measure in which the shares both sum to one and reproduce the recipe without atomic weights.
 - **Which compounds are named when several mixtures tie for the lowest energy?** One of them is chosen, by the rules on ties below.
+- **Are the limits on formulas and energies enough?** The spec gives none. Those below come from fixed-width arithmetic, and a list that's past them is refused and never rounded.
 
 ## Rules that must always hold
 1. My shares are exact fractions that are never negative, and they sum to one.
@@ -12,3 +13,16 @@
 4. A recipe that's exactly on a boundary gets no compound with a zero share.
 5. Every possible mixture gets an answer.
 6. A mistake in my input, or a damaged index, is reported. It's never rounded, skipped or turned into an answer.
+
+## Other rules that a user would notice
+- A compound that only ties with a mixture of others isn't a corner, and is never named.
+- Of compounds with the same proportions, the one with the lowest energy is used. If those tie, it's the first by name.
+- A flat face with four or more corners is cut into triangles by a fixed rule. The order of the list never changes an answer.
+- Fields are separated by spaces or tabs. A comma isn't a separator, as it could be a decimal point.
+- Blank lines, and lines that begin with `#`, are skipped in the compounds. Among recipes they get a blank answer, so that line n of the output answers line n of the input.
+- A name is one word of printable UTF-8, and can't be used twice. Names are sorted by their bytes.
+- A formula has whole counts, and from 1 to 10,000 atoms. An energy may have 21 digits when it's written to as many places as the most precise one. These limits keep the hull exact in 128 bits.
+- A recipe's amounts may have any number of digits. In amounts and energies, an exponent may be from -999 to 999.
+- `find` stops at the first bad recipe, names its line, and has printed all the answers before it.
+- `find` answers each line from a pipe as it arrives.
+- `compile` replaces the index all at once or not at all, and won't overwrite the list of compounds.
