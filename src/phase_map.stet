@@ -1,6 +1,5 @@
 // All that's needed to answer a recipe. Compounds that aren't corners of the lowest surface are
 // left out, so no search can name one.
-import arrays
 import ./compounds { Compound }
 import ./geometry { Formula }
 import ./graph { Graph }
@@ -14,7 +13,8 @@ pub data Product { name: Text, formula: Formula }
 pub data PhaseMap { products: List<Product>, triangles: List<[u32; 3]>, graph: Graph }
 
 pub fn PhaseMap.formulas_of(self, triangle: [u32; 3]) -> [Formula; 3] {
-  arrays.map(triangle, corner => @products[corner].formula)
+  [p, q, r] = triangle
+  [@products[p].formula, @products[q].formula, @products[r].formula]
 }
 
 pub fn compile(compounds: [Compound]) -> PhaseMap {
@@ -26,7 +26,8 @@ pub fn compile(compounds: [Compound]) -> PhaseMap {
   PhaseMap {
     products: corners.map(i => Product { name: compounds[i].name, formula: compounds[i].formula }),
     triangles: surface.map(triangle => {
-      var numbers = arrays.map(triangle, index => product_numbers[index])
+      [p, q, r] = triangle
+      var numbers = [product_numbers[p], product_numbers[q], product_numbers[r]]
       numbers.sort()
       numbers
     }),

@@ -1,5 +1,4 @@
 // Does what shares.stet does, in machine integers, for a recipe whose amounts have up to 18 digits.
-import arrays
 import ./divisors
 import ./graph { Graph }
 import ./geometry { Formula, Line, line_through, turn }
@@ -52,9 +51,11 @@ pub data Share { numerator: i128, denominator: i128 }
 
 // Returns each part's greatest common divisor with the whole.
 pub inline fn Split.divisors(self) -> [i128; 3] {
-  whole = u64.of(@whole) else return arrays.map(@parts, part => divisors.wide(part, @whole))
-  found = divisors.with_whole(arrays.map(@parts, part => u64(part)), whole)
-  arrays.map(found, divisor => i128(divisor))
+  [p, q, r] = @parts
+  whole = u64.of(@whole)
+    else return [divisors.wide(p, @whole), divisors.wide(q, @whole), divisors.wide(r, @whole)]
+  found = divisors.with_whole([u64(p), u64(q), u64(r)], whole)
+  [i128(found[0]), i128(found[1]), i128(found[2])]
 }
 
 // Returns part / whole with a divisor canceled, or none for a corner that has no share.
