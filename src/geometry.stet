@@ -25,6 +25,9 @@ pub fn formula_of(a: Count, b: Count, c: Count) -> Formula? {
 
 pub fn Formula.atoms(self) -> Count { @a + @b + @c }
 
+// Whether the formula has only the element at this position.
+pub fn Formula.is_pure(self, position: Size) -> Bool { [@a, @b, @c][position] == @atoms() }
+
 // Returns the smallest formula that has the same proportions.
 pub fn Formula.reduced(self) -> Formula {
   divisor = @a.gcd(@b).gcd(@c)

@@ -1,9 +1,9 @@
 // Finds the lower convex hull of the compounds, which is the surface of lowest energy.
 part proofs/hull
 
-import parallel
 import ./compounds { Compound }
-import ./geometry { Coefficient, Formula, Triangle, edges_of, line_through, pure_elements, turn }
+import ./geometry { Coefficient, Formula, Triangle, line_through }
+import ./mesh { Mesh }
 
 // Without a compound of this element alone, some mixtures would have nothing to settle into.
 pub data MissingElement { position: Size }
@@ -11,72 +11,67 @@ pub data MissingElement { position: Size }
 // Returns triangles that cover every mixture once. Their corners are the hull's true corners, so a
 // compound that only ties with a mixture of others is left out.
 pub fn lowest_surface(compounds: [Compound]) -> List<Triangle> {
-  // Adding the compounds is only tested, but the check below decides what's returned.
-  claim if succeeds {
+  tested claim if succeeds {
     every triangle in result { has_nothing_below(triangle, compounds) }
   }
 
-  order = insertion_order(compounds)
+  var order = List<(Int, Size)>.filled_by(compounds.size, i => (place_of(compounds[i].formula), i))
+  order.sort_by_int(((place, _)) => place)
+  lowest = order.chunks_by(((place, _)) => place).map(forms => lowest_form(forms, compounds))
   pure: Triangle = [
-    first_pure(0, compounds, order),
-    first_pure(1, compounds, order),
-    first_pure(2, compounds, order),
+    find_pure(0, compounds, lowest),
+    find_pure(1, compounds, lowest),
+    find_pure(2, compounds, lowest),
   ]
-  var facets: List<Facet> = [facet_of(pure, compounds)]
-  for index in order { insert(edit facets, index, compounds) }
 
-  triangles = facets.map(facet => facet.triangle)
-  if parallel.find_where(triangles, each => not has_nothing_below(each, compounds)) is not none {
+  // Each round adds the compounds that lie between those of the rounds before it. So the surface is
+  // refined evenly, and a compound is near the last one that was added.
+  var surface = Mesh(compounds, pure)
+  for round in reverse 0..lowest.size.bit_width() {
+    for at in (1 << round) - 1..lowest.size by 2 << round { surface.add(lowest[at]) }
+  }
+
+  if not (surface.is_convex(pure[0]) and order.all(((_, index)) => surface.is_under(index))) {
     panic("a compound is below the surface that was found")
   }
 
-  triangles
+  // A flat face is cut into a fan around its last corner in this order. The order is made from the
+  // compounds, and not from their positions in the list.
+  surface.triangles(
+    index => (not pure.has(index), compounds[index].energy, compounds[index].name[..])
+  )
 }
 
-// The order settles every tie, so it's made from the compounds and not from their place in the
-// list. Of those that have the same proportions, the one with the lowest energy comes first.
-fn insertion_order(compounds: [Compound]) -> List<Size> {
-  var order = List<Size>.filled_by(compounds.size, index => index)
-  order.sort_by(index => (compounds[index].energy, compounds[index].name[..]))
-  order
-}
-
-fn first_pure(position: Size, compounds: [Compound], order: [Size]) -> Size {
-  order.first_where(index => compounds[index].formula.reduced() == pure_elements[position])
+fn find_pure(position: Size, compounds: [Compound], lowest: [Size]) -> Size {
+  lowest.first_where(index => compounds[index].formula.is_pure(position))
     else fail MissingElement { position }
 }
 
-data Facet { triangle: Triangle, plane: Plane }
-
-fn facet_of(triangle: Triangle, compounds: [Compound]) -> Facet {
-  Facet { triangle, plane: plane_of(triangle, compounds) }
+// Of compounds that have the same proportions, returns the lowest, and then the first by name.
+fn lowest_form(forms: [(Int, Size)], compounds: [Compound]) -> Size {
+  form = forms.min_by(((_, index)) => (compounds[index].energy, compounds[index].name[..]))
+    else panic("a group isn't empty")
+  form.1
 }
 
-// If the compound is below the surface, replaces the facets that it can see with a fan around it.
-fn insert(edit facets: List<Facet>, index: Size, compounds: [Compound]) {
-  compound = compounds[index]
-  if not facets.any(facet => facet.plane.height_of(compound) < 0) { return }
-
-  // A facet that's level with the compound goes too, or one of its corners could be left in the
-  // middle of a flat face.
-  var edges = Set<(Size, Size)>(), at = 0
-  while at < facets.size {
-    if facets[at].plane.height_of(compound) <= 0 {
-      edges.extend(edges_of(facets.swap_remove(at).triangle))
-    } else {
-      at += 1
-    }
-  }
-
-  for (from, to) in edges {
-    is_on_rim = not edges.has((to, from))
-
-    // A compound of two elements is in line with the rim where that follows its side of the map.
-    if is_on_rim and turn(compounds[from].formula, compounds[to].formula, compound.formula) != 0 {
-      facets.push(facet_of([from, to, index], compounds))
-    }
-  }
+// Returns the formula's place on a Z-order curve through the map. Two different shares of up to
+// 10,000 atoms are at least 10^-8 apart, so only the same proportions have the same place.
+fn place_of(formula: Formula) -> Int {
+  x = spread_bits((formula.b << 28) / formula.atoms())
+  y = spread_bits((formula.c << 28) / formula.atoms())
+  x | (y << 1)
 }
+
+// Moves each bit k of a 29-bit number to bit 2k.
+fn spread_bits(number: Int) -> Int {
+  var bits = (number | (number << 16)) & 0x0000_ffff_0000_ffff
+  bits = (bits | (bits << 8)) & 0x00ff_00ff_00ff_00ff
+  bits = (bits | (bits << 4)) & 0x0f0f_0f0f_0f0f_0f0f
+  bits = (bits | (bits << 2)) & 0x3333_3333_3333_3333
+  (bits | (bits << 1)) & 0x5555_5555_5555_5555
+}
+
+// The rest of this file says what a right surface is. The program doesn't run it.
 
 // On this plane, the total energy of a formula is (a × its a + b × its b + c × its c) / scale.
 data Plane { a: Slope, b: Slope, c: Slope, scale: Scale }
@@ -147,7 +142,7 @@ spec fn energy_of(mixture: [Portion]) -> Int {
   })
 }
 
-// This says what the check is for, without planes: if a triangle passes it, then no mixture of the
+// This says the same without planes: if a triangle has nothing below it, then no mixture of the
 // listed compounds holds the same atoms as a mixture of its corners with less energy.
 pub proof fn nothing_beats_the_corners(
   compounds: [Compound],

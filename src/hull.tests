@@ -1,4 +1,5 @@
 import ./compounds as compound_list
+import ./geometry { edges_of, pure_elements, turn }
 import ./samples { Sample, bowl, with_pure_elements }
 
 // Lists the triangles by their corners' names, in an order that doesn't depend on their positions.
@@ -76,4 +77,85 @@ test "the check refuses a triangle that's too high, clockwise or flat" {
   compounds = compound_list.parse("A 1 0 0 0\nB 0 1 0 0\nC 0 0 1 0\nX 1 1 0 -1")
   expect has_nothing_below([0, 3, 2], compounds)
   expect not has_nothing_below(each([0, 1, 2], [3, 0, 2], [0, 3, 1]), compounds)
+}
+
+// The plain version, which tries each compound against every facet.
+fn plain_surface(compounds: [Compound]) -> List<Triangle> {
+  order = insertion_order(compounds)
+  pure: Triangle = [
+    first_pure(0, compounds, order),
+    first_pure(1, compounds, order),
+    first_pure(2, compounds, order),
+  ]
+  var facets: List<Facet> = [facet_of(pure, compounds)]
+  for index in order { insert(edit facets, index, compounds) }
+
+  facets.map(facet => facet.triangle)
+}
+
+// The order settles every tie, so it's made from the compounds and not from their place in the
+// list. Of those that have the same proportions, the one with the lowest energy comes first.
+fn insertion_order(compounds: [Compound]) -> List<Size> {
+  var order = List<Size>.filled_by(compounds.size, index => index)
+  order.sort_by(index => (compounds[index].energy, compounds[index].name[..]))
+  order
+}
+
+fn first_pure(position: Size, compounds: [Compound], order: [Size]) -> Size {
+  order.first_where(index => compounds[index].formula.reduced() == pure_elements[position])
+    else fail MissingElement { position }
+}
+
+data Facet { triangle: Triangle, plane: Plane }
+
+fn facet_of(triangle: Triangle, compounds: [Compound]) -> Facet {
+  Facet { triangle, plane: plane_of(triangle, compounds) }
+}
+
+// If the compound is below the surface, replaces the facets that it can see with a fan around it.
+fn insert(edit facets: List<Facet>, index: Size, compounds: [Compound]) {
+  compound = compounds[index]
+  if not facets.any(facet => facet.plane.height_of(compound) < 0) { return }
+
+  // A facet that's level with the compound goes too, or one of its corners could be left in the
+  // middle of a flat face.
+  var edges = Set<(Size, Size)>(), at = 0
+  while at < facets.size {
+    if facets[at].plane.height_of(compound) <= 0 {
+      edges.extend(edges_of(facets.swap_remove(at).triangle))
+    } else {
+      at += 1
+    }
+  }
+
+  for (from, to) in edges {
+    is_on_rim = not edges.has((to, from))
+
+    // A compound of two elements is in line with the rim where that follows its side of the map.
+    if is_on_rim and turn(compounds[from].formula, compounds[to].formula, compound.formula) != 0 {
+      facets.push(facet_of([from, to, index], compounds))
+    }
+  }
+}
+
+fn expect_plain_triangles(compounds: [Compound]) {
+  expect in_order(lowest_surface(compounds)) == in_order(plain_surface(compounds))
+}
+
+fn in_order(triangles: [Triangle]) -> List<List<Size>> {
+  triangles.map(triangle => triangle.sorted()).sorted()
+}
+
+test "ties are settled as the plain version settles them" (samples: List<Sample>) {
+  expect_plain_triangles(with_pure_elements(samples))
+}
+
+test "so they are in a bumpy bowl, which has many flat faces" (bumps: u8, seed: Int) {
+  expect_plain_triangles(bowl(12, Int(bumps) % 12, seed))
+}
+
+test "the closest proportions have different places, and equal ones have the same" {
+  expect place_of(Formula { a: 9999, b: 1, c: 0 }) != place_of(Formula { a: 9998, b: 1, c: 0 })
+  expect place_of(Formula { a: 0, b: 1, c: 9999 }) != place_of(Formula { a: 0, b: 1, c: 9998 })
+  expect place_of(Formula { a: 3, b: 6, c: 12 }) == place_of(Formula { a: 1000, b: 2000, c: 4000 })
 }
