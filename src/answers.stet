@@ -75,7 +75,7 @@ fn parse_recipe(line: [u8]) -> Recipe {
 }
 
 fn answer_recipe(map: PhaseMap, recipe: Recipe, edit out: List<u8>) {
-  triangle = map.triangles[map.graph.search(line => recipe.side_of(line).sign() > 0)]
+  triangle = map.triangles[map.graph.search(recipe.spot(), line => recipe.side_of(line).sign() > 0)]
   split = shares.split(map.formulas_of(triangle), recipe) else fail Refusal.wrong_triangle
   start = out.size
   for corner, part in split.parts {

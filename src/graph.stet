@@ -1,4 +1,7 @@
 // A search graph of line-side tests, which leads from a mixture to a triangle that holds it.
+//
+// The graph has an entrance for each cell of a grid over the map, so a search starts close to its
+// answer. The cells' columns go by the share of the second element, and their rows by the third's.
 import ./geometry { Line }
 
 // A link that isn't negative is the position of a node. The others stand for triangles.
@@ -12,19 +15,46 @@ pub fn triangle_at(link: Link) -> Size {
   -1 - Int(link)
 }
 
-// A mixture that's exactly on the line may take either link. It's then on the edge of whichever
-// triangle it reaches, and the triangles on both sides of an edge give the same answer.
+// A mixture that's exactly on the line takes the right link.
 pub data Node { line: Line, left: Link, right: Link }
 
-// A node links only to earlier ones, so every search ends.
-pub data Graph { nodes: List<Node>, root: Link }
+// How many cells are along each side of the map.
+pub const max_side = 4096
+pub type Side = Int where 1 <= it <= max_side
 
-pub inline fn Graph.search(self, is_left_of: fn(Line) -> Bool) -> Size {
-  var link = @root
+// A node links only to earlier ones, so every search ends.
+pub data Graph { nodes: List<Node>, side: Side, entrances: List<Link> }
+
+// The map is a triangle, so each row has one cell less than the row before it.
+pub inline fn cells_before(row: Int, side: Side) -> Int { (row * (2 * side + 1 - row)) >> 1 }
+
+pub fn cell_count(side: Side) -> Size { cells_before(side, side) }
+
+// Roughly where a mixture is: its shares of the second and third elements, as parts of
+// `spot_parts`. They may be a few parts off, as each entrance also serves a margin around its cell.
+pub data Spot { b: SpotShare, c: SpotShare }
+pub const spot_parts = (1 << 30) - 1
+pub type SpotShare = Int where 0 <= it <= spot_parts
+
+pub inline fn cell_of(spot: Spot, side: Side) -> Int {
+  cells_before((spot.c * side) >> 30, side) + ((spot.b * side) >> 30)
+}
+
+pub inline fn Graph.search(self, spot: Spot, is_left_of: fn(Line) -> Bool) -> Size {
+  var link = @entrances[cell_of(spot, @side)]
   while link >= 0 {
     node = @nodes[link]
     link = if is_left_of(node.line) { node.left } else { node.right }
   }
 
   triangle_at(link)
+}
+
+// Collects nodes, and stores equal ones once.
+pub data NodeSet { nodes: List<Node> = [], link_by_node: Map<Node, Link> = Map() }
+
+pub fn NodeSet.link_to(edit self, node: Node) -> Link {
+  link = @link_by_node.get_or_insert(node, Link(@nodes.size))
+  if link == @nodes.size { @nodes.push(node) }
+  link
 }

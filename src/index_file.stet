@@ -1,23 +1,25 @@
 // Packs a phase map into bytes, and unpacks it. Every number is little-endian.
 //
-//   signature   "PHASEMAP", and a u32 for the version, which is 1
+//   signature   "PHASEMAP", and a u32 for the version, which is 2
 //   products    a u32 count. Each has three u16 counts of atoms, a u32 length and a UTF-8 name
 //   triangles   a u32 count. Each has three u32 positions of products, in rising order
 //   nodes       a u32 count. Each has a line's three i32 coefficients, and its left and right links
-//   root        a link
+//   entrances   a u32 count of the cells along a side of the grid, and a link for each cell, by rows
 //   checksum    the CRC-32 of all that's before it
 //
 // A link is an i32: the position of an earlier node, or -1 minus the position of a triangle.
+//
+// Version 1 is still read. Its grid is a single cell, and it leaves out the count that says so.
 
 import crc
 import cursor { Cursor }
 import ./compounds
 import ./geometry { Coefficient, Count, Line, formula_of }
-import ./graph { Graph, Link, Node, triangle_at }
+import ./graph { Graph, Link, Node, Side, cell_count, triangle_at }
 import ./phase_map { PhaseMap, Product }
 
 const signature = "PHASEMAP"
-const version = 1
+const version = 2
 
 pub table BadIndex | message: Str {
   not_an_index     | "this isn't a phase map index"
@@ -48,7 +50,9 @@ pub fn encode(map: PhaseMap) -> List<u8> {
     for link in [node.left, node.right] { out.put_le32(u32.wrap(link)) }
   }
 
-  out.put_le32(u32.wrap(map.graph.root))
+  out.put_le32(u32(map.graph.side))
+  for link in map.graph.entrances { out.put_le32(u32.wrap(link)) }
+
   out.put_le32(crc.crc32(0, out))
   out
 }
@@ -60,14 +64,15 @@ pub fn decode(file: [u8]) -> PhaseMap fails BadIndex {
   start = signature.size + 4
   end = file.size - 4
   if end < start { fail :damaged }
-  if file.load_le32(signature.size) != version { fail :other_version }
+  file_version = file.load_le32(signature.size)
+  if not (1 <= file_version <= version) { fail :other_version }
   if file.load_le32(end) != crc.crc32(0, file[..end]) { fail :damaged }
-  read_map(file[start..end]) catch _ { fail :damaged }
+  read_map(file[start..end], file_version) catch _ { fail :damaged }
 }
 
 // The checksum catches accidents. This also makes sure that every search ends, and that it stays
 // inside the lists. A list grows only as its items are read, so a false count takes no memory.
-fn read_map(body: [u8]) -> PhaseMap {
+fn read_map(body: [u8], file_version: u32) -> PhaseMap {
   var input = cursor.new(body)
   var products = List<Product>(), triangles = List<[u32; 3]>(), nodes = List<Node>()
   for _ in 0..input.le32() { products.push(read_product(edit input)) }
@@ -85,9 +90,14 @@ fn read_map(body: [u8]) -> PhaseMap {
     nodes.push(Node { line, left, right })
   }
 
-  root = read_link(edit input, nodes.size, triangles.size)
+  side = Side.of(if file_version == 1 { 1 } else { input.le32() }) else fail BadIndex.damaged
+  var entrances = List<Link>()
+  for _ in 0..cell_count(side) {
+    entrances.push(read_link(edit input, nodes.size, triangles.size))
+  }
+
   if not input.is_at_end() { fail BadIndex.damaged }
-  PhaseMap { products, triangles, graph: Graph { nodes, root } }
+  PhaseMap { products, triangles, graph: Graph { nodes, side, entrances } }
 }
 
 fn read_product(edit input: Cursor) -> Product {

@@ -1,30 +1,37 @@
 import codec
+import ./graph
 import ./samples { Sample, bowl, with_pure_elements }
 
 fn small_map() -> PhaseMap {
   phase_map.compile(compounds.parse("A 1 0 0 0\nB 0 1 0 0\nC 0 0 1 0\nX 1 2 0 -1"))
 }
 
-test "the format, worked by hand" {
-  map = PhaseMap {
+fn hand_made_map() -> PhaseMap {
+  PhaseMap {
     ..small_map(),
     triangles: [[0, 2, 3], [1, 2, 3]],
     graph: Graph {
       nodes: [Node { line: Line { a: 2, b: -1, c: 0 }, left: -1, right: -2 }],
-      root: 0,
+      side: 1,
+      entrances: [0],
     },
   }
+}
 
-  fields = """
-    50484153454d4150 01000000
+test "the format, worked by hand" {
+  map = hand_made_map()
+  lists = """
     04000000 010000000000 01000000 41  000001000000 01000000 42
              000000000100 01000000 43  010002000000 01000000 58
     02000000 00000000 02000000 03000000  01000000 02000000 03000000
     01000000 02000000 ffffffff 00000000 ffffffff feffffff
-    00000000
     """
-  body = codec.from_hex(fields.words().list().join("")) else panic("that's hex")
-  expect encode(map) == with_checksum(body)
+  expect encode(map) == file_from_hex("50484153454d4150 02000000 {lists} 01000000 00000000")
+  expect decode(file_from_hex("50484153454d4150 01000000 {lists} 00000000")) == map
+}
+
+fn file_from_hex(fields: Str) -> List<u8> {
+  with_checksum(codec.from_hex(fields.words().list().join("")) else panic("that's hex"))
 }
 
 fn with_checksum(body: [u8]) -> List<u8> { concat([body, crc.crc32(0, body).le_bytes()]) }
@@ -58,7 +65,7 @@ test "a right checksum doesn't excuse a loop or a position that's out of range" 
   match each(0..5) {
     0 => map.graph.nodes[0].left = 0
     1 => map.graph.nodes[0].right = -3
-    2 => map.graph.root = Link(map.graph.nodes.size)
+    2 => map.graph.entrances[5] = Link(map.graph.nodes.size)
     3 => map.triangles[0][2] = 4
     else => map.triangles[0][0] = map.triangles[0][1]
   }
@@ -72,7 +79,8 @@ test "a forged file is refused, or every search of it reaches a triangle" (at: u
   body[Int(at) % body.size] = byte
   map = decode(with_checksum(body)) catch _ { return }
   for point in geometry.pure_elements {
-    triangle = map.triangles[map.graph.search(line => line.side(point) > 0)]
+    spot = graph.Spot { b: point.b * graph.spot_parts, c: point.c * graph.spot_parts }
+    triangle = map.triangles[map.graph.search(spot, line => line.side(point) > 0)]
     expect triangle.all(corner => corner < map.products.size)
   }
 }

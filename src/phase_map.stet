@@ -3,8 +3,8 @@
 import ./compounds { Compound }
 import ./geometry { Formula }
 import ./graph { Graph }
+import ./grid
 import ./hull
-import ./trapezoids
 
 pub data Product { name: Text, formula: Formula }
 
@@ -31,7 +31,7 @@ pub fn compile(compounds: [Compound]) -> PhaseMap {
       numbers.sort()
       numbers
     }),
-    graph: trapezoids.build_graph(compounds.map(compound => compound.formula), surface),
+    graph: grid.build_graph(compounds.map(compound => compound.formula), surface),
   }
 }
 

@@ -1,6 +1,6 @@
 // Does what shares.stet does, in machine integers, for a recipe whose amounts have up to 18 digits.
 import ./divisors
-import ./graph { Graph }
+import ./graph { Graph, Spot, spot_parts }
 import ./geometry { Formula, Line, line_through, turn }
 import ./shares
 
@@ -13,10 +13,19 @@ pub fn Recipe.side_of(self, line: Line) -> i128 {
   i128(@a) * line.a + i128(@b) * line.b + i128(@c) * line.c
 }
 
+fn Recipe.spot(self) -> Spot {
+  scale = F64(spot_parts) / F64(@a + @b + @c)
+  Spot {
+    b: (F64(@b) * scale).to_int_clamped(0, spot_parts),
+    c: (F64(@c) * scale).to_int_clamped(0, spot_parts),
+  }
+}
+
 // Returns the triangle that the graph proposes. Most amounts are short enough for 64-bit tests.
 pub inline fn Recipe.triangle_in(self, graph: Graph) -> Size {
-  if max(@a, max(@b, @c)) >= 1 << 34 { return graph.search(line => @side_of(line) > 0) }
-  graph.search(line => @a * line.a + @b * line.b + @c * line.c > 0)
+  spot = @spot()
+  if max(@a, max(@b, @c)) >= 1 << 34 { return graph.search(spot, line => @side_of(line) > 0) }
+  graph.search(spot, line => @a * line.a + @b * line.b + @c * line.c > 0)
 }
 
 // Each corner's share of the atoms is its part, divided by the whole.

@@ -33,6 +33,13 @@ pub fn bowl(atoms: Int, bumps: Int, seed: Int) -> List<Compound> {
   named(list)
 }
 
-pub fn named(list: [(Formula, Int)]) -> List<Compound> {
+// Returns compounds whose map is this many slivers, which all meet at the second element.
+pub fn fan(slivers: Int) -> List<Compound> {
+  var list: List<(Formula, Int)> = [(pure_elements[1], 0)]
+  for a in 0..=slivers { list.push((Formula { a, b: 0, c: slivers - a }, a * a)) }
+  named(list)
+}
+
+fn named(list: [(Formula, Int)]) -> List<Compound> {
   List.filled_by(list.size, i => Compound { name: "c{i}", formula: list[i].0, energy: list[i].1 })
 }

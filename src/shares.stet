@@ -3,12 +3,23 @@ part proofs/shares
 
 import big { Integer }
 import ./geometry { Formula, Line, line_through, turn }
+import ./graph { Spot, SpotShare, spot_parts }
 
 // The amounts of the three elements, by atoms. Only their proportions matter.
 pub data Recipe { a: Integer, b: Integer, c: Integer }
 
 pub fn Recipe.side_of(self, line: Line) -> Integer {
   @a.mul_int(line.a).add(@b.mul_int(line.b)).add(@c.mul_int(line.c))
+}
+
+pub fn Recipe.spot(self) -> Spot {
+  total = @a.add(@b).add(@c)
+  Spot { b: spot_share(@b, total), c: spot_share(@c, total) }
+}
+
+fn spot_share(amount: Integer, total: Integer) -> SpotShare {
+  division = amount.mul_int(spot_parts).div_rem_floor(total) else panic("a recipe isn't empty")
+  division.quotient.to_int() else panic("an amount isn't more than the total")
 }
 
 // Each corner's share of the atoms is its part, divided by the whole.

@@ -1,5 +1,5 @@
-// Builds the search graph as a randomized trapezoidal map (Mulmuley; Seidel). For n triangles, it
-// can be expected to have O(n) nodes, and to take O(log n) tests for any mixture.
+// Builds part of the search graph as a randomized trapezoidal map (Mulmuley; Seidel). For n
+// triangles of any shape, it can be expected to have O(n) nodes, and to take O(log n) tests.
 //
 // Picture the map with the share of the second element growing to the right, and that of the third
 // growing upward. A triangle's *floors* are the edges that it rests on, so a mixture belongs to the
@@ -7,13 +7,18 @@
 // they meet another, and so cut the map into trapezoids. An upright edge is already part of a wall.
 import random
 import ./geometry { Formula, Line, Triangle, edges_of, line_through, turn }
-import ./graph { Graph, Link, Node, link_to_triangle }
+import ./graph { Link, Node, NodeSet, link_to_triangle }
 
-// The triangles have to cover the map, and meet edge to edge.
-pub fn build_graph(corners: [Formula], triangles: [Triangle]) -> Graph {
+// Returns the nodes and their root, which is none if no triangles are chosen. They find any mixture
+// that touches only chosen triangles, whichever way it goes when it's exactly on a line.
+pub fn build_nodes(
+  corners: [Formula],
+  triangles: [Triangle],
+  chosen: [Size],
+) -> (List<Node>, Link?) {
   var floors = List<Floor>()
-  for position, triangle in triangles {
-    for (from, to) in edges_of(triangle) {
+  for position in chosen {
+    for (from, to) in edges_of(triangles[position]) {
       if is_before(corners[from], corners[to]) {
         floors.push(Floor { from: corners[from], to: corners[to], triangle: position })
       }
@@ -29,8 +34,8 @@ pub fn build_graph(corners: [Formula], triangles: [Triangle]) -> Graph {
   for floor in 0..map.floors.size { map.insert(floor) }
 
   var packer = Packer {}
-  root = packer.pack(map, 0) else panic("the map has a triangle")
-  Graph { nodes: packer.nodes, root }
+  root = packer.pack(map, 0)
+  (packer.tests.nodes, root)
 }
 
 // Whether the first point is further left than the second.
@@ -116,13 +121,9 @@ fn TrapezoidMap.add(edit self, cell: Cell) -> Size {
 }
 
 // Turns cells into nodes. It leaves out the tests that decide nothing, and stores equal nodes once.
-data Packer {
-  nodes: List<Node> = [],
-  link_by_node: Map<Node, Link> = Map(),
-  link_by_cell: Map<Size, Link?> = Map(),
-}
+data Packer { tests: NodeSet = NodeSet {}, link_by_cell: Map<Size, Link?> = Map() }
 
-// Returns none for the space below the map, which no mixture is in.
+// Returns none for a space with no floor below it, which no search is for.
 fn Packer.pack(edit self, map: TrapezoidMap, position: Size) -> Link? {
   if @link_by_cell.get(position) is some(link) { return link }
   link = match map.cells[position] {
@@ -141,8 +142,5 @@ fn Packer.pack(edit self, map: TrapezoidMap, position: Size) -> Link? {
 fn Packer.test(edit self, line: Line, if_left: Link?, if_right: Link?) -> Link? {
   (some(left), some(right)) = (if_left, if_right) else return if_left else if_right
   if left == right { return left }
-  node = Node { line, left, right }
-  link = @link_by_node.get_or_insert(node, Link(@nodes.size))
-  if link == @nodes.size { @nodes.push(node) }
-  link
+  @tests.link_to(Node { line, left, right })
 }

@@ -1,6 +1,13 @@
 import ./compounds { Compound }
+import ./graph { Graph, Spot }
 import ./hull
-import ./samples { Sample, bowl, named, with_pure_elements }
+import ./samples { Sample, bowl, fan, with_pure_elements }
+
+// Returns a graph of all the triangles, whose one entrance is the root.
+fn build_graph(corners: [Formula], triangles: [Triangle]) -> Graph {
+  (nodes, root) = build_nodes(corners, triangles, List.filled_by(triangles.size, i => i))
+  Graph { nodes, side: 1, entrances: [root else panic("the map has a triangle")] }
+}
 
 // Searches from every mixture of this many atoms. A mixture that's on a line is sent both ways.
 fn expect_right_triangles(compounds: [Compound], atoms: Int) {
@@ -11,7 +18,9 @@ fn expect_right_triangles(compounds: [Compound], atoms: Int) {
     for b in 0..=atoms - a {
       point = Formula { a, b, c: atoms - a - b }
       for least_left in [0, 1] {
-        found = triangles[search_graph.search(line => line.side(point) >= least_left)]
+        found = triangles[
+          search_graph.search(Spot { b: 0, c: 0 }, line => line.side(point) >= least_left)
+        ]
         expect edges_of(found).all(((from, to)) => turn(corners[from], corners[to], point) >= 0)
       }
     }
@@ -31,7 +40,8 @@ fn graph_for(compounds: [Compound]) -> Graph {
 }
 
 test "a map of one triangle needs no tests" {
-  expect graph_for(with_pure_elements([])) == Graph { nodes: [], root: link_to_triangle(0) }
+  expect graph_for(with_pure_elements([]))
+    == Graph { nodes: [], side: 1, entrances: [link_to_triangle(0)] }
 }
 
 fn longest_search(search_graph: Graph) -> Int {
@@ -42,7 +52,7 @@ fn longest_search(search_graph: Graph) -> Int {
     depths.push(1 + max(left, right))
   }
 
-  depths[search_graph.root]
+  depths[search_graph.entrances[0]]
 }
 
 test "the graph of 1,600 triangles is small and shallow" {
@@ -58,8 +68,6 @@ test "the graph of an irregular map shares its branches" {
 }
 
 test "so is the graph of a fan of 500 slivers" {
-  var list: List<(Formula, Int)> = [(geometry.pure_elements[1], 0)]
-  for a in 0..=500 { list.push((Formula { a, b: 0, c: 500 - a }, a * a)) }
-  search_graph = graph_for(named(list))
+  search_graph = graph_for(fan(500))
   expect search_graph.nodes.size < 5 * 500 and longest_search(search_graph) < 40
 }

@@ -1,0 +1,190 @@
+// Builds the search graph, one cell of its grid at a time. Few triangles reach into most cells, so
+// a test or two of their edges tells them apart. The crowded cells share one trapezoidal map.
+import parallel
+import ./geometry { Formula, Line, Triangle, edges_of, line_through }
+import ./graph { Graph, Link, Node, NodeSet, Side, cells_before, link_to_triangle }
+import ./trapezoids
+
+const most_triangles_in_a_cell = 16
+const rows_in_a_band = 8
+
+// A cell is this many units wide, and its margin is one unit.
+const cell_width = 1024
+
+// The triangles have to cover the map, and meet edge to edge.
+pub fn build_graph(corners: [Formula], triangles: [Triangle]) -> Graph {
+  build_on_grid(corners, triangles, choose_side(corners, triangles))
+}
+
+// A finer grid saves tests until it outgrows the cache. Long, thin triangles call for a coarser
+// one, or the cells that they cross would be out of all proportion to their number.
+fn choose_side(corners: [Formula], triangles: [Triangle]) -> Side {
+  cells = 3 * triangles.size + min(128 * (triangles.size - 1), 1 << 15)
+  extents = triangles.sum(triangle => {
+    box = box_of(triangle, corners, 1)
+    box.right - box.left + box.top - box.bottom + 1
+  })
+
+  min((2 * cells).isqrt(), 8 * cells * cell_width / extents).clamp(1, graph.max_side)
+}
+
+fn build_on_grid(corners: [Formula], triangles: [Triangle], side: Side) -> Graph {
+  boxes = triangles.map(triangle => box_of(triangle, corners, side))
+  grid = Grid { corners, triangles, boxes, side }
+  bands = parallel.filled_by(side.ceil_div(rows_in_a_band), band => {
+    grid.build_band(band * rows_in_a_band, min((band + 1) * rows_in_a_band, side))
+  })
+
+  crowd = Set.of(bands.flat_map(band => band.crowd)).keys()
+  (crowd_nodes, crowd_root) = trapezoids.build_nodes(corners, triangles, crowd)
+  var nodes = crowd_nodes, entrances = List<Link>()
+  nodes.reserve_exact(bands.sum(band => band.nodes.size))
+  entrances.reserve_exact(graph.cell_count(side))
+  for band in take bands {
+    first = Link(nodes.size)
+    for node in band.nodes {
+      nodes.push(Node { ..node, left: moved(node.left, first), right: moved(node.right, first) })
+    }
+
+    for entrance in band.entrances {
+      link = if entrance is some(own) { moved(own, first) } else { crowd_root }
+      entrances.push(link else panic("a crowded cell has triangles"))
+    }
+  }
+
+  Graph { nodes, side, entrances }
+}
+
+fn moved(link: Link, first_node: Link) -> Link {
+  if link < 0 { link } else { link + first_node }
+}
+
+// The bounds of a triangle in the grid's units, rounded down.
+data Bounds { left: i32, right: i32, bottom: i32, top: i32 }
+
+fn box_of(triangle: Triangle, corners: [Formula], side: Side) -> Bounds {
+  var box = Bounds { left: i32.max_value(), right: 0, bottom: i32.max_value(), top: 0 }
+  for corner in triangle {
+    formula = corners[corner]
+    x = i32(formula.b * side * cell_width / formula.atoms())
+    y = i32(formula.c * side * cell_width / formula.atoms())
+    box = Bounds {
+      left: min(box.left, x),
+      right: max(box.right, x),
+      bottom: min(box.bottom, y),
+      top: max(box.top, y),
+    }
+  }
+
+  box
+}
+
+data Grid { corners: [Formula], triangles: [Triangle], boxes: [Bounds], side: Side }
+
+// Some rows of the graph. A crowded cell has no entrance yet, and its triangles are in `crowd`.
+data Band { nodes: List<Node>, entrances: List<Link?>, crowd: List<Size> }
+
+fn Grid.build_band(self, first_row: Int, end_row: Int) -> Band {
+  first_cell = cells_before(first_row, @side)
+  var overlaps = List<(u32, u32)>()  // a cell of the band, and a triangle that reaches into it
+  for triangle, box in @boxes {
+    (bottom, end) =
+      (max(first_row, first_cell_near(box.bottom)), min(end_row, end_cell_near(box.top)))
+    for row in bottom..end {
+      (left, right) = @columns_of(triangle, row)
+      start = cells_before(row, @side) - first_cell
+      for column in left..right { overlaps.push((u32(start + column), u32(triangle))) }
+    }
+  }
+
+  overlaps.sort_by_int(((cell, _)) => cell)
+  var tests = NodeSet {}, entrances = List<Link?>(), crowd = List<Size>()
+  var members = List<Size>(), cuts = List<Cut>()
+  for cell in overlaps.chunks_by(((cell, _)) => cell) {
+    if cell.size > most_triangles_in_a_cell {
+      for (_, triangle) in cell { crowd.push(triangle) }
+      entrances.push(none)
+      members.clear()
+    } else if cell.size == members.size and cell.size.all_below(k => cell[k].1 == members[k]) {
+      entrances.push(entrances[entrances.size - 1])
+    } else {
+      members.clear()
+      for (_, triangle) in cell { members.push(triangle) }
+      @find_cuts(members, edit cuts)
+      entrances.push(tell_apart((u32(1) << members.size) - 1, members, cuts, edit tests))
+    }
+  }
+
+  Band { nodes: take tests.nodes, entrances, crowd }
+}
+
+// These give the range of cells that a coordinate is in, counting their margins.
+fn first_cell_near(units: i32) -> Int { max(Int(units) - 1, 0) / cell_width }
+fn end_cell_near(units: i32) -> Int { (Int(units) + 1) / cell_width + 1 }
+
+// Returns the range of a row's cells that a triangle reaches into, counting their margins.
+fn Grid.columns_of(self, triangle: Size, row: Int) -> (Int, Int) {
+  box = @boxes[triangle]
+  var left = first_cell_near(box.left), right = min(end_cell_near(box.right), @side - row)
+  for (from, to) in edges_of(@triangles[triangle]) {
+    line = line_through(@corners[from], @corners[to])
+    (per_x, per_y) = (Int(line.b) - line.a, Int(line.c) - line.a)
+
+    // This is the line's test of the first cell's corner that's furthest to the line's left.
+    x = if per_x > 0 { cell_width + 1 } else { -1 }
+    y = row * cell_width + if per_y > 0 { cell_width + 1 } else { -1 }
+    best = @side * cell_width * line.a + per_x * x + per_y * y
+    if per_x > 0 {
+      left = max(left, (-best).floor_div(per_x * cell_width) + 1)
+    } else if per_x < 0 {
+      right = min(right, best.ceil_div(-per_x * cell_width))
+    }
+  }
+
+  (left, right)
+}
+
+// A line, with a bit for each of a cell's triangles that reaches to its left, and to its right.
+data Cut { line: Line, left: u32, right: u32 }
+
+// Sets `cuts` to the triangles' edges that have some of the triangles on each side.
+fn Grid.find_cuts(self, members: [Size], edit cuts: List<Cut>) {
+  cuts.clear()
+  if members.size == 1 { return }
+  for triangle in members {
+    for (from, to) in edges_of(@triangles[triangle]) {
+      line = with_center_on_right(line_through(@corners[from], @corners[to]))
+      if cuts.any(cut => cut.line == line) { continue }
+      var cut = Cut { line, left: 0, right: 0 }
+      for k, member in members {
+        [p, q, r] = @triangles[member]
+        sides = [line.side(@corners[p]), line.side(@corners[q]), line.side(@corners[r])]
+        cut.left |= u32(max(sides[0], max(sides[1], sides[2])) > 0) << k
+        cut.right |= u32(min(sides[0], min(sides[1], sides[2])) < 0) << k
+      }
+
+      cuts.push(cut)
+    }
+  }
+}
+
+// A mixture that's on a line goes to the right. With every line directed this way, it goes as if it
+// were nudged toward one point by the center of the map, and so into a triangle that touches it.
+fn with_center_on_right(line: Line) -> Line {
+  if (Int(line.a) + line.b + line.c, line.a, line.b) < (0, 0, 0) { return line }
+  Line { a: -line.a, b: -line.b, c: -line.c }
+}
+
+// Returns the tests that choose among the members whose bits are in `wanted`. Any two triangles are
+// on opposite sides of an edge of one of them, so there's always a cut that leaves fewer each way.
+fn tell_apart(wanted: u32, members: [Size], cuts: [Cut], edit tests: NodeSet) -> Link {
+  if wanted.is_power_of_two() { return link_to_triangle(members[wanted.trailing_zeros()]) }
+  cut = cuts.min_by(each => {
+    (left, right) = ((each.left & wanted).count_ones(), (each.right & wanted).count_ones())
+    max(left, right) * 64 + left + right
+  }) else panic("a triangle has edges")
+
+  left = tell_apart(cut.left & wanted, members, cuts, edit tests)
+  right = tell_apart(cut.right & wanted, members, cuts, edit tests)
+  tests.link_to(Node { line: cut.line, left, right })
+}
