@@ -1,6 +1,5 @@
 // Turns a line of recipe, such as `2 15 1`, into a line of answer, such as
 // `Fe 1/18 Nd2Fe14B 17/18`.
-import parallel
 import ./decimals
 import ./lines { is_blank_or_comment }
 import ./phase_map { PhaseMap }
@@ -19,20 +18,7 @@ pub table Refusal   | message: Str {
 // The answers to some lines. If a line was refused, they stop just before it.
 pub data Batch { output: List<u8> = [], lines_answered: Int = 0, refusal: Refusal? = none }
 
-// Answers the lines on all cores, in batches of about this many bytes, and returns those in order.
-pub fn answer_lines(map: PhaseMap, text: [u8], batch_size: Size = 4096) -> List<Batch> {
-  var pieces = List<[u8]>(), rest = text
-  while not rest.is_empty() {
-    least = min(batch_size, rest.size)
-    end = if rest[least..].find('\n') is some(more) { least + more + 1 } else { rest.size }
-    pieces.push(rest[..end])
-    rest = rest[end..]
-  }
-
-  parallel.map(pieces, piece => answer_batch(map, piece))
-}
-
-fn answer_batch(map: PhaseMap, text: [u8]) -> Batch {
+pub fn answer_lines(map: PhaseMap, text: [u8]) -> Batch {
   var batch = Batch {}
   batch.output.reserve(3 * text.size)
   for line in text.lines() {

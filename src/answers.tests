@@ -54,13 +54,10 @@ test "a graph that leads to the wrong triangle gives no answer" {
   expect answer(map, "2 16 2") fails :wrong_triangle
 }
 
-test "the size of the batches changes no answer" {
-  map = magnets()
-  text = "2 15 1\r\n\n# note\n0 3 1\n\n\n1e0 0 0{each("", "\n")}"
-  batches = answer_lines(map, text, each(0..40))
-  expect batches.flat_map(batch => batch.output).utf8()
-    == "Fe 1/18 Nd2Fe14B 17/18\n\n\nFe 1/2 FeB 1/2\n\n\nNd 1\n"
-  expect batches.sum(batch => batch.lines_answered) == 7
+test "every line gets one line of answer" {
+  batch = answer_lines(magnets(), "2 15 1\r\n\n# note\n0 3 1\n\n\n1e0 0 0{each("", "\n")}")
+  expect batch.output.utf8() == "Fe 1/18 Nd2Fe14B 17/18\n\n\nFe 1/2 FeB 1/2\n\n\nNd 1\n"
+  expect batch.lines_answered == 7
 }
 
 fn general_answer(map: PhaseMap, line: Str) -> Text {

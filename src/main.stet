@@ -1,13 +1,14 @@
 // phasemap compile COMPOUNDS INDEX
 // phasemap find INDEX [RECIPES]
 import cli
+import cores
 import io
 import system
 import ./answers
+import ./blocks
 import ./compounds
 import ./hull
 import ./index_file
-import ./lines
 import ./phase_map { PhaseMap }
 
 // Says which compounds a mixture of three elements would settle into.
@@ -49,40 +50,67 @@ fn find(index: Path, recipes: Path?) {
     fail Failure.bad_file(bad.message)
   }
 
-  var input = io.reader_or_stdin(recipes), pending = List<u8>(), lines_done = 0
-
-  // A file is read in large blocks, to keep the cores busy. A pipe's lines are answered as they
-  // arrive, so that another program can send a recipe and wait for the reply.
-  block_size = if input.size() is none { 1 } else { 1 << 20 }
-  while input.fill(block_size) > 0 {
-    block = input.buffered()
-    end = (block.find_last('\n') else -1) + 1
-    if end > 0 {
-      pending.extend(block[..end])
-      print_answers(map, pending, edit lines_done)
-      pending.clear()
+  file = if recipes is some(path) { io.open(path) } else { io.open_stdin() }
+  match take file {
+    some(opened) => {
+      stat = opened.stat()
+      if stat.kind is :file and stat.size > block_size {
+        answer_file(map, opened, stat.size)
+      } else {
+        answer_stream(map, opened.into_reader())
+      }
     }
-
-    pending.extend(block[end..])
-    input.skip(block.size)
+    none => answer_stream(map, io.stdin())
   }
+}
 
-  print_answers(map, pending, edit lines_done)
+// A block and its answers should stay in a core's own cache.
+const block_size = 1 << 17
+
+// Each core reads its own blocks, and whichever is free prints the answers that are next.
+fn answer_file(map: PhaseMap, file: io.File, size: Size) {
+  _ = cores.fold_stream(
+    0,
+    (edit next: Int) => if next < size { replace(edit next, next + block_size) } else { none },
+    :in_order,
+    0,
+    (take start) => {
+      block = blocks.lines_starting_in(
+        start,
+        min(start + block_size, size),
+        size,
+        (at, edit to) => {
+          if file.read_at(at, edit to) < to.size { fail file.error(:busy) }
+        },
+      )
+
+      answers.answer_lines(map, block.lines())
+    },
+    (edit lines_done, take batch) => print_answers(batch, edit lines_done),
+  )
+}
+
+data Piped { input: io.Reader, stream: blocks.Stream }
+
+fn answer_stream(map: PhaseMap, take input: io.Reader) {
+  _ = cores.fold_stream(
+    Piped { input, stream: blocks.Stream() },
+    (edit piped) => piped.stream.next(() => piped.input.next()),
+    :in_order,
+    0,
+    (take block) => answers.answer_lines(map, block.lines()),
+    (edit lines_done, take batch) => print_answers(batch, edit lines_done),
+  )
 }
 
 // Prints the answers that come before the first bad line, if there is one, and then fails.
-fn print_answers(map: PhaseMap, text: [u8], edit lines_done: Int) {
-  recipes = if lines_done == 0 { lines.without_byte_order_mark(text) } else { text }
-  var output = List<u8>(), refusal: answers.Refusal? = none
-  for batch in answers.answer_lines(map, recipes) {
-    output.extend(batch.output)
-    lines_done += batch.lines_answered
-    refusal = batch.refusal
-    if refusal is not none { break }
+fn print_answers(batch: answers.Batch, edit lines_done: Int) {
+  io.write_stdout(batch.output) catch e {
+    fail Failure.write_failed("the output is incomplete: {e}")
   }
 
-  io.write_stdout(output) catch e { fail Failure.write_failed("the output is incomplete: {e}") }
-  if refusal is some(reason) {
+  lines_done += batch.lines_answered
+  if batch.refusal is some(reason) {
     message = "line {lines_done + 1}: {reason.message}"
     if reason is :wrong_triangle { fail Failure.bad_file(message) }
     fail Failure.bad_input(message)

@@ -46,6 +46,15 @@ test "a bad recipe ends the run, after the answers before it" with scenarios {
   })
 }
 
+test "a file of several blocks is answered in order, up to a bad recipe" with scenarios {
+  with_index(() => {
+    good = "0 3 1{" ".repeat(3000)}\n2 14 1\n".repeat(100)
+    write_file("long", "\u{feff}{good}1 -1 1\n{good}")
+    expect run_command("find index long")
+      == failure(1, "line 201: an amount is negative", "Fe 1/2 FeB 1/2\nNd2Fe14B 1\n".repeat(100))
+  })
+}
+
 test "a line may be longer than one read" with scenarios {
   with_index(() => {
     expect run_command("find index", input: "1 0 0\n0{" ".repeat(200_000)}1 0\n0 0 1").stdout
