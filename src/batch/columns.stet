@@ -36,3 +36,14 @@ pub inline fn Wide.with_limb(self, limb: F64) -> Wide {
   rounded_off = @high.mul_add(limb_base, -product)
   exact_sum(product, @low.mul_add(limb_base, rounded_off) + limb)
 }
+
+// From 2^52 up, the low bits of a float count in ones. Not every processor can convert a vector of
+// 64-bit numbers in another way.
+const ones_float = F64(1 << 52)
+const ones_bits: u64 = 0x4330_0000_0000_0000
+
+// The number has to be below 2^52.
+pub inline fn float_of(number: u64) -> F64 { F64.from_bits(number | ones_bits) - ones_float }
+
+// Rounds to the nearest, for a number from 0 to 2^32.
+pub inline fn word_of(number: F64) -> u64 { (number + ones_float).bits() & 0xffff_ffff }
