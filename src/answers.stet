@@ -1,5 +1,8 @@
 // Turns a line of recipe, such as `2 15 1`, into a line of answer, such as
 // `Fe 1/18 Nd2Fe14B 17/18`.
+import ./batch/batch
+import ./batch/writing { Label }
+import ./blocks { Block }
 import ./decimals
 import ./lines { is_blank_or_comment }
 import ./phase_map { PhaseMap }
@@ -16,21 +19,30 @@ pub table Refusal   | message: Str {
 }
 
 // The answers to some lines. If a line was refused, they stop just before it.
-pub data Batch { output: List<u8> = [], lines_answered: Int = 0, refusal: Refusal? = none }
+pub data Answers { output: List<u8> = [], lines_answered: Int = 0, refusal: Refusal? = none }
 
-pub fn answer_lines(map: PhaseMap, text: [u8]) -> Batch {
-  var batch = Batch {}
-  batch.output.reserve(3 * text.size)
-  for line in text.lines() {
-    answer_line(map, line, edit batch.output) catch refusal {
-      batch.refusal = refusal
-      break
-    }
+// A map that's ready to answer recipes.
+pub type Finder { map: PhaseMap, labels: List<Label> }
 
-    batch.lines_answered += 1
+pub fn Finder.new(take map: PhaseMap) -> Finder { Finder { labels: batch.labels_of(map), map } }
+
+pub fn Finder.answer(self, block: Block) -> Answers {
+  var answers = Answers {}
+  answers.output.reserve(4 * (block.end - block.start))
+  batch.answer_lines(
+    @map,
+    @labels,
+    block.bytes,
+    block.start,
+    block.end,
+    edit answers.output,
+    edit answers.lines_answered,
+    (line, edit out) => answer_line(@map, line, edit out),
+  ) catch refusal {
+    answers.refusal = refusal
   }
 
-  batch
+  answers
 }
 
 // Adds one line to `out`, or nothing if it fails. A line with no recipe gets a blank one, so that

@@ -1,5 +1,6 @@
 import random
 import ./compounds { Compound }
+import ./geometry { Formula }
 import ./samples { Sample, with_pure_elements }
 
 fn magnets() -> PhaseMap {
@@ -55,9 +56,78 @@ test "a graph that leads to the wrong triangle gives no answer" {
 }
 
 test "every line gets one line of answer" {
-  batch = answer_lines(magnets(), "2 15 1\r\n\n# note\n0 3 1\n\n\n1e0 0 0{each("", "\n")}")
-  expect batch.output.utf8() == "Fe 1/18 Nd2Fe14B 17/18\n\n\nFe 1/2 FeB 1/2\n\n\nNd 1\n"
-  expect batch.lines_answered == 7
+  answers =
+    Finder(magnets()).answer(Block.of("2 15 1\r\n\n# note\n0 3 1\n\n\n1e0 0 0{each("", "\n")}"))
+  expect answers.output.utf8() == "Fe 1/18 Nd2Fe14B 17/18\n\n\nFe 1/2 FeB 1/2\n\n\nNd 1\n"
+  expect answers.lines_answered == 7
+}
+
+// The plain version, which answers one line at a time in big numbers.
+fn plain_answers(map: PhaseMap, text: Str) -> Answers {
+  var answers = Answers {}
+  for line in text.lines() {
+    if not is_blank_or_comment(line) {
+      answers.output.extend(general_answer(map, line) catch refusal {
+        answers.refusal = refusal
+        break
+      })
+    }
+
+    answers.output.push('\n')
+    answers.lines_answered += 1
+  }
+
+  answers
+}
+
+// Each `#` becomes a random digit.
+const amount_forms = [
+  "#",
+  "###",
+  "0.#",
+  "0.######",
+  "##.############",
+  "0.################",
+  "0.00#################",
+  "#.################e-05",
+  "#.##################e-01",
+  "#.##################e-03",
+  "#.#00000000000000000e-01",
+  "########################",
+  "#e+0#",
+]
+
+fn random_amount(edit rng: random.Rng, form: Int) -> Text {
+  amount_forms[form].chars.map(c => if c == '#' { "{rng.below(10)}" } else { "{c}" }).join("")
+}
+
+test "batches give the plain version's answers, up to the first bad line" (seed: Int) {
+  var rng = random.new(seed), list = samples.bowl(rng.between(1, 7), rng.below(9), seed)
+  for position, edit compound in list {
+    compound.name = "{position}".pad_end(1 + rng.below(24), 'x')
+    Formula { a, b, c } = copy compound.formula
+    times = [1, 1, 1, 3, 40, 1400][rng.below(6)]
+    compound.formula = Formula { a: a * times, b: b * times, c: c * times }
+  }
+
+  (usual, longest) = (rng.below(amount_forms.size), rng.below(amount_forms.size))
+  text = List
+    .filled_by(rng.between(1, 150), _ => {
+      if rng.below(40) == 0 {
+        return ["", "# note", "1 1 1\r", "0 1 2", "1 2 +3", "1 2"][rng.below(6)]
+      }
+
+      List
+        .filled_by(3, _ => {
+          form = if rng.below(8) == 0 { rng.between(0, longest) } else { usual }
+          random_amount(edit rng, form)
+        })
+        .join(" ")
+    })
+    .join("\n")
+
+  map = phase_map.compile(list)
+  expect Finder(map).answer(Block.of(text)) == plain_answers(map, text)
 }
 
 fn general_answer(map: PhaseMap, line: Str) -> Text {

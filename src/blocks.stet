@@ -1,4 +1,5 @@
 // Cuts the recipes into blocks of whole lines, which the cores can answer separately.
+import ./batch/reading { margin }
 import ./lines { without_byte_order_mark }
 
 // A block's last line usually ends within this many bytes after it.
@@ -14,36 +15,41 @@ pub fn lines_starting_in<E>(
 ) -> Block fails E {
   require start < end <= file_size
 
-  // A line starts after each newline, so this is where to look for those.
-  (first, last) = (max(start - 1, 0), end - 1)
-  var bytes = List<u8>.filled(min(end + usual_overhang, file_size) - first, 0)
-  read_at(first, edit bytes)
-  from = if start == 0 {
-    0
-  } else {
-    1 + (bytes[..last - first].find('\n') else return Block { bytes: [] })
+  // A line starts after each newline. The file's byte at `first` is read to `bytes[margin]`.
+  first = max(start - 1, 0)
+  (last, file_end) = (margin + end - 1 - first, margin + file_size - first)
+  var filled = min(last + usual_overhang, file_end), bytes = List<u8>.filled(filled + margin + 1, 0)
+  read_at(first, edit bytes[margin..filled])
+  var from: Size = margin, searched = last
+  if start > 0 {
+    from += 1 + (bytes[margin..last].find('\n') else return Block.of([]))
   }
 
-  var searched = last - first
   loop {
-    if bytes[searched..].find('\n') is some(more) {
-      bytes.truncate(searched + more + 1)
-      break
+    if bytes[searched..filled].find('\n') is some(more) {
+      return Block.within(bytes, from, searched + more + 1, start == 0)
     }
 
-    searched = bytes.size
-    if first + searched == file_size { break }
-    bytes.grow_to(min(2 * searched, file_size - first), 0)
-    read_at(first + searched, edit bytes[searched..])
+    if filled == file_end { return Block.within(bytes, from, filled, start == 0) }
+    (searched, filled) = (filled, min(2 * filled, file_end))
+    bytes.grow_to(filled + margin + 1, 0)
+    read_at(first + searched - margin, edit bytes[searched..filled])
   }
-
-  Block { bytes, from, is_first: start == 0 }
 }
 
-pub type Block { bytes: List<u8>, from: Size = 0, is_first: Bool = false }
+// The lines are `bytes[start..end]`. Each ends with a newline, and there's a margin around them.
+pub type Block { pub readonly bytes: List<u8>, pub readonly start: Size, pub readonly end: Size }
 
-pub fn Block.lines(self) -> [u8] {
-  if @is_first { without_byte_order_mark(@bytes) } else { @bytes[@from..] }
+pub fn Block.of(lines: [u8]) -> Block {
+  Block.within(concat([[u8(0); margin], lines]), margin, margin + lines.size, false)
+}
+
+fn Block.within(take bytes: List<u8>, from: Size, to: Size, is_first: Bool) -> Block {
+  start = if is_first { to - without_byte_order_mark(bytes[from..to]).size } else { from }
+  end = if start < to and bytes[to - 1] != '\n' { to + 1 } else { to }
+  bytes.grow_to(end + margin, 0)
+  if end > to { bytes[to] = '\n' }
+  Block { bytes, start, end }
 }
 
 // Input that has to be read in order, such as a pipe.
@@ -54,7 +60,8 @@ pub fn Stream.new() -> Stream { Stream {} }
 // Returns as soon as there's a whole line, so that another program can send a recipe and wait for
 // the reply.
 pub fn Stream.next<E>(edit self, next_chunk: fn() -> List<u8>? fails E) -> Block? fails E {
-  var bytes = @unfinished_line.take()
+  var bytes = List<u8>.filled(margin, 0)
+  bytes.append(@unfinished_line.take())
   while next_chunk() is some(chunk) {
     if chunk.find_last('\n') is some(end) {
       bytes.extend(chunk[..=end])
@@ -65,8 +72,9 @@ pub fn Stream.next<E>(edit self, next_chunk: fn() -> List<u8>? fails E) -> Block
     bytes.extend(chunk)
   }
 
-  if bytes.is_empty() { return none }
-  Block { bytes, is_first: not replace(edit @has_begun, true) }
+  size = bytes.size
+  if size == margin { return none }
+  Block.within(bytes, margin, size, not replace(edit @has_begun, true))
 }
 
 test "the blocks hold each line once, whatever their size" (lengths: List<u8>, size: u16) {
@@ -81,9 +89,10 @@ test "the blocks hold each line once, whatever their size" (lengths: List<u8>, s
       (at, edit to) => { to.copy_from(text[at..at + to.size]) },
     )
 
-    joined.extend(block.lines())
-    expect block.lines().is_empty() or joined.ends_with("\n") or joined.size == text.size
+    joined.extend(block.bytes[block.start..block.end])
+    expect joined.is_empty() or joined.ends_with("\n")
+    expect block.start >= margin and block.bytes.size >= block.end + margin
   }
 
-  expect joined == text
+  expect joined == if text.is_empty() or text.ends_with("\n") { text } else { concat([text, "\n"]) }
 }

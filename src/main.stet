@@ -4,12 +4,12 @@ import cli
 import cores
 import io
 import system
-import ./answers
+import ./answers { Answers, Finder }
 import ./blocks
 import ./compounds
 import ./hull
 import ./index_file
-import ./phase_map { PhaseMap }
+import ./phase_map
 
 // Says which compounds a mixture of three elements would settle into.
 type Command =
@@ -50,17 +50,18 @@ fn find(index: Path, recipes: Path?) {
     fail Failure.bad_file(bad.message)
   }
 
+  finder = Finder(map)
   file = if recipes is some(path) { io.open(path) } else { io.open_stdin() }
   match take file {
     some(opened) => {
       stat = opened.stat()
       if stat.kind is :file and stat.size > block_size {
-        answer_file(map, opened, stat.size)
+        answer_file(finder, opened, stat.size)
       } else {
-        answer_stream(map, opened.into_reader())
+        answer_stream(finder, opened.into_reader())
       }
     }
-    none => answer_stream(map, io.stdin())
+    none => answer_stream(finder, io.stdin())
   }
 }
 
@@ -68,7 +69,7 @@ fn find(index: Path, recipes: Path?) {
 const block_size = 1 << 17
 
 // Each core reads its own blocks, and whichever is free prints the answers that are next.
-fn answer_file(map: PhaseMap, file: io.File, size: Size) {
+fn answer_file(finder: Finder, file: io.File, size: Size) {
   _ = cores.fold_stream(
     0,
     (edit next: Int) => if next < size { replace(edit next, next + block_size) } else { none },
@@ -84,33 +85,33 @@ fn answer_file(map: PhaseMap, file: io.File, size: Size) {
         },
       )
 
-      answers.answer_lines(map, block.lines())
+      finder.answer(block)
     },
-    (edit lines_done, take batch) => print_answers(batch, edit lines_done),
+    (edit lines_done, take answered) => print_answers(answered, edit lines_done),
   )
 }
 
 data Piped { input: io.Reader, stream: blocks.Stream }
 
-fn answer_stream(map: PhaseMap, take input: io.Reader) {
+fn answer_stream(finder: Finder, take input: io.Reader) {
   _ = cores.fold_stream(
     Piped { input, stream: blocks.Stream() },
     (edit piped) => piped.stream.next(() => piped.input.next()),
     :in_order,
     0,
-    (take block) => answers.answer_lines(map, block.lines()),
-    (edit lines_done, take batch) => print_answers(batch, edit lines_done),
+    (take block) => finder.answer(block),
+    (edit lines_done, take answered) => print_answers(answered, edit lines_done),
   )
 }
 
 // Prints the answers that come before the first bad line, if there is one, and then fails.
-fn print_answers(batch: answers.Batch, edit lines_done: Int) {
-  io.write_stdout(batch.output) catch e {
+fn print_answers(answered: Answers, edit lines_done: Int) {
+  io.write_stdout(answered.output) catch e {
     fail Failure.write_failed("the output is incomplete: {e}")
   }
 
-  lines_done += batch.lines_answered
-  if batch.refusal is some(reason) {
+  lines_done += answered.lines_answered
+  if answered.refusal is some(reason) {
     message = "line {lines_done + 1}: {reason.message}"
     if reason is :wrong_triangle { fail Failure.bad_file(message) }
     fail Failure.bad_input(message)

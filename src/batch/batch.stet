@@ -1,0 +1,99 @@
+// Takes a batch of lines through each step, from their text to their answers.
+import masks
+import ../graph { triangle_at }
+import ../phase_map { PhaseMap }
+import ./columns { Words, lanes }
+import ./reading { Amounts, Lines, max_limbs }
+import ./splitting { Reduced, Search, Shares }
+import ./writing { Label, Terms, buffer_size }
+
+// Returns a label for each of the map's products.
+pub fn labels_of(map: PhaseMap) -> List<Label> {
+  map.products.map(product => writing.label_of(product.name, splitting.pack(product.formula)))
+}
+
+// The room that a batch works in.
+pub type Batch {
+  lines: Lines = Lines {},
+  words: [[Words; max_limbs]; 3] = [[[0; lanes]; max_limbs]; 3],
+  amounts: Amounts = [[[0.0; lanes]; max_limbs]; 3],
+  search: Search = Search {},
+  corners: [Words; 3] = [[0; lanes]; 3],
+  shares: Shares = Shares {},
+  numerator: Reduced = [[0.0; lanes]; max_limbs + 1],
+  denominator: Reduced = [[0.0; lanes]; max_limbs + 1],
+  terms: [Terms; 3] = [Terms {}; 3],
+  buffer: [u8; buffer_size] = [0; buffer_size],
+}
+
+// Answers the lines of `text[start..end]`, which has to end with a newline and have a margin on
+// both sides. Each line that a batch declines is passed to `answer_declined`, in its turn.
+pub inline fn answer_lines<E>(
+  map: PhaseMap,
+  labels: [Label],
+  text: [u8],
+  start: Size,
+  end: Size,
+  edit out: List<u8>,
+  edit lines_answered: Int,
+  answer_declined: fn([u8], edit List<u8>) fails E,
+) fails E {
+  var batch = Batch {}, at = start
+  while at < end {
+    batch.lines.scan(text, at, end)
+    limbs = batch.lines.align()
+    match limbs {
+      1 => batch.solve<1>(map, labels, text)
+      2 => batch.solve<2>(map, labels, text)
+      else => batch.solve<3>(map, labels, text)
+    }
+
+    var declined = declined_lanes(batch.lines.declined), lane = 0
+    while lane < batch.lines.count {
+      run_end = min(masks.first_set_bit(declined), batch.lines.count)
+      if lane < run_end {
+        first = match limbs {
+          1 => writing.write_lines<2>(batch.terms, labels, lane, run_end, edit batch.buffer)
+          2 => writing.write_lines<3>(batch.terms, labels, lane, run_end, edit batch.buffer)
+          else => writing.write_lines<4>(batch.terms, labels, lane, run_end, edit batch.buffer)
+        }
+
+        out.extend(batch.buffer[first..])
+        lines_answered += run_end - lane
+        lane = run_end
+      } else {
+        line = text[batch.lines.starts[lane]..batch.lines.starts[lane + 1] - 1]
+        answer_declined(line.strip_suffix("\r") else line, edit out)
+        declined = masks.clear_first_set_bit(declined)
+        lines_answered += 1
+        lane += 1
+      }
+    }
+
+    at = batch.lines.starts[lane]
+  }
+}
+
+simd fn declined_lanes(declined: Words) -> u64 { masks.bitmask_x64(lane => declined[lane] != 0) }
+
+fn Batch.solve<limbs>(edit self, map: PhaseMap, labels: [Label], text: [u8]) {
+  @lines.convert<limbs>(text, edit @words, edit @amounts)
+  @search.run<limbs>(map.graph, @amounts)
+  for lane in 0..lanes {
+    triangle = map.triangles[triangle_at(@search.links[lane])]
+    for corner in 0..3 { @terms[corner].products[lane] = triangle[corner] }
+  }
+
+  for corner in 0..3 {
+    for lane in 0..lanes {
+      @corners[corner][lane] = labels[@terms[corner].products[lane]].load_le64(0)
+    }
+  }
+
+  @shares.split<limbs>(@corners, @amounts, edit @lines.declined)
+  for corner in 0..3 {
+    @shares.reduce<limbs>(corner, edit @numerator, edit @denominator, edit @lines.declined)
+    @terms[corner].numerator.set<limbs + 1>(@numerator)
+    @terms[corner].denominator.set<limbs + 1>(@denominator)
+  }
+}
