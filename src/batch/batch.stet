@@ -40,8 +40,7 @@ pub inline fn answer_lines<E>(
 ) fails E {
   var batch = Batch {}, at = start
   while at < end {
-    batch.lines.scan(text, at, end)
-    limbs = batch.lines.align()
+    limbs = batch.lines.scan(text, at, end)
     match limbs {
       1 => batch.solve<1>(map, labels, text)
       2 => batch.solve<2>(map, labels, text)
@@ -79,9 +78,13 @@ simd fn declined_lanes(declined: Words) -> u64 { masks.bitmask_x64(lane => decli
 fn Batch.solve<limbs>(edit self, map: PhaseMap, labels: [Label], text: [u8]) {
   @lines.convert<limbs>(text, edit @words, edit @amounts)
   @search.run<limbs>(map.graph, @amounts)
+  for link in @search.links { map.triangles.prefetch(~Int(link)) }
   for lane in 0..lanes {
     triangle = map.triangles[triangle_at(@search.links[lane])]
-    for corner in 0..3 { @terms[corner].products[lane] = triangle[corner] }
+    for corner in 0..3 {
+      @terms[corner].products[lane] = triangle[corner]
+      labels.prefetch(triangle[corner])
+    }
   }
 
   for corner in 0..3 {

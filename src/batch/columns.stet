@@ -13,9 +13,17 @@ pub type Words = [u64; lanes]
 pub const limb_base = 1e8
 
 // Calls `step` for each lane, in rows of 64 bytes, which is what gets a version for AVX-512.
+// The processor only overlaps the rows of a short step, so a long calculation is cut into several.
 pub inline fn each_lane(step: fn(Lane)) {
   for row in 0..lanes / 8 {
     for k in 0..8 { step(8 * row + k) }
+  }
+}
+
+// The same, for the 32-bit halves of a column of words.
+pub inline fn each_half(step: fn(Int)) {
+  for row in 0..lanes / 8 {
+    for k in 0..16 { step(16 * row + k) }
   }
 }
 

@@ -2,7 +2,7 @@
 //
 // Taking any whole multiple of one number from the other keeps their common divisors. So a quotient
 // may be rough, as long as the remainder is exact, and a fused multiply-add sees to that.
-import ./columns { Column, Wide, exact_sum, lanes }
+import ./columns { Column, each_lane, exact_sum, lanes }
 
 pub data WideColumn { high: Column = [0.0; lanes], low: Column = [0.0; lanes] }
 
@@ -12,12 +12,14 @@ const narrow_limit = F64(1 << 50)
 // Sets each divisor to the greatest common divisor of the part and the whole, or to a number of at
 // least 2^50 if it's that large. Both have to be positive, and below `wide_limit`.
 pub simd fn find_divisors(parts: WideColumn, wholes: WideColumn, edit divisors: Column) {
-  var others = [0.0; lanes]
-  for first in 0..lanes by 32 {
-    reduce_wide(parts, wholes, first, edit divisors, edit others)
+  var x = copy wholes, y = copy parts
+  while is_any_wide(x.high, y.high) {
+    take_wide_step(edit x, y)
+    take_wide_step(edit y, x)
   }
 
-  reduce_narrow(edit divisors, others)
+  divisors = x.high
+  reduce_narrow(edit divisors, y.high)
 }
 
 type Row = [F64; 8]
@@ -31,59 +33,33 @@ inline fn any_in(row: Row, test: fn(F64) -> Bool) -> Bool {
   found != 0
 }
 
-// Takes steps on 32 lanes until each pair is below `narrow_limit`, or has reached zero.
-inline fn reduce_wide(
-  parts: WideColumn,
-  wholes: WideColumn,
-  first: Int,
-  edit xs: Column,
-  edit ys: Column,
-) {
-  require 0 <= first <= lanes - 32
-
-  var x_high = [[0.0; 8]; 4], x_low = [[0.0; 8]; 4], y_high = [[0.0; 8]; 4], y_low = [[0.0; 8]; 4]
-  for r in 0..4 {
+// Whether any pair that hasn't reached zero is past `narrow_limit`.
+inline fn is_any_wide(xs: Column, ys: Column) -> Bool {
+  var largest = [0.0; 8]
+  for r in 0..8 {
     for k in 0..8 {
-      lane = first + 8 * r + k
-      (x_high[r][k], x_low[r][k]) = (wholes.high[lane], wholes.low[lane])
-      (y_high[r][k], y_low[r][k]) = (parts.high[lane], parts.low[lane])
+      (x, y) = (xs[8 * r + k], ys[8 * r + k])
+      size = if x * y != 0.0 { x.abs() + y.abs() } else { 0.0 }
+      largest[k] = if size > largest[k] { size } else { largest[k] }
     }
   }
 
-  loop {
-    var largest = [0.0; 8]
-    for r in 0..4 {
-      for k in 0..8 {
-        (x, y) = (x_high[r][k], y_high[r][k])
-        size = x.abs() + y.abs()
-        largest[k] = if x * y != 0.0 and size > largest[k] { size } else { largest[k] }
-      }
-    }
-
-    if not any_in(largest, size => size >= narrow_limit) { break }
-    for r in 0..4 {
-      for k in 0..8 {
-        y = Wide { high: y_high[r][k], low: y_low[r][k] }
-        x = wide_remainder(Wide { high: x_high[r][k], low: x_low[r][k] }, y)
-        next_y = wide_remainder(y, x)
-        (x_high[r][k], x_low[r][k]) = (x.high, x.low)
-        (y_high[r][k], y_low[r][k]) = (next_y.high, next_y.low)
-      }
-    }
-  }
-
-  for r in 0..4 {
-    for k in 0..8 {
-      (xs[first + 8 * r + k], ys[first + 8 * r + k]) = (x_high[r][k], y_high[r][k])
-    }
-  }
+  any_in(largest, size => size >= narrow_limit)
 }
 
 // The remainder of one float by another is always exact. The tiny term changes no divisor but zero,
 // and the quotient is then finite, so that x is left as it is.
-inline fn wide_remainder(x: Wide, y: Wide) -> Wide {
-  quotient = -(x.high / (y.high + 1e-200)).round_half_even()
-  exact_sum(quotient.mul_add(y.high, x.high), quotient.mul_add(y.low, x.low))
+inline fn take_wide_step(edit x: WideColumn, y: WideColumn) {
+  var quotients = [0.0; lanes]
+  each_lane(lane => { quotients[lane] = x.high[lane] / (y.high[lane] + 1e-200) })
+  each_lane(lane => {
+    quotient = quotients[lane].round_half_even()
+    remainder = exact_sum(
+      (-quotient).mul_add(y.high[lane], x.high[lane]),
+      (-quotient).mul_add(y.low[lane], x.low[lane]),
+    )
+    (x.high[lane], x.low[lane]) = (remainder.high, remainder.low)
+  })
 }
 
 // The numbers are scaled by this power of two, so that a rough quotient by zero is finite too.

@@ -1,4 +1,5 @@
 import random
+import ./columns { Wide }
 
 fn plain_divisor(x: i128, y: i128) -> i128 {
   if y == 0 { x } else { plain_divisor(y, x % y) }

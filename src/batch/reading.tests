@@ -9,9 +9,8 @@ fn read(lines: [Text], padding: u8 = '7') -> List<List<Integer>?> {
   var batch = Lines {}
   var words = [[[u64(0); lanes]; max_limbs]; 3]
   var amounts = [[[0.0; lanes]; max_limbs]; 3]
-  batch.scan(text, margin, text.size - margin)
+  limbs = batch.scan(text, margin, text.size - margin)
   expect batch.count == lines.size and batch.starts[batch.count] == text.size - margin
-  limbs = batch.align()
   match limbs {
     1 => batch.convert<1>(text, edit words, edit amounts)
     2 => batch.convert<2>(text, edit words, edit amounts)

@@ -1,7 +1,8 @@
 // Does what quick_shares.stet does, for a batch: finds each recipe's triangle, and its corners'
 // shares in their lowest terms.
+import masks
 import ../geometry { Formula }
-import ../graph { Graph, Link, spot_parts }
+import ../graph { Graph, Link, Node, spot_parts }
 import ./columns {
   Column, Lane, Wide, Words, each_lane, float_of, lanes, limb_base, wide_limit, word_of,
 }
@@ -18,61 +19,61 @@ pub data Search {
 // Sets each lane's link to a triangle. The search goes by the recipe's rough spot, so one that's a
 // hair from an edge may get the triangle on its other side, which `Shares.split` then declines.
 pub simd fn Search.run<limbs>(edit self, search_graph: Graph, amounts: Amounts) {
-  side = search_graph.side
+  var scales = [0.0; lanes]
   each_lane(lane => {
-    var rough = [0.0; 3]
-    for f in 0..3 {
-      for j in reverse 0..limbs { rough[f] = rough[f].mul_add(limb_base, amounts[f][j][lane]) }
-    }
+    total = rough<limbs>(amounts[0], lane)
+      + rough<limbs>(amounts[1], lane)
+      + rough<limbs>(amounts[2], lane)
 
     // Scaling a little short leaves room for both shares to be rounded up.
-    scale = F64(spot_parts - 2) / (rough[0] + rough[1] + rough[2] + 1e-30)
-    (b, c) = (Int(word_of(rough[1] * scale)), Int(word_of(rough[2] * scale)))
-    (@b[lane], @c[lane]) = (b, c)
-    @cells[lane] = graph.cells_before(((c * side) >> 30) & 0xffff, side) + ((b * side) >> 30)
+    scales[lane] = F64(spot_parts - 2) / (total + 1e-30)
   })
 
-  // The lanes take turns, with no branch for each, so that their waits for memory overlap.
-  var unfinished: [u8; lanes] = [0; lanes], count = 0
+  each_lane(lane => {
+    @b[lane] = Int(word_of(rough<limbs>(amounts[1], lane) * scales[lane]))
+  })
+
+  each_lane(lane => {
+    @c[lane] = Int(word_of(rough<limbs>(amounts[2], lane) * scales[lane]))
+  })
+
+  side = search_graph.side
+  each_lane(lane => {
+    row = ((@c[lane] *% side) >> 30) & 0xffff
+    @cells[lane] = graph.cells_before(row, side) + ((@b[lane] *% side) >> 30)
+  })
+
+  nodes = search_graph.nodes[..]
+  for cell in @cells { search_graph.entrances.prefetch(cell) }
   for lane in 0..lanes {
-    link = search_graph.entrances[@cells[lane]]
-    @links[lane] = link
-    unfinished[count] = u8(lane)
-    count += Int(link >= 0)
+    @links[lane] = search_graph.entrances[@cells[lane]]
+    nodes.prefetch(max(@links[lane], 0))
   }
 
-  while count > 0 {
-    for turn in 0..replace(edit count, 0) {
-      lane = unfinished[turn]
-      node = search_graph.nodes[@links[lane]]
+  // The lanes take turns, with no branch for each, so that their waits for memory overlap.
+  loop {
+    var unfinished = masks.bitmask_x64(lane => @links[lane] >= 0)
+    if unfinished == 0 { break }
+    while unfinished != 0 {
+      lane = masks.first_set_bit(unfinished)
+      unfinished = masks.clear_first_set_bit(unfinished)
+      Node { line, left, right } = nodes[@links[lane]]
       (b, c) = (@b[lane], @c[lane])
-      side_of = (spot_parts -% b -% c) *% node.line.a +% b *% node.line.b +% c *% node.line.c
-      link = node.right ^ ((node.right ^ node.left) & -i32(side_of > 0))
-      @links[lane] = link
-      unfinished[count] = lane
-      count += Int(link >= 0)
+      side_of = (spot_parts -% b -% c) *% line.a +% b *% line.b +% c *% line.c
+      @links[lane] = right ^ ((right ^ left) & i32((0 -% side_of) >> 63))
+      nodes.prefetch(max(@links[lane], 0))
     }
   }
+}
+
+inline fn rough<limbs>(amount: [Column; max_limbs], lane: Lane) -> F64 {
+  var value = amount[limbs - 1][lane]
+  for j in reverse 0..limbs - 1 { value = value.mul_add(limb_base, amount[j][lane]) }
+  value
 }
 
 // A formula's three counts, in the low 48 bits of a word.
 pub fn pack(formula: Formula) -> u64 { u64(formula.a | (formula.b << 16) | (formula.c << 32)) }
-
-inline fn unpack(word: u64) -> [F64; 3] {
-  [float_of(word & 0xffff), float_of((word >> 16) & 0xffff), float_of((word >> 32) & 0xffff)]
-}
-
-inline fn line_through(p: [F64; 3], q: [F64; 3]) -> [F64; 3] {
-  [
-    p[1].mul_add(q[2], -(p[2] * q[1])),
-    p[2].mul_add(q[0], -(p[0] * q[2])),
-    p[0].mul_add(q[1], -(p[1] * q[0])),
-  ]
-}
-
-inline fn dot(p: [F64; 3], q: [F64; 3]) -> F64 {
-  p[0].mul_add(q[0], p[1].mul_add(q[1], p[2] * q[2]))
-}
 
 // These keep every limb below 2^52, which is about 4.5e15. An amount's limbs are below 1e8.
 const max_line_size = 4e7  // the sum of a line's coefficients, without their signs
@@ -82,6 +83,8 @@ const max_divisor = 4e7
 // Each corner's share of the atoms is its part, divided by the whole. Their limbs may be negative,
 // or more than `limb_base`.
 pub data Shares {
+  counts: [[Column; 3]; 3] = [[[0.0; lanes]; 3]; 3],  // for each corner, of each element
+  direction: Column = [0.0; lanes],  // 1 if the corners are counterclockwise, and otherwise -1
   parts: [[Column; max_limbs]; 3] = [[[0.0; lanes]; max_limbs]; 3],
   whole: [Column; max_limbs] = [[0.0; lanes]; max_limbs],
   wide_parts: [WideColumn; 3] = [WideColumn {}; 3],
@@ -97,51 +100,92 @@ pub simd fn Shares.split<limbs>(
   amounts: Amounts,
   edit declined: Words,
 ) {
-  each_lane(lane => {
-    formulas = [unpack(corners[0][lane]), unpack(corners[1][lane]), unpack(corners[2][lane])]
-    area = dot(line_through(formulas[1], formulas[2]), formulas[0])
-
-    var whole = Wide { high: 0.0, low: 0.0 }
-    for j in reverse 0..limbs {
-      limb = area.abs() * (amounts[0][j][lane] + amounts[1][j][lane] + amounts[2][j][lane])
-      @whole[j][lane] = limb
-      whole = if j == limbs - 1 { Wide { high: limb, low: 0.0 } } else { whole.with_limb(limb) }
-    }
-
-    var is_usable = (declined[lane] == 0) & (area.abs() <= max_area) & (whole.high < wide_limit)
-    var wide_parts = [whole; 3]
-    for corner in 0..3 {
-      // By Cramer's rule, a corner's part grows with the recipe's distance from the opposite edge.
-      line = line_through(formulas[(corner + 1) % 3], formulas[(corner + 2) % 3])
-      atoms = formulas[corner][0] + formulas[corner][1] + formulas[corner][2]
-      factor = if area < 0.0 { -atoms } else { atoms }
-
-      // Carrying keeps the lower limbs small. If no part is negative, the top one is bounded by the
-      // whole's.
-      var part = [0.0; limbs], carry = 0.0
-      for j in 0..limbs {
-        side = dot(line, [amounts[0][j][lane], amounts[1][j][lane], amounts[2][j][lane]]) + carry
-        carry = if j == limbs - 1 { 0.0 } else { (side * (1.0 / limb_base)).round_half_even() }
-        part[j] = carry.mul_add(-limb_base, side) * factor
-        @parts[corner][j][lane] = part[j]
+  for corner in 0..3 {
+    each_lane(lane => {
+      for f in 0..3 {
+        @counts[corner][f][lane] = float_of((corners[corner][lane] >> (16 * f)) & 0xffff)
       }
+    })
+  }
 
-      var wide = Wide { high: part[limbs - 1], low: 0.0 }
-      for j in reverse 0..limbs - 1 { wide = wide.with_limb(part[j]) }
-      wide_parts[corner] = wide
-      is_usable &= (line[0].abs() + line[1].abs() + line[2].abs() <= max_line_size)
-        & (wide.high > 0.0)
+  each_lane(lane => {
+    var area = 0.0
+    for f in 0..3 {
+      area = @coefficient(0, f, lane).mul_add(@counts[0][f][lane], area)
     }
 
-    // A lane that's declined gets 1/1, which is harmless to reduce.
-    declined[lane] = u64(not is_usable)
-    @wide_whole.high[lane] = if is_usable { whole.high } else { 1.0 }
-    @wide_whole.low[lane] = if is_usable { whole.low } else { 0.0 }
-    for corner in 0..3 {
-      @wide_parts[corner].high[lane] = if is_usable { wide_parts[corner].high } else { 1.0 }
-      @wide_parts[corner].low[lane] = if is_usable { wide_parts[corner].low } else { 0.0 }
+    @direction[lane] = if area < 0.0 { -1.0 } else { 1.0 }
+    for j in 0..limbs {
+      @whole[j][lane] =
+        area.abs() * (amounts[0][j][lane] + amounts[1][j][lane] + amounts[2][j][lane])
     }
+
+    whole = wide_of<limbs>(@whole, lane)
+    is_usable = (area.abs() <= max_area) & (whole.high > 0.0) & (whole.high < wide_limit)
+    set_wide(edit @wide_whole, lane, whole, is_usable, edit declined)
   })
+
+  @find_parts<limbs, 0>(amounts, edit declined)
+  @find_parts<limbs, 1>(amounts, edit declined)
+  @find_parts<limbs, 2>(amounts, edit declined)
+}
+
+// By Cramer's rule, a corner's part grows with the recipe's distance from the opposite edge.
+inline fn Shares.find_parts<limbs, corner>(edit self, amounts: Amounts, edit declined: Words) {
+  each_lane(lane => {
+    a = @coefficient(corner, 0, lane)
+    b = @coefficient(corner, 1, lane)
+    c = @coefficient(corner, 2, lane)
+    atoms = @counts[corner][0][lane] + @counts[corner][1][lane] + @counts[corner][2][lane]
+    factor = atoms * @direction[lane]
+
+    // Carrying keeps the lower limbs small. If no part is negative, the whole bounds the top one.
+    var carry = 0.0
+    for j in 0..limbs {
+      side = a.mul_add(
+        amounts[0][j][lane],
+        b.mul_add(amounts[1][j][lane], c.mul_add(amounts[2][j][lane], carry)),
+      )
+      carry = if j == limbs - 1 { 0.0 } else { (side * (1.0 / limb_base)).round_half_even() }
+      @parts[corner][j][lane] = carry.mul_add(-limb_base, side) * factor
+    }
+
+    part = wide_of<limbs>(@parts[corner], lane)
+    is_usable =
+      (a.abs() + b.abs() + c.abs() <= max_line_size) & (part.high > 0.0) & (part.high < wide_limit)
+    set_wide(edit @wide_parts[corner], lane, part, is_usable, edit declined)
+  })
+}
+
+// Returns a coefficient of the line through the other two corners, as `geometry.line_through` does.
+inline fn Shares.coefficient(self, corner: Int, element: Int, lane: Lane) -> F64 {
+  from = (corner + 1) % 3
+  to = (corner + 2) % 3
+  first = (element + 1) % 3
+  second = (element + 2) % 3
+  @counts[from][first][lane].mul_add(
+    @counts[to][second][lane],
+    -(@counts[from][second][lane] * @counts[to][first][lane]),
+  )
+}
+
+inline fn wide_of<limbs>(number: [Column; max_limbs], lane: Lane) -> Wide {
+  var wide = Wide { high: number[limbs - 1][lane], low: 0.0 }
+  for j in reverse 0..limbs - 1 { wide = wide.with_limb(number[j][lane]) }
+  wide
+}
+
+// A number that isn't usable is declined, and replaced by 1, which is harmless to reduce.
+inline fn set_wide(
+  edit column: WideColumn,
+  lane: Lane,
+  number: Wide,
+  is_usable: Bool,
+  edit declined: Words,
+) {
+  column.high[lane] = if is_usable { number.high } else { 1.0 }
+  column.low[lane] = if is_usable { number.low } else { 0.0 }
+  declined[lane] = if is_usable { declined[lane] } else { 1 }
 }
 
 // A number's limbs, each from 0 to below `limb_base`. It has one more of them than an amount does.
@@ -159,40 +203,52 @@ pub simd fn Shares.reduce<limbs>(
   require 0 <= corner < 3
 
   euclid.find_divisors(@wide_parts[corner], @wide_whole, edit @divisors)
+  var reciprocals = [0.0; lanes]
   each_lane(lane => {
-    divisor = @divisors[lane]
-    reciprocal = 1.0 / divisor
-    top = divide<limbs>(@parts[corner], lane, divisor, reciprocal, edit numerator)
-    bottom = divide<limbs>(@whole, lane, divisor, reciprocal, edit denominator)
-    declined[lane] |= u64(not ((divisor <= max_divisor) & (top == 0.0) & (bottom == 0.0)))
+    reciprocals[lane] = 1.0 / @divisors[lane]
+    declined[lane] = if @divisors[lane] <= max_divisor { declined[lane] } else { 1 }
   })
+
+  divide<limbs>(@parts[corner], @divisors, reciprocals, edit numerator, edit declined)
+  divide<limbs>(@whole, @divisors, reciprocals, edit denominator, edit declined)
 }
 
-// Divides one lane by long division, and returns the remainder.
 inline fn divide<limbs>(
   number: [Column; max_limbs],
-  lane: Lane,
-  divisor: F64,
-  reciprocal: F64,
+  divisors: Column,
+  reciprocals: Column,
   edit quotient: Reduced,
-) -> F64 {
-  var rough = [0.0; limbs], remainder = 0.0
+  edit declined: Words,
+) {
+  var remainders = [0.0; lanes]
   for j in reverse 0..limbs {
-    current = remainder.mul_add(limb_base, number[j][lane])
-    rough[j] = (current * reciprocal).round_half_even()
-    remainder = rough[j].mul_add(-divisor, current)
+    each_lane(lane => {
+      current = if j == limbs - 1 {
+        number[j][lane]
+      } else {
+        remainders[lane].mul_add(limb_base, number[j][lane])
+      }
+
+      quotient[j][lane] = (current * reciprocals[lane]).round_half_even()
+      remainders[lane] = (-quotient[j][lane]).mul_add(divisors[lane], current)
+    })
   }
+
+  each_lane(lane => {
+    declined[lane] = if remainders[lane] == 0.0 { declined[lane] } else { 1 }
+  })
 
   // Those limbs are whole numbers of any size and sign, so carry them.
-  var carry = 0.0
+  var carries = [0.0; lanes]
   for j in 0..limbs {
-    current = rough[j] + carry
-    nearest = (current * (1.0 / limb_base)).round_half_even()
-    limb = nearest.mul_add(-limb_base, current)
-    carry = if limb < 0.0 { nearest - 1.0 } else { nearest }
-    quotient[j][lane] = if limb < 0.0 { limb + limb_base } else { limb }
+    each_lane(lane => {
+      current = if j == 0 { quotient[j][lane] } else { quotient[j][lane] + carries[lane] }
+      nearest = (current * (1.0 / limb_base)).round_half_even()
+      limb = nearest.mul_add(-limb_base, current)
+      carries[lane] = if limb < 0.0 { nearest - 1.0 } else { nearest }
+      quotient[j][lane] = if limb < 0.0 { limb + limb_base } else { limb }
+    })
   }
 
-  quotient[limbs][lane] = carry
-  remainder
+  quotient[limbs] = carries
 }

@@ -1,6 +1,6 @@
 // Prints a batch's answers. The lines are written backward, from the end of a buffer. So a name or
 // a number can be stored at its full width, and what comes before it overwrites the padding.
-import ./columns { Words, each_lane, lanes, word_of }
+import ./columns { Column, Words, each_half, each_lane, lanes, word_of }
 import ./reading { max_limbs }
 import ./splitting { Reduced }
 
@@ -31,28 +31,53 @@ pub data Digits {
 }
 
 pub simd fn Digits.set<width>(edit self, number: Reduced) {
+  for j in 0..width { spell(number[j], edit @words[j]) }
+
+  var top = [u64(0); lanes]
   each_lane(lane => {
-    var top = u64(1) << 56, count = 0
-    for j in 0..width {
-      digits = digits_of(word_of(number[j][lane]))
-      @words[j][lane] = digits | 0x3030_3030_3030_3030
-      top = if digits != 0 { digits } else { top }
-      count = if digits != 0 { 8 * j } else { count }
+    var word = @words[0][lane], count = 8
+    for j in 1..width {
+      word = if @words[j][lane] != zeros { @words[j][lane] } else { word }
+      count = if @words[j][lane] != zeros { 8 * j + 8 } else { count }
     }
 
-    @count[lane] = count + 8 - (top.trailing_zeros() >> 3)
+    (top[lane], @count[lane]) = (word ^ zeros, count)
   })
+
+  // Vectors can't count trailing zeros. This marks each byte below the first digit, and adds those.
+  each_lane(lane => {
+    top[lane] = (((top[lane] -% 1) & ~top[lane]) >> 7) & each_byte
+  })
+
+  each_lane(lane => { @count[lane] -%= Int((top[lane] *% each_byte) >> 56) })
 }
 
-// Returns a limb's eight digits, with the first in the lowest byte. It's cut into fours, then pairs
-// and then digits, and each division is done by a multiplication that's exact in its range.
-inline fn digits_of(limb: u64) -> u64 {
-  high = (limb *% 109_951_163) >> 40
-  fours = (limb <<% 32) -% high *% ((10_000 << 32) - 1)
-  hundreds = ((fours *% 10_486) >> 20) & 0x7f_0000_007f
-  pairs = (fours <<% 16) -% hundreds *% ((100 << 16) - 1)
-  tens = ((pairs *% 103) >> 10) & 0x000f_000f_000f_000f
-  (pairs <<% 8) -% tens *% ((10 << 8) - 1)
+const each_byte: u64 = 0x0101_0101_0101_0101
+const zeros = each_byte * '0'
+
+// Sets each word to a limb's eight digits, with the first in the lowest byte. A limb is cut into
+// fours, then pairs and then digits. Each division is a multiplication that's exact in its range.
+simd fn spell(limbs: Column, edit words: Words) {
+  var halves = [u32(0); 2 * lanes]
+  for lane in 0..lanes {
+    limb = word_of(limbs[lane])
+    high = (limb * 109_951_163) >> 40
+    halves[2 * lane] = u32.wrap(high)
+    halves[2 * lane + 1] = u32.wrap(limb -% high * 10_000)
+  }
+
+  each_half(k => {
+    halves[k] = (halves[k] <<% 16) -% ((halves[k] *% 5243) >> 19) *% ((100 << 16) - 1)
+  })
+
+  each_half(k => {
+    tens = ((halves[k] *% 103) >> 10) & 0x000f_000f
+    halves[k] = (halves[k] <<% 8) +% 0x3030_3030 -% tens *% ((10 << 8) - 1)
+  })
+
+  each_lane(lane => {
+    words[lane] = u64(halves[2 * lane]) | (u64(halves[2 * lane + 1]) << 32)
+  })
 }
 
 // A corner's term of each answer, such as `Fe 1/18`.
@@ -103,6 +128,8 @@ inline fn write_number<width>(digits: Digits, lane: Int, end: Int, edit line: [u
 }
 
 test "a limb's digits are the library's" (number: u32) {
-  limb = each(u64(number) % 100_000_000, u64(number) % 10_000 * 10_000 + 9999, 99_999_999)
-  expect (digits_of(limb) | 0x3030_3030_3030_3030).le_bytes() == limb.zero_pad(8).bytes
+  limb = each(Int(number) % 100_000_000, Int(number) % 10_000 * 10_000 + 9999, 99_999_999)
+  var words = [u64(0); lanes]
+  spell([F64(limb); lanes], edit words)
+  expect words[0].le_bytes() == limb.zero_pad(8).bytes
 }
