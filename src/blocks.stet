@@ -1,5 +1,5 @@
 // Cuts the recipes into blocks of whole lines, which the cores can answer separately.
-import ./batch/reading { margin }
+import ./batch/layout { margin }
 import ./lines { without_byte_order_mark }
 
 // A block's last line usually ends within this many bytes after it.

@@ -3,8 +3,10 @@ import masks
 import ../graph { triangle_at }
 import ../phase_map { PhaseMap }
 import ./columns { Words, lanes }
-import ./reading { Amounts, Lines, max_limbs }
-import ./splitting { Reduced, Search, Shares }
+import ./layout { Layout }
+import ./reading { Amounts, Numbers, max_limbs }
+import ./search { Search }
+import ./splitting { Reduced, Shares }
 import ./writing { Label, Terms, buffer_size }
 
 // Returns a label for each of the map's products.
@@ -13,9 +15,11 @@ pub fn labels_of(map: PhaseMap) -> List<Label> {
 }
 
 // The room that a batch works in.
-pub type Batch {
-  lines: Lines = Lines {},
-  words: [[Words; max_limbs]; 3] = [[[0; lanes]; max_limbs]; 3],
+type Batch {
+  layout: Layout = Layout {},
+  numbers: [Numbers; 3] = [Numbers {}; 3],
+  declined: Words = [0; lanes],
+  words: [Words; max_limbs + 1] = [[0; lanes]; max_limbs + 1],
   amounts: Amounts = [[[0.0; lanes]; max_limbs]; 3],
   search: Search = Search {},
   corners: [Words; 3] = [[0; lanes]; 3],
@@ -40,16 +44,18 @@ pub inline fn answer_lines<E>(
 ) fails E {
   var batch = Batch {}, at = start
   while at < end {
-    limbs = batch.lines.scan(text, at, end)
+    batch.layout.find(text, at, end)
+    count = batch.layout.count
+    limbs = reading.align(batch.layout.fields, edit batch.numbers, edit batch.declined)
     match limbs {
       1 => batch.solve<1>(map, labels, text)
       2 => batch.solve<2>(map, labels, text)
       else => batch.solve<3>(map, labels, text)
     }
 
-    var declined = declined_lanes(batch.lines.declined), lane = 0
-    while lane < batch.lines.count {
-      run_end = min(masks.first_set_bit(declined), batch.lines.count)
+    var declined = declined_lanes(batch.declined), lane = 0
+    while lane < count {
+      run_end = min(masks.first_set_bit(declined), count)
       if lane < run_end {
         first = match limbs {
           1 => writing.write_lines<2>(batch.terms, labels, lane, run_end, edit batch.buffer)
@@ -61,7 +67,7 @@ pub inline fn answer_lines<E>(
         lines_answered += run_end - lane
         lane = run_end
       } else {
-        line = text[batch.lines.starts[lane]..batch.lines.starts[lane + 1] - 1]
+        line = text[batch.layout.starts[lane]..batch.layout.starts[lane + 1] - 1]
         answer_declined(line.strip_suffix("\r") else line, edit out)
         declined = masks.clear_first_set_bit(declined)
         lines_answered += 1
@@ -69,34 +75,39 @@ pub inline fn answer_lines<E>(
       }
     }
 
-    at = batch.lines.starts[lane]
+    at = batch.layout.starts[lane]
   }
 }
 
 simd fn declined_lanes(declined: Words) -> u64 { masks.bitmask_x64(lane => declined[lane] != 0) }
 
 fn Batch.solve<limbs>(edit self, map: PhaseMap, labels: [Label], text: [u8]) {
-  @lines.convert<limbs>(text, edit @words, edit @amounts)
-  @search.run<limbs>(map.graph, @amounts)
-  for link in @search.links { map.triangles.prefetch(~Int(link)) }
-  for lane in 0..lanes {
-    triangle = map.triangles[triangle_at(@search.links[lane])]
-    for corner in 0..3 {
-      @terms[corner].products[lane] = triangle[corner]
-      labels.prefetch(triangle[corner])
+  for f in 0..3 {
+    @numbers[f].convert<limbs>(text, @layout, edit @words, edit @amounts[f], edit @declined)
+  }
+
+  @search.begin<limbs>(map.graph.side, @amounts)
+  @search.finish(map.graph, @layout.count)
+  @fetch_corners(map.triangles, labels)
+  @shares.split<limbs>(@corners, @amounts, edit @declined)
+  for corner in 0..3 {
+    @shares.reduce<limbs>(corner, edit @numerator, edit @denominator, edit @declined)
+    @terms[corner].numerator.set<limbs + 1>(@numerator, edit @words)
+    @terms[corner].denominator.set<limbs + 1>(@denominator, edit @words)
+  }
+}
+
+fn Batch.fetch_corners(edit self, triangles: [[u32; 3]], labels: [Label]) {
+  count = @layout.count
+  for lane in 0..count {
+    for corner, product in triangles[triangle_at(@search.links[lane])] {
+      @terms[corner].products[lane] = product
     }
   }
 
-  for corner in 0..3 {
-    for lane in 0..lanes {
+  for lane in 0..count {
+    for corner in 0..3 {
       @corners[corner][lane] = labels[@terms[corner].products[lane]].load_le64(0)
     }
-  }
-
-  @shares.split<limbs>(@corners, @amounts, edit @lines.declined)
-  for corner in 0..3 {
-    @shares.reduce<limbs>(corner, edit @numerator, edit @denominator, edit @lines.declined)
-    @terms[corner].numerator.set<limbs + 1>(@numerator)
-    @terms[corner].denominator.set<limbs + 1>(@denominator)
   }
 }

@@ -6,6 +6,7 @@
 
 pub const lanes = 64
 pub type Lane = Int where 0 <= it < lanes
+pub type LaneCount = Int where 0 <= it <= lanes
 pub type Column = [F64; lanes]
 pub type Words = [u64; lanes]
 

@@ -1,24 +1,27 @@
 import big { Integer }
 import random
 import ../decimals
+import ./layout { margin }
 
 // Returns each line's amounts, or none if it's declined.
 fn read(lines: [Text], padding: u8 = '7') -> List<List<Integer>?> {
   pad = List.filled(margin, padding)
   text = concat([pad, lines.join("\n"), "\n", pad])
-  var batch = Lines {}
-  var words = [[[u64(0); lanes]; max_limbs]; 3]
-  var amounts = [[[0.0; lanes]; max_limbs]; 3]
-  limbs = batch.scan(text, margin, text.size - margin)
-  expect batch.count == lines.size and batch.starts[batch.count] == text.size - margin
-  match limbs {
-    1 => batch.convert<1>(text, edit words, edit amounts)
-    2 => batch.convert<2>(text, edit words, edit amounts)
-    else => batch.convert<3>(text, edit words, edit amounts)
+  var found = Layout {}, numbers = [Numbers {}; 3], declined = [u64(0); lanes]
+  var words = [[u64(0); lanes]; max_limbs + 1], amounts = [[[0.0; lanes]; max_limbs]; 3]
+  found.find(text, margin, text.size - margin)
+  expect found.count == lines.size and found.starts[found.count] == text.size - margin
+  limbs = align(found.fields, edit numbers, edit declined)
+  for f, number in numbers {
+    match limbs {
+      1 => number.convert<1>(text, found, edit words, edit amounts[f], edit declined)
+      2 => number.convert<2>(text, found, edit words, edit amounts[f], edit declined)
+      else => number.convert<3>(text, found, edit words, edit amounts[f], edit declined)
+    }
   }
 
   List.filled_by(lines.size, lane => {
-    if batch.declined[lane] != 0 { return none }
+    if declined[lane] != 0 { return none }
     amounts.map(amount => {
       var value = Integer.from_int(0)
       for limb in reverse amount[..limbs] {
@@ -95,16 +98,15 @@ fn random_blanks(edit rng: random.Rng, least: Int) -> Text {
   [" ", "\t", "\r"][rng.below(3)].repeat(if rng.below(10) == 0 { rng.below(70) } else { least })
 }
 
+fn random_line(edit rng: random.Rng, most_digits: Int) -> Text {
+  fields =
+    List.filled_by(3, f => random_blanks(edit rng, min(f, 1)) + random_field(edit rng, most_digits))
+  fields.join("") + random_blanks(edit rng, 0)
+}
+
 test "a line that's read has the general parser's proportions" (seed: Int, size: u8) {
   var rng = random.new(seed)
-  lines = List.filled_by(rng.between(1, lanes), _ => {
-    fields = List.filled_by(
-      3,
-      f => random_blanks(edit rng, min(f, 1)) + random_field(edit rng, Int(size) % 27),
-    )
-    fields.join("") + random_blanks(edit rng, 0)
-  })
-
+  lines = List.filled_by(rng.between(1, lanes), _ => random_line(edit rng, Int(size) % 27))
   for lane, found in read(lines) {
     amounts = found else continue
     numbers = lines[lane].words().map(word => decimals.parse(word) else panic("{word} was read"))
@@ -115,4 +117,25 @@ test "a line that's read has the general parser's proportions" (seed: Int, size:
       expect amounts[i].mul(expected[(i + 1) % 3]) == amounts[(i + 1) % 3].mul(expected[i])
     }
   }
+}
+
+test "lines of one shape are read together as they are alone" (seed: Int, size: u8) {
+  var rng = random.new(seed)
+  shape =
+    [random_line(edit rng, Int(size) % 22), "1 2 1e5", "1.1e-01 1.1e-01\t1.1e+01\r"][rng.below(3)]
+  var lines = List.filled_by(lanes, _ => {
+    shape.replace("-0", "-x").chars
+      .map(c => if c.is_digit() { "{rng.below(10)}" } else { "{c}" })
+      .join("")
+      .replace("-x", "-0")
+  })
+
+  // Now and then one line has the same size but another shape.
+  edit odd = lines[rng.below(lanes)]
+  if rng.below(2) == 0 and odd.is_ascii() and odd.size > 0 {
+    at = rng.below(odd.size)
+    odd = "{odd[..at]}{[" ", ".", "7", "+"][rng.below(4)]}{odd[at + 1..]}"
+  }
+
+  for lane, found in read(lines) { expect found == read(lines[lane..=lane])[0] }
 }

@@ -1,76 +1,10 @@
-// Does what quick_shares.stet does, for a batch: finds each recipe's triangle, and its corners'
-// shares in their lowest terms.
-import masks
+// Does what quick_shares.stet does, for a batch: splits each recipe among its triangle's corners,
+// and puts the shares in their lowest terms.
+import hint
 import ../geometry { Formula }
-import ../graph { Graph, Link, Node, spot_parts }
-import ./columns {
-  Column, Lane, Wide, Words, each_lane, float_of, lanes, limb_base, wide_limit, word_of,
-}
+import ./columns { Column, Lane, Wide, Words, each_lane, float_of, lanes, limb_base, wide_limit }
 import ./euclid { WideColumn }
 import ./reading { Amounts, max_limbs }
-
-pub data Search {
-  b: [Int; lanes] = [0; lanes],
-  c: [Int; lanes] = [0; lanes],
-  cells: [Int; lanes] = [0; lanes],
-  links: [Link; lanes] = [0; lanes],
-}
-
-// Sets each lane's link to a triangle. The search goes by the recipe's rough spot, so one that's a
-// hair from an edge may get the triangle on its other side, which `Shares.split` then declines.
-pub simd fn Search.run<limbs>(edit self, search_graph: Graph, amounts: Amounts) {
-  var scales = [0.0; lanes]
-  each_lane(lane => {
-    total = rough<limbs>(amounts[0], lane)
-      + rough<limbs>(amounts[1], lane)
-      + rough<limbs>(amounts[2], lane)
-
-    // Scaling a little short leaves room for both shares to be rounded up.
-    scales[lane] = F64(spot_parts - 2) / (total + 1e-30)
-  })
-
-  each_lane(lane => {
-    @b[lane] = Int(word_of(rough<limbs>(amounts[1], lane) * scales[lane]))
-  })
-
-  each_lane(lane => {
-    @c[lane] = Int(word_of(rough<limbs>(amounts[2], lane) * scales[lane]))
-  })
-
-  side = search_graph.side
-  each_lane(lane => {
-    row = ((@c[lane] *% side) >> 30) & 0xffff
-    @cells[lane] = graph.cells_before(row, side) + ((@b[lane] *% side) >> 30)
-  })
-
-  nodes = search_graph.nodes[..]
-  for cell in @cells { search_graph.entrances.prefetch(cell) }
-  for lane in 0..lanes {
-    @links[lane] = search_graph.entrances[@cells[lane]]
-    nodes.prefetch(max(@links[lane], 0))
-  }
-
-  // The lanes take turns, with no branch for each, so that their waits for memory overlap.
-  loop {
-    var unfinished = masks.bitmask_x64(lane => @links[lane] >= 0)
-    if unfinished == 0 { break }
-    while unfinished != 0 {
-      lane = masks.first_set_bit(unfinished)
-      unfinished = masks.clear_first_set_bit(unfinished)
-      Node { line, left, right } = nodes[@links[lane]]
-      (b, c) = (@b[lane], @c[lane])
-      side_of = (spot_parts -% b -% c) *% line.a +% b *% line.b +% c *% line.c
-      @links[lane] = right ^ ((right ^ left) & i32((0 -% side_of) >> 63))
-      nodes.prefetch(max(@links[lane], 0))
-    }
-  }
-}
-
-inline fn rough<limbs>(amount: [Column; max_limbs], lane: Lane) -> F64 {
-  var value = amount[limbs - 1][lane]
-  for j in reverse 0..limbs - 1 { value = value.mul_add(limb_base, amount[j][lane]) }
-  value
-}
 
 // A formula's three counts, in the low 48 bits of a word.
 pub fn pack(formula: Formula) -> u64 { u64(formula.a | (formula.b << 16) | (formula.c << 32)) }
@@ -111,7 +45,7 @@ pub simd fn Shares.split<limbs>(
   each_lane(lane => {
     var area = 0.0
     for f in 0..3 {
-      area = @coefficient(0, f, lane).mul_add(@counts[0][f][lane], area)
+      area = coefficient(@counts[1], @counts[2], f, lane).mul_add(@counts[0][f][lane], area)
     }
 
     @direction[lane] = if area < 0.0 { -1.0 } else { 1.0 }
@@ -120,72 +54,72 @@ pub simd fn Shares.split<limbs>(
         area.abs() * (amounts[0][j][lane] + amounts[1][j][lane] + amounts[2][j][lane])
     }
 
-    whole = wide_of<limbs>(@whole, lane)
-    is_usable = (area.abs() <= max_area) & (whole.high > 0.0) & (whole.high < wide_limit)
-    set_wide(edit @wide_whole, lane, whole, is_usable, edit declined)
+    declined[lane] = if area.abs() <= max_area { declined[lane] } else { 1 }
   })
 
-  @find_parts<limbs, 0>(amounts, edit declined)
-  @find_parts<limbs, 1>(amounts, edit declined)
-  @find_parts<limbs, 2>(amounts, edit declined)
+  widen<limbs>(@whole, edit @wide_whole, edit declined)
+  for corner in 0..3 { @find_parts<limbs>(corner, amounts, edit declined) }
 }
 
 // By Cramer's rule, a corner's part grows with the recipe's distance from the opposite edge.
-inline fn Shares.find_parts<limbs, corner>(edit self, amounts: Amounts, edit declined: Words) {
-  each_lane(lane => {
-    a = @coefficient(corner, 0, lane)
-    b = @coefficient(corner, 1, lane)
-    c = @coefficient(corner, 2, lane)
-    atoms = @counts[corner][0][lane] + @counts[corner][1][lane] + @counts[corner][2][lane]
-    factor = atoms * @direction[lane]
+simd fn Shares.find_parts<limbs>(edit self, corner: Int, amounts: Amounts, edit declined: Words) {
+  require 0 <= corner < 3
 
-    // Carrying keeps the lower limbs small. If no part is negative, the whole bounds the top one.
+  hint.no_inline()
+  (own, from, to) = (@counts[corner], @counts[(corner + 1) % 3], @counts[(corner + 2) % 3])
+  edit part = @parts[corner]
+  each_lane(lane => {
+    a = coefficient(from, to, 0, lane)
+    b = coefficient(from, to, 1, lane)
+    c = coefficient(from, to, 2, lane)
+    declined[lane] = if a.abs() + b.abs() + c.abs() <= max_line_size { declined[lane] } else { 1 }
+    for j in 0..limbs {
+      part[j][lane] =
+        a.mul_add(amounts[0][j][lane], b.mul_add(amounts[1][j][lane], c * amounts[2][j][lane]))
+    }
+  })
+
+  // Carrying keeps the lower limbs small. If no part is negative, the whole bounds the top one.
+  each_lane(lane => {
+    factor = (own[0][lane] + own[1][lane] + own[2][lane]) * @direction[lane]
     var carry = 0.0
     for j in 0..limbs {
-      side = a.mul_add(
-        amounts[0][j][lane],
-        b.mul_add(amounts[1][j][lane], c.mul_add(amounts[2][j][lane], carry)),
-      )
-      carry = if j == limbs - 1 { 0.0 } else { (side * (1.0 / limb_base)).round_half_even() }
-      @parts[corner][j][lane] = carry.mul_add(-limb_base, side) * factor
+      side = if j == 0 { part[j][lane] } else { part[j][lane] + carry }
+      carry = (part[j][lane] * (1.0 / limb_base)).round_half_even()
+      part[j][lane] = if j == limbs - 1 {
+        side * factor
+      } else {
+        carry.mul_add(-limb_base, side) * factor
+      }
     }
-
-    part = wide_of<limbs>(@parts[corner], lane)
-    is_usable =
-      (a.abs() + b.abs() + c.abs() <= max_line_size) & (part.high > 0.0) & (part.high < wide_limit)
-    set_wide(edit @wide_parts[corner], lane, part, is_usable, edit declined)
   })
+
+  widen<limbs>(part, edit @wide_parts[corner], edit declined)
 }
 
-// Returns a coefficient of the line through the other two corners, as `geometry.line_through` does.
-inline fn Shares.coefficient(self, corner: Int, element: Int, lane: Lane) -> F64 {
-  from = (corner + 1) % 3
-  to = (corner + 2) % 3
+// Returns a coefficient of the line through two formulas, as `geometry.line_through` does.
+inline fn coefficient(from: [Column; 3], to: [Column; 3], element: Int, lane: Lane) -> F64 {
   first = (element + 1) % 3
   second = (element + 2) % 3
-  @counts[from][first][lane].mul_add(
-    @counts[to][second][lane],
-    -(@counts[from][second][lane] * @counts[to][first][lane]),
-  )
+  from[first][lane].mul_add(to[second][lane], -(from[second][lane] * to[first][lane]))
 }
 
-inline fn wide_of<limbs>(number: [Column; max_limbs], lane: Lane) -> Wide {
-  var wide = Wide { high: number[limbs - 1][lane], low: 0.0 }
-  for j in reverse 0..limbs - 1 { wide = wide.with_limb(number[j][lane]) }
-  wide
-}
+// Declines a number that's out of range, and replaces it by 1, which is harmless to reduce.
+inline fn widen<limbs>(number: [Column; max_limbs], edit wide: WideColumn, edit declined: Words) {
+  var high = copy number[limbs - 1], low = [0.0; lanes]
+  for j in reverse 0..limbs - 1 {
+    each_lane(lane => {
+      longer = Wide { high: high[lane], low: low[lane] }.with_limb(number[j][lane])
+      (high[lane], low[lane]) = (longer.high, longer.low)
+    })
+  }
 
-// A number that isn't usable is declined, and replaced by 1, which is harmless to reduce.
-inline fn set_wide(
-  edit column: WideColumn,
-  lane: Lane,
-  number: Wide,
-  is_usable: Bool,
-  edit declined: Words,
-) {
-  column.high[lane] = if is_usable { number.high } else { 1.0 }
-  column.low[lane] = if is_usable { number.low } else { 0.0 }
-  declined[lane] = if is_usable { declined[lane] } else { 1 }
+  each_lane(lane => {
+    is_usable = (high[lane] > 0.0) & (high[lane] < wide_limit)
+    wide.high[lane] = if is_usable { high[lane] } else { 1.0 }
+    wide.low[lane] = if is_usable { low[lane] } else { 0.0 }
+    declined[lane] = if is_usable { declined[lane] } else { 1 }
+  })
 }
 
 // A number's limbs, each from 0 to below `limb_base`. It has one more of them than an amount does.
@@ -202,6 +136,7 @@ pub simd fn Shares.reduce<limbs>(
 ) {
   require 0 <= corner < 3
 
+  hint.no_inline()
   euclid.find_divisors(@wide_parts[corner], @wide_whole, edit @divisors)
   var reciprocals = [0.0; lanes]
   each_lane(lane => {
@@ -213,13 +148,14 @@ pub simd fn Shares.reduce<limbs>(
   divide<limbs>(@whole, @divisors, reciprocals, edit denominator, edit declined)
 }
 
-inline fn divide<limbs>(
+simd fn divide<limbs>(
   number: [Column; max_limbs],
   divisors: Column,
   reciprocals: Column,
   edit quotient: Reduced,
   edit declined: Words,
 ) {
+  hint.no_inline()
   var remainders = [0.0; lanes]
   for j in reverse 0..limbs {
     each_lane(lane => {

@@ -1,5 +1,6 @@
 // Prints a batch's answers. The lines are written backward, from the end of a buffer. So a name or
 // a number can be stored at its full width, and what comes before it overwrites the padding.
+import hint
 import ./columns { Column, Words, each_half, each_lane, lanes, word_of }
 import ./reading { max_limbs }
 import ./splitting { Reduced }
@@ -24,24 +25,27 @@ pub fn label_of(name: Str, packed_formula: u64) -> Label {
   label
 }
 
-// A number's digits, eight to a word, and how many are left without the leading zeros.
+// Each lane's number has `width` words of eight digits, and `count` digits without leading zeros.
 pub data Digits {
-  words: [Words; max_limbs + 1] = [[0; lanes]; max_limbs + 1],
-  count: [Int; lanes] = [0; lanes],
+  words: [u64; (max_limbs + 1) * lanes] = [0; (max_limbs + 1) * lanes],
+  count: [u8; lanes] = [0; lanes],
 }
 
-pub simd fn Digits.set<width>(edit self, number: Reduced) {
-  for j in 0..width { spell(number[j], edit @words[j]) }
+// `limb_words` is only room to work in.
+pub simd fn Digits.set<width>(edit self, number: Reduced, edit limb_words: [Words; max_limbs + 1]) {
+  hint.no_inline()
+  for j in 0..width { spell(number[j], edit limb_words[j]) }
 
-  var top = [u64(0); lanes]
+  var top = [u64(0); lanes], counts = [u64(0); lanes]
   each_lane(lane => {
-    var word = @words[0][lane], count = 8
+    var word = limb_words[0][lane], count = u64(8)
     for j in 1..width {
-      word = if @words[j][lane] != zeros { @words[j][lane] } else { word }
-      count = if @words[j][lane] != zeros { 8 * j + 8 } else { count }
+      word = if limb_words[j][lane] != zeros { limb_words[j][lane] } else { word }
+      count = if limb_words[j][lane] != zeros { u64(8 * j + 8) } else { count }
     }
 
-    (top[lane], @count[lane]) = (word ^ zeros, count)
+    (top[lane], counts[lane]) = (word ^ zeros, count)
+    for j in 0..width { @words[width * lane + j] = limb_words[width - 1 - j][lane] }
   })
 
   // Vectors can't count trailing zeros. This marks each byte below the first digit, and adds those.
@@ -49,7 +53,9 @@ pub simd fn Digits.set<width>(edit self, number: Reduced) {
     top[lane] = (((top[lane] -% 1) & ~top[lane]) >> 7) & each_byte
   })
 
-  each_lane(lane => { @count[lane] -%= Int((top[lane] *% each_byte) >> 56) })
+  each_lane(lane => {
+    @count[lane] = u8.wrap(counts[lane] -% ((top[lane] *% each_byte) >> 56))
+  })
 }
 
 const each_byte: u64 = 0x0101_0101_0101_0101
@@ -58,6 +64,7 @@ const zeros = each_byte * '0'
 // Sets each word to a limb's eight digits, with the first in the lowest byte. A limb is cut into
 // fours, then pairs and then digits. Each division is a multiplication that's exact in its range.
 simd fn spell(limbs: Column, edit words: Words) {
+  hint.no_inline()
   var halves = [u32(0); 2 * lanes]
   for lane in 0..lanes {
     limb = word_of(limbs[lane])
@@ -88,7 +95,11 @@ pub data Terms {
 }
 
 const max_line_size = 3 * (label_size + 16 * (max_limbs + 1) + 1)
-pub const buffer_size = lanes * max_line_size + 32
+
+// A line is written in a window that would be long enough if every size were as large as a byte
+// allows, so that no store needs a guard.
+const window_size = 10 * 256
+pub const buffer_size = lanes * max_line_size + window_size
 
 // Writes these lanes' answers at the end of the buffer, and returns where they start.
 pub simd fn write_lines<width>(
@@ -102,8 +113,8 @@ pub simd fn write_lines<width>(
 
   var at = buffer_size
   for lane in reverse from..to {
-    edit line = buffer[at - max_line_size..at]
-    var end = max_line_size - 1
+    edit line = buffer[at - window_size..at]
+    var end = window_size - 1
     line[end] = '\n'
     for corner in reverse 0..3 {
       end = write_number<width>(terms[corner].denominator, lane, end, edit line) - 1
@@ -115,7 +126,7 @@ pub simd fn write_lines<width>(
     }
 
     // The line doesn't start with a space.
-    at -= max_line_size - end - 1
+    at -= window_size - end - 1
   }
 
   at
@@ -123,7 +134,7 @@ pub simd fn write_lines<width>(
 
 inline fn write_number<width>(digits: Digits, lane: Int, end: Int, edit line: [u8]) -> Int {
   edit place = line[end - 8 * width..end]
-  for j in 0..width { place.store_le64(8 * (width - 1 - j), digits.words[j][lane]) }
+  for j in 0..width { place.store_le64(8 * j, digits.words[width * lane + j]) }
   end - digits.count[lane]
 }
 

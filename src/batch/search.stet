@@ -1,0 +1,68 @@
+// Runs a batch of recipes through the search graph.
+import masks
+import ../graph { Graph, Link, Node, spot_parts }
+import ./columns { Column, Lane, LaneCount, each_lane, lanes, limb_base }
+import ./reading { Amounts, max_limbs }
+
+pub data Search {
+  b: [i32; lanes] = [0; lanes],
+  c: [i32; lanes] = [0; lanes],
+  cells: [i32; lanes] = [0; lanes],
+  links: [Link; lanes] = [-1; lanes],  // A lane that isn't in use stays at some triangle.
+}
+
+// Sets each lane's spot on the map, and its cell of the grid.
+pub simd fn Search.begin<limbs>(edit self, side: graph.Side, amounts: Amounts) {
+  var scales = [0.0; lanes]
+  each_lane(lane => {
+    total = rough<limbs>(amounts[0], lane)
+      + rough<limbs>(amounts[1], lane)
+      + rough<limbs>(amounts[2], lane)
+    scales[lane] = F64(spot_parts - 2) / (total + 1e-30)
+  })
+
+  var b = [u64(0); lanes], c = [u64(0); lanes]
+  each_lane(lane => {
+    b[lane] = columns.word_of(rough<limbs>(amounts[1], lane) * scales[lane])
+  })
+
+  each_lane(lane => {
+    c[lane] = columns.word_of(rough<limbs>(amounts[2], lane) * scales[lane])
+  })
+
+  each_lane(lane => {
+    (@b[lane], @c[lane]) = (i32.wrap(b[lane]), i32.wrap(c[lane]))
+    @cells[lane] = i32.wrap(
+      graph.cells_before((Int(c[lane]) * side) >> 30, side) + ((Int(b[lane]) * side) >> 30)
+    )
+  })
+}
+
+inline fn rough<limbs>(amount: [Column; max_limbs], lane: Lane) -> F64 {
+  var value = amount[limbs - 1][lane]
+  for j in reverse 0..limbs - 1 { value = value.mul_add(limb_base, amount[j][lane]) }
+  value
+}
+
+// Sets each lane's link to a triangle. The search goes by the recipe's rough spot, so one that's a
+// hair from an edge may get the triangle on its other side, and is then declined.
+pub simd fn Search.finish(edit self, search_graph: Graph, count: LaneCount) {
+  (nodes, entrances) = (search_graph.nodes[..], search_graph.entrances[..])
+  for lane in 0..count { @links[lane] = entrances[@cells[lane]] }
+  for lane in 0..count { nodes.prefetch(max(@links[lane], 0)) }
+
+  // The lanes take turns, with no branch for each, so that their waits for memory overlap.
+  loop {
+    var unfinished = masks.bitmask_x64(lane => @links[lane] >= 0)
+    if unfinished == 0 { break }
+    while unfinished != 0 {
+      lane = masks.first_set_bit(unfinished)
+      unfinished = masks.clear_first_set_bit(unfinished)
+      Node { line, left, right } = nodes[@links[lane]]
+      (b, c) = (Int(@b[lane]), Int(@c[lane]))
+      side_of = (spot_parts - b - c) * line.a + b * line.b + c * line.c
+      @links[lane] = right ^ ((right ^ left) & i32(-side_of >> 63))
+      nodes.prefetch(max(@links[lane], 0))
+    }
+  }
+}
