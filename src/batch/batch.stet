@@ -7,7 +7,7 @@ import ./layout { Layout }
 import ./reading { Amounts, Numbers, max_limbs }
 import ./search { Search }
 import ./splitting { Reduced, Shares }
-import ./writing { Label, Terms, buffer_size }
+import ./writing { Label, Spelled, Terms, buffer_size }
 
 // Returns a label for each of the map's products.
 pub fn labels_of(map: PhaseMap) -> List<Label> {
@@ -26,6 +26,7 @@ type Batch {
   shares: Shares = Shares {},
   numerator: Reduced = [[0.0; lanes]; max_limbs + 1],
   denominator: Reduced = [[0.0; lanes]; max_limbs + 1],
+  spelled: [Spelled; max_limbs + 1] = [[0; 8 * lanes]; max_limbs + 1],
   terms: [Terms; 3] = [Terms {}; 3],
   buffer: [u8; buffer_size] = [0; buffer_size],
 }
@@ -92,8 +93,8 @@ fn Batch.solve<limbs>(edit self, map: PhaseMap, labels: [Label], text: [u8]) {
   @shares.split<limbs>(@corners, @amounts, edit @declined)
   for corner in 0..3 {
     @shares.reduce<limbs>(corner, edit @numerator, edit @denominator, edit @declined)
-    @terms[corner].numerator.set<limbs + 1>(@numerator, edit @words)
-    @terms[corner].denominator.set<limbs + 1>(@denominator, edit @words)
+    @terms[corner].numerator.set<limbs + 1>(@numerator, edit @spelled)
+    @terms[corner].denominator.set<limbs + 1>(@denominator, edit @spelled)
   }
 }
 

@@ -1,7 +1,7 @@
 // Prints a batch's answers. The lines are written backward, from the end of a buffer. So a name or
 // a number can be stored at its full width, and what comes before it overwrites the padding.
 import hint
-import ./columns { Column, Words, each_half, each_lane, lanes, word_of }
+import ./columns { Column, each_half, each_lane, lanes }
 import ./reading { max_limbs }
 import ./splitting { Reduced }
 
@@ -32,20 +32,31 @@ pub data Digits {
 }
 
 // `limb_words` is only room to work in.
-pub simd fn Digits.set<width>(edit self, number: Reduced, edit limb_words: [Words; max_limbs + 1]) {
+pub simd fn Digits.set<width>(
+  edit self,
+  number: Reduced,
+  edit limb_words: [Spelled; max_limbs + 1],
+) {
   hint.no_inline()
   for j in 0..width { spell(number[j], edit limb_words[j]) }
 
   var top = [u64(0); lanes], counts = [u64(0); lanes]
   each_lane(lane => {
-    var word = limb_words[0][lane], count = u64(8)
+    var word = limb_words[0].load_le64(8 * lane), count = u64(8)
     for j in 1..width {
-      word = if limb_words[j][lane] != zeros { limb_words[j][lane] } else { word }
-      count = if limb_words[j][lane] != zeros { u64(8 * j + 8) } else { count }
+      word = if limb_words[j].load_le64(8 * lane) != zeros {
+        limb_words[j].load_le64(8 * lane)
+      } else {
+        word
+      }
+
+      count = if limb_words[j].load_le64(8 * lane) != zeros { u64(8 * j + 8) } else { count }
     }
 
     (top[lane], counts[lane]) = (word ^ zeros, count)
-    for j in 0..width { @words[width * lane + j] = limb_words[width - 1 - j][lane] }
+    for j in 0..width {
+      @words[width * lane + j] = limb_words[width - 1 - j].load_le64(8 * lane)
+    }
   })
 
   // Vectors can't count trailing zeros. This marks each byte below the first digit, and adds those.
@@ -63,29 +74,31 @@ const zeros = each_byte * '0'
 
 // Sets each word to a limb's eight digits, with the first in the lowest byte. A limb is cut into
 // fours, then pairs and then digits. Each division is a multiplication that's exact in its range.
-simd fn spell(limbs: Column, edit words: Words) {
+simd fn spell(limbs: Column, edit words: Spelled) {
   hint.no_inline()
-  var halves = [u32(0); 2 * lanes]
-  for lane in 0..lanes {
-    limb = word_of(limbs[lane])
-    high = (limb * 109_951_163) >> 40
-    halves[2 * lane] = u32.wrap(high)
-    halves[2 * lane + 1] = u32.wrap(limb -% high * 10_000)
-  }
-
-  each_half(k => {
-    halves[k] = (halves[k] <<% 16) -% ((halves[k] *% 5243) >> 19) *% ((100 << 16) - 1)
-  })
-
-  each_half(k => {
-    tens = ((halves[k] *% 103) >> 10) & 0x000f_000f
-    halves[k] = (halves[k] <<% 8) +% 0x3030_3030 -% tens *% ((10 << 8) - 1)
-  })
-
+  var fours = [u64(0); lanes]
   each_lane(lane => {
-    words[lane] = u64(halves[2 * lane]) | (u64(halves[2 * lane + 1]) << 32)
+    high = limbs[lane].mul_add(1e-4, -0.49995).round_half_even()
+    fours[lane] =
+      high.mul_add(-F64((10_000 << 32) - 1), limbs[lane].mul_add(F64(1 << 32), F64(1 << 52))).bits()
   })
+
+  each_lane(lane => words.store_le64(8 * lane, fours[lane] & 0xffff_0000_ffff))
+  each_half(k => {
+    four = words.load_le32(4 * k)
+    words.store_le32(4 * k, (four <<% 16) -% ((four *% 5243) >> 19) *% ((100 << 16) - 1))
+  })
+
+  for row in 0..lanes / 8 {
+    for k in 0..32 {
+      pair = words.load_le16(64 * row + 2 * k)
+      tens = u16((u32(pair) * 6554) >> 16)
+      words.store_le16(64 * row + 2 * k, (pair <<% 8) +% 0x3030 -% tens *% ((10 << 8) - 1))
+    }
+  }
 }
+
+pub type Spelled = [u8; 8 * lanes]
 
 // A corner's term of each answer, such as `Fe 1/18`.
 pub data Terms {
@@ -140,7 +153,7 @@ inline fn write_number<width>(digits: Digits, lane: Int, end: Int, edit line: [u
 
 test "a limb's digits are the library's" (number: u32) {
   limb = each(Int(number) % 100_000_000, Int(number) % 10_000 * 10_000 + 9999, 99_999_999)
-  var words = [u64(0); lanes]
+  var words = [u8(0); 8 * lanes]
   spell([F64(limb); lanes], edit words)
-  expect words[0].le_bytes() == limb.zero_pad(8).bytes
+  expect words[..8] == limb.zero_pad(8).bytes
 }
