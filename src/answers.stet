@@ -26,8 +26,9 @@ pub type Finder { map: PhaseMap, labels: List<Label> }
 
 pub fn Finder.new(take map: PhaseMap) -> Finder { Finder { labels: batch.labels_of(map), map } }
 
-pub fn Finder.answer(self, block: Block) -> Answers {
-  var answers = Answers {}
+pub fn Finder.answer(self, block: Block, take buffer: List<u8> = []) -> Answers {
+  var answers = Answers { output: buffer }
+  answers.output.clear()
   answers.output.reserve(4 * (block.end - block.start))
   batch.answer_lines(
     @map,

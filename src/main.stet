@@ -65,8 +65,16 @@ fn find(index: Path, recipes: Path?) {
   }
 }
 
+// Buffers whose answers have been printed. The last one in is the likeliest to be in a cache.
+type SpareBuffers { buffers: List<List<u8>> = [] }
+
+fn SpareBuffers.borrow(edit self) -> List<u8> { @buffers.pop() else [] }
+fn SpareBuffers.give_back(edit self, take buffer: List<u8>) { @buffers.push(buffer) }
+
+locked port Spares = SpareBuffers { borrow, give_back }
+
 // A block and its answers should stay in a core's own cache.
-const block_size = 1 << 17
+const block_size = 96 * 1024
 
 // Each core reads its own blocks, and whichever is free prints the answers that are next.
 fn answer_file(finder: Finder, file: io.File, size: Size) {
@@ -85,7 +93,7 @@ fn answer_file(finder: Finder, file: io.File, size: Size) {
         },
       )
 
-      finder.answer(block)
+      finder.answer(block, Spares.borrow())
     },
     (edit lines_done, take answered) => print_answers(answered, edit lines_done),
   )
@@ -99,17 +107,18 @@ fn answer_stream(finder: Finder, take input: io.Reader) {
     (edit piped) => piped.stream.next(() => piped.input.next()),
     :in_order,
     0,
-    (take block) => finder.answer(block),
+    (take block) => finder.answer(block, Spares.borrow()),
     (edit lines_done, take answered) => print_answers(answered, edit lines_done),
   )
 }
 
 // Prints the answers that come before the first bad line, if there is one, and then fails.
-fn print_answers(answered: Answers, edit lines_done: Int) {
+fn print_answers(take answered: Answers, edit lines_done: Int) {
   io.write_stdout(answered.output) catch e {
     fail Failure.write_failed("the output is incomplete: {e}")
   }
 
+  Spares.give_back(take answered.output)
   lines_done += answered.lines_answered
   if answered.refusal is some(reason) {
     message = "line {lines_done + 1}: {reason.message}"
@@ -121,7 +130,9 @@ fn print_answers(answered: Answers, edit lines_done: Int) {
 fn run(command: Command) {
   match command {
     :compile(source, index) => compile(source.path(), index.path())
-    :find(index, options) => find(index.path(), options.recipes?.path())
+    :find(index, options) => with Spares = SpareBuffers {} {
+      find(index.path(), options.recipes?.path())
+    }
   }
 }
 
