@@ -42,34 +42,40 @@ BadLine is Shown {
 }
 
 // A line as it's written. Its energy can't be scaled until all the lines have been read.
-data Entry { line_number: Int, name: Text, formula: Formula, energy: decimals.Number }
+data Entry { name: Str, formula: Formula, energy: decimals.Number }
 
 pub fn parse(text: [u8]) -> List<Compound> {
-  var entries = List<Entry>(), line_by_name = Map<Text, Int>()
+  var compounds = List<Compound>()
+  var energies = List<decimals.Number>()
+  var line_by_name = Map<Str, Int>()
   for index, line in without_byte_order_mark(text).lines() {
     line_number = index + 1
     if is_blank_or_comment(line) { continue }
-    entry = parse_entry(line, line_number) catch mistake { fail BadLine { line_number, mistake } }
-    if line_by_name.get(entry.name) is some(first_line) {
+    Entry { name, formula, energy } = parse_entry(line) catch mistake {
+      fail BadLine { line_number, mistake }
+    }
+
+    first_line = line_by_name.get_or_insert(name, line_number)
+    if first_line != line_number {
       fail BadLine { line_number, mistake: :repeated_name(first_line) }
     }
 
-    line_by_name[entry.name] = line_number
-    entries.push(entry)
+    compounds.push(Compound { name, formula, energy: 0 })
+    energies.push(energy)
   }
 
-  exponent = decimals.common_exponent(entries.map(entry => entry.energy))
-  entries.map(entry => {
-    energy = scale_energy(entry.energy, exponent)
-      else fail BadLine { line_number: entry.line_number, mistake: :energy_too_long }
-    Compound { name: entry.name, formula: entry.formula, energy }
-  })
+  exponent = decimals.common_exponent(energies)
+  for position, edit compound in compounds {
+    compound.energy = scale_energy(energies[position], exponent)
+      else fail BadLine { line_number: line_by_name[compound.name], mistake: :energy_too_long }
+  }
+
+  compounds
 }
 
-fn parse_entry(line: [u8], line_number: Int) -> Entry {
+fn parse_entry(line: [u8]) -> Entry {
   [name, a, b, c, energy] = line.words().list() else fail Mistake.wrong_field_count
   Entry {
-    line_number,
     name: parse_name(name) else fail Mistake.bad_name,
     formula: formula_of(parse_count(a), parse_count(b), parse_count(c)) else fail Mistake.bad_total,
     energy: decimals.parse(energy) else fail Mistake.bad_energy,
@@ -77,7 +83,7 @@ fn parse_entry(line: [u8], line_number: Int) -> Entry {
 }
 
 // A name is printed as one word of an answer, so it can't hold a space or a control character.
-pub fn parse_name(word: [u8]) -> Text? {
+pub fn parse_name(word: [u8]) -> Str? {
   name = try word.utf8()
   if name.is_empty() or name.chars.any(c => c.is_space() or c.is_unsafe_to_print()) { return none }
   name

@@ -38,11 +38,12 @@ const exponent_marks = ascii_set("eE")
 
 // Returns the exponent of the largest power of ten of which all the numbers are whole multiples.
 pub fn common_exponent(numbers: [Number]) -> Int {
-  numbers.filter(number => not number.digits.is_zero()).map(number => number.exponent).min() else 0
+  numbers.filter_map(number => if number.digits.is_zero() { none } else { number.exponent }).min()
+    else 0
 }
 
 // Returns the number as a multiple of 10^exponent, where that's from `common_exponent`.
 pub fn Number.in_units(self, exponent: Int) -> Integer {
-  if @digits.is_zero() { return @digits }
+  if @digits.is_zero() or @exponent == exponent { return @digits }
   @digits.mul(Integer.from_int(10).pow(@exponent - exponent))
 }

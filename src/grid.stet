@@ -1,5 +1,6 @@
 // Builds the search graph, one cell of its grid at a time. Few triangles reach into most cells, so
 // a test or two of their edges tells them apart. The crowded cells share one trapezoidal map.
+import masks
 import parallel
 import ./geometry { Formula, Line, Triangle, edges_of, line_through }
 import ./graph { Graph, Link, Node, NodeSet, Side, cells_before, link_to_triangle }
@@ -7,6 +8,7 @@ import ./trapezoids
 
 const most_triangles_in_a_cell = 16
 const rows_in_a_band = 8
+const bands_at_once = 16
 
 // A cell is this many units wide, and its margin is one unit.
 const cell_width = 1024
@@ -31,28 +33,41 @@ fn choose_side(corners: [Formula], triangles: [Triangle]) -> Side {
 fn build_on_grid(corners: [Formula], triangles: [Triangle], side: Side) -> Graph {
   boxes = triangles.map(triangle => box_of(triangle, corners, side))
   grid = Grid { corners, triangles, boxes, side }
-  bands = parallel.filled_by(side.ceil_div(rows_in_a_band), band => {
-    grid.build_band(band * rows_in_a_band, min((band + 1) * rows_in_a_band, side))
-  })
-
-  crowd = Set.of(bands.flat_map(band => band.crowd)).keys()
-  (crowd_nodes, crowd_root) = trapezoids.build_nodes(corners, triangles, crowd)
-  var nodes = crowd_nodes, entrances = List<Link>()
-  nodes.reserve_exact(bands.sum(band => band.nodes.size))
+  var nodes = List<Node>(), entrances = List<Link>(), crowd = Set<Size>()
   entrances.reserve_exact(graph.cell_count(side))
-  for band in take bands {
-    first = Link(nodes.size)
-    for node in band.nodes {
-      nodes.push(Node { ..node, left: moved(node.left, first), right: moved(node.right, first) })
-    }
 
-    for entrance in band.entrances {
-      link = if entrance is some(own) { moved(own, first) } else { crowd_root }
-      entrances.push(link else panic("a crowded cell has triangles"))
+  // Only some of the bands are built at once, so that the graph isn't in memory twice.
+  first_rows = List.filled_by(side.ceil_div(rows_in_a_band), band => band * rows_in_a_band)
+  for some_rows in first_rows.chunks(bands_at_once) {
+    for band in parallel.map(
+      some_rows,
+      row => grid.build_band(row, min(row + rows_in_a_band, side)),
+    ) {
+      first = append_nodes(edit nodes, band.nodes)
+      for link in band.entrances { entrances.push(moved(link, first)) }
+      crowd.extend(band.crowd)
+    }
+  }
+
+  (crowd_nodes, crowd_root) = trapezoids.build_nodes(corners, triangles, crowd.keys())
+  first = append_nodes(edit nodes, crowd_nodes)
+  for edit link in entrances {
+    if link == crowded {
+      link = moved(crowd_root else panic("a crowded cell has triangles"), first)
     }
   }
 
   Graph { nodes, side, entrances }
+}
+
+// Returns the position that the first of the added nodes gets.
+fn append_nodes(edit nodes: List<Node>, added: [Node]) -> Link {
+  first = Link(nodes.size)
+  for node in added {
+    nodes.push(Node { ..node, left: moved(node.left, first), right: moved(node.right, first) })
+  }
+
+  first
 }
 
 fn moved(link: Link, first_node: Link) -> Link {
@@ -81,8 +96,11 @@ fn box_of(triangle: Triangle, corners: [Formula], side: Side) -> Bounds {
 
 data Grid { corners: [Formula], triangles: [Triangle], boxes: [Bounds], side: Side }
 
-// Some rows of the graph. A crowded cell has no entrance yet, and its triangles are in `crowd`.
-data Band { nodes: List<Node>, entrances: List<Link?>, crowd: List<Size> }
+// This stands for a crowded cell's entrance, until the trapezoidal map is built.
+const crowded = i32.min_value()
+
+// Some rows of the graph, and the triangles that reach into their crowded cells.
+data Band { nodes: List<Node>, entrances: List<Link>, crowd: List<Size> }
 
 fn Grid.build_band(self, first_row: Int, end_row: Int) -> Band {
   first_cell = cells_before(first_row, @side)
@@ -98,19 +116,20 @@ fn Grid.build_band(self, first_row: Int, end_row: Int) -> Band {
   }
 
   overlaps.sort_by_int(((cell, _)) => cell)
-  var tests = NodeSet {}, entrances = List<Link?>(), crowd = List<Size>()
+  var tests = NodeSet {}, entrances = List<Link>(), crowd = List<Size>()
+  entrances.reserve_exact(cells_before(end_row, @side) - first_cell)
   var members = List<Size>(), cuts = List<Cut>()
   for cell in overlaps.chunks_by(((cell, _)) => cell) {
     if cell.size > most_triangles_in_a_cell {
       for (_, triangle) in cell { crowd.push(triangle) }
-      entrances.push(none)
+      entrances.push(crowded)
       members.clear()
     } else if cell.size == members.size and cell.size.all_below(k => cell[k].1 == members[k]) {
       entrances.push(entrances[entrances.size - 1])
     } else {
       members.clear()
       for (_, triangle) in cell { members.push(triangle) }
-      @find_cuts(members, edit cuts)
+      if members.size > 1 { @find_cuts(members, edit cuts) }
       entrances.push(tell_apart((u32(1) << members.size) - 1, members, cuts, edit tests))
     }
   }
@@ -147,23 +166,40 @@ fn Grid.columns_of(self, triangle: Size, row: Int) -> (Int, Int) {
 // A line, with a bit for each of a cell's triangles that reaches to its left, and to its right.
 data Cut { line: Line, left: u32, right: u32 }
 
-// Sets `cuts` to the triangles' edges that have some of the triangles on each side.
-fn Grid.find_cuts(self, members: [Size], edit cuts: List<Cut>) {
+// Sets `cuts` to the triangles' edges that have some of them on each side, without repeats.
+simd fn Grid.find_cuts(self, members: [Size], edit cuts: List<Cut>) {
+  require members.size <= most_triangles_in_a_cell
+
+  // For each corner and element, every member's count. Floats hold a line's test of one exactly.
+  var counts = [[[0.0; most_triangles_in_a_cell]; 3]; 3]
+  for k, member in members {
+    for corner, index in @triangles[member] {
+      Formula { a, b, c } = @corners[index]
+      (counts[corner][0][k], counts[corner][1][k], counts[corner][2][k]) = (F64(a), F64(b), F64(c))
+    }
+  }
+
   cuts.clear()
-  if members.size == 1 { return }
-  for triangle in members {
-    for (from, to) in edges_of(@triangles[triangle]) {
+  for member in members {
+    for (from, to) in edges_of(@triangles[member]) {
       line = with_center_on_right(line_through(@corners[from], @corners[to]))
-      if cuts.any(cut => cut.line == line) { continue }
-      var cut = Cut { line, left: 0, right: 0 }
-      for k, member in members {
-        [p, q, r] = @triangles[member]
-        sides = [line.side(@corners[p]), line.side(@corners[q]), line.side(@corners[r])]
-        cut.left |= u32(max(sides[0], max(sides[1], sides[2])) > 0) << k
-        cut.right |= u32(min(sides[0], min(sides[1], sides[2])) < 0) << k
+      (a, b, c) = (F64(line.a), F64(line.b), F64(line.c))
+      var left = u16(0), right = u16(0)
+      for corner in counts {
+        var sides = [0.0; most_triangles_in_a_cell]
+        for k in 0..sides.size {
+          sides[k] = a * corner[0][k] + b * corner[1][k] + c * corner[2][k]
+        }
+
+        left |= masks.bitmask_x16(k => sides[k] > 0.0)
+        right |= masks.bitmask_x16(k => sides[k] < 0.0)
       }
 
-      cuts.push(cut)
+      if left != 0
+          and right != 0
+          and not cuts.any(cut => (cut.left == left) & (cut.right == right)) {
+        cuts.push(Cut { line, left, right })
+      }
     }
   }
 }
@@ -171,8 +207,9 @@ fn Grid.find_cuts(self, members: [Size], edit cuts: List<Cut>) {
 // A mixture that's on a line goes to the right. With every line directed this way, it goes as if it
 // were nudged toward one point by the center of the map, and so into a triangle that touches it.
 fn with_center_on_right(line: Line) -> Line {
-  if (Int(line.a) + line.b + line.c, line.a, line.b) < (0, 0, 0) { return line }
-  Line { a: -line.a, b: -line.b, c: -line.c }
+  leaning = 4 * (Int(line.a) + line.b + line.c).sign() + 2 * Int(line.a).sign() + Int(line.b).sign()
+  sign: i32 = if leaning < 0 { 1 } else { -1 }
+  Line { a: sign * line.a, b: sign * line.b, c: sign * line.c }
 }
 
 // Returns the tests that choose among the members whose bits are in `wanted`. Any two triangles are

@@ -27,34 +27,51 @@ pub table BadIndex | message: Str {
   damaged          | "this index is damaged, so compile it again"
 }
 
-pub fn encode(map: PhaseMap) -> List<u8> {
-  var out = copy signature.bytes
-  out.put_le32(version)
+// Passes the file to `add` in pieces, so that it's never all in memory.
+pub fn encode<E>(map: PhaseMap, add: fn([u8]) fails E) fails E {
+  var out = Packer { piece: copy signature.bytes }
+  out.piece.put_le32(version)
 
-  out.put_le32(u32(map.products.size))
+  out.piece.put_le32(u32(map.products.size))
   for product in map.products {
     formula = product.formula
-    for count in [formula.a, formula.b, formula.c] { out.put_le16(u16(count)) }
-    out.put_le32(u32(product.name.size))
-    out.extend(product.name)
+    for count in [formula.a, formula.b, formula.c] { out.piece.put_le16(u16(count)) }
+    out.piece.put_le32(u32(product.name.size))
+    out.piece.extend(product.name)
+    out.pass_if_full(add)
   }
 
-  out.put_le32(u32(map.triangles.size))
+  out.piece.put_le32(u32(map.triangles.size))
   for triangle in map.triangles {
-    for corner in triangle { out.put_le32(corner) }
+    for corner in triangle { out.piece.put_le32(corner) }
+    out.pass_if_full(add)
   }
 
-  out.put_le32(u32(map.graph.nodes.size))
+  out.piece.put_le32(u32(map.graph.nodes.size))
   for node in map.graph.nodes {
-    for number in [node.line.a, node.line.b, node.line.c] { out.put_le32(u32.wrap(number)) }
-    for link in [node.left, node.right] { out.put_le32(u32.wrap(link)) }
+    for number in [node.line.a, node.line.b, node.line.c] { out.piece.put_le32(u32.wrap(number)) }
+    for link in [node.left, node.right] { out.piece.put_le32(u32.wrap(link)) }
+    out.pass_if_full(add)
   }
 
-  out.put_le32(u32(map.graph.side))
-  for link in map.graph.entrances { out.put_le32(u32.wrap(link)) }
+  out.piece.put_le32(u32(map.graph.side))
+  for link in map.graph.entrances {
+    out.piece.put_le32(u32.wrap(link))
+    out.pass_if_full(add)
+  }
 
-  out.put_le32(crc.crc32(0, out))
-  out
+  out.piece.put_le32(crc.crc32(out.checksum, out.piece))
+  add(out.piece)
+}
+
+// `checksum` covers the pieces before this one.
+data Packer { piece: List<u8>, checksum: u32 = 0 }
+
+inline fn Packer.pass_if_full<E>(edit self, add: fn([u8]) fails E) fails E {
+  if @piece.size < 1 << 16 { return }
+  @checksum = crc.crc32(@checksum, @piece)
+  add(@piece)
+  @piece.clear()
 }
 
 pub fn decode(file: [u8]) -> PhaseMap fails BadIndex {
@@ -71,19 +88,19 @@ pub fn decode(file: [u8]) -> PhaseMap fails BadIndex {
 }
 
 // The checksum catches accidents. This also makes sure that every search ends, and that it stays
-// inside the lists. A list grows only as its items are read, so a false count takes no memory.
+// inside the lists. A list gets no more room than the file could fill, whatever its count says.
 fn read_map(body: [u8], file_version: u32) -> PhaseMap {
   var input = cursor.new(body)
   var products = List<Product>(), triangles = List<[u32; 3]>(), nodes = List<Node>()
-  for _ in 0..input.le32() { products.push(read_product(edit input)) }
+  for _ in 0..read_count(edit input, 11, edit products) { products.push(read_product(edit input)) }
 
-  for _ in 0..input.le32() {
+  for _ in 0..read_count(edit input, 12, edit triangles) {
     corners = [input.le32(), input.le32(), input.le32()]
     if not (corners[0] < corners[1] < corners[2] < products.size) { fail BadIndex.damaged }
     triangles.push(corners)
   }
 
-  for _ in 0..input.le32() {
+  for _ in 0..read_count(edit input, 20, edit nodes) {
     line = read_line(edit input)
     left = read_link(edit input, nodes.size, triangles.size)
     right = read_link(edit input, nodes.size, triangles.size)
@@ -92,12 +109,23 @@ fn read_map(body: [u8], file_version: u32) -> PhaseMap {
 
   side = Side.of(if file_version == 1 { 1 } else { input.le32() }) else fail BadIndex.damaged
   var entrances = List<Link>()
+  entrances.reserve_exact(min(cell_count(side), input.remaining() / 4))
   for _ in 0..cell_count(side) {
     entrances.push(read_link(edit input, nodes.size, triangles.size))
   }
 
   if not input.is_at_end() { fail BadIndex.damaged }
   PhaseMap { products, triangles, graph: Graph { nodes, side, entrances } }
+}
+
+// Reads how many items follow, which each take at least `item_size` bytes, and makes room for them.
+fn read_count<T>(edit input: Cursor, item_size: Size, edit list: List<T>) -> u32 {
+  require item_size > 0
+
+  count = input.le32()
+  if count > input.remaining() / item_size { fail BadIndex.damaged }
+  list.reserve_exact(count)
+  count
 }
 
 fn read_product(edit input: Cursor) -> Product {

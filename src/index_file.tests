@@ -2,6 +2,12 @@ import codec
 import ./graph
 import ./samples { Sample, bowl, with_pure_elements }
 
+fn bytes_of(map: PhaseMap) -> List<u8> {
+  var file = List<u8>()
+  encode(map, piece => file.extend(piece))
+  file
+}
+
 fn small_map() -> PhaseMap {
   phase_map.compile(compounds.parse("A 1 0 0 0\nB 0 1 0 0\nC 0 0 1 0\nX 1 2 0 -1"))
 }
@@ -26,7 +32,7 @@ test "the format, worked by hand" {
     02000000 00000000 02000000 03000000  01000000 02000000 03000000
     01000000 02000000 ffffffff 00000000 ffffffff feffffff
     """
-  expect encode(map) == file_from_hex("50484153454d4150 02000000 {lists} 01000000 00000000")
+  expect bytes_of(map) == file_from_hex("50484153454d4150 02000000 {lists} 01000000 00000000")
   expect decode(file_from_hex("50484153454d4150 01000000 {lists} 00000000")) == map
 }
 
@@ -38,7 +44,12 @@ fn with_checksum(body: [u8]) -> List<u8> { concat([body, crc.crc32(0, body).le_b
 
 test "decoding undoes encoding" (samples: List<Sample>) {
   map = phase_map.compile(with_pure_elements(samples))
-  expect decode(encode(map)) == map
+  expect decode(bytes_of(map)) == map
+}
+
+test "so it does for a file of several pieces" {
+  map = phase_map.compile(bowl(20, 0, 0))
+  expect bytes_of(map).size > 1 << 17 and decode(bytes_of(map)) == map
 }
 
 fn refusal(file: [u8]) -> BadIndex? {
@@ -47,7 +58,7 @@ fn refusal(file: [u8]) -> BadIndex? {
 }
 
 test "a file that's cut short, made longer or has a bit flipped is refused" {
-  file = encode(small_map())
+  file = bytes_of(small_map())
   expect decode(concat([file, [u8(0)]])) fails :damaged
   for at in 0..file.size {
     expect refusal(file[..at]) == if at < 8 { :not_an_index } else { :damaged }
@@ -70,11 +81,11 @@ test "a right checksum doesn't excuse a loop or a position that's out of range" 
     else => map.triangles[0][0] = map.triangles[0][1]
   }
 
-  expect decode(encode(map)) fails :damaged
+  expect decode(bytes_of(map)) fails :damaged
 }
 
 test "a forged file is refused, or every search of it reaches a triangle" (at: u16, byte: u8) {
-  file = encode(phase_map.compile(bowl(3, 0, 0)))
+  file = bytes_of(phase_map.compile(bowl(3, 0, 0)))
   var body = copy file[..file.size - 4]
   body[Int(at) % body.size] = byte
   map = decode(with_checksum(body)) catch _ { return }

@@ -38,7 +38,10 @@ fn compile(source: Path, index: Path) {
     fail Failure.bad_input("the list needs a compound of the {ordinal} element alone")
   }
 
-  io.save(index, index_file.encode(map)) catch e { fail Failure.write_failed("{e}") }
+  io.save_with(index, add => index_file.encode(map, add)) catch e {
+    fail Failure.write_failed("{e}")
+  }
+
   Console.print(
     "{map.products.size} of {list.size} compounds are stable: "
       + "{map.triangles.size.with_noun("triangle")}, {map.graph.nodes.size.with_noun("line test")}"

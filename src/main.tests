@@ -94,8 +94,10 @@ test "files that can't be used" with scenarios {
 test "an index whose graph leads astray gives no answer" with scenarios {
   var map = phase_map.compile(compounds.parse(magnets))
   for edit node in map.graph.nodes { swap(edit node.left, edit node.right) }
+  var file = List<u8>()
+  index_file.encode(map, piece => file.extend(piece))
   with_index(() => {
-    write_file("index", index_file.encode(map))
+    write_file("index", file)
     expect run_command("find index", input: "2 16 2\n")
       == failure(2, "line 1: {answers.Refusal.wrong_triangle.message}")
   })

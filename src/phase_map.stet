@@ -19,8 +19,16 @@ pub fn PhaseMap.formulas_of(self, triangle: [u32; 3]) -> [Formula; 3] {
 
 pub fn compile(compounds: [Compound]) -> PhaseMap {
   surface = hull.lowest_surface(compounds)
-  corners = Set.of(surface.flat_map(triangle => triangle)).keys().sorted_by(i => compounds[i].name)
-  var product_numbers = Map<Size, u32>()
+  var is_corner = List.filled(compounds.size, false)
+  var product_numbers = List.filled(compounds.size, u32(0))
+  for triangle in surface {
+    for index in triangle { is_corner[index] = true }
+  }
+
+  corners = List
+    .filled_by(compounds.size, i => i)
+    .filter(i => is_corner[i])
+    .sorted_by(i => compounds[i].name[..])
   for number, index in corners { product_numbers[index] = u32(number) }
 
   PhaseMap {
