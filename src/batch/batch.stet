@@ -1,6 +1,6 @@
-// Takes a batch of lines through each step, from their text to their answers.
+// Takes batches of lines through each step, from their text to their answers.
 import masks
-import ../graph { triangle_at }
+import ../graph { Graph, triangle_at }
 import ../phase_map { PhaseMap }
 import ./columns { Words, lanes }
 import ./layout { Layout }
@@ -14,14 +14,19 @@ pub fn labels_of(map: PhaseMap) -> List<Label> {
   map.products.map(product => writing.label_of(product.name, splitting.pack(product.formula)))
 }
 
-// The room that a batch works in.
+// Up to `lanes` lines, as they're read and searched for.
 type Batch {
   layout: Layout = Layout {},
-  numbers: [Numbers; 3] = [Numbers {}; 3],
   declined: Words = [0; lanes],
-  words: [Words; max_limbs + 1] = [[0; lanes]; max_limbs + 1],
   amounts: Amounts = [[[0.0; lanes]; max_limbs]; 3],
   search: Search = Search {},
+  limbs: Int = 0,  // This is 0 if every line has been declined.
+}
+
+// The room that one batch at a time works in.
+type Scratch {
+  numbers: [Numbers; 3] = [Numbers {}; 3],
+  words: [Words; max_limbs + 1] = [[0; lanes]; max_limbs + 1],
   corners: [Words; 3] = [[0; lanes]; 3],
   shares: Shares = Shares {},
   numerator: Reduced = [[0.0; lanes]; max_limbs + 1],
@@ -30,6 +35,9 @@ type Batch {
   terms: [Terms; 3] = [Terms {}; 3],
   buffer: [u8; buffer_size] = [0; buffer_size],
 }
+
+// A large map isn't in the cache, so this many batches take turns at each step of their searches.
+const batches_at_once = 4
 
 // Answers the lines of `text[start..end]`, which has to end with a newline and have a margin on
 // both sides. Each line that a batch declines is passed to `answer_declined`, in its turn.
@@ -43,72 +51,114 @@ pub inline fn answer_lines<E>(
   edit lines_answered: Int,
   answer_declined: fn([u8], edit List<u8>) fails E,
 ) fails E {
-  var batch = Batch {}, at = start
+  var scratch = Scratch {}, batches = [Batch {}; batches_at_once], at = start
   while at < end {
-    batch.layout.find(text, at, end)
-    count = batch.layout.count
-    limbs = reading.align(batch.layout.fields, edit batch.numbers, edit batch.declined)
-    match limbs {
-      1 => batch.solve<1>(map, labels, text)
-      2 => batch.solve<2>(map, labels, text)
-      else => batch.solve<3>(map, labels, text)
+    var used = 0
+    while used < batches_at_once and at < end {
+      at = batches[used].read(map.graph, text, at, end, edit scratch)
+      used += 1
     }
 
-    var declined = declined_lanes(batch.declined), lane = 0
-    while lane < count {
-      run_end = min(masks.first_set_bit(declined), count)
-      if lane < run_end {
-        first = match limbs {
-          1 => writing.write_lines<2>(batch.terms, labels, lane, run_end, edit batch.buffer)
-          2 => writing.write_lines<3>(batch.terms, labels, lane, run_end, edit batch.buffer)
-          else => writing.write_lines<4>(batch.terms, labels, lane, run_end, edit batch.buffer)
+    find_triangles(map, edit batches[..used])
+    for edit batch in batches[..used] {
+      batch.solve(map, labels, edit scratch)
+      var declined = declined_lanes(batch.declined), lane = 0
+      while lane < batch.layout.count {
+        run_end = min(masks.first_set_bit(declined), batch.layout.count)
+        if lane < run_end {
+          scratch.write(batch.limbs, labels, lane, run_end, edit out)
+          lines_answered += run_end - lane
+          lane = run_end
+        } else {
+          line = text[batch.layout.starts[lane]..batch.layout.starts[lane + 1] - 1]
+          answer_declined(line.strip_suffix("\r") else line, edit out)
+          declined = masks.clear_first_set_bit(declined)
+          lines_answered += 1
+          lane += 1
         }
-
-        out.extend(batch.buffer[first..])
-        lines_answered += run_end - lane
-        lane = run_end
-      } else {
-        line = text[batch.layout.starts[lane]..batch.layout.starts[lane + 1] - 1]
-        answer_declined(line.strip_suffix("\r") else line, edit out)
-        declined = masks.clear_first_set_bit(declined)
-        lines_answered += 1
-        lane += 1
       }
     }
-
-    at = batch.layout.starts[lane]
   }
 }
 
 simd fn declined_lanes(declined: Words) -> u64 { masks.bitmask_x64(lane => declined[lane] != 0) }
 
-fn Batch.solve<limbs>(edit self, map: PhaseMap, labels: [Label], text: [u8]) {
-  for f in 0..3 {
-    @numbers[f].convert<limbs>(text, @layout, edit @words, edit @amounts[f], edit @declined)
+// Reads the next lines, begins their searches and returns where the lines end.
+fn Batch.read(
+  edit self,
+  search_graph: Graph,
+  text: [u8],
+  start: Size,
+  end: Size,
+  edit scratch: Scratch,
+) -> Size {
+  @layout.find(text, start, end)
+  @limbs = reading.align(@layout.fields, edit scratch.numbers, edit @declined)
+  match @limbs {
+    0 => {}
+    1 => @read_limbs<1>(search_graph, text, edit scratch)
+    2 => @read_limbs<2>(search_graph, text, edit scratch)
+    else => @read_limbs<3>(search_graph, text, edit scratch)
   }
 
-  @search.begin<limbs>(map.graph.side, @amounts)
-  @search.finish(map.graph, @layout.count)
-  @fetch_corners(map.triangles, labels)
-  @shares.split<limbs>(@corners, @amounts, edit @declined)
-  for corner in 0..3 {
-    @shares.reduce<limbs>(corner, edit @numerator, edit @denominator, edit @declined)
-    @terms[corner].numerator.set<limbs + 1>(@numerator, edit @spelled)
-    @terms[corner].denominator.set<limbs + 1>(@denominator, edit @spelled)
+  @layout.starts[@layout.count]
+}
+
+fn Batch.read_limbs<limbs>(edit self, search_graph: Graph, text: [u8], edit scratch: Scratch) {
+  for f, numbers in scratch.numbers {
+    numbers.convert<limbs>(text, @layout, edit scratch.words, edit @amounts[f], edit @declined)
+  }
+
+  @search.locate<limbs>(search_graph.side, @amounts)
+  @search.enter(search_graph, @layout.count)
+}
+
+fn find_triangles(map: PhaseMap, edit batches: [Batch]) {
+  loop {
+    var has_moved = false
+    for edit batch in batches { has_moved |= batch.search.step(map.graph.nodes) }
+    if not has_moved { return }
   }
 }
 
-fn Batch.fetch_corners(edit self, triangles: [[u32; 3]], labels: [Label]) {
+fn Batch.solve(edit self, map: PhaseMap, labels: [Label], edit scratch: Scratch) {
+  if @limbs == 0 { return }
   count = @layout.count
   for lane in 0..count {
-    for corner, product in triangles[triangle_at(@search.links[lane])] {
-      @terms[corner].products[lane] = product
+    for corner, product in map.triangles[triangle_at(@search.links[lane])] {
+      scratch.terms[corner].products[lane] = product
     }
   }
 
   for lane in 0..count {
     for corner in 0..3 {
-      @corners[corner][lane] = labels[@terms[corner].products[lane]].load_le64(0)
+      scratch.corners[corner][lane] = labels[scratch.terms[corner].products[lane]].load_le64(0)
     }
   }
+
+  match @limbs {
+    1 => scratch.find_terms<1>(@amounts, edit @declined)
+    2 => scratch.find_terms<2>(@amounts, edit @declined)
+    else => scratch.find_terms<3>(@amounts, edit @declined)
+  }
+}
+
+fn Scratch.find_terms<limbs>(edit self, amounts: Amounts, edit declined: Words) {
+  @shares.split<limbs>(@corners, amounts, edit declined)
+  for corner in 0..3 {
+    @shares.reduce<limbs>(corner, edit @numerator, edit @denominator, edit declined)
+    @terms[corner].numerator.set<limbs + 1>(@numerator, edit @spelled)
+    @terms[corner].denominator.set<limbs + 1>(@denominator, edit @spelled)
+  }
+}
+
+// Adds the answers to these lanes.
+fn Scratch.write(edit self, limbs: Int, labels: [Label], from: Int, to: Int, edit out: List<u8>) {
+  first = match limbs {
+    1 => writing.write_lines<2>(@terms, labels, from, to, edit @buffer)
+    2 => writing.write_lines<3>(@terms, labels, from, to, edit @buffer)
+    else => writing.write_lines<4>(@terms, labels, from, to, edit @buffer)
+  }
+
+  out.extend(@buffer[first..])
 }

@@ -23,8 +23,9 @@ pub data Numbers {
   zeros: Counts = [0; lanes],  // It's read as if these followed it, to line it up with the others.
 }
 
-// Lines up the decimal places of each line's numbers, and returns how many limbs the longest needs.
-// It sets `declined`, which isn't zero for a line that the batch can't answer.
+// Lines up the decimal places of each line's numbers, and returns how many limbs the longest needs,
+// or 0 if none is usable. It sets `declined`, which isn't zero for a line that the batch can't
+// answer.
 pub simd fn align(fields: [Fields; 3], edit numbers: [Numbers; 3], edit declined: Words) -> Int {
   for f in 0..3 { numbers[f].measure(fields[f]) }
 
@@ -57,7 +58,7 @@ pub simd fn align(fields: [Fields; 3], edit numbers: [Numbers; 3], edit declined
     }
   }
 
-  var widest = i16(1)
+  var widest = i16(0)
   for lane in 0..lanes {
     widest = max(widest, if widths[lane] <= max_width { widths[lane] } else { 0 })
   }

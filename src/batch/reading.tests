@@ -14,6 +14,7 @@ fn read(lines: [Text], padding: u8 = '7') -> List<List<Integer>?> {
   limbs = align(found.fields, edit numbers, edit declined)
   for f, number in numbers {
     match limbs {
+      0 => {}
       1 => number.convert<1>(text, found, edit words, edit amounts[f], edit declined)
       2 => number.convert<2>(text, found, edit words, edit amounts[f], edit declined)
       else => number.convert<3>(text, found, edit words, edit amounts[f], edit declined)

@@ -12,7 +12,7 @@ pub data Search {
 }
 
 // Sets each lane's spot on the map, and its cell of the grid.
-pub simd fn Search.begin<limbs>(edit self, side: graph.Side, amounts: Amounts) {
+pub simd fn Search.locate<limbs>(edit self, side: graph.Side, amounts: Amounts) {
   var scales = [0.0; lanes]
   each_lane(lane => {
     total = rough<limbs>(amounts[0], lane)
@@ -44,25 +44,29 @@ inline fn rough<limbs>(amount: [Column; max_limbs], lane: Lane) -> F64 {
   value
 }
 
-// Sets each lane's link to a triangle. The search goes by the recipe's rough spot, so one that's a
-// hair from an edge may get the triangle on its other side, and is then declined.
-pub simd fn Search.finish(edit self, search_graph: Graph, count: LaneCount) {
+pub simd fn Search.enter(edit self, search_graph: Graph, count: LaneCount) {
   (nodes, entrances) = (search_graph.nodes[..], search_graph.entrances[..])
   for lane in 0..count { @links[lane] = entrances[@cells[lane]] }
   for lane in 0..count { nodes.prefetch(max(@links[lane], 0)) }
+}
 
-  // The lanes take turns, with no branch for each, so that their waits for memory overlap.
-  loop {
-    var unfinished = masks.bitmask_x64(lane => @links[lane] >= 0)
-    if unfinished == 0 { break }
-    while unfinished != 0 {
-      lane = masks.first_set_bit(unfinished)
-      unfinished = masks.clear_first_set_bit(unfinished)
-      Node { line, left, right } = nodes[@links[lane]]
-      (b, c) = (Int(@b[lane]), Int(@c[lane]))
-      side_of = (spot_parts - b - c) * line.a + b * line.b + c * line.c
-      @links[lane] = right ^ ((right ^ left) & i32(-side_of >> 63))
-      nodes.prefetch(max(@links[lane], 0))
-    }
+// Takes one test for each lane that hasn't reached a triangle, and returns whether there was any.
+// There's no branch on a test, so the lanes' waits for memory overlap.
+//
+// The tests go by the recipe's rough spot, so one that's a hair from an edge may get the triangle
+// on its other side, and is then declined.
+pub simd fn Search.step(edit self, nodes: [Node]) -> Bool {
+  var unfinished = masks.bitmask_x64(lane => @links[lane] >= 0)
+  if unfinished == 0 { return false }
+  while unfinished != 0 {
+    lane = masks.first_set_bit(unfinished)
+    unfinished = masks.clear_first_set_bit(unfinished)
+    Node { line, left, right } = nodes[@links[lane]]
+    (b, c) = (Int(@b[lane]), Int(@c[lane]))
+    side_of = (spot_parts - b - c) * line.a + b * line.b + c * line.c
+    @links[lane] = right ^ ((right ^ left) & i32(-side_of >> 63))
+    nodes.prefetch(max(@links[lane], 0))
   }
+
+  true
 }
