@@ -2,7 +2,6 @@
 //
 // Taking any whole multiple of one number from the other keeps their common divisors. So a quotient
 // may be rough, as long as the remainder is exact, and a fused multiply-add sees to that.
-import hint
 import ./columns { Column, each_lane, exact_sum, lanes }
 
 pub data WideColumn { high: Column = [0.0; lanes], low: Column = [0.0; lanes] }
@@ -13,7 +12,6 @@ const narrow_limit = F64(1 << 50)
 // Sets each divisor to the greatest common divisor of the part and the whole, or to a number of at
 // least 2^50 if it's that large. Both have to be positive, and below `wide_limit`.
 pub simd fn find_divisors(parts: WideColumn, wholes: WideColumn, edit divisors: Column) {
-  hint.no_inline()
   var x = copy wholes, y = copy parts
   while is_any_wide(x.high, y.high) {
     take_wide_step(edit x, y)

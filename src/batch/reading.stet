@@ -1,6 +1,5 @@
 // Reads a batch's fields into columns of amounts. It takes unsigned decimals such as `14`, `0.25`
 // or `2.5e-07`, and declines a line with any other, which is left to the general parser.
-import hint
 import ./columns { Column, Words, each_half, each_lane, float_of, lanes }
 import ./layout { Fields, Layout }
 
@@ -99,7 +98,6 @@ pub simd fn Numbers.convert<limbs>(
   edit amount: [Column; max_limbs],
   edit declined: Words,
 ) {
-  hint.no_inline()
   for lane in 0..lines.count {
     end = lines.starts[lane] +% @end[lane]
     window = text[end - 8 * limbs..end]
@@ -120,7 +118,6 @@ simd fn Numbers.convert_limb(
   edit limbs: Column,
   edit declined: Words,
 ) {
-  hint.no_inline()
   var zeros_at = [i16(0); lanes], point_at = [i16(0); lanes], start_at = [i16(0); lanes]
   for lane in 0..lanes {
     zeros = @zeros[lane] -% offset

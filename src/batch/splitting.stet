@@ -1,6 +1,5 @@
 // Does what quick_shares.stet does, for a batch: splits each recipe among its triangle's corners,
 // and puts the shares in their lowest terms.
-import hint
 import ../geometry { Formula }
 import ./columns { Column, Lane, Wide, Words, each_lane, float_of, lanes, limb_base, wide_limit }
 import ./euclid { WideColumn }
@@ -65,7 +64,6 @@ pub simd fn Shares.split<limbs>(
 simd fn Shares.find_parts<limbs>(edit self, corner: Int, amounts: Amounts, edit declined: Words) {
   require 0 <= corner < 3
 
-  hint.no_inline()
   (own, from, to) = (@counts[corner], @counts[(corner + 1) % 3], @counts[(corner + 2) % 3])
   edit part = @parts[corner]
   each_lane(lane => {
@@ -136,7 +134,6 @@ pub simd fn Shares.reduce<limbs>(
 ) {
   require 0 <= corner < 3
 
-  hint.no_inline()
   euclid.find_divisors(@wide_parts[corner], @wide_whole, edit @divisors)
   var reciprocals = [0.0; lanes]
   each_lane(lane => {
@@ -155,7 +152,6 @@ simd fn divide<limbs>(
   edit quotient: Reduced,
   edit declined: Words,
 ) {
-  hint.no_inline()
   var remainders = [0.0; lanes]
   for j in reverse 0..limbs {
     each_lane(lane => {

@@ -1,6 +1,5 @@
 // Prints a batch's answers. The lines are written backward, from the end of a buffer. So a name or
 // a number can be stored at its full width, and what comes before it overwrites the padding.
-import hint
 import ./columns { Column, each_half, each_lane, lanes }
 import ./reading { max_limbs }
 import ./splitting { Reduced }
@@ -37,7 +36,6 @@ pub simd fn Digits.set<width>(
   number: Reduced,
   edit limb_words: [Spelled; max_limbs + 1],
 ) {
-  hint.no_inline()
   for j in 0..width { spell(number[j], edit limb_words[j]) }
 
   var top = [u64(0); lanes], counts = [u64(0); lanes]
@@ -75,7 +73,6 @@ const zeros = each_byte * '0'
 // Sets each word to a limb's eight digits, with the first in the lowest byte. A limb is cut into
 // fours, then pairs and then digits. Each division is a multiplication that's exact in its range.
 simd fn spell(limbs: Column, edit words: Spelled) {
-  hint.no_inline()
   var fours = [u64(0); lanes]
   each_lane(lane => {
     high = limbs[lane].mul_add(1e-4, -0.49995).round_half_even()
