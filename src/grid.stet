@@ -39,10 +39,8 @@ fn build_on_grid(corners: [Formula], triangles: [Triangle], side: Side) -> Graph
   // Only some of the bands are built at once, so that the graph isn't in memory twice.
   first_rows = List.filled_by(side.ceil_div(rows_in_a_band), band => band * rows_in_a_band)
   for some_rows in first_rows.chunks(bands_at_once) {
-    for band in parallel.map(
-      some_rows,
-      row => grid.build_band(row, min(row + rows_in_a_band, side)),
-    ) {
+    bands = parallel.map(some_rows, row => grid.build_band(row, min(row + rows_in_a_band, side)))
+    for band in bands {
       first = append_nodes(edit nodes, band.nodes)
       for link in band.entrances { entrances.push(moved(link, first)) }
       crowd.extend(band.crowd)

@@ -76,7 +76,7 @@ fn SpareBuffers.give_back(edit self, take buffer: List<u8>) { @buffers.push(buff
 
 locked port Spares = SpareBuffers { borrow, give_back }
 
-// A block and its answers should stay in a core's own cache.
+// Larger blocks take more memory and are no faster, and smaller ones keep the cores waiting.
 const block_size = 96 * 1024
 
 // Each core reads its own blocks, and whichever is free prints the answers that are next.

@@ -12,10 +12,10 @@ PROGRAM = os.environ["PROGRAM"]
 rng = random.Random(1)
 
 
-def make_compounds(largest_count, noise):
+def make_compounds(size, largest_count, noise):
     """Returns each name's counts and energy. With no noise, nearly every compound is stable."""
     compounds = {"A": ((1, 0, 0), "0"), "B": ((0, 1, 0), "0"), "C": ((0, 0, 1), "0")}
-    while len(compounds) < 5000:
+    while len(compounds) < size:
         counts = tuple(rng.randint(0, largest_count) * (rng.random() > 0.05) for _ in range(3))
         if sum(counts) > 0:
             bowl = sum((count / sum(counts)) ** 2 for count in counts) - 1
@@ -61,9 +61,13 @@ def try_map(compounds):
     subprocess.check_call([PROGRAM, "compile", "compounds", "index"])
     points = {name: proportions(counts) + [Fraction(e)] for name, (counts, e) in compounds.items()}
 
-    # These forms take the 64-bit, the 128-bit and the general path. Then come the compounds' own.
+    # The forms are mixed, and then each fills whole batches. Last come the compounds' own recipes.
     forms = ["{:.6f}"] * 8 + ["{:.17f}", "{:.18e}"]
     recipes = [" ".join(form.format(rng.random()) for _ in range(3)) for form in forms * 1000]
+    for form in ["{:.6f}", "{:.12f}", "{!r}", "{:.18e}", "{:.30f}"]:
+        for _ in range(600):
+            amounts = [rng.expovariate(1) for _ in range(3)]
+            recipes.append(" ".join(form.format(amount / sum(amounts)) for amount in amounts))
     recipes += ["%d %d %d" % counts for counts, _ in compounds.values()]
     answers = find(recipes)
     assert len(answers) == len(recipes)
@@ -80,9 +84,10 @@ def try_map(compounds):
     edge_answers = find("%d %d %d" % tuple(counts) for counts in on_edges)
     assert [answer.split()[::2] for answer in edge_answers] == edges
 
-    # That's 2,100,000 recipes.
+    # That's over two million recipes.
     assert find(recipes * 140) == answers * 140
 
 
-try_map(make_compounds(largest_count=20, noise=0.3))
-try_map(make_compounds(largest_count=3333, noise=0))
+try_map(make_compounds(5000, largest_count=20, noise=0.3))
+try_map(make_compounds(5000, largest_count=3333, noise=0))
+try_map(make_compounds(20000, largest_count=300, noise=0))

@@ -6,15 +6,35 @@ printf 'Nd 1 0 0 0\nFe 0 1 0 0\nB 0 0 1 0\nNd2Fe14B 2 14 1 -0.06\n' > compounds
 "$PROGRAM" compile compounds index
 test "$(echo '2 15 1' | "$PROGRAM" find index)" = 'Fe 1/18 Nd2Fe14B 17/18'
 
-# A caller can wait for each answer before it sends the next recipe.
+# A caller can wait for each answer before it sends the next recipe, on one core or several. A bad
+# recipe ends the run while the pipe is still open.
 mkfifo recipes answers
-timeout 60 "$PROGRAM" find index < recipes > answers &
-exec 3> recipes 4< answers
-echo '2 14 1' >&3
-read -r answer <&4
-test "$answer" = 'Nd2Fe14B 1'
-echo '1 0 1' >&3
-read -r answer <&4
-test "$answer" = 'B 1/2 Nd 1/2'
-exec 3>&-
-wait $!
+for cores in 1 4; do
+  for last in '' '1 2'; do
+    STET_CORES=$cores timeout 60 "$PROGRAM" find index < recipes > answers 2> errors &
+    exec 3> recipes 4< answers
+    echo '2 14 1' >&3
+    read -r answer <&4
+    test "$answer" = 'Nd2Fe14B 1'
+    echo '1 0 1' >&3
+    read -r answer <&4
+    test "$answer" = 'B 1/2 Nd 1/2'
+    if [ -z "$last" ]; then
+      exec 3>&-
+      wait $!
+    else
+      echo "$last" >&3
+      wait $! && exit 1
+      test $? = 1
+      grep -q 'line 3: expected three amounts' errors
+    fi
+    exec 3>&- 4<&-
+  done
+done
+
+# A long input gets the same answers from a file, a redirection and a pipe.
+awk 'BEGIN { for (i = 1; i <= 50000; i++) print i, i % 97, i % 13 }' > long
+"$PROGRAM" find index long > expected
+test "$(wc -l < expected)" -eq 50000
+"$PROGRAM" find index < long | cmp - expected
+cat long | "$PROGRAM" find index | cmp - expected

@@ -1,8 +1,8 @@
 // Recipes are answered in batches, with one recipe in each *lane* of some columns of numbers. Each
 // step is then a loop over the lanes, which compiles to vector instructions.
 //
-// The floats in these columns are whole numbers, and all the arithmetic on them is exact. A float
-// holds any whole number below 2^53, and floats have the fastest multiplication in a vector.
+// Amounts and shares are whole numbers, which are kept in floats and never rounded. A float holds
+// any whole number below 2^53, and floats have the fastest multiplication in a vector.
 
 pub const lanes = 64
 pub type Lane = Int where 0 <= it < lanes

@@ -98,6 +98,8 @@ pub simd fn Numbers.convert<limbs>(
   edit amount: [Column; max_limbs],
   edit declined: Words,
 ) {
+  require lines.starts[lines.count] <= text.size - layout.margin
+
   for lane in 0..lines.count {
     end = lines.starts[lane] +% @end[lane]
     window = text[end - 8 * limbs..end]

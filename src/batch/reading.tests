@@ -50,13 +50,12 @@ test "the usual forms are read, with their places lined up" {
       "0.1482511239438119 5.0592090307823856e-05 0.5",
       "148251123943811900000 50592090307823856 500000000000000000000",
     ),
-    ("5.185806337975397140e-01 4.478427356766207651e-05 0.000000000000000000e+00", ""),
     (
       "5.185806337975397140e-01 4.478427356766207651e-05 1.000000000000000001e-02",
       "51858063379753971400000 4478427356766207651 1000000000000000001000",
     ),
   )
-  expect (read_one(line) else "") == amounts
+  expect read_one(line) == amounts
 }
 
 test "other lines are declined" {
@@ -65,6 +64,7 @@ test "other lines are declined" {
     "1 2",
     "1 2 3 4",
     "# 1 2",
+    "5.185806337975397140e-01 4.478427356766207651e-05 0.000000000000000000e+00",
     "1 2 .",
     "1 2 e-01",
     "1 -2 3",

@@ -18,6 +18,9 @@ pub simd fn Search.locate<limbs>(edit self, side: graph.Side, amounts: Amounts) 
     total = rough<limbs>(amounts[0], lane)
       + rough<limbs>(amounts[1], lane)
       + rough<limbs>(amounts[2], lane)
+
+    // Scaling a little short leaves room for both shares to be rounded up. The tiny term changes no
+    // total but zero, whose recipe is declined later.
     scales[lane] = F64(spot_parts - 2) / (total + 1e-30)
   })
 
@@ -44,6 +47,7 @@ inline fn rough<limbs>(amount: [Column; max_limbs], lane: Lane) -> F64 {
   value
 }
 
+// Sets the lanes' links to their cells' entrances.
 pub simd fn Search.enter(edit self, search_graph: Graph, count: LaneCount) {
   (nodes, entrances) = (search_graph.nodes[..], search_graph.entrances[..])
   for lane in 0..count { @links[lane] = entrances[@cells[lane]] }

@@ -123,8 +123,8 @@ inline fn widen<limbs>(number: [Column; max_limbs], edit wide: WideColumn, edit 
 // A number's limbs, each from 0 to below `limb_base`. It has one more of them than an amount does.
 pub type Reduced = [Column; max_limbs + 1]
 
-// Puts a corner's share in its lowest terms. It declines a lane if the divisor is very large, and
-// so it would if dividing left a remainder.
+// Puts a corner's share in its lowest terms. It declines a lane if the divisor is very large, or
+// if dividing leaves a remainder.
 pub simd fn Shares.reduce<limbs>(
   edit self,
   corner: Int,

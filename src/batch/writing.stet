@@ -4,8 +4,8 @@ import ./columns { Column, each_half, each_lane, lanes }
 import ./reading { max_limbs }
 import ./splitting { Reduced }
 
-// A product as a batch needs it, in one piece of a cache line. It has the packed formula, and at
-// its end the name, with a space on each side.
+// A product as a batch needs it: the packed formula, and at the end the name, with a space on each
+// side. A batch only prints shares that are between 0 and 1, so a fraction always follows.
 pub type Label = [u8; label_size]
 const label_size = 32
 const max_name_size = label_size - 10
@@ -30,6 +30,9 @@ pub data Digits {
   count: [u8; lanes] = [0; lanes],
 }
 
+// Eight digits for each lane.
+pub type Spelled = [u8; 8 * lanes]
+
 // `limb_words` is only room to work in.
 pub simd fn Digits.set<width>(
   edit self,
@@ -42,13 +45,9 @@ pub simd fn Digits.set<width>(
   each_lane(lane => {
     var word = limb_words[0].load_le64(8 * lane), count = u64(8)
     for j in 1..width {
-      word = if limb_words[j].load_le64(8 * lane) != zeros {
-        limb_words[j].load_le64(8 * lane)
-      } else {
-        word
-      }
-
-      count = if limb_words[j].load_le64(8 * lane) != zeros { u64(8 * j + 8) } else { count }
+      higher = limb_words[j].load_le64(8 * lane)
+      word = if higher != zeros { higher } else { word }
+      count = if higher != zeros { u64(8 * j + 8) } else { count }
     }
 
     (top[lane], counts[lane]) = (word ^ zeros, count)
@@ -75,6 +74,7 @@ const zeros = each_byte * '0'
 simd fn spell(limbs: Column, edit words: Spelled) {
   var fours = [u64(0); lanes]
   each_lane(lane => {
+    // This leaves the first four digits in the float's low 32 bits, and the other four above them.
     high = limbs[lane].mul_add(1e-4, -0.49995).round_half_even()
     fours[lane] =
       high.mul_add(-F64((10_000 << 32) - 1), limbs[lane].mul_add(F64(1 << 32), F64(1 << 52))).bits()
@@ -94,8 +94,6 @@ simd fn spell(limbs: Column, edit words: Spelled) {
     }
   }
 }
-
-pub type Spelled = [u8; 8 * lanes]
 
 // A corner's term of each answer, such as `Fe 1/18`.
 pub data Terms {
