@@ -17,7 +17,7 @@
 ## Other rules that a user would notice
 - A compound that only ties with a mixture of others isn't a corner, and is never named.
 - Of compounds with the same proportions, the one with the lowest energy is used. If those tie, it's the first by name.
-- A flat face with four or more corners is cut into triangles by a fixed rule. The order of the list never changes an answer.
+- A flat face with four or more corners is cut into a fan around the corner of highest energy, and then the last by name. A pure element is never that corner. The order of the list never changes an answer.
 - Fields are separated by spaces or tabs. A comma isn't a separator, as it could be a decimal point.
 - Blank lines, and lines that begin with `#`, are skipped in the compounds. Among recipes they get a blank answer, so that line n of the output answers line n of the input.
 - A name is one word of printable UTF-8, and can't be used twice. Names are sorted by their bytes.
@@ -26,3 +26,4 @@
 - `find` stops at the first bad recipe, names its line, and has printed all the answers before it.
 - `find` answers each line from a pipe as it arrives.
 - `compile` replaces the index all at once or not at all, and won't overwrite the list of compounds.
+- An index from the first version of the program still opens, and gives the same answers. Compiling it again makes `find` faster.

@@ -2,7 +2,7 @@
 
 Says which compounds a mixture of three elements would settle into, and the exact share of each.
 
-`compile` finds the compounds' lower convex hull, and packs its triangles into a search graph of line-side tests with shared branches (a trapezoidal map). `find` runs recipes through that graph. There's no floating point anywhere.
+`compile` finds the compounds' lower convex hull, and packs its triangles into a search graph of line-side tests with shared branches. The graph has an entrance for each cell of a grid, and crowded cells share a trapezoidal map. `find` runs recipes through that graph. No amount, energy or share is ever rounded.
 
 ## Using it
 
@@ -36,31 +36,33 @@ The exit code is 1 for a mistake in the compounds or a recipe, 2 for a bad comma
 
 ## Speed
 
-On four cores, with 5,000 compounds:
+Seconds and peak memory on four cores with AVX-512, with the answers thrown away. Writing them to a file or a pipe takes longer than working them out.
 
-| Stable compounds | Compiling | Recipes a second, with 6 decimals | With 17 decimals |
-|-|-|-|-|
-| 132 | 0.02 s | 8 million | 4 million |
-| 4,999 | 0.5 s | 5 million | 2 million |
+| Compounds | Compiling | 10 million recipes with 6 decimals | As floats in full | In NumPy's saved form |
+|-|-|-|-|-|
+| 5,000, of which 132 are stable | 0.004 s, 5 MB | 0.08 s, 8 MB | 0.17 s, 10 MB | 0.17 s, 8 MB |
+| 20,000, nearly all stable | 0.044 s, 18 MB | 0.11 s, 15 MB | 0.19 s, 16 MB | 0.20 s, 14 MB |
 
-Recipes with exponents or over 18 digits are just as exact, but slower. Compiling takes time in proportion to the compounds times the triangles, so 30,000 that are all stable take half a minute.
+`find` answers most recipes **in batches** of 64, with vector instructions (src/batch). It answers the rest **one at a time**, which is just as exact but from several to 50 times slower. Those include a recipe that's on a boundary, has a sign, or needs over 23 digits when its amounts are lined up, and one whose triangle has a name of over 22 bytes or spans widely different formulas of hundreds of atoms.
 
 ## What's proved
 
-- The shares that are worked out for a recipe and a triangle are never negative, sum to one and reproduce the recipe. They're found exactly when the recipe is in that triangle, so a wrong turn in the search can't give wrong shares.
-- Reducing a share to a fraction drops it exactly when it's zero.
-- If a triangle passes the check below, no mixture of the listed compounds holds the same atoms as a mixture of its corners with less energy.
+- For a recipe that's answered one at a time, the shares that are worked out for a triangle are never negative, sum to one and reproduce the recipe. They're found exactly when the recipe is in that triangle, so a wrong turn in the search can't give wrong shares. **The shares that batches work out are only tested.**
+- For such a recipe, reducing a share to a fraction drops it exactly when it's zero.
+- If no compound is below a triangle's plane, no mixture of the listed compounds holds the same atoms as a mixture of its corners with less energy. That the triangles which `compile` finds are such triangles isn't proved. See the check below.
 - No file can crash the decoder of indexes.
 
 ## What's checked on every run
 
-- `compile` checks that no compound is below the plane of any triangle that it found.
-- `find` checks the index's checksum and links, and that reducing a fraction left no remainder. It trusts that an index which passes was written by `compile`, since an index holds no energies.
+- `compile` checks that its surface covers the map once, never bends downward at an edge, and has no compound under it. It then cuts each flat face into triangles again, by the rule for ties.
+- `find` checks the index's checksum and links, and that reducing a fraction left no remainder. A batch only answers a recipe if all three of its shares come out above zero. `find` trusts that an index which passes was written by `compile`, since an index holds no energies.
 
 ## What's only tested
 
-- That the triangles cover every mixture, and that the search reaches the right one.
+- That no compound is below the plane of any triangle, and that ties are settled by the rules in NOTES.md. The triangles are compared with those of a plain, slow search.
+- That the search reaches the right triangle.
 - That the index holds the triangles and names that were checked.
+- All the arithmetic of batches, which keeps whole numbers in floats. Their answers are compared with those of the proved code.
 - Reading the numbers, and printing each remaining share in its lowest terms beside the right name.
 
-Whole answers are compared with a brute-force search for the lowest energy, on lists that are full of ties. The built program is also checked against Python's fractions, on 5,000 compounds and two million recipes.
+Answers that are worked out one at a time are compared with a brute-force search for the lowest energy, on lists that are full of ties. The built program is also checked against Python's fractions, on lists of up to 20,000 compounds, with 18,000 or more recipes for each that are then repeated past two million.
