@@ -54,6 +54,24 @@ pub fn turn(first: Formula, second: Formula, third: Formula) -> Int {
   line_through(first, second).side(third)
 }
 
+// Amounts of the three elements, of any size. Only claims and proofs use these.
+pub spec data Point { a: Int, b: Int, c: Int }
+
+pub spec fn Formula.point(self) -> Point { Point { a: @a, b: @b, c: @c } }
+pub spec fn Point.total(self) -> Int { @a + @b + @c }
+
+// Whether the point is on the map, so that somebody could mix it.
+pub spec fn Point.is_mixture(self) -> Bool { @a >= 0 and @b >= 0 and @c >= 0 and @total() > 0 }
+
+// This is `turn` for any points.
+pub spec fn area(p: Point, q: Point, r: Point) -> Int {
+  (p.b * q.c - p.c * q.b) * r.a + (p.c * q.a - p.a * q.c) * r.b + (p.a * q.b - p.b * q.a) * r.c
+}
+
+pub proof fn rotating_keeps_area(p: Point, q: Point, r: Point) {
+  claim area(q, r, p) == area(p, q, r) and area(r, p, q) == area(p, q, r)
+}
+
 // The positions of three compounds in a list, in counterclockwise order.
 pub type Triangle = [Size; 3]
 

@@ -1,13 +1,15 @@
 // Does what shares.stet does, in machine integers, for a recipe whose amounts have up to 18 digits.
 import ./divisors
 import ./graph { Graph, Spot, spot_parts }
-import ./geometry { Formula, Line, line_through, turn }
+import ./geometry { Formula, Line, Point, line_through, turn }
 import ./shares
 
 pub const max_digits = 18
 pub type Amount = Int where 0 <= it < 1_000_000_000_000_000_000
 
 pub data Recipe { a: Amount, b: Amount, c: Amount }
+
+pub spec fn Recipe.point(self) -> Point { Point { a: @a, b: @b, c: @c } }
 
 pub fn Recipe.side_of(self, line: Line) -> i128 {
   i128(@a) * line.a + i128(@b) * line.b + i128(@c) * line.c
@@ -33,14 +35,9 @@ pub data Split { parts: [i128; 3], whole: i128 }
 
 // Returns none if the recipe is outside the triangle.
 pub fn split(corners: [Formula; 3], recipe: Recipe) -> Split? {
-  claim (result is not none) == shares.is_inside(corners, (recipe.a, recipe.b, recipe.c))
+  claim (result is not none) == shares.is_inside(corners, recipe.point())
   claim if result is some(Split { parts, whole }) {
-    shares.is_true_split(
-      corners,
-      (parts[0], parts[1], parts[2]),
-      whole,
-      (recipe.a, recipe.b, recipe.c),
-    )
+    shares.is_true_split(corners, (parts[0], parts[1], parts[2]), whole, recipe.point())
   }
 
   [p, q, r] = corners
@@ -50,7 +47,8 @@ pub fn split(corners: [Formula; 3], recipe: Recipe) -> Split? {
     recipe.side_of(line_through(r, p)) * (direction * q.atoms()),
     recipe.side_of(line_through(p, q)) * (direction * r.atoms()),
   ]
-  proof shares.cramers_rule(corners, (parts[0], parts[1], parts[2]), (recipe.a, recipe.b, recipe.c))
+  proof geometry.rotating_keeps_area(p.point(), q.point(), r.point())
+  proof shares.cramers_rule(corners, (parts[0], parts[1], parts[2]), recipe.point())
   whole = parts[0] + parts[1] + parts[2]
   if parts[0] < 0 or parts[1] < 0 or parts[2] < 0 or whole == 0 { return none }
   Split { parts, whole }

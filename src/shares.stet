@@ -2,7 +2,7 @@
 part proofs/shares
 
 import big { Integer }
-import ./geometry { Formula, Line, line_through, turn }
+import ./geometry { Formula, Line, Point, area, line_through, turn }
 import ./graph { Spot, SpotShare, spot_parts }
 
 // The amounts of the three elements, by atoms. Only their proportions matter.
@@ -25,25 +25,41 @@ fn spot_share(amount: Integer, total: Integer) -> SpotShare {
 // Each corner's share of the atoms is its part, divided by the whole.
 pub data Split { parts: [Integer; 3], whole: Integer }
 
-// Whether these shares of these corners are a true answer for the amounts a, b and c.
+pub spec data Fraction { numerator: Int, denominator: Int }
+
+// Whether these shares of these corners are a true answer: they're never negative, they sum to one
+// and they reproduce the recipe.
+pub spec fn are_true_shares(corners: [Formula; 3], shares: [Fraction; 3], recipe: Point) -> Bool {
+  [x, y, z] = shares
+  parts = (
+    x.numerator * y.denominator * z.denominator,
+    y.numerator * x.denominator * z.denominator,
+    z.numerator * x.denominator * y.denominator,
+  )
+  x.denominator > 0
+    and y.denominator > 0
+    and z.denominator > 0
+    and is_true_split(corners, parts, x.denominator * y.denominator * z.denominator, recipe)
+}
+
+// The same, for shares that have a common denominator.
 pub spec fn is_true_split(
   corners: [Formula; 3],
   parts: (Int, Int, Int),
   whole: Int,
-  amounts: (Int, Int, Int),
+  recipe: Point,
 ) -> Bool {
   [p, q, r] = corners
-  (a, b, c) = amounts
-  sizes = (size_of(p), size_of(q), size_of(r))
+  sizes = (p.point().total(), q.point().total(), r.point().total())
   parts.0 >= 0
     and parts.1 >= 0
     and parts.2 >= 0
     and whole > 0
     and parts.0 + parts.1 + parts.2 == whole
-    and a + b + c > 0
-    and reproduces(parts, whole, (p.a, q.a, r.a), sizes, a, a + b + c)
-    and reproduces(parts, whole, (p.b, q.b, r.b), sizes, b, a + b + c)
-    and reproduces(parts, whole, (p.c, q.c, r.c), sizes, c, a + b + c)
+    and recipe.total() > 0
+    and reproduces(parts, whole, (p.a, q.a, r.a), sizes, recipe.a, recipe.total())
+    and reproduces(parts, whole, (p.b, q.b, r.b), sizes, recipe.b, recipe.total())
+    and reproduces(parts, whole, (p.c, q.c, r.c), sizes, recipe.c, recipe.total())
 }
 
 // For one element, the sum of (part / whole) × (count / size) over the corners is amount / total.
@@ -63,45 +79,32 @@ spec fn reproduces(
 }
 
 // Whether the corners make a triangle, and the recipe is inside it or on its boundary.
-pub spec fn is_inside(corners: [Formula; 3], amounts: (Int, Int, Int)) -> Bool {
-  [p, q, r] = corners
-  direction = direction_of(corners)
+pub spec fn is_inside(corners: [Formula; 3], recipe: Point) -> Bool {
+  (p, q, r) = (corners[0].point(), corners[1].point(), corners[2].point())
+  direction = sign_of(area(p, q, r))
   direction != 0
-    and amounts.0 + amounts.1 + amounts.2 > 0
-    and side(q, r, amounts) * direction >= 0
-    and side(r, p, amounts) * direction >= 0
-    and side(p, q, amounts) * direction >= 0
+    and recipe.total() > 0
+    and area(q, r, recipe) * direction >= 0
+    and area(r, p, recipe) * direction >= 0
+    and area(p, q, recipe) * direction >= 0
 }
 
-spec fn side(p: Formula, q: Formula, point: (Int, Int, Int)) -> Int {
-  (p.b * q.c - p.c * q.b) * point.0
-    + (p.c * q.a - p.a * q.c) * point.1
-    + (p.a * q.b - p.b * q.a) * point.2
-}
-
-spec fn direction_of(corners: [Formula; 3]) -> Int {
-  [p, q, r] = corners
-  sign_of(side(p, q, (r.a, r.b, r.c)))
-}
-
-spec fn sign_of(number: Int) -> Int {
+pub spec fn sign_of(number: Int) -> Int {
   if number > 0 { 1 } else if number < 0 { -1 } else { 0 }
 }
 
-spec fn size_of(formula: Formula) -> Int { formula.a + formula.b + formula.c }
-
-spec fn Recipe.amounts(self) -> (Int, Int, Int) { (@a.value(), @b.value(), @c.value()) }
+pub spec fn Recipe.point(self) -> Point { Point { a: @a.value(), b: @b.value(), c: @c.value() } }
 
 // Returns none if the recipe is outside the triangle. So the search graph only proposes a triangle,
 // and a mistake in the graph can't lead to a wrong share.
 pub fn split(corners: [Formula; 3], recipe: Recipe) -> Split? {
-  claim (result is not none) == is_inside(corners, recipe.amounts())
+  claim (result is not none) == is_inside(corners, recipe.point())
   claim if result is some(Split { parts, whole }) {
     is_true_split(
       corners,
       (parts[0].value(), parts[1].value(), parts[2].value()),
       whole.value(),
-      recipe.amounts(),
+      recipe.point(),
     )
   }
 
@@ -113,10 +116,11 @@ pub fn split(corners: [Formula; 3], recipe: Recipe) -> Split? {
     recipe.side_of(line_through(r, p)).mul_int(direction * q.atoms()),
     recipe.side_of(line_through(p, q)).mul_int(direction * r.atoms()),
   ]
+  proof geometry.rotating_keeps_area(p.point(), q.point(), r.point())
   proof cramers_rule(
     corners,
     (parts[0].value(), parts[1].value(), parts[2].value()),
-    recipe.amounts(),
+    recipe.point(),
   )
   whole = parts[0].add(parts[1]).add(parts[2])
   if is_negative(parts[0]) or is_negative(parts[1]) or is_negative(parts[2]) or whole.is_zero() {
