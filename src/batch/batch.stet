@@ -5,8 +5,9 @@ import ../phase_map { PhaseMap }
 import ./columns { Words, lanes }
 import ./layout { Layout }
 import ./reading { Amounts, Numbers, max_limbs }
+import ./reducing { Floats, Fractions }
 import ./search { Search }
-import ./splitting { Reduced, Shares }
+import ./splitting { Splits }
 import ./writing { Label, Spelled, Terms, buffer_size }
 
 // Returns a label for each of the map's products.
@@ -18,7 +19,7 @@ pub fn labels_of(map: PhaseMap) -> List<Label> {
 type Batch {
   layout: Layout = Layout {},
   declined: Words = [0; lanes],
-  amounts: Amounts = [[[0.0; lanes]; max_limbs]; 3],
+  amounts: Amounts = [[[0; lanes]; max_limbs]; 3],
   search: Search = Search {},
   limbs: Int = 0,  // This is 0 if every line has been declined.
 }
@@ -28,9 +29,9 @@ type Scratch {
   numbers: [Numbers; 3] = [Numbers {}; 3],
   words: [Words; max_limbs + 1] = [[0; lanes]; max_limbs + 1],
   corners: [Words; 3] = [[0; lanes]; 3],
-  shares: Shares = Shares {},
-  numerator: Reduced = [[0.0; lanes]; max_limbs + 1],
-  denominator: Reduced = [[0.0; lanes]; max_limbs + 1],
+  splits: Splits = Splits {},
+  floats: Floats = Floats.new(),
+  fractions: Fractions = Fractions {},
   spelled: [Spelled; max_limbs + 1] = [[0; 8 * lanes]; max_limbs + 1],
   terms: [Terms; 3] = [Terms {}; 3],
   buffer: [u8; buffer_size] = [0; buffer_size],
@@ -144,11 +145,12 @@ fn Batch.solve(edit self, map: PhaseMap, labels: [Label], edit scratch: Scratch)
 }
 
 fn Scratch.find_terms<limbs>(edit self, amounts: Amounts, edit declined: Words) {
-  @shares.split<limbs>(@corners, amounts, edit declined)
+  @splits.split<limbs>(@corners, amounts, edit declined)
+  @floats.set_whole<limbs>(@splits.whole)
   for corner in 0..3 {
-    @shares.reduce<limbs>(corner, edit @numerator, edit @denominator, edit declined)
-    @terms[corner].numerator.set<limbs + 1>(@numerator, edit @spelled)
-    @terms[corner].denominator.set<limbs + 1>(@denominator, edit @spelled)
+    @fractions.reduce<limbs>(@splits.parts[corner], @splits.whole, edit @floats, edit declined)
+    @terms[corner].numerator.set<limbs + 1>(@fractions.numerator, edit @spelled)
+    @terms[corner].denominator.set<limbs + 1>(@fractions.denominator, edit @spelled)
   }
 }
 

@@ -1,6 +1,7 @@
 // Reads a batch's fields into columns of amounts. It takes unsigned decimals such as `14`, `0.25`
 // or `2.5e-07`, and declines a line with any other, which is left to the general parser.
-import ./columns { Column, Words, each_half, each_lane, float_of, lanes }
+import ../geometry { Point }
+import ./columns { Lane, Limbs, Words, each_half, each_lane, join_limbs, lanes, limb_of }
 import ./layout { Fields, Layout }
 
 // The most limbs that an amount can have. Its point takes up one of the digits.
@@ -8,7 +9,19 @@ pub const max_limbs = 3
 const max_width = 8 * max_limbs
 
 // For each element, the limbs of its amount.
-pub type Amounts = [[Column; max_limbs]; 3]
+pub type Amounts = [[Limbs; max_limbs]; 3]
+
+pub spec fn amount_in(amount: [Limbs; max_limbs], limbs: Int, lane: Lane) -> Int {
+  join_limbs(limbs, amount[0][lane], amount[1][lane], amount[2][lane], 0)
+}
+
+pub spec fn recipe_in(amounts: Amounts, limbs: Int, lane: Lane) -> Point {
+  Point {
+    a: amount_in(amounts[0], limbs, lane),
+    b: amount_in(amounts[1], limbs, lane),
+    c: amount_in(amounts[2], limbs, lane),
+  }
+}
 
 type Counts = [i16; lanes]
 
@@ -95,7 +108,7 @@ pub simd fn Numbers.convert<limbs>(
   text: [u8],
   lines: Layout,
   edit words: [Words; max_limbs + 1],
-  edit amount: [Column; max_limbs],
+  edit amount: [Limbs; max_limbs],
   edit declined: Words,
 ) {
   require lines.starts[lines.count] <= text.size - layout.margin
@@ -117,7 +130,7 @@ simd fn Numbers.convert_limb(
   offset: i16,
   word: Words,
   before: Words,
-  edit limbs: Column,
+  edit limbs: Limbs,
   edit declined: Words,
 ) {
   var zeros_at = [i16(0); lanes], point_at = [i16(0); lanes], start_at = [i16(0); lanes]
@@ -154,7 +167,7 @@ inline fn bits_from(position: i16) -> u64 {
 }
 
 // Each byte holds a digit. Neighbors are joined into pairs, then fours and then all eight.
-inline fn join_digits(digits: Words, edit limbs: Column) {
+inline fn join_digits(digits: Words, edit limbs: Limbs) {
   var halves = [u32(0); 2 * lanes]
   each_lane(lane => {
     halves[2 * lane] = u32.wrap(digits[lane])
@@ -167,6 +180,6 @@ inline fn join_digits(digits: Words, edit limbs: Column) {
 
   each_half(k => { halves[k] -%= (halves[k] >> 16) *% (0x1_0000 - 100) })
   each_lane(lane => {
-    limbs[lane] = float_of(u64(halves[2 * lane]) + u64(halves[2 * lane + 1]) * 10_000)
+    limbs[lane] = limb_of(u32.wrap(u64(halves[2 * lane]) + u64(halves[2 * lane + 1]) * 10_000))
   })
 }

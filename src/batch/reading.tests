@@ -8,7 +8,8 @@ fn read(lines: [Text], padding: u8 = '7') -> List<List<Integer>?> {
   pad = List.filled(margin, padding)
   text = concat([pad, lines.join("\n"), "\n", pad])
   var found = Layout {}, numbers = [Numbers {}; 3], declined = [u64(0); lanes]
-  var words = [[u64(0); lanes]; max_limbs + 1], amounts = [[[0.0; lanes]; max_limbs]; 3]
+  var words = [[u64(0); lanes]; max_limbs + 1]
+  var amounts: Amounts = [[[0; lanes]; max_limbs]; 3]
   found.find(text, margin, text.size - margin)
   expect found.count == lines.size and found.starts[found.count] == text.size - margin
   limbs = align(found.fields, edit numbers, edit declined)
@@ -26,8 +27,7 @@ fn read(lines: [Text], padding: u8 = '7') -> List<List<Integer>?> {
     amounts.map(amount => {
       var value = Integer.from_int(0)
       for limb in reverse amount[..limbs] {
-        value = value.mul_int(100_000_000)
-          .add(Integer.from_int(limb[lane].to_int() else panic("a whole number")))
+        value = value.mul_int(100_000_000).add(Integer.from_int(limb[lane]))
       }
 
       value

@@ -1,7 +1,7 @@
 // Runs a batch of recipes through the search graph.
 import masks
 import ../graph { Graph, Link, Node, spot_parts }
-import ./columns { Column, Lane, LaneCount, each_lane, lanes, limb_base }
+import ./columns { Lane, LaneCount, Limbs, each_lane, float_of, lanes, limb_base }
 import ./reading { Amounts, max_limbs }
 
 pub data Search {
@@ -41,9 +41,9 @@ pub simd fn Search.locate<limbs>(edit self, side: graph.Side, amounts: Amounts) 
   })
 }
 
-inline fn rough<limbs>(amount: [Column; max_limbs], lane: Lane) -> F64 {
-  var value = amount[limbs - 1][lane]
-  for j in reverse 0..limbs - 1 { value = value.mul_add(limb_base, amount[j][lane]) }
+inline fn rough<limbs>(amount: [Limbs; max_limbs], lane: Lane) -> F64 {
+  var value = float_of(amount[limbs - 1][lane])
+  for j in reverse 0..limbs - 1 { value = value.mul_add(limb_base, float_of(amount[j][lane])) }
   value
 }
 

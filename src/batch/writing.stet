@@ -1,8 +1,8 @@
 // Prints a batch's answers. The lines are written backward, from the end of a buffer. So a name or
 // a number can be stored at its full width, and what comes before it overwrites the padding.
-import ./columns { Column, each_half, each_lane, lanes }
+import ./columns { Limbs, each_half, each_lane, lanes }
 import ./reading { max_limbs }
-import ./splitting { Reduced }
+import ./reducing { Reduced }
 
 // A product as a batch needs it: the packed formula, and at the end the name, with a space on each
 // side. A batch only prints shares that are between 0 and 1, so a fraction always follows.
@@ -71,16 +71,13 @@ const zeros = each_byte * '0'
 
 // Sets each word to a limb's eight digits, with the first in the lowest byte. A limb is cut into
 // fours, then pairs and then digits. Each division is a multiplication that's exact in its range.
-simd fn spell(limbs: Column, edit words: Spelled) {
-  var fours = [u64(0); lanes]
+simd fn spell(limbs: Limbs, edit words: Spelled) {
   each_lane(lane => {
-    // This leaves the first four digits in the float's low 32 bits, and the other four above them.
-    high = limbs[lane].mul_add(1e-4, -0.49995).round_half_even()
-    fours[lane] =
-      high.mul_add(-F64((10_000 << 32) - 1), limbs[lane].mul_add(F64(1 << 32), F64(1 << 52))).bits()
+    limb = u64(u32(limbs[lane]))
+    high = (limb * 109_951_163) >> 40
+    words.store_le64(8 * lane, high | ((limb -% u64(u32.wrap(high)) * 10_000) <<% 32))
   })
 
-  each_lane(lane => words.store_le64(8 * lane, fours[lane] & 0xffff_0000_ffff))
   each_half(k => {
     four = words.load_le32(4 * k)
     words.store_le32(4 * k, (four <<% 16) -% ((four *% 5243) >> 19) *% ((100 << 16) - 1))
@@ -149,6 +146,6 @@ inline fn write_number<width>(digits: Digits, lane: Int, end: Int, edit line: [u
 test "a limb's digits are the library's" (number: u32) {
   limb = each(Int(number) % 100_000_000, Int(number) % 10_000 * 10_000 + 9999, 99_999_999)
   var words = [u8(0); 8 * lanes]
-  spell([F64(limb); lanes], edit words)
+  spell([i32(limb); lanes], edit words)
   expect words[..8] == limb.zero_pad(8).bytes
 }

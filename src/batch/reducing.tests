@@ -1,13 +1,14 @@
 import big { Integer }
 import random
-import ../geometry
+import ../geometry { Formula }
 import ../shares
+import ./reading { Amounts }
+import ./splitting { Splits, pack }
 
-fn value_of(limbs: [Column], lane: Int) -> Integer {
+fn value_of(limbs: [Limbs], lane: Int) -> Integer {
   var value = Integer.from_int(0)
   for limb in reverse limbs {
-    digits = limb[lane].to_int(0, 99_999_999) else panic("a limb has eight digits")
-    value = value.mul_int(100_000_000).add(Integer.from_int(digits))
+    value = value.mul_int(100_000_000).add(Integer.from_int(limb[lane]))
   }
 
   value
@@ -16,7 +17,7 @@ fn value_of(limbs: [Column], lane: Int) -> Integer {
 // Returns how many lanes weren't declined. The triangles are each around the center of the map.
 fn expect_proved_shares<limbs>(edit rng: random.Rng, most_atoms: Int) -> Int {
   var triangles = List<[Formula; 3]>(), corners = [[u64(0); lanes]; 3]
-  var amounts = [[[0.0; lanes]; max_limbs]; 3]
+  var amounts: Amounts = [[[0; lanes]; max_limbs]; 3]
   for lane in 0..lanes {
     var triangle = geometry.pure_elements
     for corner in 0..3 {
@@ -37,17 +38,19 @@ fn expect_proved_shares<limbs>(edit rng: random.Rng, most_atoms: Int) -> Int {
           rng.below(100_000_000)
         }
 
-        amounts[f][j][lane] = F64(limb)
+        amounts[f][j][lane] = i32(limb)
       }
     }
   }
 
-  var batch = Shares {}, declined = [u64(0); lanes]
-  var numerators = [[[0.0; lanes]; max_limbs + 1]; 3]
-  var denominators = [[[0.0; lanes]; max_limbs + 1]; 3]
-  batch.split<limbs>(corners, amounts, edit declined)
-  for corner in 0..3 {
-    batch.reduce<limbs>(corner, edit numerators[corner], edit denominators[corner], edit declined)
+  var splits = Splits {}
+  var floats = Floats {}
+  var fractions = [Fractions {}; 3]
+  var declined = [u64(0); lanes]
+  splits.split<limbs>(corners, amounts, edit declined)
+  floats.set_whole<limbs>(splits.whole)
+  for corner, part in splits.parts {
+    fractions[corner].reduce<limbs>(part, splits.whole, edit floats, edit declined)
   }
 
   for lane, triangle in triangles {
@@ -56,8 +59,8 @@ fn expect_proved_shares<limbs>(edit rng: random.Rng, most_atoms: Int) -> Int {
     split = shares.split(triangle, shares.Recipe { a, b, c }) else panic("it's inside")
     for corner, part in split.parts {
       expect shares.share_of(part, split.whole) == shares.Share {
-        numerator: value_of(numerators[corner][..=limbs], lane),
-        denominator: value_of(denominators[corner][..=limbs], lane),
+        numerator: value_of(fractions[corner].numerator[..=limbs], lane),
+        denominator: value_of(fractions[corner].denominator[..=limbs], lane),
       }
     }
   }
@@ -77,4 +80,16 @@ test "recipes that are inside a triangle of small formulas aren't declined" {
   var rng = random.new(1)
   expect expect_proved_shares<1>(edit rng, 40) > lanes / 3
   expect expect_proved_shares<3>(edit rng, 40) > lanes / 3
+}
+
+test "a proposal that's off by one in any limb is declined" {
+  var part = Scaled { factor: [-3; lanes] }, quotient: Reduced = [[0; lanes]; max_limbs + 1]
+  for j, limb in [-14_000_000_007, 99_999_999, -700_000_000] { part.limbs[j] = [limb; lanes] }
+
+  // The part is 20_99999997_00000423_00000021, and this is its quotient by 3.
+  for j, limb in [7, 141, 99_999_999, 6] { quotient[j] = [i32(limb); lanes] }
+  quotient[each(0..=max_limbs)][5] -= 1
+  var declined = [u64(0); lanes]
+  confirm<3>(part, [3; lanes], quotient, edit declined)
+  expect declined[5] != 0 and declined.count(lane => lane != 0) == 1
 }
