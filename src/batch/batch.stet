@@ -3,12 +3,13 @@ import masks
 import ../graph { Graph, triangle_at }
 import ../phase_map { PhaseMap }
 import ./columns { Words, lanes }
+import ./digits { Spelled }
 import ./layout { Layout }
 import ./reading { Amounts, Numbers, max_limbs }
 import ./reducing { Floats, Fractions }
 import ./search { Search }
 import ./splitting { Splits }
-import ./writing { Label, Spelled, Terms, buffer_size }
+import ./writing { Label, Terms, buffer_size }
 
 // Returns a label for each of the map's products.
 pub fn labels_of(map: PhaseMap) -> List<Label> {

@@ -1,8 +1,8 @@
 // Prints a batch's answers. The lines are written backward, from the end of a buffer. So a name or
 // a number can be stored at its full width, and what comes before it overwrites the padding.
-import ./columns { Limbs, each_half, each_lane, lanes }
+import ./columns { lanes }
+import ./digits { Digits }
 import ./reading { max_limbs }
-import ./reducing { Reduced }
 
 // A product as a batch needs it: the packed formula, and at the end the name, with a space on each
 // side. A batch only prints shares that are between 0 and 1, so a fraction always follows.
@@ -22,74 +22,6 @@ pub fn label_of(name: Str, packed_formula: u64) -> Label {
   }
 
   label
-}
-
-// Each lane's number has `width` words of eight digits, and `count` digits without leading zeros.
-pub data Digits {
-  words: [u64; (max_limbs + 1) * lanes] = [0; (max_limbs + 1) * lanes],
-  count: [u8; lanes] = [0; lanes],
-}
-
-// Eight digits for each lane.
-pub type Spelled = [u8; 8 * lanes]
-
-// `limb_words` is only room to work in.
-pub simd fn Digits.set<width>(
-  edit self,
-  number: Reduced,
-  edit limb_words: [Spelled; max_limbs + 1],
-) {
-  for j in 0..width { spell(number[j], edit limb_words[j]) }
-
-  var top = [u64(0); lanes], counts = [u64(0); lanes]
-  each_lane(lane => {
-    var word = limb_words[0].load_le64(8 * lane), count = u64(8)
-    for j in 1..width {
-      higher = limb_words[j].load_le64(8 * lane)
-      word = if higher != zeros { higher } else { word }
-      count = if higher != zeros { u64(8 * j + 8) } else { count }
-    }
-
-    (top[lane], counts[lane]) = (word ^ zeros, count)
-    for j in 0..width {
-      @words[width * lane + j] = limb_words[width - 1 - j].load_le64(8 * lane)
-    }
-  })
-
-  // Vectors can't count trailing zeros. This marks each byte below the first digit, and adds those.
-  each_lane(lane => {
-    top[lane] = (((top[lane] -% 1) & ~top[lane]) >> 7) & each_byte
-  })
-
-  each_lane(lane => {
-    @count[lane] = u8.wrap(counts[lane] -% ((top[lane] *% each_byte) >> 56))
-  })
-}
-
-const each_byte: u64 = 0x0101_0101_0101_0101
-const zeros = each_byte * '0'
-
-// Sets each word to a limb's eight digits, with the first in the lowest byte. A limb is cut into
-// fours, then pairs and then digits. Each division is a multiplication that's exact in its range.
-simd fn spell(limbs: Limbs, edit words: Spelled) {
-  each_lane(lane => {
-    limb = u64(u32(limbs[lane]))
-    high = (limb * 109_951_163) >> 40
-    words.store_le64(8 * lane, high | ((limb -% u64(u32.wrap(high)) * 10_000) <<% 32))
-  })
-
-  each_half(k => {
-    four = words.load_le32(4 * k)
-    words.store_le32(4 * k, (four <<% 16) -% ((four *% 5243) >> 19) *% ((100 << 16) - 1))
-  })
-
-  for row in 0..lanes / 8 {
-    for k in 0..32 {
-      pair = words.load_le16(64 * row + 2 * k)
-      tens = u16((u32(pair) * 6554) >> 16)
-      words.store_le16(64 * row + 2 * k, (pair <<% 8) +% 0x3030 -% tens *% ((10 << 8) - 1))
-    }
-  }
 }
 
 // A corner's term of each answer, such as `Fe 1/18`.
@@ -141,11 +73,4 @@ inline fn write_number<width>(digits: Digits, lane: Int, end: Int, edit line: [u
   edit place = line[end - 8 * width..end]
   for j in 0..width { place.store_le64(8 * j, digits.words[width * lane + j]) }
   end - digits.count[lane]
-}
-
-test "a limb's digits are the library's" (number: u32) {
-  limb = each(Int(number) % 100_000_000, Int(number) % 10_000 * 10_000 + 9999, 99_999_999)
-  var words = [u8(0); 8 * lanes]
-  spell([i32(limb); lanes], edit words)
-  expect words[..8] == limb.zero_pad(8).bytes
 }

@@ -1,0 +1,50 @@
+// Facts about whole numbers that are written in decimal. Only proofs use these.
+
+pub spec fn is_digits(text: [u8]) -> Bool {
+  every byte in text { '0' <= byte <= '9' }
+}
+
+pub spec fn value_of(text: [u8]) -> Int { value_of_digits(text, 10) }
+
+pub proof fn digits_join(front: [u8], back: [u8]) {
+  claim value_of(front + back) == value_of(front) * Int(10).power(back.size) + value_of(back)
+
+  if back.size > 0 {
+    digits_join(front, back[..back.size - 1])
+    prove (front + back)[..front.size + back.size - 1] == front + back[..back.size - 1]
+  }
+}
+
+pub proof fn zeros_are_zero(text: [u8]) {
+  require every byte in text { byte == '0' }
+  claim value_of(text) == 0
+
+  if text.size > 0 { zeros_are_zero(text[..text.size - 1]) }
+}
+
+// Without its leading zeros, a number is as the library prints it.
+pub proof fn dropping_zeros(text: [u8], start: Int) {
+  require is_digits(text), 0 <= start < text.size, text[start] != '0'
+  require every at in 0..start { text[at] == '0' }
+  claim text[start..] == signed_decimal(value_of(text))
+
+  zeros_are_zero(text[..start])
+  digits_join(text[..start], text[start..])
+  prove text == text[..start] + text[start..]
+  one_decimal(text[start..])
+}
+
+pub proof fn eight_digits(text: [u8]) {
+  require text.size == 8, is_digits(text)
+  claim value_of(text)
+      == 10_000_000 * (text[0] - 48)
+        + 1_000_000 * (text[1] - 48)
+        + 100_000 * (text[2] - 48)
+        + 10_000 * (text[3] - 48)
+        + 1000 * (text[4] - 48)
+        + 100 * (text[5] - 48)
+        + 10 * (text[6] - 48)
+        + (text[7] - 48) by {
+    unfold value_of_digits(text, 10) 9
+  }
+}
