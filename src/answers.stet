@@ -23,6 +23,7 @@ pub data Answers { output: List<u8> = [], lines_answered: Int = 0, refusal: Refu
 
 // A map that's ready to answer recipes.
 pub type Finder { map: PhaseMap, labels: List<Label> }
+  claim batch.are_labels_of(@labels, @map)
 
 pub fn Finder.new(take map: PhaseMap) -> Finder { Finder { labels: batch.labels_of(map), map } }
 

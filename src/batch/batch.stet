@@ -1,27 +1,36 @@
 // Takes batches of lines through each step, from their text to their answers.
+part proofs/batch
+
 import masks
-import ../graph { Graph, triangle_at }
+import ../graph { Graph, Link, triangle_at }
 import ../phase_map { PhaseMap }
-import ./columns { Words, lanes }
+import ../true_answers { is_true_answer }
+import ./columns { Lane, LaneCount, Words, lanes }
 import ./digits { Spelled }
 import ./layout { Layout }
-import ./reading { Amounts, Numbers, max_limbs }
+import ./reading { Amounts, Numbers, max_limbs, recipe_in }
 import ./reducing { Floats, Fractions }
 import ./search { Search }
-import ./splitting { Splits }
+import ./splitting { Scaled, Splits }
 import ./writing { Label, Terms, buffer_size }
 
 // Returns a label for each of the map's products.
 pub fn labels_of(map: PhaseMap) -> List<Label> {
-  map.products.map(product => writing.label_of(product.name, splitting.pack(product.formula)))
+  claim are_labels_of(result, map)
+
+  map.products.map(product => writing.label_of(product))
 }
 
-// Up to `lanes` lines, as they're read and searched for.
+pub spec fn are_labels_of(labels: [Label], map: PhaseMap) -> Bool {
+  labels.size == map.products.size
+    and every number, label in labels { writing.is_label_of(label, map.products[number]) }
+}
+
+// Up to `lanes` lines, as they're read.
 type Batch {
   layout: Layout = Layout {},
   declined: Words = [0; lanes],
   amounts: Amounts = [[[0; lanes]; max_limbs]; 3],
-  search: Search = Search {},
   limbs: Int = 0,  // This is 0 if every line has been declined.
 }
 
@@ -31,11 +40,16 @@ type Scratch {
   words: [Words; max_limbs + 1] = [[0; lanes]; max_limbs + 1],
   corners: [Words; 3] = [[0; lanes]; 3],
   splits: Splits = Splits {},
+  reducer: Reducer = Reducer {},
+  terms: [Terms; 3] = [Terms {}; 3],
+  buffer: [u8; buffer_size] = [0; buffer_size],
+}
+
+// The room that one corner's shares are reduced and spelled in.
+type Reducer {
   floats: Floats = Floats.new(),
   fractions: Fractions = Fractions {},
   spelled: [Spelled; max_limbs + 1] = [[0; 8 * lanes]; max_limbs + 1],
-  terms: [Terms; 3] = [Terms {}; 3],
-  buffer: [u8; buffer_size] = [0; buffer_size],
 }
 
 // A large map isn't in the cache, so this many batches take turns at each step of their searches.
@@ -53,22 +67,40 @@ pub inline fn answer_lines<E>(
   edit lines_answered: Int,
   answer_declined: fn([u8], edit List<u8>) fails E,
 ) fails E {
-  var scratch = Scratch {}, batches = [Batch {}; batches_at_once], at = start
+  proved require are_labels_of(labels, map)
+
+  var scratch = Scratch {}, at = start
+  var batches = [Batch {}; batches_at_once], searches = [Search {}; batches_at_once]
   while at < end {
     var used = 0
     while used < batches_at_once and at < end {
-      at = batches[used].read(map.graph, text, at, end, edit scratch)
+      at = batches[used].read(text, at, end, edit scratch)
+      batches[used].begin_search(map.graph, edit searches[used])
       used += 1
     }
 
-    find_triangles(map, edit batches[..used])
-    for edit batch in batches[..used] {
-      batch.solve(map, labels, edit scratch)
+    finish_searches(map.graph, edit searches[..used])
+    for turn in 0..used {
+      edit batch = batches[turn]
+      batch.solve(map, labels, searches[turn].links, edit scratch)
       var declined = declined_lanes(batch.declined), lane = 0
       while lane < batch.layout.count {
+        invariant 0 <= lane <= batch.layout.count
+        invariant every k in 0..lanes {
+          has_bit(declined, k) == (k >= lane and batch.declined[k] != 0)
+        }
+
         run_end = min(masks.first_set_bit(declined), batch.layout.count)
         if lane < run_end {
-          scratch.write(batch.limbs, labels, lane, run_end, edit out)
+          batch.write(
+            proof_only(map),
+            scratch.terms,
+            labels,
+            lane,
+            run_end,
+            edit scratch.buffer,
+            edit out,
+          )
           lines_answered += run_end - lane
           lane = run_end
         } else {
@@ -83,85 +115,226 @@ pub inline fn answer_lines<E>(
   }
 }
 
-simd fn declined_lanes(declined: Words) -> u64 { masks.bitmask_x64(lane => declined[lane] != 0) }
+simd fn declined_lanes(declined: Words) -> u64 {
+  claim every lane in 0..lanes { has_bit(result, lane) == (declined[lane] != 0) }
 
-// Reads the next lines, begins their searches and returns where the lines end.
-fn Batch.read(
-  edit self,
-  search_graph: Graph,
-  text: [u8],
-  start: Size,
-  end: Size,
-  edit scratch: Scratch,
-) -> Size {
+  masks.bitmask_x64(lane => declined[lane] != 0)
+}
+
+// Reads the next lines, and returns where they end.
+fn Batch.read(edit self, text: [u8], start: Size, end: Size, edit scratch: Scratch) -> Size {
   @layout.find(text, start, end)
   @limbs = reading.align(@layout.fields, edit scratch.numbers, edit @declined)
   match @limbs {
     0 => {}
-    1 => @read_limbs<1>(search_graph, text, edit scratch)
-    2 => @read_limbs<2>(search_graph, text, edit scratch)
-    else => @read_limbs<3>(search_graph, text, edit scratch)
+    1 => @read_limbs<1>(text, edit scratch)
+    2 => @read_limbs<2>(text, edit scratch)
+    else => @read_limbs<3>(text, edit scratch)
   }
 
   @layout.starts[@layout.count]
 }
 
-fn Batch.read_limbs<limbs>(edit self, search_graph: Graph, text: [u8], edit scratch: Scratch) {
+fn Batch.read_limbs<limbs>(edit self, text: [u8], edit scratch: Scratch) {
   for f, numbers in scratch.numbers {
     numbers.convert<limbs>(text, @layout, edit scratch.words, edit @amounts[f], edit @declined)
   }
-
-  @search.locate<limbs>(search_graph.side, @amounts)
-  @search.enter(search_graph, @layout.count)
 }
 
-fn find_triangles(map: PhaseMap, edit batches: [Batch]) {
+fn Batch.begin_search(self, search_graph: Graph, edit search: Search) {
+  match @limbs {
+    0 => return
+    1 => search.locate<1>(search_graph.side, @amounts)
+    2 => search.locate<2>(search_graph.side, @amounts)
+    else => search.locate<3>(search_graph.side, @amounts)
+  }
+
+  search.enter(search_graph, @layout.count)
+}
+
+fn finish_searches(search_graph: Graph, edit searches: [Search]) {
   loop {
     var has_moved = false
-    for edit batch in batches { has_moved |= batch.search.step(map.graph.nodes) }
+    for edit search in searches { has_moved |= search.step(search_graph.nodes) }
     if not has_moved { return }
   }
 }
 
-fn Batch.solve(edit self, map: PhaseMap, labels: [Label], edit scratch: Scratch) {
-  if @limbs == 0 { return }
-  count = @layout.count
-  for lane in 0..count {
-    for corner, product in map.triangles[triangle_at(@search.links[lane])] {
-      scratch.terms[corner].products[lane] = product
-    }
-  }
+// Whether the terms make a true answer for the lane's recipe.
+spec fn Batch.is_solved(
+  self,
+  map: PhaseMap,
+  terms: [Terms; 3],
+  labels: [Label],
+  lane: Lane,
+) -> Bool {
+  1 <= @limbs <= max_limbs
+    and writing.is_printable(terms, labels, @limbs + 1, lane)
+    and is_true_answer(
+      map,
+      recipe_in(@amounts, @limbs, lane),
+      writing.answer_in(terms, labels, @limbs + 1, lane),
+    )
+}
 
-  for lane in 0..count {
-    for corner in 0..3 {
-      scratch.corners[corner][lane] = labels[scratch.terms[corner].products[lane]].load_le64(0)
+// Sets the terms of each answer, for the triangles that the links propose. A recipe that isn't
+// strictly inside its triangle is declined.
+fn Batch.solve(
+  edit self,
+  map: PhaseMap,
+  labels: [Label],
+  links: [Link; lanes],
+  edit scratch: Scratch,
+) {
+  proved require are_labels_of(labels, map)
+  claim every lane in 0..@layout.count {
+    if @declined[lane] == 0 {
+      (old @declined)[lane] == 0 and @is_solved(map, scratch.terms, labels, lane)
     }
   }
 
   match @limbs {
-    1 => scratch.find_terms<1>(@amounts, edit @declined)
-    2 => scratch.find_terms<2>(@amounts, edit @declined)
-    else => scratch.find_terms<3>(@amounts, edit @declined)
+    1 => @solve_limbs<1>(map, labels, links, edit scratch)
+    2 => @solve_limbs<2>(map, labels, links, edit scratch)
+    3 => @solve_limbs<3>(map, labels, links, edit scratch)
+    else => @declined = [1; lanes]
   }
 }
 
-fn Scratch.find_terms<limbs>(edit self, amounts: Amounts, edit declined: Words) {
-  @splits.split<limbs>(@corners, amounts, edit declined)
-  @floats.set_whole<limbs>(@splits.whole)
-  for corner in 0..3 {
-    @fractions.reduce<limbs>(@splits.parts[corner], @splits.whole, edit @floats, edit declined)
-    @terms[corner].numerator.set<limbs + 1>(@fractions.numerator, edit @spelled)
-    @terms[corner].denominator.set<limbs + 1>(@fractions.denominator, edit @spelled)
+fn Batch.solve_limbs<limbs>(
+  edit self,
+  map: PhaseMap,
+  labels: [Label],
+  links: [Link; lanes],
+  edit scratch: Scratch,
+) {
+  require 1 <= limbs <= max_limbs
+  proved require are_labels_of(labels, map), @limbs == limbs
+  claim every lane in 0..@layout.count {
+    if @declined[lane] == 0 {
+      (old @declined)[lane] == 0 and @is_solved(map, scratch.terms, labels, lane)
+    }
+  }
+
+  find_corners(map, labels, links, @layout.count, edit scratch.terms, edit scratch.corners)
+  scratch.splits.split<limbs>(scratch.corners, @amounts, edit @declined)
+  scratch.reducer.find_terms<limbs>(scratch.splits, edit scratch.terms, edit @declined)
+  prove every lane in 0..@layout.count {
+    if @declined[lane] == 0 { @is_solved(map, scratch.terms, labels, lane) }
+  } by {
+    terms_make_a_true_answer(
+      map,
+      labels,
+      links[lane],
+      scratch.corners,
+      scratch.splits,
+      scratch.terms,
+      limbs,
+      lane,
+      recipe_in(@amounts, limbs, lane),
+    )
   }
 }
 
-// Adds the answers to these lanes.
-fn Scratch.write(edit self, limbs: Int, labels: [Label], from: Int, to: Int, edit out: List<u8>) {
-  first = match limbs {
-    1 => writing.write_lines<2>(@terms, labels, from, to, edit @buffer)
-    2 => writing.write_lines<3>(@terms, labels, from, to, edit @buffer)
-    else => writing.write_lines<4>(@terms, labels, from, to, edit @buffer)
+// Sets each lane's products, and their packed formulas.
+fn find_corners(
+  map: PhaseMap,
+  labels: [Label],
+  links: [Link; lanes],
+  count: LaneCount,
+  edit terms: [Terms; 3],
+  edit corners: [Words; 3],
+) {
+  claim every lane in 0..count {
+    has_products(terms, lane, map, links[lane]) and has_formulas(corners, lane, terms, labels)
   }
 
-  out.extend(@buffer[first..])
+  for lane in 0..count {
+    invariant every done in 0..lane { has_products(terms, done, map, links[done]) }
+
+    [p, q, r] = map.triangles[triangle_at(links[lane])]
+    (terms[0].products[lane], terms[1].products[lane], terms[2].products[lane]) = (p, q, r)
+  }
+
+  for lane in 0..count {
+    invariant every done in 0..lane { has_formulas(corners, done, terms, labels) }
+
+    corners[0][lane] = labels[terms[0].products[lane]].load_le64(0)
+    corners[1][lane] = labels[terms[1].products[lane]].load_le64(0)
+    corners[2][lane] = labels[terms[2].products[lane]].load_le64(0)
+  }
+}
+
+inline fn Reducer.find_terms<limbs>(
+  edit self,
+  splits: Splits,
+  edit terms: [Terms; 3],
+  edit declined: Words,
+) {
+  require 1 <= limbs <= max_limbs
+  claim every corner in 0..3 { terms[corner].products == (old terms)[corner].products }
+  claim every lane in 0..lanes {
+    if declined[lane] == 0 {
+      (old declined)[lane] == 0
+        and shows_share(terms[0], limbs, lane, splits.parts[0], splits.whole)
+        and shows_share(terms[1], limbs, lane, splits.parts[1], splits.whole)
+        and shows_share(terms[2], limbs, lane, splits.parts[2], splits.whole)
+    }
+  }
+
+  @floats.set_whole<limbs>(splits.whole)
+  @find_term<limbs>(splits.parts[0], splits.whole, edit terms[0], edit declined)
+  @find_term<limbs>(splits.parts[1], splits.whole, edit terms[1], edit declined)
+  @find_term<limbs>(splits.parts[2], splits.whole, edit terms[2], edit declined)
+}
+
+fn Reducer.find_term<limbs>(
+  edit self,
+  part: Scaled,
+  whole: Scaled,
+  edit terms: Terms,
+  edit declined: Words,
+) {
+  require 1 <= limbs <= max_limbs
+  claim terms.products == old terms.products
+  claim every lane in 0..lanes {
+    if declined[lane] == 0 {
+      (old declined)[lane] == 0 and shows_share(terms, limbs, lane, part, whole)
+    }
+  }
+
+  @fractions.reduce<limbs>(part, whole, edit @floats, edit declined)
+  terms.numerator.set<limbs + 1>(@fractions.numerator, edit @spelled)
+  terms.denominator.set<limbs + 1>(@fractions.denominator, edit @spelled)
+  prove every lane in 0..lanes {
+    if declined[lane] == 0 { shows_share(terms, limbs, lane, part, whole) }
+  } by {
+    spelling_shows_the_share(terms, limbs, lane, part, whole, @fractions.share_in(limbs, lane))
+  }
+}
+
+// Adds the answers to these lanes. Nothing is printed from a batch in any other way.
+fn Batch.write(
+  self,
+  map: ProofOnly<PhaseMap>,
+  terms: [Terms; 3],
+  labels: [Label],
+  from: Int,
+  to: Int,
+  edit buffer: [u8; buffer_size],
+  edit out: List<u8>,
+) {
+  require 0 <= from < to <= lanes
+  proved require every lane in from..to { @is_solved(map, terms, labels, lane) }
+  claim 1 <= @limbs <= max_limbs
+    and out == old out + writing.lines_in(terms, labels, @limbs + 1, from, to)
+
+  prove @is_solved(map, terms, labels, from)
+  first = match @limbs {
+    1 => writing.write_lines<2>(terms, labels, from, to, edit buffer)
+    2 => writing.write_lines<3>(terms, labels, from, to, edit buffer)
+    else => writing.write_lines<4>(terms, labels, from, to, edit buffer)
+  }
+
+  out.extend(buffer[first..])
 }

@@ -29,14 +29,19 @@ pub spec fn bytes_of(word: u64) -> [u8] {
   range_list(0, 8).map(k => u8.wrap(word >> (8 * k)))
 }
 
+pub spec fn Digits.text(self, width: Int, lane: Lane) -> [u8] {
+  require 2 <= width <= max_limbs + 1
+
+  @padded(width, lane).last_items(@count[lane])
+}
+
 // Whether the lane holds this number, as the library would print it.
 pub spec fn Digits.spells(self, width: Int, lane: Lane, number: Int) -> Bool {
   opaque
 
   require 2 <= width <= max_limbs + 1
 
-  @count[lane] <= 8 * width
-    and @padded(width, lane)[8 * width - @count[lane]..] == signed_decimal(number)
+  @count[lane] <= 8 * width and @text(width, lane) == signed_decimal(number)
 }
 
 // Eight digits for each lane.

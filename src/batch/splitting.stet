@@ -16,6 +16,9 @@ pub fn pack(formula: Formula) -> u64 {
 type Count = i32 where 0 <= it < 1 << 14
 
 inline fn count_in(packed: u64, element: Int) -> Count {
+  require 0 <= element < 3
+  claim never panics
+
   i32(u32.wrap(packed >> (16 * element)) & 0x3fff)
 }
 

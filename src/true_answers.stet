@@ -1,0 +1,40 @@
+// Says what a true answer is, from the spec's words. The program doesn't run any of this.
+import ./geometry { Point }
+import ./phase_map { PhaseMap, Product }
+import ./shares { Fraction, are_true_shares }
+
+// A triangle of the map, and a share for each of its corners.
+pub spec data Answer { triangle: Int, shares: [Fraction; 3] }
+
+// Whether the text names corners of one of the map's triangles, each with its share. The shares are
+// above zero, sum to one and reproduce the recipe.
+pub spec fn is_true_answer(map: PhaseMap, recipe: Point, text: [u8]) -> Bool {
+  opaque
+
+  any answer: Answer { answer.explains(map, recipe, text) }
+}
+
+pub spec fn Answer.explains(self, map: PhaseMap, recipe: Point, text: [u8]) -> Bool {
+  opaque
+
+  corners = map.triangles.get(@triangle) else return false
+  (some(p), some(q), some(r)) = (
+    map.products.get(corners[0]),
+    map.products.get(corners[1]),
+    map.products.get(corners[2]),
+  ) else return false
+  are_true_shares([p.formula, q.formula, r.formula], @shares, recipe)
+    and " " + text == term(p, @shares[0]) + term(q, @shares[1]) + term(r, @shares[2])
+}
+
+// A corner's term of an answer, after a space, as in ` Fe 1/18`. One with no share isn't named.
+pub spec fn term(product: Product, share: Fraction) -> [u8] {
+  if share.numerator == 0 { return [] }
+  under = if share.denominator == 1 { [] } else { "/" + signed_decimal(share.denominator) }
+  " " + product.name + " " + signed_decimal(share.numerator) + under
+}
+
+pub proof fn explained(map: PhaseMap, recipe: Point, text: [u8], answer: Answer) {
+  require answer.explains(map, recipe, text)
+  claim is_true_answer(map, recipe, text)
+}
