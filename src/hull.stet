@@ -4,6 +4,7 @@ part proofs/hull
 import ./compounds { Compound }
 import ./geometry { Coefficient, Formula, Triangle, line_through }
 import ./mesh { Mesh }
+import ./tiling { Tiling }
 
 // Without a compound of this element alone, some mixtures would have nothing to settle into.
 pub data MissingElement { position: Size }
@@ -14,6 +15,8 @@ pub fn lowest_surface(compounds: [Compound]) -> List<Triangle> {
   tested claim if succeeds {
     every triangle in result { has_nothing_below(triangle, compounds) }
   }
+
+  claim if succeeds { tiling.covers(formulas_of(compounds), result) }
 
   var order = List<(Int, Size)>.filled_by(compounds.size, i => (place_of(compounds[i].formula), i))
   order.sort_by_int(((place, _)) => place)
@@ -37,9 +40,17 @@ pub fn lowest_surface(compounds: [Compound]) -> List<Triangle> {
 
   // A flat face is cut into a fan around its last corner in this order. The order is made from the
   // compounds, and not from their positions in the list.
-  surface.triangles(
+  triangles = surface.triangles(
     index => (not pure.has(index), compounds[index].energy, compounds[index].name[..])
   )
+
+  formulas = compounds.map(compound => compound.formula)
+  if not Tiling(formulas, triangles).is_sound() { panic("the triangles don't tile the map") }
+  triangles
+}
+
+pub spec fn formulas_of(compounds: [Compound]) -> [Formula] {
+  compounds.map(compound => compound.formula)
 }
 
 fn find_pure(position: Size, compounds: [Compound], lowest: [Size]) -> Size {
