@@ -1,10 +1,8 @@
 // Finds the lower convex hull of the compounds, which is the surface of lowest energy.
-part proofs/hull
-
 import ./compounds { Compound }
-import ./geometry { Coefficient, Formula, Triangle, line_through }
+import ./geometry { Formula, Triangle }
 import ./mesh { Mesh }
-import ./tiling { Tiling }
+import ./surface { is_lowest_surface }
 
 // Without a compound of this element alone, some mixtures would have nothing to settle into.
 pub data MissingElement { position: Size }
@@ -12,11 +10,7 @@ pub data MissingElement { position: Size }
 // Returns triangles that cover every mixture once. Their corners are the hull's true corners, so a
 // compound that only ties with a mixture of others is left out.
 pub fn lowest_surface(compounds: [Compound]) -> List<Triangle> {
-  tested claim if succeeds {
-    every triangle in result { has_nothing_below(triangle, compounds) }
-  }
-
-  claim if succeeds { tiling.covers(formulas_of(compounds), result) }
+  claim if succeeds { is_lowest_surface(result, compounds) }
 
   var order = List<(Int, Size)>.filled_by(compounds.size, i => (place_of(compounds[i].formula), i))
   order.sort_by_int(((place, _)) => place)
@@ -29,28 +23,22 @@ pub fn lowest_surface(compounds: [Compound]) -> List<Triangle> {
 
   // Each round adds the compounds that lie between those of the rounds before it. So the surface is
   // refined evenly, and a compound is near the last one that was added.
-  var surface = Mesh(compounds, pure)
+  var mesh = Mesh(compounds, pure)
   for round in reverse 0..lowest.size.bit_width() {
-    for at in (1 << round) - 1..lowest.size by 2 << round { surface.add(lowest[at]) }
-  }
-
-  if not (surface.is_convex(pure[0]) and order.all(((_, index)) => surface.is_under(index))) {
-    panic("a compound is below the surface that was found")
+    for at in (1 << round) - 1..lowest.size by 2 << round { mesh.add(lowest[at]) }
   }
 
   // A flat face is cut into a fan around its last corner in this order. The order is made from the
   // compounds, and not from their positions in the list.
-  triangles = surface.triangles(
+  triangles = mesh.triangles(
     index => (not pure.has(index), compounds[index].energy, compounds[index].name[..])
   )
 
-  formulas = compounds.map(compound => compound.formula)
-  if not Tiling(formulas, triangles).is_sound() { panic("the triangles don't tile the map") }
-  triangles
-}
+  if not surface.check(triangles, compounds, order.map(((_, index)) => index)) {
+    panic("the surface that was found isn't the lowest")
+  }
 
-pub spec fn formulas_of(compounds: [Compound]) -> [Formula] {
-  compounds.map(compound => compound.formula)
+  triangles
 }
 
 fn find_pure(position: Size, compounds: [Compound], lowest: [Size]) -> Size {
@@ -80,101 +68,4 @@ fn spread_bits(number: Int) -> Int {
   bits = (bits | (bits << 4)) & 0x0f0f_0f0f_0f0f_0f0f
   bits = (bits | (bits << 2)) & 0x3333_3333_3333_3333
   (bits | (bits << 1)) & 0x5555_5555_5555_5555
-}
-
-// The rest of this file says what a right surface is. The program doesn't run it.
-
-// On this plane, the total energy of a formula is (a × its a + b × its b + c × its c) / scale.
-data Plane { a: Slope, b: Slope, c: Slope, scale: Scale }
-
-// These follow from the limits on energies and atoms, and show that a height fits in an i128.
-const max_total_energy: i128 = 10_000_000_000_000_000_000_000_000
-const max_slope: i128 = 3_000_000_000_000_000_000_000_000_000_000_000
-const max_scale = 3_000_000_000_000
-type TotalEnergy = i128 where -max_total_energy <= it <= max_total_energy
-type Slope = i128 where -max_slope <= it <= max_slope
-type Scale = Int where -max_scale <= it <= max_scale
-
-// Returns the plane through the triangle's three compounds, by Cramer's rule.
-fn plane_of(triangle: Triangle, compounds: [Compound]) -> Plane {
-  require triangle[0] < compounds.size, triangle[1] < compounds.size, triangle[2] < compounds.size
-  claim never panics
-
-  (p, q, r) = (compounds[triangle[0]], compounds[triangle[1]], compounds[triangle[2]])
-  facing_p = line_through(q.formula, r.formula)
-  facing_q = line_through(r.formula, p.formula)
-  facing_r = line_through(p.formula, q.formula)
-  (energy_p, energy_q, energy_r) = (total_energy(p), total_energy(q), total_energy(r))
-  Plane {
-    a: term(energy_p, facing_p.a) + term(energy_q, facing_q.a) + term(energy_r, facing_r.a),
-    b: term(energy_p, facing_p.b) + term(energy_q, facing_q.b) + term(energy_r, facing_r.b),
-    c: term(energy_p, facing_p.c) + term(energy_q, facing_q.c) + term(energy_r, facing_r.c),
-    scale: facing_r.side(r.formula),
-  }
-}
-
-fn term(energy: TotalEnergy, coefficient: Coefficient) -> i128 {
-  claim -max_slope / 3 <= result <= max_slope / 3
-
-  energy * coefficient
-}
-
-fn total_energy(compound: Compound) -> TotalEnergy { compound.energy * compound.formula.atoms() }
-
-// The result is positive if the compound is above the plane, and zero if it's on it.
-fn Plane.height_of(self, compound: Compound) -> i128 {
-  claim never panics
-
-  Formula { a, b, c } = compound.formula
-  total_energy(compound) * @scale - (@a * a + @b * b + @c * c)
-}
-
-// Whether the triangle is counterclockwise, and no compound is below its plane.
-pub fn has_nothing_below(triangle: Triangle, compounds: [Compound]) -> Bool {
-  plane = plane_of(triangle, compounds)
-  plane.scale > 0 and compounds.all(compound => plane.height_of(compound) >= 0)
-}
-
-// Some formula units of a compound, as part of a mixture.
-pub spec data Portion { compound: Compound, units: Int }
-
-spec fn atoms_of(mixture: [Portion]) -> (Int, Int, Int) {
-  (
-    mixture.sum(portion => portion.units * portion.compound.formula.a),
-    mixture.sum(portion => portion.units * portion.compound.formula.b),
-    mixture.sum(portion => portion.units * portion.compound.formula.c),
-  )
-}
-
-spec fn energy_of(mixture: [Portion]) -> Int {
-  mixture.sum(portion => {
-    Formula { a, b, c } = portion.compound.formula
-    portion.units * portion.compound.energy * (a + b + c)
-  })
-}
-
-// This says the same without planes: if a triangle has nothing below it, then no mixture of the
-// listed compounds holds the same atoms as a mixture of its corners with less energy.
-pub proof fn nothing_beats_the_corners(
-  compounds: [Compound],
-  triangle: Triangle,
-  named: [Portion],
-  rival: [Portion],
-) {
-  require every corner in triangle { corner < compounds.size }
-  require has_nothing_below(triangle, compounds)
-  require every portion in named {
-    any corner in triangle { portion.compound == compounds[corner] }
-  }
-
-  require every portion in rival { portion.units >= 0 and compounds.has(portion.compound) }
-  require atoms_of(rival) == atoms_of(named)
-  claim energy_of(rival) >= energy_of(named)
-
-  plane = plane_of(triangle, compounds)
-  corners_are_on_the_plane(triangle, compounds)
-  prove every compound in compounds { exact_height(plane, compound) >= 0 }
-  prove every portion in rival { exact_height(plane, portion.compound) >= 0 }
-  heights_add_up(plane, named)
-  heights_add_up(plane, rival)
 }

@@ -1,5 +1,6 @@
 import ./compounds as compound_list
 import ./geometry { edges_of, pure_elements, turn }
+import ./surface { Plane, plane_of }
 import ./samples { Sample, bowl, with_pure_elements }
 
 // Lists the triangles by their corners' names, in an order that doesn't depend on their positions.
@@ -71,12 +72,6 @@ test "the triangles fill the map and meet edge to edge" (bumps: u8, seed: Int) {
 
 test "every compound of a smooth bowl is a corner" {
   expect lowest_surface(bowl(20, 0, 0)).size == 400
-}
-
-test "the check refuses a triangle that's too high, clockwise or flat" {
-  compounds = compound_list.parse("A 1 0 0 0\nB 0 1 0 0\nC 0 0 1 0\nX 1 1 0 -1")
-  expect has_nothing_below([0, 3, 2], compounds)
-  expect not has_nothing_below(each([0, 1, 2], [3, 0, 2], [0, 3, 1]), compounds)
 }
 
 // The plain version, which tries each compound against every facet.

@@ -1,7 +1,8 @@
 // A convex surface of triangles that know their neighbors. Adding a compound only visits the
 // facets on the way to it, and those that it replaces.
 import ./compounds { Compound }
-import ./geometry { Formula, Triangle, turn }
+import ./geometry { Triangle, turn }
+import ./surface
 
 // The corners are counterclockwise. Edge k runs from corner k to the next, and `across[k]` is the
 // facet on its other side.
@@ -41,16 +42,8 @@ fn Mesh.turn(self, first: u32, second: u32, third: u32) -> Int {
 
 // The result is positive if the compound is above the facet's plane, and zero if it's on it.
 fn Mesh.height(self, facet: u32, index: u32) -> i128 {
-  [first, second, third] = @facets[facet].corners
-  (p, q, r, s) = (@compounds[first], @compounds[second], @compounds[third], @compounds[index])
-  weighted_energy(s, turn(p.formula, q.formula, r.formula))
-    - weighted_energy(p, turn(s.formula, q.formula, r.formula))
-    - weighted_energy(q, turn(p.formula, s.formula, r.formula))
-    - weighted_energy(r, turn(p.formula, q.formula, s.formula))
-}
-
-inline fn weighted_energy(compound: Compound, area: Int) -> i128 {
-  compound.energy * i128(Int(area * compound.formula.atoms()))
+  [p, q, r] = @facets[facet].corners
+  surface.height_over(@compounds[p], @compounds[q], @compounds[r], @compounds[index])
 }
 
 // Returns a facet that holds the compound's proportions. On a convex surface, crossing any edge
@@ -65,7 +58,7 @@ fn Mesh.walk_to(edit self, index: u32) -> u32 {
 }
 
 // Whether the surface is under the compound or touches it.
-pub fn Mesh.is_under(edit self, index: Size) -> Bool {
+fn Mesh.is_under(edit self, index: Size) -> Bool {
   facet = @walk_to(u32(index))
   @height(facet, u32(index)) >= 0
 }
@@ -140,36 +133,6 @@ fn Mesh.put(edit self, facet: Facet) -> u32 {
   u32(@facets.size - 1)
 }
 
-// Whether the facets cover the map once, and bend upward or not at all at every edge. No part of
-// such a surface is below the plane of any facet. `pure` is a compound at a corner of the map.
-pub fn Mesh.is_convex(self, pure: Size) -> Bool {
-  var layers = 0
-  for position, facet in @facets {
-    if facet.is_removed { continue }
-    corners = facet.corners
-    if @turn(corners[0], corners[1], corners[2]) <= 0 { return false }
-    for k, beyond in facet.across {
-      (from, to) = (corners[k], corners[next(k)])
-      if beyond == outside {
-        if not is_on_a_side(@compounds[from].formula, @compounds[to].formula) { return false }
-        layers += Int(from == pure)
-      } else {
-        neighbor = @facets[beyond]
-        back = neighbor.position_of(to)
-        if neighbor.is_removed or neighbor.corners[next(back)] != from { return false }
-        if neighbor.across[back] != position { return false }
-        if from < to and @height(u32(position), neighbor.corner_before(to)) < 0 { return false }
-      }
-    }
-  }
-
-  layers == 1
-}
-
-fn is_on_a_side(p: Formula, q: Formula) -> Bool {
-  p.a + q.a == 0 or p.b + q.b == 0 or p.c + q.c == 0
-}
-
 // Returns the surface with each flat face cut into a fan, around its corner of the highest rank.
 pub fn Mesh.triangles<K: Ordered>(self, rank: fn(Size) -> K) -> List<Triangle> {
   var triangles = List<Triangle>(), is_done = @facets.map(facet => facet.is_removed)
@@ -203,19 +166,3 @@ pub fn Mesh.triangles<K: Ordered>(self, rank: fn(Size) -> K) -> List<Triangle> {
 }
 
 fn Facet.corner_before(self, corner: u32) -> u32 { @corners[next(next(@position_of(corner)))] }
-
-test "the check refuses a surface that bends down, or has a hole" {
-  list = compounds.parse("A 1 0 0 0\nB 0 1 0 0\nC 0 0 1 0\nX 1 1 1 -1")
-  raised = compounds.parse("A 1 0 0 0\nB 0 1 0 0\nC 0 0 1 0\nX 1 1 1 1")
-  var mesh = Mesh(list, [0, 1, 2])
-  expect not mesh.is_under(3)
-  mesh.add(3)
-  expect mesh.is_convex(0) and mesh.is_under(3)
-  match each(0..3) {
-    0 => mesh.compounds = raised
-    1 => mesh.remove(1)
-    else => mesh.facets[0].across[1] = outside
-  }
-
-  expect not mesh.is_convex(0)
-}

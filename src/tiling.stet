@@ -28,25 +28,31 @@ pub fn Tiling.new(formulas: [Formula], triangles: [Triangle]) -> Tiling {
   Tiling { formulas, triangles, twins: find_twins(formulas.size, triangles) }
 }
 
+// An edge waits for its twin in a chain at whichever of its ends has fewer triangles. So even the
+// chain at the apex of a wide fan stays short.
 fn find_twins(corner_count: Size, triangles: [Triangle]) -> List<[Twin; 3]> {
-  var edges = List<(Int, Twin)>(), twins = List.filled(triangles.size, [no_twin; 3])
-  edges.reserve_exact(3 * triangles.size)
-  for position, triangle in triangles {
-    for k, (from, to) in edges_of(triangle) {
-      edges.push(
-        (
-          min(from, to) * corner_count + max(from, to),
-          Twin { triangle: u32(position), edge: u8(k) },
-        )
-      )
-    }
+  var crowds = List.filled(corner_count, u32(0))
+  for triangle in triangles {
+    for corner in triangle { crowds[corner] += 1 }
   }
 
-  edges.sort_by_int(((ends, _)) => ends)
-  for alike in edges.chunks_by(((ends, _)) => ends) {
-    [(_, one), (_, other)] = alike else continue
-    twins[one.triangle][one.edge] = other
-    twins[other.triangle][other.edge] = one
+  var twins = List.filled(triangles.size, [no_twin; 3]), chained = copy twins
+  var first_at = List.filled(corner_count, no_twin)
+  for position, triangle in triangles {
+    for k, (from, to) in edges_of(triangle) {
+      own = Twin { triangle: u32(position), edge: u8(k) }
+      edit first = first_at[if (crowds[from], from) < (crowds[to], to) { from } else { to }]
+      var other = copy first
+      while other != no_twin and edges_of(triangles[other.triangle])[other.edge] != (to, from) {
+        other = chained[other.triangle][other.edge]
+      }
+
+      if other == no_twin {
+        chained[position][k] = replace(edit first, own)
+      } else {
+        (twins[position][k], twins[other.triangle][other.edge]) = (other, own)
+      }
+    }
   }
 
   twins

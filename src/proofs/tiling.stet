@@ -138,7 +138,7 @@ pub proof fn nudging(tiling: Tiling, position: Int, k: Edge, point: Point, towar
   nudging_a_line(tiling.formulas[triangle[k]], tiling.formulas[triangle[next(k)]], point, toward)
 }
 
-pub proof fn nudging_clears(tiling: Tiling, point: Point, toward: Point) {
+proof fn nudging_clears(tiling: Tiling, point: Point, toward: Point) {
   require tiling.is_tiled(), point.is_mixture(), tiling.is_clear(toward)
   claim tiling.is_clear(nudged(point, toward))
 
@@ -402,7 +402,7 @@ proof fn through_the_triangles(tiling: Tiling, chosen: [Int], route: Route) {
 
 // If the route only leaves a chosen triangle for another, no fewer of them lie over its end than
 // over its start.
-pub proof fn layers_carry_on(tiling: Tiling, chosen: [Int], route: Route) {
+proof fn layers_carry_on(tiling: Tiling, chosen: [Int], route: Route) {
   require tiling.is_tiled(), tiling.is_clear(route.start), tiling.is_clear(route.end)
   require chosen.all_distinct(position => position)
   require every position in chosen { 0 <= position < tiling.triangles.size }
@@ -441,7 +441,7 @@ proof fn all_layers_carry_on(tiling: Tiling, route: Route) {
 }
 
 // The triangles leave no gap, and don't overlap.
-pub proof fn there_is_one_layer(tiling: Tiling, point: Point) {
+proof fn there_is_one_layer(tiling: Tiling, point: Point) {
   require tiling.is_tiled(), tiling.is_clear(point)
   claim tiling.layers(tiling.all(), point) == 1
 
@@ -478,4 +478,99 @@ proof fn tiles_cover_the_map(tiling: Tiling) {
   } by {
     a_tile_holds(tiling, mixture)
   }
+}
+
+// A point that's well inside the triangle.
+pub spec fn Tiling.inner_point(self, position: Int) -> Point {
+  opaque
+
+  nudged(@center(position), probe())
+}
+
+spec fn Tiling.center(self, position: Int) -> Point {
+  (p, q, r) = (@corner(position, 0), @corner(position, 1), @corner(position, 2))
+  Point { a: p.a + q.a + r.a, b: p.b + q.b + r.b, c: p.c + q.c + r.c }
+}
+
+pub proof fn inner_point_is_inside(tiling: Tiling, position: Int) {
+  require tiling.is_tiled(), 0 <= position < tiling.triangles.size
+  claim tiling.is_clear(tiling.inner_point(position))
+  claim tiling.surrounds(position, tiling.inner_point(position))
+
+  prove tiling.is_fitted(position)
+
+  center = tiling.center(position)
+  center_is_inside(
+    tiling.corner(position, 0),
+    tiling.corner(position, 1),
+    tiling.corner(position, 2),
+    center,
+  )
+  prove tiling.inner_point(position) == nudged(center, probe())
+  probe_is_clear(tiling)
+  nudging_clears(tiling, center, probe())
+  nudging(tiling, position, 0, center, probe())
+  nudging(tiling, position, 1, center, probe())
+  nudging(tiling, position, 2, center, probe())
+}
+
+proof fn center_is_inside(p: Point, q: Point, r: Point, center: Point) {
+  require center == Point { a: p.a + q.a + r.a, b: p.b + q.b + r.b, c: p.c + q.c + r.c }
+  claim area(p, q, center) == area(p, q, r)
+    and area(q, r, center) == area(p, q, r)
+    and area(r, p, center) == area(p, q, r)
+}
+
+// A point on a triangle's boundary is inside it after a nudge inward.
+pub proof fn nudging_inward(tiling: Tiling, position: Int, point: Point) {
+  require tiling.is_tiled(), 0 <= position < tiling.triangles.size, point.is_mixture()
+  require every k in 0..3 { tiling.side(position, k, point) >= 0 }
+  claim tiling.is_clear(nudged(point, tiling.inner_point(position)))
+  claim tiling.surrounds(position, nudged(point, tiling.inner_point(position)))
+
+  inner = tiling.inner_point(position)
+  inner_point_is_inside(tiling, position)
+  nudging_clears(tiling, point, inner)
+  nudging(tiling, position, 0, point, inner)
+  nudging(tiling, position, 1, point, inner)
+  nudging(tiling, position, 2, point, inner)
+}
+
+// A route that starts in a chosen triangle, and only leaves one for another, ends in one.
+pub proof fn route_ends_in_a_chosen_triangle(
+  tiling: Tiling,
+  chosen: [Int],
+  route: Route,
+  first: Int,
+  last: Int,
+) {
+  require tiling.is_tiled(), tiling.is_clear(route.start), tiling.is_clear(route.end)
+  require chosen.all_distinct(position => position)
+  require every position in chosen { 0 <= position < tiling.triangles.size }
+  require every position in chosen {
+    if tiling.leaves(position, route) { chosen.has(tiling.after(position, route)) }
+  }
+
+  require chosen.has(first), tiling.surrounds(first, route.start)
+  require 0 <= last < tiling.triangles.size, tiling.surrounds(last, route.end)
+  claim chosen.has(last)
+
+  layers_carry_on(tiling, chosen, route)
+  prove tiling.layers(chosen, route.start) >= 1
+  there_is_one_layer(tiling, route.end)
+  if chosen.first_where(position => tiling.surrounds(position, route.end)) is some(found) {
+    layers_are_counted(tiling, route.end, tiling.triangles.size, found, last)
+  }
+}
+
+proof fn layers_are_counted(tiling: Tiling, point: Point, count: Int, one: Int, other: Int) {
+  require 0 <= count,
+    0 <= one,
+    0 <= other,
+    tiling.surrounds(one, point),
+    tiling.surrounds(other, point)
+  claim tiling.layers(range_list(0, count), point)
+    >= Int(one < count) + Int(other < count and other != one)
+
+  if count > 0 { layers_are_counted(tiling, point, count - 1, one, other) }
 }
