@@ -1,14 +1,17 @@
 // Turns a line of recipe, such as `2 15 1`, into a line of answer, such as
 // `Fe 1/18 Nd2Fe14B 17/18`.
+import big { Integer }
 import ./batch/batch
 import ./batch/writing { Label }
 import ./blocks { Block }
 import ./decimals
+import ./geometry { Point }
 import ./lines { is_blank_or_comment }
-import ./phase_map { PhaseMap }
+import ./phase_map { PhaseMap, Product, holds }
 import ./quick_shares
 import ./quick_text
-import ./shares { Recipe }
+import ./shares { Fraction, Recipe, Split }
+import ./true_answers { is_true_answer, term }
 
 pub table Refusal   | message: Str {
   wrong_field_count | "expected three amounts"
@@ -75,32 +78,124 @@ fn parse_recipe(line: [u8]) -> Recipe {
 }
 
 fn answer_recipe(map: PhaseMap, recipe: Recipe, edit out: List<u8>) {
-  triangle = map.triangles[map.graph.search(recipe.spot(), line => recipe.side_of(line).sign() > 0)]
-  split = shares.split(map.formulas_of(triangle), recipe) else fail Refusal.wrong_triangle
-  start = out.size
-  for corner, part in split.parts {
-    share = shares.share_of(part, split.whole) else continue
-    if out.size > start { out.push(' ') }
-    out.extend("{map.products[triangle[corner]].name} {share.numerator}")
-    if share.denominator.to_int() != 1 { out.extend("/{share.denominator}") }
-  }
+  claim if succeeds { adds_true_answer(map, recipe.point(), old out, out) } else { out == old out }
+
+  triangle = map.graph.search(recipe.spot(), line => recipe.side_of(line).sign() > 0)
+  if not answer_in(map, triangle, recipe, edit out) { fail Refusal.wrong_triangle }
 }
 
-// This gives the same answer as `answer_recipe`.
-fn answer_quickly(map: PhaseMap, recipe: quick_shares.Recipe, edit out: List<u8>) {
-  triangle = map.triangles[recipe.triangle_in(map.graph)]
-  split = quick_shares.split(map.formulas_of(triangle), recipe) else fail Refusal.wrong_triangle
-  divisors = split.divisors()
+// Whether `after` is `before` with a true answer on its end.
+spec fn adds_true_answer(map: PhaseMap, recipe: Point, before: [u8], after: [u8]) -> Bool {
+  before.is_prefix_of(after) and is_true_answer(map, recipe, after[before.size..])
+}
+
+// Returns false, and adds nothing, if the recipe isn't in this triangle.
+fn answer_in(map: PhaseMap, triangle: Size, recipe: Recipe, edit out: List<u8>) -> Bool {
+  claim result == holds(map.products, map.triangles[triangle], recipe.point())
+  claim if result { adds_true_answer(map, recipe.point(), old out, out) } else { out == old out }
+
+  corners = map.triangles[triangle]
+  Split { parts, whole } = shares.split(map.formulas_of(corners), recipe) else return false
   start = out.size
-  for corner, part in split.parts {
-    share = quick_shares.share_of(part, split.whole, divisors[corner]) else continue
-    if out.size > start { out.push(' ') }
-    out.extend(map.products[triangle[corner]].name)
-    out.push(' ')
-    quick_text.write_number(share.numerator, edit out)
-    if share.denominator != 1 {
-      out.push('/')
-      quick_text.write_number(share.denominator, edit out)
-    }
+  x = add_term(map.products[corners[0]], parts[0], whole, start, edit out)
+  y = add_term(map.products[corners[1]], parts[1], whole, start, edit out)
+  z = add_term(map.products[corners[2]], parts[2], whole, start, edit out)
+  proof true_answers.terms_make_an_answer(
+    map,
+    triangle,
+    (parts[0].value(), parts[1].value(), parts[2].value()),
+    whole.value(),
+    [x, y, z],
+    recipe.point(),
+    out[start..],
+  )
+  true
+}
+
+// The terms of an answer that starts at `start`, with a space before the first one too.
+spec fn terms_in(out: [u8], start: Int) -> [u8] {
+  if 0 <= start < out.size { " " + out[start..] } else { [] }
+}
+
+// Returns the share that it printed.
+fn add_term(
+  product: Product,
+  part: Integer,
+  whole: Integer,
+  start: Size,
+  edit out: List<u8>,
+) -> ProofOnly<Fraction> {
+  proved require start <= out.size, part.value() >= 0, whole.value() > 0
+  claim result.equals(part.value(), whole.value())
+  claim (old out).is_prefix_of(out)
+    and terms_in(out, start) == terms_in(old out, start) + term(product, result)
+
+  share =
+    shares.share_of(part, whole) else return proof_only(Fraction { numerator: 0, denominator: 1 })
+  add_name(product, start, edit out)
+  out.extend(share.numerator.decimal())
+  if share.denominator.to_int() != 1 {
+    out.push('/')
+    out.extend(share.denominator.decimal())
   }
+
+  proof_only(
+    Fraction { numerator: share.numerator.value(), denominator: share.denominator.value() }
+  )
+}
+
+inline fn add_name(product: Product, start: Size, edit out: List<u8>) {
+  proved require start <= out.size
+  claim (old out).is_prefix_of(out) and start < out.size
+  claim terms_in(out, start) == terms_in(old out, start) + " " + product.name + " "
+
+  if out.size > start { out.push(' ') }
+  out.extend(product.name)
+  out.push(' ')
+}
+
+fn answer_quickly(map: PhaseMap, recipe: quick_shares.Recipe, edit out: List<u8>) {
+  claim if succeeds { adds_true_answer(map, recipe.point(), old out, out) } else { out == old out }
+
+  triangle = recipe.triangle_in(map.graph)
+  corners = map.triangles[triangle]
+  split = quick_shares.split(map.formulas_of(corners), recipe) else fail Refusal.wrong_triangle
+  (parts, divisors, start) = (split.parts, split.divisors(), out.size)
+  x = add_quick_term(map.products[corners[0]], parts[0], split.whole, divisors[0], start, edit out)
+  y = add_quick_term(map.products[corners[1]], parts[1], split.whole, divisors[1], start, edit out)
+  z = add_quick_term(map.products[corners[2]], parts[2], split.whole, divisors[2], start, edit out)
+  proof true_answers.terms_make_an_answer(
+    map,
+    triangle,
+    (parts[0], parts[1], parts[2]),
+    split.whole,
+    [x, y, z],
+    recipe.point(),
+    out[start..],
+  )
+}
+
+inline fn add_quick_term(
+  product: Product,
+  part: i128,
+  whole: i128,
+  divisor: i128,
+  start: Size,
+  edit out: List<u8>,
+) -> ProofOnly<Fraction> {
+  proved require start <= out.size, whole > 0
+  claim result.equals(part, whole)
+  claim (old out).is_prefix_of(out)
+    and terms_in(out, start) == terms_in(old out, start) + term(product, result)
+
+  share = quick_shares.share_of(part, whole, divisor)
+    else return proof_only(Fraction { numerator: 0, denominator: 1 })
+  add_name(product, start, edit out)
+  quick_text.write_number(share.numerator, edit out)
+  if share.denominator != 1 {
+    out.push('/')
+    quick_text.write_number(share.denominator, edit out)
+  }
+
+  proof_only(Fraction { numerator: share.numerator, denominator: share.denominator })
 }

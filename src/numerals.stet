@@ -48,3 +48,27 @@ pub proof fn eight_digits(text: [u8]) {
     unfold value_of_digits(text, 10) 9
   }
 }
+
+// A number's last digits, with their leading zeros, are those that follow the 1 of a power of ten
+// that's added to them.
+pub proof fn low_digits_follow(high: Int, low: Int, count: Int) {
+  require high > 0, count >= 0, 0 <= low < Int(10).power(count)
+  decreases count
+  claim signed_decimal(Int(10).power(count) + low).size == count + 1
+  claim signed_decimal(high * Int(10).power(count) + low)
+    == signed_decimal(high) + signed_decimal(Int(10).power(count) + low)[1..]
+
+  if count > 0 {
+    unit = Int(10).power(count - 1)
+    low_digits_follow(high, low / 10, count - 1)
+    prove high * unit > 0
+    last_digit_follows(high * unit + low / 10, low % 10)
+    last_digit_follows(unit + low / 10, low % 10)
+    prove high * Int(10).power(count) + low == (high * unit + low / 10) * 10 + low % 10
+  }
+}
+
+proof fn last_digit_follows(front: Int, digit: Int) {
+  require front > 0, 0 <= digit <= 9
+  claim signed_decimal(front * 10 + digit) == signed_decimal(front) + [u8('0' + digit)]
+}

@@ -5,7 +5,8 @@ import ./geometry { Formula, Line, Point, line_through, turn }
 import ./shares
 
 pub const max_digits = 18
-pub type Amount = Int where 0 <= it < 1_000_000_000_000_000_000
+pub const amount_limit = 1_000_000_000_000_000_000
+pub type Amount = Int where 0 <= it < amount_limit
 
 pub data Recipe { a: Amount, b: Amount, c: Amount }
 

@@ -1,5 +1,6 @@
 // Reads and writes the usual forms of numbers without allocating.
-import ./quick_shares { Amount, Recipe, max_digits }
+import ./numerals
+import ./quick_shares { Amount, Recipe, amount_limit, max_digits }
 
 const powers_of_ten: List<Int> = List.filled_by(max_digits + 1, n => Int(10).pow(n))
 
@@ -58,14 +59,17 @@ inline fn add_digits(line: [u8], edit at: Size, edit digits: u64) -> Size {
 
 pub fn write_number(number: i128, edit out: List<u8>) {
   require number >= 0
+  claim out == old out + signed_decimal(number)
 
   if Int.of(number) is some(small) { return out.extend_number(small, 10) }
 
   // The last 18 digits are written after a 1, which keeps their leading zeros.
-  base = powers_of_ten[18]
-  write_number(number / base, edit out)
+  (high, low) = (number / amount_limit, Int(number % amount_limit))
+  write_number(high, edit out)
   one_at = out.size
-  out.extend_number(base + Int(number % base), 10)
+  out.extend_number(amount_limit + low, 10)
+  proof numerals.low_digits_follow(high, low, 18)
+  prove Int(10).power(18) == amount_limit by { unfold Int(10).power(18) 19 }
   _ = out.remove(one_at)
 }
 

@@ -38,3 +38,34 @@ pub proof fn explained(map: PhaseMap, recipe: Point, text: [u8], answer: Answer)
   require answer.explains(map, recipe, text)
   claim is_true_answer(map, recipe, text)
 }
+
+// Printing the terms of a true split, with no space before the first, gives a true answer.
+pub proof fn terms_make_an_answer(
+  map: PhaseMap,
+  triangle: Int,
+  parts: (Int, Int, Int),
+  whole: Int,
+  found: [Fraction; 3],
+  recipe: Point,
+  text: [u8],
+) {
+  require 0 <= triangle < map.triangles.size
+  require every corner in map.triangles[triangle] { corner < map.products.size }
+
+  spec p = map.products[map.triangles[triangle][0]]
+  spec q = map.products[map.triangles[triangle][1]]
+  spec r = map.products[map.triangles[triangle][2]]
+
+  require shares.is_true_split([p.formula, q.formula, r.formula], parts, whole, recipe)
+  require found[0].equals(parts.0, whole),
+    found[1].equals(parts.1, whole),
+    found[2].equals(parts.2, whole)
+  require (if text.size > 0 { " " + text } else { [] })
+    == term(p, found[0]) + term(q, found[1]) + term(r, found[2])
+
+  claim is_true_answer(map, recipe, text)
+
+  shares.reducing_keeps_the_answer([p.formula, q.formula, r.formula], parts, whole, found, recipe)
+  prove found[0].numerator != 0 or found[1].numerator != 0 or found[2].numerator != 0
+  explained(map, recipe, text, Answer { triangle, shares: found })
+}
