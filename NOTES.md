@@ -26,4 +26,5 @@
 - `find` stops at the first bad recipe, names its line, and has printed all the answers before it.
 - `find` answers each line from a pipe as it arrives.
 - `compile` replaces the index all at once or not at all, and won't overwrite the list of compounds.
+- If the search graph leads a recipe to the wrong triangle, `find` tries every triangle and gives the right answer. It says once that the index is at fault, answers the rest, and exits with 2. A recipe that no triangle holds stops the run.
 - An index from the first version of the program still opens, and gives the same answers. Compiling it again makes `find` faster.

@@ -18,11 +18,16 @@ pub table Refusal   | message: Str {
   bad_amount        | "an amount isn't a decimal number"
   negative_amount   | "an amount is negative"
   nothing_to_mix    | "all three amounts are zero"
-  wrong_triangle    | "the index led to a triangle that doesn't hold this recipe, so compile it again"
+  no_triangle       | "the index has no triangle that holds this recipe, so compile it again"
 }
 
 // The answers to some lines. If a line was refused, they stop just before it.
-pub data Answers { output: List<u8> = [], lines_answered: Int = 0, refusal: Refusal? = none }
+pub data Answers {
+  output: List<u8> = [],
+  lines_answered: Int = 0,
+  refusal: Refusal? = none,
+  has_strayed: Bool = false,  // whether the search graph led any recipe to the wrong triangle
+}
 
 // A map that's ready to answer recipes.
 pub type Finder { map: PhaseMap, labels: List<Label> }
@@ -42,7 +47,7 @@ pub fn Finder.answer(self, block: Block, take buffer: List<u8> = []) -> Answers 
     block.end,
     edit answers.output,
     edit answers.lines_answered,
-    (line, edit out) => answer_line(@map, line, edit out),
+    (line, edit out) => answer_line(@map, line, edit out, edit answers.has_strayed),
   ) catch refusal {
     answers.refusal = refusal
   }
@@ -52,11 +57,14 @@ pub fn Finder.answer(self, block: Block, take buffer: List<u8> = []) -> Answers 
 
 // Adds one line to `out`, or nothing if it fails. A line with no recipe gets a blank one, so that
 // the answers stay level with their recipes.
-fn answer_line(map: PhaseMap, line: [u8], edit out: List<u8>) {
+fn answer_line(map: PhaseMap, line: [u8], edit out: List<u8>, edit has_strayed: Bool) {
   if quick_text.parse_recipe(line) is some(recipe) {
-    answer_quickly(map, recipe, edit out)
+    if not answer_quickly(map, recipe, edit out) {
+      try_every_triangle(map, parse_recipe(line), edit out)
+      has_strayed = true
+    }
   } else if not is_blank_or_comment(line) {
-    answer_recipe(map, parse_recipe(line), edit out)
+    answer_recipe(map, parse_recipe(line), edit out, edit has_strayed)
   }
 
   out.push('\n')
@@ -77,11 +85,28 @@ fn parse_recipe(line: [u8]) -> Recipe {
   }
 }
 
-fn answer_recipe(map: PhaseMap, recipe: Recipe, edit out: List<u8>) {
+fn answer_recipe(map: PhaseMap, recipe: Recipe, edit out: List<u8>, edit has_strayed: Bool) {
+  claim if map.has_a_triangle_for(recipe.point()) { succeeds }
   claim if succeeds { adds_true_answer(map, recipe.point(), old out, out) } else { out == old out }
 
   triangle = map.graph.search(recipe.spot(), line => recipe.side_of(line).sign() > 0)
-  if not answer_in(map, triangle, recipe, edit out) { fail Refusal.wrong_triangle }
+  if answer_in(map, triangle, recipe, edit out) { return }
+  try_every_triangle(map, recipe, edit out)
+  has_strayed = true
+}
+
+// The search graph only proposes a triangle. If it's the wrong one, this finds the right one
+// slowly, so no mistake in the graph or in a recipe's rough spot can leave a mixture without an
+// answer.
+fn try_every_triangle(map: PhaseMap, recipe: Recipe, edit out: List<u8>) {
+  claim succeeds == map.has_a_triangle_for(recipe.point())
+  claim if succeeds { adds_true_answer(map, recipe.point(), old out, out) } else { out == old out }
+
+  for triangle in 0..map.triangles.size {
+    if answer_in(map, triangle, recipe, edit out) { return }
+  }
+
+  fail Refusal.no_triangle
 }
 
 // Whether `after` is `before` with a true answer on its end.
@@ -154,12 +179,13 @@ inline fn add_name(product: Product, start: Size, edit out: List<u8>) {
   out.push(' ')
 }
 
-fn answer_quickly(map: PhaseMap, recipe: quick_shares.Recipe, edit out: List<u8>) {
-  claim if succeeds { adds_true_answer(map, recipe.point(), old out, out) } else { out == old out }
+// Returns false, and adds nothing, if the recipe isn't in the triangle that the graph proposes.
+fn answer_quickly(map: PhaseMap, recipe: quick_shares.Recipe, edit out: List<u8>) -> Bool {
+  claim if result { adds_true_answer(map, recipe.point(), old out, out) } else { out == old out }
 
   triangle = recipe.triangle_in(map.graph)
   corners = map.triangles[triangle]
-  split = quick_shares.split(map.formulas_of(corners), recipe) else fail Refusal.wrong_triangle
+  split = quick_shares.split(map.formulas_of(corners), recipe) else return false
   (parts, divisors, start) = (split.parts, split.divisors(), out.size)
   x = add_quick_term(map.products[corners[0]], parts[0], split.whole, divisors[0], start, edit out)
   y = add_quick_term(map.products[corners[1]], parts[1], split.whole, divisors[1], start, edit out)
@@ -173,6 +199,7 @@ fn answer_quickly(map: PhaseMap, recipe: quick_shares.Recipe, edit out: List<u8>
     recipe.point(),
     out[start..],
   )
+  true
 }
 
 inline fn add_quick_term(

@@ -1,6 +1,7 @@
 import random
 import ./compounds { Compound }
 import ./geometry { Formula }
+import ./graph
 import ./samples { Sample, with_pure_elements }
 
 fn magnets() -> PhaseMap {
@@ -15,8 +16,9 @@ fn magnets() -> PhaseMap {
 }
 
 fn answer(map: PhaseMap, line: Str) -> Text {
-  var out = List<u8>()
-  answer_line(map, line, edit out)
+  var out = List<u8>(), has_strayed = false
+  answer_line(map, line, edit out, edit has_strayed)
+  expect not has_strayed
   out.utf8_lossy().trim_suffix("\n")
 }
 
@@ -49,10 +51,33 @@ test "a line that isn't a recipe is refused" {
   expect answer(map, each("0 0 0", "0.0 -0 0e9")) fails :nothing_to_mix
 }
 
-test "a graph that leads to the wrong triangle gives no answer" {
+test "a graph that leads to the wrong triangle is noticed, and changes no answer" {
   var map = magnets()
   for edit node in map.graph.nodes { swap(edit node.left, edit node.right) }
-  expect answer(map, "2 16 2") fails :wrong_triangle
+  expect Finder(map).answer(Block.of(each("2 16 2", "+2 16 2"))) == Answers {
+    output: copy "Fe 1/20 FeB 1/10 Nd2Fe14B 17/20\n".bytes,
+    lines_answered: 1,
+    has_strayed: true,
+  }
+}
+
+test "every mixture gets its answer, wherever the graph leads" (samples: List<Sample>, lead: u8) {
+  map = phase_map.compile(with_pure_elements(samples.first_items(12)))
+  entrance = graph.link_to_triangle(Int(lead) % map.triangles.size)
+  astray = PhaseMap { ..map, graph: graph.Graph { nodes: [], side: 1, entrances: [entrance] } }
+  var text = ""
+  for a in 0..=6 {
+    for b in 0..=6 - a { text.add("{a} {b} {6 - a - b}\n") }
+  }
+
+  expect Finder(astray).answer(Block.of(text))
+    == Answers { ..plain_answers(map, text), has_strayed: map.triangles.size > 1 }
+}
+
+test "a recipe that no triangle holds gets no answer" {
+  var map = magnets()
+  map.triangles = List.filled(map.triangles.size, [0, 2, 3])
+  expect answer(map, each("2 16 2", "+2 16 2")) fails :no_triangle
 }
 
 test "every line gets one line of answer" {
@@ -131,8 +156,9 @@ test "batches give the plain version's answers, up to the first bad line" (seed:
 }
 
 fn general_answer(map: PhaseMap, line: Str) -> Text {
-  var out = List<u8>()
-  answer_recipe(map, parse_recipe(line), edit out)
+  var out = List<u8>(), has_strayed = false
+  answer_recipe(map, parse_recipe(line), edit out, edit has_strayed)
+  expect not has_strayed
   out.utf8_lossy()
 }
 

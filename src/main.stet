@@ -48,7 +48,7 @@ fn compile(source: Path, index: Path) {
   )
 }
 
-fn find(index: Path, recipes: Path?) {
+fn find(index: Path, recipes: Path?) -> Progress {
   map = index_file.decode(io.reader(index).read_all()) catch index_file.BadIndex(bad) {
     fail Failure.bad_file(bad.message)
   }
@@ -80,12 +80,12 @@ locked port Spares = SpareBuffers { borrow, give_back }
 const block_size = 96 * 1024
 
 // Each core reads its own blocks, and whichever is free prints the answers that are next.
-fn answer_file(finder: Finder, file: io.File, size: Size) {
-  _ = cores.fold_stream(
+fn answer_file(finder: Finder, file: io.File, size: Size) -> Progress {
+  cores.fold_stream(
     0,
     (edit next: Int) => if next < size { replace(edit next, next + block_size) } else { none },
     :in_order,
-    0,
+    Progress {},
     (take start) => {
       block = blocks.lines_starting_in(
         start,
@@ -98,45 +98,57 @@ fn answer_file(finder: Finder, file: io.File, size: Size) {
 
       finder.answer(block, Spares.borrow())
     },
-    (edit lines_done, take answered) => print_answers(answered, edit lines_done),
-  )
+    (edit progress, take answered) => print_answers(answered, edit progress),
+  ).0
 }
 
 data Piped { input: io.Reader, stream: blocks.Stream }
 
-fn answer_stream(finder: Finder, take input: io.Reader) {
-  _ = cores.fold_stream(
+fn answer_stream(finder: Finder, take input: io.Reader) -> Progress {
+  cores.fold_stream(
     Piped { input, stream: blocks.Stream() },
     (edit piped) => piped.stream.next(() => piped.input.next()),
     :in_order,
-    0,
+    Progress {},
     (take block) => finder.answer(block, Spares.borrow()),
-    (edit lines_done, take answered) => print_answers(answered, edit lines_done),
-  )
+    (edit progress, take answered) => print_answers(answered, edit progress),
+  ).0
 }
 
+data Progress { lines_done: Int = 0, has_strayed: Bool = false }
+
+const stray_message = "the index led a recipe to the wrong triangle, so compile it again. The answers are still right, but slow"
+
 // Prints the answers that come before the first bad line, if there is one, and then fails.
-fn print_answers(take answered: Answers, edit lines_done: Int) {
+fn print_answers(take answered: Answers, edit progress: Progress) {
   io.write_stdout(answered.output) catch e {
     fail Failure.write_failed("the output is incomplete: {e}")
   }
 
   Spares.give_back(take answered.output)
-  lines_done += answered.lines_answered
+  progress.lines_done += answered.lines_answered
+  if answered.has_strayed and not progress.has_strayed {
+    progress.has_strayed = true
+    io.print_error("phasemap: {stray_message}")
+  }
+
   if answered.refusal is some(reason) {
-    message = "line {lines_done + 1}: {reason.message}"
-    if reason is :wrong_triangle { fail Failure.bad_file(message) }
+    message = "line {progress.lines_done + 1}: {reason.message}"
+    if reason is :no_triangle { fail Failure.bad_file(message) }
     fail Failure.bad_input(message)
   }
 }
 
-fn run(command: Command) {
+// Returns the exit code.
+fn run(command: Command) -> u8 {
   match command {
     :compile(source, index) => compile(source.path(), index.path())
     :find(index, options) => with Spares = SpareBuffers {} {
-      find(index.path(), options.recipes?.path())
+      if find(index.path(), options.recipes?.path()).has_strayed { return 2 }
     }
   }
+
+  0
 }
 
 // Prints the message on standard error, with any control characters escaped, and returns the code.
@@ -147,13 +159,11 @@ fn report(exit_code: u8, message: Str) -> u8 {
 fn main() -> u8 {
   command = cli.read<Command>("phasemap") catch e { return cli.report(e) }
   run(command) catch e {
-    return match e {
+    match e {
       Failure(:bad_input(message)) => report(1, message)
       Failure(:bad_file(message)) => report(2, message)
       io.Error(reason) => report(2, "{reason}")
       Failure(:write_failed(message)) => report(3, message)
     }
   }
-
-  0
 }

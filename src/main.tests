@@ -91,15 +91,31 @@ test "files that can't be used" with scenarios {
   })
 }
 
-test "an index whose graph leads astray gives no answer" with scenarios {
-  var map = phase_map.compile(compounds.parse(magnets))
-  for edit node in map.graph.nodes { swap(edit node.left, edit node.right) }
+fn write_index(map: phase_map.PhaseMap) {
   var file = List<u8>()
   index_file.encode(map, piece => file.extend(piece))
+  write_file("index", file)
+}
+
+test "an index whose graph leads astray is reported once, and every recipe is answered"
+    with scenarios {
+  var map = phase_map.compile(compounds.parse(magnets))
+  for edit node in map.graph.nodes { swap(edit node.left, edit node.right) }
   with_index(() => {
-    write_file("index", file)
+    write_index(map)
+    write_file("long", "2 16 2{" ".repeat(block_size)}\n".repeat(3))
+    expect run_command("find index long")
+      == failure(2, stray_message, "Fe 1/20 FeB 1/10 Nd2Fe14B 17/20\n".repeat(3))
+  })
+}
+
+test "an index with a gap gives no answer there" with scenarios {
+  var map = phase_map.compile(compounds.parse(magnets))
+  map.triangles = List.filled(map.triangles.size, [0, 2, 3])
+  with_index(() => {
+    write_index(map)
     expect run_command("find index", input: "2 16 2\n")
-      == failure(2, "line 1: {answers.Refusal.wrong_triangle.message}")
+      == failure(2, "line 1: {answers.Refusal.no_triangle.message}")
   })
 }
 
