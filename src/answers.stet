@@ -6,12 +6,12 @@ import ./batch/writing { Label }
 import ./blocks { Block }
 import ./decimals
 import ./geometry { Point }
-import ./lines { is_blank_or_comment }
+import ./lines { is_blank_or_comment, is_skipped }
 import ./phase_map { PhaseMap, Product, holds }
 import ./quick_shares
 import ./quick_text
 import ./shares { Fraction, Recipe, Split }
-import ./true_answers { is_true_answer, term }
+import ./true_answers { Reading, is_recipe, is_reply, is_true_answer, term }
 
 pub table Refusal   | message: Str {
   wrong_field_count | "expected three amounts"
@@ -58,32 +58,86 @@ pub fn Finder.answer(self, block: Block, take buffer: List<u8> = []) -> Answers 
 // Adds one line to `out`, or nothing if it fails. A line with no recipe gets a blank one, so that
 // the answers stay level with their recipes.
 fn answer_line(map: PhaseMap, line: [u8], edit out: List<u8>, edit has_strayed: Bool) {
-  if quick_text.parse_recipe(line) is some(recipe) {
-    if not answer_quickly(map, recipe, edit out) {
-      try_every_triangle(map, parse_recipe(line), edit out)
-      has_strayed = true
-    }
-  } else if not is_blank_or_comment(line) {
-    answer_recipe(map, parse_recipe(line), edit out, edit has_strayed)
+  claim if map.has_no_gap() and (is_recipe(line) or is_skipped(line)) { succeeds }
+  claim if fails { out == old out }
+  claim if succeeds {
+    (old out).is_prefix_of(out)
+      and out.size > old out.size
+      and out[out.size - 1] == '\n'
+      and is_reply(map, line, out[old out.size..out.size - 1])
   }
 
+  add_reply(map, line, edit out, edit has_strayed)
+  spec text = out[old out.size..]
   out.push('\n')
+  prove out[old out.size..out.size - 1] == text
 }
 
-fn parse_recipe(line: [u8]) -> Recipe {
+inline fn add_reply(map: PhaseMap, line: [u8], edit out: List<u8>, edit has_strayed: Bool) {
+  claim if map.has_no_gap() and (is_recipe(line) or is_skipped(line)) { succeeds }
+  claim if succeeds {
+    (old out).is_prefix_of(out) and is_reply(map, line, out[old out.size..])
+  } else {
+    out == old out
+  }
+
+  quick = quick_text.parse_recipe(line)
+  if quick is some((recipe, unit)) and answer_quickly(map, recipe, edit out) {
+    proof true_answers.replying(
+      map,
+      line,
+      Reading { recipe: recipe.point(), unit },
+      out[old out.size..],
+    )
+    return
+  }
+
+  if is_blank_or_comment(line) { return }
+  (recipe, unit) = parse_recipe(line)
+  answer_recipe(map, recipe, edit out, edit has_strayed)
+  has_strayed |= quick is not none
+  proof true_answers.replying(
+    map,
+    line,
+    Reading { recipe: recipe.point(), unit },
+    out[old out.size..],
+  )
+}
+
+// Returns the amounts as multiples of a power of ten, and its exponent.
+fn parse_recipe(line: [u8]) -> (Recipe, Int) {
+  claim succeeds == is_recipe(line)
+  claim if succeeds {
+    Reading { recipe: result.0.point(), unit: result.1 }.is_of(line)
+      and result.0.point().is_mixture()
+  }
+
   words = line.words().list()
   if words.size != 3 { fail Refusal.wrong_field_count }
-  amounts = words.map(word => decimals.parse(word) else fail Refusal.bad_amount)
-  if amounts.any(amount => amount.digits.negative) { fail Refusal.negative_amount }
-  if amounts.all(amount => amount.digits.is_zero()) { fail Refusal.nothing_to_mix }
-
-  exponent = decimals.common_exponent(amounts)
-  Recipe {
-    a: amounts[0].in_units(exponent),
-    b: amounts[1].in_units(exponent),
-    c: amounts[2].in_units(exponent),
+  amounts = [parse_amount(words[0]), parse_amount(words[1]), parse_amount(words[2])]
+  unit = decimals.common_exponent(amounts)
+  recipe = Recipe {
+    a: amounts[0].in_units(unit),
+    b: amounts[1].in_units(unit),
+    c: amounts[2].in_units(unit),
   }
+
+  proof decimals.rescaling(words[0], amounts[0].value(), recipe.a.value(), unit)
+  proof decimals.rescaling(words[1], amounts[1].value(), recipe.b.value(), unit)
+  proof decimals.rescaling(words[2], amounts[2].value(), recipe.c.value(), unit)
+  proof true_answers.reading_keeps_the_signs(line, Reading { recipe: recipe.point(), unit })
+  if recipe.a.sign() < 0 or recipe.b.sign() < 0 or recipe.c.sign() < 0 {
+    fail Refusal.negative_amount
+  }
+
+  if recipe.a.is_zero() and recipe.b.is_zero() and recipe.c.is_zero() {
+    fail Refusal.nothing_to_mix
+  }
+
+  (recipe, unit)
 }
+
+fn parse_amount(word: [u8]) -> decimals.Number { decimals.parse(word) else fail Refusal.bad_amount }
 
 fn answer_recipe(map: PhaseMap, recipe: Recipe, edit out: List<u8>, edit has_strayed: Bool) {
   claim if map.has_a_triangle_for(recipe.point()) { succeeds }

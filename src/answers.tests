@@ -157,7 +157,7 @@ test "batches give the plain version's answers, up to the first bad line" (seed:
 
 fn general_answer(map: PhaseMap, line: Str) -> Text {
   var out = List<u8>(), has_strayed = false
-  answer_recipe(map, parse_recipe(line), edit out, edit has_strayed)
+  answer_recipe(map, parse_recipe(line).0, edit out, edit has_strayed)
   expect not has_strayed
   out.utf8_lossy()
 }

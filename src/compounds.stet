@@ -1,6 +1,6 @@
 // Reads the list of compounds, which has a line such as `Nd2Fe14B 2 14 1 -0.061` for each.
 import ./decimals
-import ./lines { is_blank_or_comment, without_byte_order_mark }
+import ./lines { is_blank_or_comment, is_skipped, without_byte_order_mark }
 import ./geometry { Count, Formula, formula_of, max_atoms }
 
 // With the limit on atoms, this keeps the hull's determinants within 128 bits.
@@ -44,11 +44,44 @@ BadLine is Shown {
 // A line as it's written. Its energy can't be scaled until all the lines have been read.
 data Entry { name: Str, formula: Formula, energy: decimals.Number }
 
+// The lines that aren't blank or comments.
+pub spec fn entries_in(lines: [[u8]]) -> [[u8]] { lines.filter(line => not is_skipped(line)) }
+
+// Whether the compounds are those of these lines, with their energies as multiples of 10^unit.
+pub spec fn are_read_from(compounds: [Compound], entries: [[u8]], unit: Int) -> Bool {
+  compounds.size == entries.size and every position, compound in compounds {
+    is_read_from(entries[position], compound.name, compound.formula, compound.energy, unit)
+  }
+}
+
+pub spec fn is_read_from(line: [u8], name: [u8], formula: Formula, energy: Int, unit: Int) -> Bool {
+  opaque
+
+  [first, a, b, c, last] = line.word_list() else return false
+  first == name
+    and a.parse_digits(10) == formula.a
+    and b.parse_digits(10) == formula.b
+    and c.parse_digits(10) == formula.c
+    and decimals.says(last, energy, unit)
+}
+
 pub fn parse(text: [u8]) -> List<Compound> {
+  claim if succeeds {
+    any unit: Int {
+      are_read_from(result, entries_in(without_byte_order_mark(text).line_list()), unit)
+    }
+  }
+
+  lines = without_byte_order_mark(text).lines()
   var compounds = List<Compound>()
   var energies = List<decimals.Number>()
   var line_by_name = Map<Str, Int>()
-  for index, line in without_byte_order_mark(text).lines() {
+  for index, line in lines {
+    invariant compounds.size == energies.size == entries_in(lines[..index]).size
+    invariant every position, entry in entries_in(lines[..index]) {
+      is_entry(entry, compounds[position], energies[position])
+    }
+
     line_number = index + 1
     if is_blank_or_comment(line) { continue }
     Entry { name, formula, energy } = parse_entry(line) catch mistake {
@@ -64,16 +97,57 @@ pub fn parse(text: [u8]) -> List<Compound> {
     energies.push(energy)
   }
 
+  spec entries = entries_in(lines)
   exponent = decimals.common_exponent(energies)
-  for position, edit compound in compounds {
+  for position in 0..compounds.size {
+    invariant compounds.size == entries.size
+    invariant every later in position..entries.size {
+      is_entry(entries[later], compounds[later], energies[later])
+    }
+
+    invariant every done in 0..position {
+      is_read_from(
+        entries[done],
+        compounds[done].name,
+        compounds[done].formula,
+        compounds[done].energy,
+        exponent,
+      )
+    }
+
+    edit compound = compounds[position]
     compound.energy = scale_energy(energies[position], exponent)
       else fail BadLine { line_number: line_by_name[compound.name], mistake: :energy_too_long }
+    proof rescaling_an_entry(entries[position], compound, energies[position].value(), exponent)
   }
 
+  prove are_read_from(compounds, entries, exponent)
   compounds
 }
 
+spec fn is_entry(line: [u8], compound: Compound, energy: decimals.Number) -> Bool {
+  is_read_from(line, compound.name, compound.formula, energy.digits.value(), energy.exponent)
+}
+
+proof fn rescaling_an_entry(line: [u8], compound: Compound, energy: decimals.Value, unit: Int) {
+  require is_read_from(line, compound.name, compound.formula, energy.digits, energy.exponent)
+  require energy.equals(decimals.Value { digits: compound.energy, exponent: unit })
+  claim is_read_from(line, compound.name, compound.formula, compound.energy, unit)
+
+  decimals.rescaling(line.word_list()[4], energy, compound.energy, unit)
+}
+
 fn parse_entry(line: [u8]) -> Entry {
+  claim if succeeds {
+    is_read_from(
+      line,
+      result.name,
+      result.formula,
+      result.energy.digits.value(),
+      result.energy.exponent,
+    )
+  }
+
   [name, a, b, c, energy] = line.words().list() else fail Mistake.wrong_field_count
   Entry {
     name: parse_name(name) else fail Mistake.bad_name,
@@ -84,6 +158,8 @@ fn parse_entry(line: [u8]) -> Entry {
 
 // A name is printed as one word of an answer, so it can't hold a space or a control character.
 pub fn parse_name(word: [u8]) -> Str? {
+  claim if result is some(name) { name == word }
+
   name = try word.utf8()
   if name.is_empty() or name.chars.any(c => c.is_space() or c.is_unsafe_to_print()) { return none }
   name

@@ -1,9 +1,68 @@
 // The rules that the list of compounds and the list of recipes have in common.
 
+pub spec fn is_skipped(line: [u8]) -> Bool {
+  opaque
+
+  first = line.word_list().first() else return true
+  first.starts_with("#")
+}
+
 pub fn is_blank_or_comment(line: [u8]) -> Bool {
+  claim result == is_skipped(line)
+
   content = line.trim_start()
+  prove content == line[line.word_start(0)..]
   content.is_empty() or content.starts_with("#")
 }
 
 // Some spreadsheets put this mark at the start of the text that they export.
 pub fn without_byte_order_mark(text: [u8]) -> [u8] { text.strip_prefix("\u{feff}") else text }
+
+pub spec fn is_gap(line: [u8], from: Int, to: Int) -> Bool {
+  0 <= from <= to <= line.size and every at in from..to { line[at].is_space() }
+}
+
+pub spec fn is_word(line: [u8], from: Int, to: Int) -> Bool {
+  0 <= from < to <= line.size and every at in from..to { not line[at].is_space() }
+}
+
+// Where a word starts and ends in its line.
+pub spec data Span { from: Int, to: Int }
+
+pub spec fn has_three_words(line: [u8], first: Span, second: Span, third: Span) -> Bool {
+  is_gap(line, 0, first.from)
+    and is_word(line, first.from, first.to)
+    and first.to < second.from
+    and is_gap(line, first.to, second.from)
+    and is_word(line, second.from, second.to)
+    and second.to < third.from
+    and is_gap(line, second.to, third.from)
+    and is_word(line, third.from, third.to)
+    and is_gap(line, third.to, line.size)
+}
+
+pub proof fn three_words(line: [u8], first: Span, second: Span, third: Span) {
+  require has_three_words(line, first, second, third)
+  claim line.word_list()
+    == [line[first.from..first.to], line[second.from..second.to], line[third.from..third.to]]
+
+  next_word(line, 0, first)
+  next_word(line, first.to, second)
+  next_word(line, second.to, third)
+  rest = line[third.to..]
+  prove rest.word_start(0) == rest.size
+}
+
+proof fn next_word(line: [u8], at: Int, word: Span) {
+  require is_gap(line, at, word.from), is_word(line, word.from, word.to)
+  require word.to == line.size or line[word.to].is_space()
+  claim line[at..].word_list() == [line[word.from..word.to]] + line[word.to..].word_list()
+
+  rest = line[at..]
+  prove not rest[word.from - at].is_space()
+  prove rest.word_start(0) == word.from - at
+  prove word.to == line.size or rest[word.to - at].is_space()
+  prove rest.word_end(word.from - at + 1) == word.to - at
+  prove rest[word.to - at..] == line[word.to..]
+  prove rest[word.from - at..word.to - at] == line[word.from..word.to]
+}

@@ -72,3 +72,19 @@ proof fn last_digit_follows(front: Int, digit: Int) {
   require front > 0, 0 <= digit <= 9
   claim signed_decimal(front * 10 + digit) == signed_decimal(front) + [u8('0' + digit)]
 }
+
+pub proof fn trailing_zeros(text: [u8], size: Int) {
+  require 0 <= size <= text.size, every at in size..text.size { text[at] == '0' }
+  claim value_of(text) == value_of(text[..size]) * Int(10).power(text.size - size)
+
+  zeros_are_zero(text[size..])
+  digits_join(text[..size], text[size..])
+  prove text == text[..size] + text[size..]
+}
+
+pub proof fn digits_are_bounded(text: [u8]) {
+  require is_digits(text)
+  claim value_of(text) < Int(10).power(text.size)
+
+  if text.size > 0 { digits_are_bounded(text[..text.size - 1]) }
+}

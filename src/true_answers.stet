@@ -1,7 +1,58 @@
 // Says what a true answer is, from the spec's words. The program doesn't run any of this.
+import ./decimals { says, written }
 import ./geometry { Point }
+import ./lines { is_skipped }
 import ./phase_map { PhaseMap, Product }
 import ./shares { Fraction, are_true_shares }
+
+// Whether the text is what `find` should print for the line, without their newlines.
+pub spec fn is_reply(map: PhaseMap, line: [u8], text: [u8]) -> Bool {
+  opaque
+
+  (is_skipped(line) and text.size == 0) or any reading: Reading {
+    reading.is_of(line) and is_recipe(line) and is_true_answer(map, reading.recipe, text)
+  }
+}
+
+pub proof fn replying(map: PhaseMap, line: [u8], reading: Reading, text: [u8]) {
+  require reading.is_of(line), is_true_answer(map, reading.recipe, text)
+  require reading.recipe.a >= 0, reading.recipe.b >= 0, reading.recipe.c >= 0
+  claim is_reply(map, line, text)
+
+  prove reading.recipe.total() > 0
+
+  reading_keeps_the_signs(line, reading)
+}
+
+// Whether the line is three numbers, of which none is negative and not all are zero.
+pub spec fn is_recipe(line: [u8]) -> Bool {
+  opaque
+
+  [first, second, third] = line.word_list() else return false
+  (some(a), some(b), some(c)) = (written(first), written(second), written(third)) else return false
+  Point { a: a.digits, b: b.digits, c: c.digits }.is_mixture()
+}
+
+// A recipe, as multiples of 10^unit.
+pub spec data Reading { recipe: Point, unit: Int }
+
+// Whether the line is three numbers, which are exactly these amounts.
+pub spec fn Reading.is_of(self, line: [u8]) -> Bool {
+  opaque
+
+  [first, second, third] = line.word_list() else return false
+  says(first, @recipe.a, @unit) and says(second, @recipe.b, @unit) and says(third, @recipe.c, @unit)
+}
+
+pub proof fn reading_keeps_the_signs(line: [u8], reading: Reading) {
+  require reading.is_of(line)
+  claim is_recipe(line) == reading.recipe.is_mixture()
+
+  words = line.word_list()
+  decimals.units_keep_the_sign(words[0], reading.recipe.a, reading.unit)
+  decimals.units_keep_the_sign(words[1], reading.recipe.b, reading.unit)
+  decimals.units_keep_the_sign(words[2], reading.recipe.c, reading.unit)
+}
 
 // A triangle of the map, and a share for each of its corners.
 pub spec data Answer { triangle: Int, shares: [Fraction; 3] }

@@ -105,7 +105,7 @@ pub inline fn answer_lines<E>(
           lane = run_end
         } else {
           line = text[batch.layout.starts[lane]..batch.layout.starts[lane + 1] - 1]
-          answer_declined(line.strip_suffix("\r") else line, edit out)
+          answer_declined(line, edit out)
           declined = masks.clear_first_set_bit(declined)
           lines_answered += 1
           lane += 1
