@@ -96,7 +96,9 @@ fn random_field(edit rng: random.Rng, most_digits: Int) -> Text {
 }
 
 fn random_blanks(edit rng: random.Rng, least: Int) -> Text {
-  [" ", "\t", "\r"][rng.below(3)].repeat(if rng.below(10) == 0 { rng.below(70) } else { least })
+  [" ", "\t", "\r", "\u{c}"][rng.below(4)].repeat(
+    if rng.below(10) == 0 { rng.below(70) } else { least }
+  )
 }
 
 fn random_line(edit rng: random.Rng, most_digits: Int) -> Text {
