@@ -8,7 +8,7 @@ import ../true_answers { is_true_answer }
 import ./columns { Lane, LaneCount, Words, lanes }
 import ./digits { Spelled }
 import ./layout { Layout }
-import ./reading { Amounts, Numbers, max_limbs, recipe_in }
+import ./reading { Amounts, Reader, max_limbs, recipe_in }
 import ./reducing { Floats, Fractions }
 import ./search { Search }
 import ./splitting { Scaled, Splits }
@@ -36,8 +36,7 @@ type Batch {
 
 // The room that one batch at a time works in.
 type Scratch {
-  numbers: [Numbers; 3] = [Numbers {}; 3],
-  words: [Words; max_limbs + 1] = [[0; lanes]; max_limbs + 1],
+  reader: Reader = Reader {},
   corners: [Words; 3] = [[0; lanes]; 3],
   splits: Splits = Splits {},
   reducer: Reducer = Reducer {},
@@ -124,21 +123,8 @@ simd fn declined_lanes(declined: Words) -> u64 {
 // Reads the next lines, and returns where they end.
 fn Batch.read(edit self, text: [u8], start: Size, end: Size, edit scratch: Scratch) -> Size {
   @layout.find(text, start, end)
-  @limbs = reading.align(@layout.fields, edit scratch.numbers, edit @declined)
-  match @limbs {
-    0 => {}
-    1 => @read_limbs<1>(text, edit scratch)
-    2 => @read_limbs<2>(text, edit scratch)
-    else => @read_limbs<3>(text, edit scratch)
-  }
-
+  @limbs = scratch.reader.read(text, @layout, edit @amounts, edit @declined)
   @layout.starts[@layout.count]
-}
-
-fn Batch.read_limbs<limbs>(edit self, text: [u8], edit scratch: Scratch) {
-  for f, numbers in scratch.numbers {
-    numbers.convert<limbs>(text, @layout, edit scratch.words, edit @amounts[f], edit @declined)
-  }
 }
 
 fn Batch.begin_search(self, search_graph: Graph, edit search: Search) {

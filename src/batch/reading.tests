@@ -7,21 +7,11 @@ import ./layout { margin }
 fn read(lines: [Text], padding: u8 = '7') -> List<List<Integer>?> {
   pad = List.filled(margin, padding)
   text = concat([pad, lines.join("\n"), "\n", pad])
-  var found = Layout {}, numbers = [Numbers {}; 3], declined = [u64(0); lanes]
-  var words = [[u64(0); lanes]; max_limbs + 1]
+  var found = Layout {}, reader = Reader {}, declined = [u64(0); lanes]
   var amounts: Amounts = [[[0; lanes]; max_limbs]; 3]
   found.find(text, margin, text.size - margin)
   expect found.count == lines.size and found.starts[found.count] == text.size - margin
-  limbs = align(found.fields, edit numbers, edit declined)
-  for f, number in numbers {
-    match limbs {
-      0 => {}
-      1 => number.convert<1>(text, found, edit words, edit amounts[f], edit declined)
-      2 => number.convert<2>(text, found, edit words, edit amounts[f], edit declined)
-      else => number.convert<3>(text, found, edit words, edit amounts[f], edit declined)
-    }
-  }
-
+  limbs = reader.read(text, found, edit amounts, edit declined)
   List.filled_by(lines.size, lane => {
     if declined[lane] != 0 { return none }
     amounts.map(amount => {
