@@ -6,12 +6,14 @@ import ./batch/writing { Label }
 import ./blocks { Block }
 import ./decimals
 import ./geometry { Point }
-import ./lines { is_blank_or_comment, is_skipped }
+import ./lines { is_blank_or_comment }
 import ./phase_map { PhaseMap, Product, holds }
 import ./quick_shares
 import ./quick_text
 import ./shares { Fraction, Recipe, Split }
-import ./true_answers { Reading, is_recipe, is_reply, is_true_answer, term }
+import ./true_answers {
+  Reading, are_replies, has_a_reply, is_recipe, is_reply, is_true_answer, stops_at_a_bad_line, term,
+}
 
 pub table Refusal   | message: Str {
   wrong_field_count | "expected three amounts"
@@ -36,6 +38,14 @@ pub type Finder { map: PhaseMap, labels: List<Label> }
 pub fn Finder.new(take map: PhaseMap) -> Finder { Finder { labels: batch.labels_of(map), map } }
 
 pub fn Finder.answer(self, block: Block, take buffer: List<u8> = []) -> Answers {
+  claim if result.refusal is none {
+    are_replies(@map, block.bytes[block.start..block.end], result.output, result.lines_answered)
+  } else {
+    stops_at_a_bad_line(
+      @map, block.bytes, block.start, block.end, result.output, result.lines_answered,
+    )
+  }
+
   var answers = Answers { output: buffer }
   answers.output.clear()
   answers.output.reserve(4 * (block.end - block.start))
@@ -47,7 +57,7 @@ pub fn Finder.answer(self, block: Block, take buffer: List<u8> = []) -> Answers 
     block.end,
     edit answers.output,
     edit answers.lines_answered,
-    (line, edit out) => answer_line(@map, line, edit out, edit answers.has_strayed),
+    (map, line, edit out) => answer_line(map, line, edit out, edit answers.has_strayed),
   ) catch refusal {
     answers.refusal = refusal
   }
@@ -58,7 +68,7 @@ pub fn Finder.answer(self, block: Block, take buffer: List<u8> = []) -> Answers 
 // Adds one line to `out`, or nothing if it fails. A line with no recipe gets a blank one, so that
 // the answers stay level with their recipes.
 fn answer_line(map: PhaseMap, line: [u8], edit out: List<u8>, edit has_strayed: Bool) {
-  claim if map.has_no_gap() and (is_recipe(line) or is_skipped(line)) { succeeds }
+  claim if has_a_reply(map, line) { succeeds }
   claim if fails { out == old out }
   claim if succeeds {
     (old out).is_prefix_of(out)
@@ -74,7 +84,7 @@ fn answer_line(map: PhaseMap, line: [u8], edit out: List<u8>, edit has_strayed: 
 }
 
 inline fn add_reply(map: PhaseMap, line: [u8], edit out: List<u8>, edit has_strayed: Bool) {
-  claim if map.has_no_gap() and (is_recipe(line) or is_skipped(line)) { succeeds }
+  claim if has_a_reply(map, line) { succeeds }
   claim if succeeds {
     (old out).is_prefix_of(out) and is_reply(map, line, out[old out.size..])
   } else {

@@ -39,6 +39,7 @@ pub fn lines_starting_in<E>(
 
 // The lines are `bytes[start..end]`. Each ends with a newline, and there's a margin around them.
 pub type Block { pub readonly bytes: List<u8>, pub readonly start: Size, pub readonly end: Size }
+  where start <= end <= bytes.size
 
 pub fn Block.of(lines: [u8]) -> Block {
   Block.within(concat([[u8(0); margin], lines]), margin, margin + lines.size, false)

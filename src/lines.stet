@@ -18,6 +18,17 @@ pub fn is_blank_or_comment(line: [u8]) -> Bool {
 // Some spreadsheets put this mark at the start of the text that they export.
 pub fn without_byte_order_mark(text: [u8]) -> [u8] { text.strip_prefix("\u{feff}") else text }
 
+// Whether these bytes are one line, with its newline.
+pub spec fn is_line(text: [u8], from: Int, to: Int) -> Bool {
+  opaque
+
+  claim if result { 0 <= from < to <= text.size }
+
+  0 <= from < to <= text.size
+    and text[to - 1] == '\n'
+    and every at in from..to - 1 { text[at] != '\n' }
+}
+
 pub spec fn is_gap(line: [u8], from: Int, to: Int) -> Bool {
   0 <= from <= to <= line.size and every at in from..to { line[at].is_space() }
 }
@@ -26,7 +37,7 @@ pub spec fn is_word(line: [u8], from: Int, to: Int) -> Bool {
   0 <= from < to <= line.size and every at in from..to { not line[at].is_space() }
 }
 
-// Where a word starts and ends in its line.
+// Where a word or a line starts and ends.
 pub spec data Span { from: Int, to: Int }
 
 pub spec fn has_three_words(line: [u8], first: Span, second: Span, third: Span) -> Bool {

@@ -1,9 +1,101 @@
 // Says what a true answer is, from the spec's words. The program doesn't run any of this.
 import ./decimals { says, written }
 import ./geometry { Point }
-import ./lines { is_skipped }
+import ./lines { Span, is_line, is_skipped }
 import ./phase_map { PhaseMap, Product }
 import ./shares { Fraction, are_true_shares }
+
+// Whether the input is this many lines, and the output is their replies, in order and each with a
+// newline.
+pub spec fn are_replies(map: PhaseMap, input: [u8], output: [u8], count: Int) -> Bool {
+  opaque
+
+  decreases count
+
+  if count <= 0 { return count == 0 and input.size == 0 and output.size == 0 }
+  any line_start in 0..input.size {
+    any reply_start in 0..output.size {
+      ends_with_a_reply(map, input, output, line_start, reply_start)
+        and are_replies(map, input[..line_start], output[..reply_start], count - 1)
+    }
+  }
+}
+
+spec fn ends_with_a_reply(
+  map: PhaseMap,
+  input: [u8],
+  output: [u8],
+  line_start: Int,
+  reply_start: Int,
+) -> Bool {
+  opaque
+
+  is_line(input, line_start, input.size)
+    and 0 <= reply_start < output.size
+    and output[output.size - 1] == '\n'
+    and is_reply(map, input[line_start..input.size - 1], output[reply_start..output.size - 1])
+}
+
+pub proof fn one_more_reply(
+  map: PhaseMap,
+  text: [u8],
+  start: Int,
+  at: Int,
+  next: Int,
+  output: [u8],
+  count: Int,
+  reply: [u8],
+) {
+  require 0 <= start <= at,
+    is_line(text, at, next),
+    are_replies(map, text[start..at], output, count)
+  require is_reply(map, text[at..next - 1], reply)
+  claim are_replies(map, text[start..next], output + reply + "\n", count + 1)
+
+  (input, longer) = (text[start..next], output + reply + "\n")
+  prove count >= 0
+  prove is_line(input, at - start, input.size)
+  prove input[at - start..input.size - 1] == text[at..next - 1]
+  prove longer[output.size..longer.size - 1] == reply
+  prove ends_with_a_reply(map, input, longer, at - start, output.size)
+  prove input[..at - start] == text[start..at] and longer[..output.size] == output
+  prove are_replies(map, input[..at - start], longer[..output.size], count + 1 - 1)
+}
+
+// Whether the output answers the first `count` lines of `text[start..end]`, and the next one has no
+// answer: it isn't a recipe, or else the map has a gap.
+pub spec fn stops_at_a_bad_line(
+  map: PhaseMap,
+  text: [u8],
+  start: Int,
+  end: Int,
+  output: [u8],
+  count: Int,
+) -> Bool {
+  opaque
+
+  any line: Span {
+    stops_at(map, text, start, line, output, count) and line.to <= end
+  }
+}
+
+pub spec fn stops_at(
+  map: PhaseMap,
+  text: [u8],
+  start: Int,
+  line: Span,
+  output: [u8],
+  count: Int,
+) -> Bool {
+  0 <= start <= line.from
+    and is_line(text, line.from, line.to)
+    and are_replies(map, text[start..line.from], output, count)
+    and not has_a_reply(map, text[line.from..line.to - 1])
+}
+
+pub spec fn has_a_reply(map: PhaseMap, line: [u8]) -> Bool {
+  map.has_no_gap() and (is_recipe(line) or is_skipped(line))
+}
 
 // Whether the text is what `find` should print for the line, without their newlines.
 pub spec fn is_reply(map: PhaseMap, line: [u8], text: [u8]) -> Bool {

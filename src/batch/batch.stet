@@ -4,10 +4,10 @@ part proofs/batch
 import masks
 import ../graph { Graph, Link, triangle_at }
 import ../phase_map { PhaseMap }
-import ../true_answers { is_true_answer }
+import ../true_answers { are_replies, is_true_answer, stops_at_a_bad_line }
 import ./columns { Lane, LaneCount, Words, lanes }
 import ./digits { Spelled }
-import ./layout { Layout }
+import ./layout { Layout, line_at }
 import ./reading { Amounts, Reader, max_limbs, recipe_in }
 import ./reducing { Floats, Fractions }
 import ./search { Search }
@@ -64,52 +64,116 @@ pub inline fn answer_lines<E>(
   end: Size,
   edit out: List<u8>,
   edit lines_answered: Int,
-  answer_declined: fn([u8], edit List<u8>) fails E,
+  answer_declined: fn(PhaseMap, [u8], edit List<u8>) fails E,
 ) fails E {
-  proved require are_labels_of(labels, map)
+  proved require are_labels_of(labels, map),
+    start <= end <= text.size,
+    out.size == 0,
+    lines_answered == 0
+  claim if succeeds {
+    are_replies(map, text[start..end], out, lines_answered)
+  } else {
+    stops_at_a_bad_line(map, text, start, end, out, lines_answered)
+  }
 
   var scratch = Scratch {}, at = start
   var batches = [Batch {}; batches_at_once], searches = [Search {}; batches_at_once]
   while at < end {
+    invariant start <= at <= end and are_replies(map, text[start..at], out, lines_answered)
+
+    spec first = at
     var used = 0
     while used < batches_at_once and at < end {
-      at = batches[used].read(text, at, end, edit scratch)
+      invariant 0 <= used <= batches_at_once and at == end_of(batches, used, first) and at <= end
+      invariant every turn in 0..used {
+        batches[turn].is_read(text, end_of(batches, turn, first), end)
+      }
+
+      at = batches[used].read(text, at, end, edit scratch.reader)
       batches[used].begin_search(map.graph, edit searches[used])
       used += 1
     }
 
     finish_searches(map.graph, edit searches[..used])
+    spec read = batches
     for turn in 0..used {
-      edit batch = batches[turn]
-      batch.solve(map, labels, searches[turn].links, edit scratch)
-      var declined = declined_lanes(batch.declined), lane = 0
-      while lane < batch.layout.count {
-        invariant 0 <= lane <= batch.layout.count
-        invariant every k in 0..lanes {
-          has_bit(declined, k) == (k >= lane and batch.declined[k] != 0)
-        }
+      invariant every later in turn..used { batches[later] == read[later] }
+      invariant start <= end_of(read, turn, first) <= end
+      invariant are_replies(map, text[start..end_of(read, turn, first)], out, lines_answered)
 
-        run_end = min(masks.first_set_bit(declined), batch.layout.count)
-        if lane < run_end {
-          batch.write(
-            proof_only(map),
-            scratch.terms,
-            labels,
-            lane,
-            run_end,
-            edit scratch.buffer,
-            edit out,
-          )
-          lines_answered += run_end - lane
-          lane = run_end
-        } else {
-          line = text[batch.layout.starts[lane]..batch.layout.starts[lane + 1] - 1]
-          answer_declined(line, edit out)
-          declined = masks.clear_first_set_bit(declined)
-          lines_answered += 1
-          lane += 1
-        }
-      }
+      edit batch = batches[turn]
+      prove batch.is_read(text, end_of(read, turn, first), end)
+      batch.solve(map, labels, searches[turn].links, edit scratch)
+      batch.print(
+        map,
+        labels,
+        scratch.terms,
+        text,
+        start,
+        end,
+        edit scratch.buffer,
+        edit out,
+        edit lines_answered,
+        answer_declined,
+      )
+    }
+  }
+}
+
+// Adds the replies to the batch's lines, after those to the lines of `text` from `start` up to
+// them.
+inline fn Batch.print<E>(
+  self,
+  map: PhaseMap,
+  labels: [Label],
+  terms: [Terms; 3],
+  text: [u8],
+  start: Size,
+  end: Size,
+  edit buffer: [u8; buffer_size],
+  edit out: List<u8>,
+  edit lines_answered: Int,
+  answer_declined: fn(PhaseMap, [u8], edit List<u8>) fails E,
+) fails E {
+  proved require start <= @layout.starts[0],
+    end <= text.size,
+    @is_read(text, @layout.starts[0], end)
+  proved require @has_replied(map, text, start, 0, out, lines_answered)
+  proved require every lane in 0..@layout.count {
+    @declined[lane] != 0 or @is_solved(map, terms, labels, lane)
+  }
+
+  claim if succeeds {
+    @has_replied(map, text, start, @layout.count, out, lines_answered)
+  } else {
+    stops_at_a_bad_line(map, text, start, end, out, lines_answered)
+  }
+
+  var declined = declined_lanes(@declined), lane = 0
+  while lane < @layout.count {
+    invariant 0 <= lane <= @layout.count
+      and @has_replied(map, text, start, lane, out, lines_answered)
+    invariant every k in 0..lanes { has_bit(declined, k) == (k >= lane and @declined[k] != 0) }
+
+    spec before = out
+    run_end = min(masks.first_set_bit(declined), @layout.count)
+    if lane < run_end {
+      proof a_run_replies(
+        self, map, terms, labels, text, start, end, lane, run_end, out, lines_answered,
+      )
+      @write(proof_only(map), terms, labels, lane, run_end, edit buffer, edit out)
+      lines_answered += run_end - lane
+      lane = run_end
+    } else {
+      (from, to) = (@layout.starts[lane], @layout.starts[lane + 1])
+      proof a_refusal_stops(self, map, text, start, end, lane, out, lines_answered)
+      answer_declined(map, text[from..to - 1], edit out)
+      spec reply = out[before.size..out.size - 1]
+      prove out == before + reply + "\n"
+      proof true_answers.one_more_reply(map, text, start, from, to, before, lines_answered, reply)
+      declined = masks.clear_first_set_bit(declined)
+      lines_answered += 1
+      lane += 1
     }
   }
 }
@@ -121,10 +185,20 @@ simd fn declined_lanes(declined: Words) -> u64 {
 }
 
 // Reads the next lines, and returns where they end.
-fn Batch.read(edit self, text: [u8], start: Size, end: Size, edit scratch: Scratch) -> Size {
+fn Batch.read(edit self, text: [u8], start: Size, end: Size, edit reader: Reader) -> Size {
+  claim @is_read(text, start, end) and result == @layout.starts[@layout.count] and result <= end
+
   @layout.find(text, start, end)
-  @limbs = scratch.reader.read(text, @layout, edit @amounts, edit @declined)
+  @limbs = reader.read(text, @layout, edit @amounts, edit @declined)
   @layout.starts[@layout.count]
+}
+
+// Whether the batch has the lines from `start` on, and the amounts of each that isn't declined.
+spec fn Batch.is_read(self, text: [u8], start: Int, end: Int) -> Bool {
+  @layout.has_lines(text, start, end) and every lane in 0..@layout.count {
+    @declined[lane] != 0
+      or reading.has_amounts(line_at(text, @layout.starts, lane), @amounts, @limbs, lane)
+  }
 }
 
 fn Batch.begin_search(self, search_graph: Graph, edit search: Search) {

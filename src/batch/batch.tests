@@ -27,7 +27,7 @@ test "recipes in the usual forms are answered in batches" {
     block.end,
     edit out,
     edit answered,
-    (_, edit _out) => panic("a line was declined"),
+    (_, _, edit _out) => panic("a line was declined"),
   )
   expect answered == count and out.utf8() == "{answer}\n".repeat(count)
 }

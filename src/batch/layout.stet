@@ -2,7 +2,7 @@
 part proofs/layout
 
 import masks
-import ../lines { Span, has_three_words }
+import ../lines { Span, has_three_words, is_line }
 import ./columns { Lane, LaneCount, lanes }
 
 // The text has to have this many bytes before its first line and after its last. Whatever they are,
@@ -66,17 +66,6 @@ pub spec fn are_fields_of(line: [u8], first: Field, second: Field, third: Field)
       and first.is_marked(line)
       and second.is_marked(line)
       and third.is_marked(line))
-}
-
-// Whether these bytes are one line, with its newline.
-pub spec fn is_line(text: [u8], from: Int, to: Int) -> Bool {
-  opaque
-
-  claim if result { 0 <= from < to <= text.size }
-
-  0 <= from < to <= text.size
-    and text[to - 1] == '\n'
-    and every at in from..to - 1 { text[at] != '\n' }
 }
 
 pub spec fn line_at(text: [u8], starts: [Int; lanes + 64], lane: Lane) -> [u8] {

@@ -1,10 +1,11 @@
 part of batch
 
 import ../../geometry { Formula, Point }
+import ../../lines { Span, is_line }
 import ../../numerals { value_of }
 import ../../phase_map { Product }
 import ../../shares { Fraction }
-import ../../true_answers { Answer, term }
+import ../../true_answers { Answer, Reading, term }
 import ../reducing { is_share }
 import ../splitting { unpacked }
 
@@ -191,4 +192,123 @@ proof fn term_is_printed(
   require spells_share(terms, limbs, lane, share), share.numerator > 0, share.denominator > 1
   claim terms.fits(labels, limbs + 1, lane)
   claim terms.text(labels, limbs + 1, lane) == term(product, share)
+}
+
+// Where the lines of this many batches end.
+spec fn end_of(batches: [Batch; batches_at_once], count: Int, first: Int) -> Int {
+  last = batches.get(count - 1) else return first
+  last.layout.starts[last.layout.count]
+}
+
+// Whether the output replies to the lines from `start` up to this lane's.
+spec fn Batch.has_replied(
+  self,
+  map: PhaseMap,
+  text: [u8],
+  start: Int,
+  lane: LaneCount,
+  out: [u8],
+  count: Int,
+) -> Bool {
+  0 <= start <= @layout.starts[lane] <= text.size
+    and are_replies(map, text[start..@layout.starts[lane]], out, count)
+}
+
+proof fn a_lane_replies(
+  line: [u8],
+  batch: Batch,
+  map: PhaseMap,
+  terms: [Terms; 3],
+  labels: [Label],
+  lane: Lane,
+) {
+  require reading.has_amounts(line, batch.amounts, batch.limbs, lane),
+    batch.is_solved(map, terms, labels, lane)
+
+  spec reply = writing.answer_in(terms, labels, batch.limbs + 1, lane)
+  claim true_answers.is_reply(map, line, reply)
+
+  recipe = recipe_in(batch.amounts, batch.limbs, lane)
+  prove every unit: Int {
+    if Reading { recipe, unit }.is_of(line) { true_answers.is_reply(map, line, reply) }
+  } by {
+    true_answers.replying(map, line, Reading { recipe, unit }, reply)
+  }
+}
+
+proof fn a_run_replies(
+  batch: Batch,
+  map: PhaseMap,
+  terms: [Terms; 3],
+  labels: [Label],
+  text: [u8],
+  start: Int,
+  end: Int,
+  from: Int,
+  to: Int,
+  out: [u8],
+  count: Int,
+) {
+  require 0 <= from < to <= batch.layout.count, batch.is_read(text, batch.layout.starts[0], end)
+  require every lane in from..to {
+    batch.declined[lane] == 0 and batch.is_solved(map, terms, labels, lane)
+  }
+
+  require batch.has_replied(map, text, start, from, out, count), 1 <= batch.limbs <= max_limbs
+  decreases to - from
+  claim batch.has_replied(
+    map,
+    text,
+    start,
+    to,
+    out + writing.lines_in(terms, labels, batch.limbs + 1, from, to),
+    count + to - from,
+  )
+
+  (at, next) = (batch.layout.starts[from], batch.layout.starts[from + 1])
+  prove is_line(text, at, next)
+  reply = writing.answer_in(terms, labels, batch.limbs + 1, from)
+  a_lane_replies(text[at..next - 1], batch, map, terms, labels, from)
+  true_answers.one_more_reply(map, text, start, at, next, out, count, reply)
+  rest = writing.lines_in(terms, labels, batch.limbs + 1, from + 1, to)
+  prove out + writing.lines_in(terms, labels, batch.limbs + 1, from, to)
+    == out + reply + "\n" + rest
+  if from + 1 < to {
+    a_run_replies(
+      batch,
+      map,
+      terms,
+      labels,
+      text,
+      start,
+      end,
+      from + 1,
+      to,
+      out + reply + "\n",
+      count + 1,
+    )
+  }
+}
+
+proof fn a_refusal_stops(
+  batch: Batch,
+  map: PhaseMap,
+  text: [u8],
+  start: Int,
+  end: Int,
+  lane: Lane,
+  out: [u8],
+  count: Int,
+) {
+  require lane < batch.layout.count, batch.layout.has_lines(text, batch.layout.starts[0], end)
+  require batch.has_replied(map, text, start, lane, out, count)
+  claim true_answers.has_a_reply(map, line_at(text, batch.layout.starts, lane))
+    or stops_at_a_bad_line(map, text, start, end, out, count)
+
+  line = Span { from: batch.layout.starts[lane], to: batch.layout.starts[lane + 1] }
+  prove is_line(text, line.from, line.to)
+  layout.starts_rise(text, batch.layout.starts, lane + 1, batch.layout.count)
+  if not true_answers.has_a_reply(map, text[line.from..line.to - 1]) {
+    prove true_answers.stops_at(map, text, start, line, out, count)
+  }
 }
