@@ -25,6 +25,22 @@ pub type Side = Int where 1 <= it <= max_side
 // A node links only to earlier ones, so every search ends.
 pub data Graph { nodes: List<Node>, side: Side, entrances: List<Link> }
 
+// Whether the link is to one of the first nodes, or to a triangle that there is.
+pub spec fn is_link(link: Link, node_count: Int, triangle_count: Int) -> Bool {
+  -triangle_count <= link < node_count
+}
+
+pub spec fn Node.leads_on(self, position: Int, triangle_count: Int) -> Bool {
+  is_link(@left, position, triangle_count) and is_link(@right, position, triangle_count)
+}
+
+// Whether every search ends at a triangle. It needn't be the right one.
+pub spec fn Graph.is_sound(self, triangle_count: Int) -> Bool {
+  @entrances.size == cell_count(@side)
+    and (every link in @entrances { is_link(link, @nodes.size, triangle_count) })
+    and every position, node in @nodes { node.leads_on(position, triangle_count) }
+}
+
 // The map is a triangle, so each row has one cell less than the row before it.
 pub inline fn cells_before(row: Int, side: Side) -> Int { (row * (2 * side + 1 - row)) >> 1 }
 

@@ -11,12 +11,14 @@
 //
 // Version 1 is still read. Its grid is a single cell, and it leaves out the count that says so.
 
+part proofs/index_file
+
 import crc
 import cursor { Cursor }
 import ./compounds
 import ./geometry { Coefficient, Count, Line, formula_of }
 import ./graph { Graph, Link, Node, Side, cell_count, triangle_at }
-import ./phase_map { PhaseMap, Product }
+import ./phase_map { Corners, PhaseMap, Product }
 
 const signature = "PHASEMAP"
 const version = 2
@@ -27,26 +29,12 @@ pub table BadIndex | message: Str {
   damaged          | "this index is damaged, so compile it again"
 }
 
-// Passes the file to `add` in pieces, so that it's never all in memory.
+// Passes the file to `add` in pieces, so that the graph is never in memory twice.
 pub fn encode<E>(map: PhaseMap, add: fn([u8]) fails E) fails E {
-  var out = Packer { piece: copy signature.bytes }
-  out.piece.put_le32(version)
+  head = head_of(map)
+  add(head)
 
-  out.piece.put_le32(u32(map.products.size))
-  for product in map.products {
-    formula = product.formula
-    for count in [formula.a, formula.b, formula.c] { out.piece.put_le16(u16(count)) }
-    out.piece.put_le32(u32(product.name.size))
-    out.piece.extend(product.name)
-    out.pass_if_full(add)
-  }
-
-  out.piece.put_le32(u32(map.triangles.size))
-  for triangle in map.triangles {
-    for corner in triangle { out.piece.put_le32(corner) }
-    out.pass_if_full(add)
-  }
-
+  var out = Packer { piece: [], checksum: crc.crc32(0, head) }
   out.piece.put_le32(u32(map.graph.nodes.size))
   for node in map.graph.nodes {
     for number in [node.line.a, node.line.b, node.line.c] { out.piece.put_le32(u32.wrap(number)) }
@@ -64,8 +52,77 @@ pub fn encode<E>(map: PhaseMap, add: fn([u8]) fails E) fails E {
   add(out.piece)
 }
 
+// Returns the start of the file, up to the graph. What's true of the answers rests on this part
+// alone.
+pub fn head_of(map: PhaseMap) -> List<u8> {
+  claim are_countable(map.products, map.triangles)
+  claim result
+    == signature
+      + word_bytes(version)
+      + products_bytes(map.products)
+      + triangles_bytes(map.triangles)
+
+  var out = copy signature.bytes
+  put_word(edit out, version)
+  put_products(edit out, map.products)
+  put_triangles(edit out, map.triangles)
+  out
+}
+
+// An index that opens has the names, formulas and triangles that were saved in it.
+pub proof fn reads_back(map: PhaseMap, file: [u8], list: [compounds.Compound]) {
+  require head_of(map) returns _,
+    head_of(map).is_prefix_of(file),
+    head_of(map).size + 4 <= file.size
+  claim if decode(file) returns opened {
+    opened.products == map.products
+      and opened.triangles == map.triangles
+      and opened.has_no_gap() == map.has_no_gap()
+      and opened.is_lowest_for(list) == map.is_lowest_for(list)
+  }
+}
+
+inline fn put_word(edit out: List<u8>, word: u32) {
+  claim out == old out + word_bytes(word)
+
+  out.put_le32(word)
+}
+
+fn put_products(edit out: List<u8>, products: [Product]) {
+  claim are_countable(products, []) and out == old out + products_bytes(products)
+
+  put_word(edit out, u32(products.size))
+  for done, product in products {
+    invariant every earlier in products[..done] { earlier.name.size <= u32.max_value() }
+    invariant out == old out + word_bytes(products.size) + products[..done].flat_map(product_bytes)
+
+    put_product(edit out, product)
+  }
+}
+
+fn put_product(edit out: List<u8>, product: Product) {
+  claim product.name.size <= u32.max_value() and out == old out + product_bytes(product)
+
+  formula = product.formula
+  for count in [formula.a, formula.b, formula.c] { out.put_le16(u16(count)) }
+  put_word(edit out, u32(product.name.size))
+  out.extend(product.name)
+}
+
+fn put_triangles(edit out: List<u8>, triangles: [Corners]) {
+  claim are_countable([], triangles) and out == old out + triangles_bytes(triangles)
+
+  put_word(edit out, u32(triangles.size))
+  for done, triangle in triangles {
+    invariant out
+      == old out + word_bytes(triangles.size) + triangles[..done].flat_map(triangle_bytes)
+
+    for corner in triangle { put_word(edit out, corner) }
+  }
+}
+
 // `checksum` covers the pieces before this one.
-data Packer { piece: List<u8>, checksum: u32 = 0 }
+data Packer { piece: List<u8>, checksum: u32 }
 
 inline fn Packer.pass_if_full<E>(edit self, add: fn([u8]) fails E) fails E {
   if @piece.size < 1 << 16 { return }
@@ -76,6 +133,12 @@ inline fn Packer.pass_if_full<E>(edit self, add: fn([u8]) fails E) fails E {
 
 pub fn decode(file: [u8]) -> PhaseMap fails BadIndex {
   claim never panics
+  claim if succeeds { result.is_sound() }
+  claim every map: PhaseMap {
+    if succeeds and starts_with_lists(file[signature.size + 4..file.size - 4], map) {
+      result.products == map.products and result.triangles == map.triangles
+    }
+  }
 
   if not file.starts_with(signature) { fail :not_an_index }
   start = signature.size + 4
@@ -90,54 +153,178 @@ pub fn decode(file: [u8]) -> PhaseMap fails BadIndex {
 // The checksum catches accidents. This also makes sure that every search ends, and that it stays
 // inside the lists. A list gets no more room than the file could fill, whatever its count says.
 fn read_map(body: [u8], file_version: u32) -> PhaseMap {
-  var input = cursor.new(body)
-  var products = List<Product>(), triangles = List<[u32; 3]>(), nodes = List<Node>()
-  for _ in 0..read_count(edit input, 11, edit products) { products.push(read_product(edit input)) }
+  claim if succeeds { result.is_sound() }
+  claim every map: PhaseMap {
+    if succeeds and starts_with_lists(body, map) {
+      result.products == map.products and result.triangles == map.triangles
+    }
+  }
 
-  for _ in 0..read_count(edit input, 12, edit triangles) {
-    corners = [input.le32(), input.le32(), input.le32()]
-    if not (corners[0] < corners[1] < corners[2] < products.size) { fail BadIndex.damaged }
+  var input = cursor.new(body)
+  products = read_products(edit input)
+  triangles = read_triangles(edit input, products.size)
+  nodes = read_nodes(edit input, triangles.size)
+  side = Side.of(if file_version == 1 { 1 } else { input.le32() }) else fail BadIndex.damaged
+  entrances = read_entrances(edit input, u32(cell_count(side)), nodes.size, triangles.size)
+  if not input.is_at_end() { fail BadIndex.damaged }
+  PhaseMap { products, triangles, graph: Graph { nodes, side, entrances } }
+}
+
+fn read_products(edit input: Cursor) -> List<Product> {
+  claim every saved: List<Product> {
+    if succeeds
+        and are_countable(saved, [])
+        and (old input.rest).starts_with(products_bytes(saved)) {
+      result == saved and old input.rest == products_bytes(saved) + input.rest
+    }
+  }
+
+  var products = List<Product>()
+  count = read_count(edit input, 11, edit products)
+  for done in 0..Int(count) {
+    invariant every saved: List<Product> {
+      if are_countable(saved, []) and (old input.rest).starts_with(products_bytes(saved)) {
+        count == saved.size
+          and products == saved[..done]
+          and old input.rest
+            == word_bytes(count) + saved[..done].flat_map(product_bytes) + input.rest
+      }
+    }
+
+    products.push(read_product(edit input))
+  }
+
+  products
+}
+
+fn read_triangles(edit input: Cursor, product_count: Size) -> List<Corners> {
+  claim if succeeds {
+    every triangle in result { triangle[0] < triangle[1] < triangle[2] < product_count }
+  }
+
+  claim every saved: List<Corners> {
+    if succeeds
+        and are_countable([], saved)
+        and (old input.rest).starts_with(triangles_bytes(saved)) {
+      result == saved
+    }
+  }
+
+  var triangles = List<Corners>()
+  count = read_count(edit input, 12, edit triangles)
+  for done in 0..Int(count) {
+    invariant every triangle in triangles {
+      triangle[0] < triangle[1] < triangle[2] < product_count
+    }
+
+    invariant every saved: List<Corners> {
+      if are_countable([], saved) and (old input.rest).starts_with(triangles_bytes(saved)) {
+        count == saved.size
+          and triangles == saved[..done]
+          and old input.rest
+            == word_bytes(count) + saved[..done].flat_map(triangle_bytes) + input.rest
+      }
+    }
+
+    corners = read_triangle(edit input)
+    if not (corners[0] < corners[1] < corners[2] < product_count) { fail BadIndex.damaged }
     triangles.push(corners)
   }
 
+  triangles
+}
+
+inline fn read_triangle(edit input: Cursor) -> Corners {
+  claim every saved: Corners {
+    if succeeds and (old input.rest).starts_with(triangle_bytes(saved)) {
+      result == saved and old input.rest == triangle_bytes(saved) + input.rest
+    }
+  }
+
+  [read_word(edit input), read_word(edit input), read_word(edit input)]
+}
+
+inline fn read_word(edit input: Cursor) -> u32 {
+  claim input.rest.size <= old input.rest.size
+  claim every saved: u32 {
+    if succeeds and (old input.rest).starts_with(word_bytes(saved)) {
+      result == saved and old input.rest == word_bytes(saved) + input.rest
+    }
+  }
+
+  input.le32()
+}
+
+fn read_nodes(edit input: Cursor, triangle_count: Size) -> List<Node> {
+  claim if succeeds {
+    every position, node in result { node.leads_on(position, triangle_count) }
+  }
+
+  var nodes = List<Node>()
   for _ in 0..read_count(edit input, 20, edit nodes) {
     line = read_line(edit input)
-    left = read_link(edit input, nodes.size, triangles.size)
-    right = read_link(edit input, nodes.size, triangles.size)
+    left = read_link(edit input, nodes.size, triangle_count)
+    right = read_link(edit input, nodes.size, triangle_count)
     nodes.push(Node { line, left, right })
   }
 
-  side = Side.of(if file_version == 1 { 1 } else { input.le32() }) else fail BadIndex.damaged
-  var entrances = List<Link>()
-  entrances.reserve_exact(min(cell_count(side), input.remaining() / 4))
-  for _ in 0..cell_count(side) {
-    entrances.push(read_link(edit input, nodes.size, triangles.size))
+  nodes
+}
+
+fn read_entrances(
+  edit input: Cursor,
+  count: u32,
+  node_count: Size,
+  triangle_count: Size,
+) -> List<Link> {
+  claim if succeeds {
+    result.size == count
+      and every link in result { graph.is_link(link, node_count, triangle_count) }
   }
 
-  if not input.is_at_end() { fail BadIndex.damaged }
-  PhaseMap { products, triangles, graph: Graph { nodes, side, entrances } }
+  var entrances = List<Link>()
+  entrances.reserve_exact(min(Int(count), input.remaining() / 4))
+  for _ in 0..count {
+    entrances.push(read_link(edit input, node_count, triangle_count))
+  }
+
+  entrances
 }
 
 // Reads how many items follow, which each take at least `item_size` bytes, and makes room for them.
 fn read_count<T>(edit input: Cursor, item_size: Size, edit list: List<T>) -> u32 {
   require item_size > 0
 
-  count = input.le32()
+  count = read_word(edit input)
   if count > input.remaining() / item_size { fail BadIndex.damaged }
   list.reserve_exact(count)
   count
 }
 
 fn read_product(edit input: Cursor) -> Product {
-  (some(a), some(b), some(c)) = (
-    Count.of(input.le16()),
-    Count.of(input.le16()),
-    Count.of(input.le16()),
-  ) else fail BadIndex.damaged
-  formula = formula_of(a, b, c) else fail BadIndex.damaged
-  name_size = input.le32()
+  claim every saved: Product {
+    if succeeds
+        and saved.name.size <= u32.max_value()
+        and (old input.rest).starts_with(product_bytes(saved)) {
+      result == saved and old input.rest == product_bytes(saved) + input.rest
+    }
+  }
+
+  formula = formula_of(read_atoms(edit input), read_atoms(edit input), read_atoms(edit input))
+    else fail BadIndex.damaged
+  name_size = read_word(edit input)
   name = compounds.parse_name(input.bytes(name_size)) else fail BadIndex.damaged
   Product { name, formula }
+}
+
+fn read_atoms(edit input: Cursor) -> Count {
+  claim every saved: Count {
+    if succeeds and (old input.rest).starts_with(count_bytes(saved)) {
+      result == saved and old input.rest == count_bytes(saved) + input.rest
+    }
+  }
+
+  Count.of(input.le16()) else fail BadIndex.damaged
 }
 
 fn read_line(edit input: Cursor) -> Line {

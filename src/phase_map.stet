@@ -24,6 +24,12 @@ pub fn PhaseMap.formulas_of(self, triangle: Corners) -> [Formula; 3] {
   [@products[p].formula, @products[q].formula, @products[r].formula]
 }
 
+// Whether every position in the map is that of something which is there.
+pub spec fn PhaseMap.is_sound(self) -> Bool {
+  @graph.is_sound(@triangles.size)
+    and every triangle in @triangles { triangle[0] < triangle[1] < triangle[2] < @products.size }
+}
+
 // Whether the recipe is in the triangle, or on its boundary.
 pub spec fn holds(products: [Product], triangle: Corners, recipe: Point) -> Bool {
   [p, q, r] = triangle
