@@ -33,9 +33,13 @@ pub data Answers {
 
 // A map that's ready to answer recipes.
 pub type Finder { map: PhaseMap, labels: List<Label> }
-  claim batch.are_labels_of(@labels, @map)
+  claim @map.is_sound() and batch.are_labels_of(@labels, @map)
 
-pub fn Finder.new(take map: PhaseMap) -> Finder { Finder { labels: batch.labels_of(map), map } }
+pub fn Finder.new(take map: PhaseMap) -> Finder {
+  proved require map.is_sound()
+
+  Finder { labels: batch.labels_of(map), map }
+}
 
 pub fn Finder.answer(self, block: Block, take buffer: List<u8> = []) -> Answers {
   claim if result.refusal is none {
@@ -68,6 +72,7 @@ pub fn Finder.answer(self, block: Block, take buffer: List<u8> = []) -> Answers 
 // Adds one line to `out`, or nothing if it fails. A line with no recipe gets a blank one, so that
 // the answers stay level with their recipes.
 fn answer_line(map: PhaseMap, line: [u8], edit out: List<u8>, edit has_strayed: Bool) {
+  proved require map.is_sound()
   claim if has_a_reply(map, line) { succeeds }
   claim if fails { out == old out }
   claim if succeeds {
@@ -84,6 +89,7 @@ fn answer_line(map: PhaseMap, line: [u8], edit out: List<u8>, edit has_strayed: 
 }
 
 inline fn add_reply(map: PhaseMap, line: [u8], edit out: List<u8>, edit has_strayed: Bool) {
+  proved require map.is_sound()
   claim if has_a_reply(map, line) { succeeds }
   claim if succeeds {
     (old out).is_prefix_of(out) and is_reply(map, line, out[old out.size..])
@@ -150,6 +156,7 @@ fn parse_recipe(line: [u8]) -> (Recipe, Int) {
 fn parse_amount(word: [u8]) -> decimals.Number { decimals.parse(word) else fail Refusal.bad_amount }
 
 fn answer_recipe(map: PhaseMap, recipe: Recipe, edit out: List<u8>, edit has_strayed: Bool) {
+  proved require map.is_sound()
   claim if map.has_a_triangle_for(recipe.point()) { succeeds }
   claim if succeeds { adds_true_answer(map, recipe.point(), old out, out) } else { out == old out }
 
@@ -180,6 +187,7 @@ spec fn adds_true_answer(map: PhaseMap, recipe: Point, before: [u8], after: [u8]
 
 // Returns false, and adds nothing, if the recipe isn't in this triangle.
 fn answer_in(map: PhaseMap, triangle: Size, recipe: Recipe, edit out: List<u8>) -> Bool {
+  proved require triangle < map.triangles.size
   claim result == holds(map.products, map.triangles[triangle], recipe.point())
   claim if result { adds_true_answer(map, recipe.point(), old out, out) } else { out == old out }
 
@@ -245,6 +253,7 @@ inline fn add_name(product: Product, start: Size, edit out: List<u8>) {
 
 // Returns false, and adds nothing, if the recipe isn't in the triangle that the graph proposes.
 fn answer_quickly(map: PhaseMap, recipe: quick_shares.Recipe, edit out: List<u8>) -> Bool {
+  proved require map.is_sound()
   claim if result { adds_true_answer(map, recipe.point(), old out, out) } else { out == old out }
 
   triangle = recipe.triangle_in(map.graph)

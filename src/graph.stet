@@ -37,8 +37,17 @@ pub spec fn Node.leads_on(self, position: Int, triangle_count: Int) -> Bool {
 // Whether every search ends at a triangle. It needn't be the right one.
 pub spec fn Graph.is_sound(self, triangle_count: Int) -> Bool {
   @entrances.size == cell_count(@side)
+    and @entrances.size > 0
     and (every link in @entrances { is_link(link, @nodes.size, triangle_count) })
     and every position, node in @nodes { node.leads_on(position, triangle_count) }
+}
+
+pub proof fn there_is_a_triangle(search_graph: Graph, triangle_count: Int) {
+  require search_graph.is_sound(triangle_count)
+  claim triangle_count > 0
+
+  prove is_link(search_graph.entrances[0], search_graph.nodes.size, triangle_count)
+  prove search_graph.nodes.size == 0 or search_graph.nodes[0].leads_on(0, triangle_count)
 }
 
 // The map is a triangle, so each row has one cell less than the row before it.
@@ -56,9 +65,33 @@ pub inline fn cell_of(spot: Spot, side: Side) -> Int {
   cells_before((spot.c * side) >> 30, side) + ((spot.b * side) >> 30)
 }
 
+// Any entrance leads to some triangle, which is then checked. So a cell that a rough spot has put
+// past the end of the grid can take the last one.
+pub inline fn entrance_at(entrances: [Link], cell: u32) -> Link {
+  claim entrances.has(result)
+
+  entrances[min(Int(cell), entrances.size - 1)]
+}
+
+// This is as many triangles as links can stand for.
+pub const most_triangles = 1 << 31
+
 pub inline fn Graph.search(self, spot: Spot, is_left_of: fn(Line) -> Bool) -> Size {
-  var link = @entrances[cell_of(spot, @side)]
+  proved require @is_sound(most_triangles)
+  claim never panics
+  claim terminates
+  claim every count: Int {
+    if @is_sound(count) { result < count }
+  }
+
+  var link = entrance_at(@entrances, u32.wrap(cell_of(spot, @side)))
   while link >= 0 {
+    invariant link < @nodes.size and every count: Int {
+      if @is_sound(count) { link >= -count }
+    }
+
+    decreases link
+
     node = @nodes[link]
     link = if is_left_of(node.line) { node.left } else { node.right }
   }

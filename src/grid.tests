@@ -51,3 +51,9 @@ test "neighboring cells share their tests" {
 test "slivers don't make the graph much larger than the map" {
   expect graph_for(fan(500)).nodes.size < 100 * 500
 }
+
+test "a spot that's past the end of the grid still leads to a triangle" {
+  compounds = bowl(5, 0, 0)
+  expect graph_for(compounds).search(Spot { b: spot_parts, c: spot_parts }, _ => each(false, true))
+    < 25
+}

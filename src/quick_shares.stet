@@ -25,10 +25,19 @@ fn Recipe.spot(self) -> Spot {
 }
 
 // Returns the triangle that the graph proposes. Most amounts are short enough for 64-bit tests.
-pub inline fn Recipe.triangle_in(self, graph: Graph) -> Size {
+pub inline fn Recipe.triangle_in(self, search_graph: Graph) -> Size {
+  proved require search_graph.is_sound(graph.most_triangles)
+  claim never panics
+  claim every count: Int {
+    if search_graph.is_sound(count) { result < count }
+  }
+
   spot = @spot()
-  if max(@a, max(@b, @c)) >= 1 << 34 { return graph.search(spot, line => @side_of(line) > 0) }
-  graph.search(spot, line => @a * line.a + @b * line.b + @c * line.c > 0)
+  if max(@a, max(@b, @c)) >= 1 << 34 {
+    return search_graph.search(spot, line => @side_of(line) > 0)
+  }
+
+  search_graph.search(spot, line => @a * line.a + @b * line.b + @c * line.c > 0)
 }
 
 // Each corner's share of the atoms is its part, divided by the whole.

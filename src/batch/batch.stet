@@ -2,7 +2,7 @@
 part proofs/batch
 
 import masks
-import ../graph { Graph, Link, triangle_at }
+import ../graph { Link, triangle_at }
 import ../phase_map { PhaseMap }
 import ../true_answers { are_replies, is_true_answer, stops_at_a_bad_line }
 import ./columns { Lane, LaneCount, Words, lanes }
@@ -66,7 +66,8 @@ pub inline fn answer_lines<E>(
   edit lines_answered: Int,
   answer_declined: fn(PhaseMap, [u8], edit List<u8>) fails E,
 ) fails E {
-  proved require are_labels_of(labels, map),
+  proved require map.is_sound(),
+    are_labels_of(labels, map),
     start <= end <= text.size,
     out.size == 0,
     lines_answered == 0
@@ -78,23 +79,29 @@ pub inline fn answer_lines<E>(
 
   var scratch = Scratch {}, at = start
   var batches = [Batch {}; batches_at_once], searches = [Search {}; batches_at_once]
+  proof graph.there_is_a_triangle(map.graph, map.triangles.size)
   while at < end {
+    invariant every each in searches { each.is_among(0, map.triangles.size) }
     invariant start <= at <= end and are_replies(map, text[start..at], out, lines_answered)
 
     spec first = at
     var used = 0
     while used < batches_at_once and at < end {
+      invariant every turn, each in searches {
+        each.is_among(if turn < used { map.graph.nodes.size } else { 0 }, map.triangles.size)
+      }
+
       invariant 0 <= used <= batches_at_once and at == end_of(batches, used, first) and at <= end
       invariant every turn in 0..used {
         batches[turn].is_read(text, end_of(batches, turn, first), end)
       }
 
       at = batches[used].read(text, at, end, edit scratch.reader)
-      batches[used].begin_search(map.graph, edit searches[used])
+      batches[used].begin_search(map, edit searches[used])
       used += 1
     }
 
-    finish_searches(map.graph, edit searches[..used])
+    search.finish(edit searches[..used], map.graph.nodes, proof_only(map.triangles.size))
     spec read = batches
     for turn in 0..used {
       invariant every later in turn..used { batches[later] == read[later] }
@@ -135,6 +142,7 @@ inline fn Batch.print<E>(
   edit lines_answered: Int,
   answer_declined: fn(PhaseMap, [u8], edit List<u8>) fails E,
 ) fails E {
+  proved require map.is_sound()
   proved require start <= @layout.starts[0],
     end <= text.size,
     @is_read(text, @layout.starts[0], end)
@@ -201,23 +209,19 @@ spec fn Batch.is_read(self, text: [u8], start: Int, end: Int) -> Bool {
   }
 }
 
-fn Batch.begin_search(self, search_graph: Graph, edit search: Search) {
+fn Batch.begin_search(self, map: PhaseMap, edit own: Search) {
+  proved require map.is_sound(), own.is_among(0, map.triangles.size)
+  claim never panics
+  claim own.is_among(map.graph.nodes.size, map.triangles.size)
+
   match @limbs {
     0 => return
-    1 => search.locate<1>(search_graph.side, @amounts)
-    2 => search.locate<2>(search_graph.side, @amounts)
-    else => search.locate<3>(search_graph.side, @amounts)
+    1 => own.locate<1>(map.graph.side, @amounts)
+    2 => own.locate<2>(map.graph.side, @amounts)
+    else => own.locate<3>(map.graph.side, @amounts)
   }
 
-  search.enter(search_graph, @layout.count)
-}
-
-fn finish_searches(search_graph: Graph, edit searches: [Search]) {
-  loop {
-    var has_moved = false
-    for edit search in searches { has_moved |= search.step(search_graph.nodes) }
-    if not has_moved { return }
-  }
+  own.enter(map.graph, @layout.count)
 }
 
 // Whether the terms make a true answer for the lane's recipe.
@@ -246,7 +250,7 @@ fn Batch.solve(
   links: [Link; lanes],
   edit scratch: Scratch,
 ) {
-  proved require are_labels_of(labels, map)
+  proved require are_labels_of(labels, map), are_triangles_of(links, map)
   claim every lane in 0..@layout.count {
     if @declined[lane] == 0 {
       (old @declined)[lane] == 0 and @is_solved(map, scratch.terms, labels, lane)
@@ -269,7 +273,7 @@ fn Batch.solve_limbs<limbs>(
   edit scratch: Scratch,
 ) {
   require 1 <= limbs <= max_limbs
-  proved require are_labels_of(labels, map), @limbs == limbs
+  proved require are_labels_of(labels, map), are_triangles_of(links, map), @limbs == limbs
   claim every lane in 0..@layout.count {
     if @declined[lane] == 0 {
       (old @declined)[lane] == 0 and @is_solved(map, scratch.terms, labels, lane)
@@ -305,6 +309,8 @@ fn find_corners(
   edit terms: [Terms; 3],
   edit corners: [Words; 3],
 ) {
+  proved require are_labels_of(labels, map), are_triangles_of(links, map)
+  claim never panics
   claim every lane in 0..count {
     has_products(terms, lane, map, links[lane]) and has_formulas(corners, lane, terms, labels)
   }

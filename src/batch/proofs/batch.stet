@@ -312,3 +312,7 @@ proof fn a_refusal_stops(
     prove true_answers.stops_at(map, text, start, line, out, count)
   }
 }
+
+spec fn are_triangles_of(links: [Link; lanes], map: PhaseMap) -> Bool {
+  map.is_sound() and every link in links { graph.is_link(link, 0, map.triangles.size) }
+}
