@@ -159,7 +159,7 @@ inline fn fours_of(limb: Limb) -> u64 {
   claim result == Int(limb) / 10_000 + ((Int(limb) % 10_000) << 32)
 
   high = (u64(u32(limb)) * 109_951_163) >> 40
-  high | ((u64(u32(limb)) -% u64(u32.wrap(high)) * 10_000) <<% 32)
+  (u64(u32(limb)) <<% 32) -% high *% ((10_000 << 32) - 1)
 }
 
 inline fn cut_into_pairs(edit words: Spelled) {

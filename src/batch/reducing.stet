@@ -217,15 +217,14 @@ simd fn divide<limbs>(
     })
   }
 
-  // Those limbs are whole numbers of any size and sign, so carry them.
+  // Those limbs are whole numbers of any size and sign, so carry them. Adding a half keeps
+  // a multiple of `limb_base` from being rounded down.
   var carries = [0.0; lanes]
   for j in 0..limbs {
     each_lane(lane => {
       current = if j == 0 { quotient[j][lane] } else { quotient[j][lane] + carries[lane] }
-      nearest = (current * (1.0 / limb_base)).round_half_even()
-      limb = nearest.mul_add(-limb_base, current)
-      carries[lane] = if limb < 0.0 { nearest - 1.0 } else { nearest }
-      reduced[j][lane] = nearest_limb(if limb < 0.0 { limb + limb_base } else { limb })
+      carries[lane] = current.mul_add(1.0 / limb_base, 0.5 / limb_base).floor()
+      reduced[j][lane] = nearest_limb(carries[lane].mul_add(-limb_base, current))
     })
   }
 
