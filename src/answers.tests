@@ -2,6 +2,8 @@ import random
 import ./compounds { Compound }
 import ./geometry { Formula }
 import ./graph
+import ./grid
+import ./hull
 import ./samples { Sample, with_pure_elements }
 
 fn magnets() -> PhaseMap {
@@ -37,6 +39,30 @@ test "a compound that's above the surface isn't named, even for its own recipe" 
 test "a recipe that's a hair off an edge is told apart from one that's on it" {
   zeros = "0".repeat(39)
   expect answer(magnets(), "0 1 1.{zeros}1") == "B 1/2{zeros}1 FeB 2{zeros}0/2{zeros}1"
+}
+
+// The grid's margins, the rough spots and the rule for a mixture on a line have to agree, or
+// `answer` finds that the search has strayed.
+test "no search strays at a hair from a corner that's on the grid's lines" (bumps: u8, seed: Int) {
+  list = samples.bowl(6, Int(bumps) % 8, seed)
+  var map = phase_map.compile(list), rng = random.new(seed)
+  side = 6 * rng.between(1, 4)
+  map.graph =
+    grid.build_on_grid(list.map(compound => compound.formula), hull.lowest_surface(list), side)
+
+  // These lengths take 64-bit tests, 128-bit tests and big numbers.
+  for digits in [9, 16, 30] {
+    for compound in list {
+      counts = [compound.formula.a, compound.formula.b, compound.formula.c]
+      words = counts.map(count => match rng.below(3) {
+        0 if count > 0 => "{count - 1}{"9".repeat(digits)}"
+        1 => "{count}{"0".repeat(digits - 1)}1"
+        else => "{count}{"0".repeat(digits)}"
+      })
+
+      expect answer(map, words.join(" ")) != ""
+    }
+  }
 }
 
 test "a line with no recipe gets a blank answer" {

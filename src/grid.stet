@@ -30,7 +30,7 @@ fn choose_side(corners: [Formula], triangles: [Triangle]) -> Side {
   min((2 * cells).isqrt(), 8 * cells * cell_width / extents).clamp(1, graph.max_side)
 }
 
-fn build_on_grid(corners: [Formula], triangles: [Triangle], side: Side) -> Graph {
+pub fn build_on_grid(corners: [Formula], triangles: [Triangle], side: Side) -> Graph {
   boxes = triangles.map(triangle => box_of(triangle, corners, side))
   grid = Grid { corners, triangles, boxes, side }
   var nodes = List<Node>(), entrances = List<Link>(), crowd = Set<Size>()

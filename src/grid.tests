@@ -4,7 +4,8 @@ import ./graph { Spot, spot_parts }
 import ./hull
 import ./samples { Sample, bowl, fan, with_pure_elements }
 
-// Searches from every corner, and from every mixture of this many atoms.
+// Searches from every corner, and from every mixture of this many atoms. Each spot is also tried a
+// few parts off, which the margins have to allow for.
 fn expect_right_triangles(compounds: [Compound], atoms: Int, side: Side) {
   corners = compounds.map(compound => compound.formula)
   triangles = hull.lowest_surface(compounds)
@@ -17,9 +18,12 @@ fn expect_right_triangles(compounds: [Compound], atoms: Int, side: Side) {
   }
 
   for point in points {
-    spot = Spot { b: point.b * spot_parts / point.atoms(), c: point.c * spot_parts / point.atoms() }
-    found = triangles[search_graph.search(spot, line => line.side(point) > 0)]
-    expect edges_of(found).all(((from, to)) => turn(corners[from], corners[to], point) >= 0)
+    for (off_b, off_c) in [(0, 0), (-8, -8), (-8, 8), (8, -8), (8, 8)] {
+      b = (point.b * spot_parts / point.atoms() + off_b).clamp(0, spot_parts)
+      c = (point.c * spot_parts / point.atoms() + off_c).clamp(0, spot_parts - b)
+      found = triangles[search_graph.search(Spot { b, c }, line => line.side(point) > 0)]
+      expect edges_of(found).all(((from, to)) => turn(corners[from], corners[to], point) >= 0)
+    }
   }
 }
 

@@ -1,5 +1,7 @@
+import random
 import ../blocks { Block }
 import ../compounds
+import ../samples
 
 // The other tests would still pass if every line were declined, and only be slower.
 test "recipes in the usual forms are answered in batches" {
@@ -30,4 +32,28 @@ test "recipes in the usual forms are answered in batches" {
     (_, _, edit _out) => panic("a line was declined"),
   )
   expect answered == count and out.utf8() == "{answer}\n".repeat(count)
+}
+
+// A wrong turn in a batch's search only gets the recipe declined, so no other test would show it.
+test "so are recipes from all over a map of many triangles" {
+  var rng = random.new(1), text = ""
+  map = phase_map.compile(samples.bowl(8, each(0, 8), 1))
+  count = 6 * lanes
+  for _ in 0..count {
+    text.add(List.filled_by(3, _ => "{rng.below(1 << 40)}").join(" ") + "\n")
+  }
+
+  block = Block.of(text)
+  var out = List<u8>(), answered = 0
+  answer_lines(
+    map,
+    labels_of(map),
+    block.bytes,
+    block.start,
+    block.end,
+    edit out,
+    edit answered,
+    (_, _, edit _out) => panic("a line was declined"),
+  )
+  expect answered == count
 }

@@ -93,3 +93,15 @@ test "a proposal that's off by one in any limb is declined" {
   confirm<3>(part, [3; lanes], quotient, edit declined)
   expect declined[5] != 0 and declined.count(lane => lane != 0) == 1
 }
+
+// Confirming can't tell that a divisor isn't the greatest, so the floats' own limits have to.
+test "a whole that's too large for the floats is declined, and not left unreduced" {
+  (factor, is_declined) = each((10_000_000, true), (1_000_000, false))
+  var part = Scaled { factor: [2; lanes] }, whole = Scaled { factor: [i32(factor); lanes] }
+  (part.limbs[0], whole.limbs[0], whole.limbs[2]) = ([3; lanes], [1; lanes], [150_000_000; lanes])
+  var floats = Floats {}, fractions = Fractions {}, declined = [u64(0); lanes]
+  floats.set_whole<3>(whole)
+  fractions.reduce<3>(part, whole, edit floats, edit declined)
+  expect declined.all(lane => (lane != 0) == is_declined)
+  if not is_declined { expect fractions.divisor == [2; lanes] }
+}
