@@ -83,9 +83,7 @@ fn answer_line(map: PhaseMap, line: [u8], edit out: List<u8>, edit has_strayed: 
   }
 
   add_reply(map, line, edit out, edit has_strayed)
-  spec text = out[old out.size..]
   out.push('\n')
-  prove out[old out.size..out.size - 1] == text
 }
 
 inline fn add_reply(map: PhaseMap, line: [u8], edit out: List<u8>, edit has_strayed: Bool) {
@@ -112,12 +110,6 @@ inline fn add_reply(map: PhaseMap, line: [u8], edit out: List<u8>, edit has_stra
   (recipe, unit) = parse_recipe(line)
   answer_recipe(map, recipe, edit out, edit has_strayed)
   has_strayed |= quick is not none
-  proof true_answers.replying(
-    map,
-    line,
-    Reading { recipe: recipe.point(), unit },
-    out[old out.size..],
-  )
 }
 
 // Returns the amounts as multiples of a power of ten, and its exponent.

@@ -100,11 +100,6 @@ pub fn parse(text: [u8]) -> List<Compound> {
   spec entries = entries_in(lines)
   exponent = decimals.common_exponent(energies)
   for position in 0..compounds.size {
-    invariant compounds.size == entries.size
-    invariant every later in position..entries.size {
-      is_entry(entries[later], compounds[later], energies[later])
-    }
-
     invariant every done in 0..position {
       is_read_from(
         entries[done],
@@ -121,7 +116,6 @@ pub fn parse(text: [u8]) -> List<Compound> {
     proof rescaling_an_entry(entries[position], compound, energies[position].value(), exponent)
   }
 
-  prove are_read_from(compounds, entries, exponent)
   compounds
 }
 

@@ -42,14 +42,6 @@ pub spec fn Graph.is_sound(self, triangle_count: Int) -> Bool {
     and every position, node in @nodes { node.leads_on(position, triangle_count) }
 }
 
-pub proof fn there_is_a_triangle(search_graph: Graph, triangle_count: Int) {
-  require search_graph.is_sound(triangle_count)
-  claim triangle_count > 0
-
-  prove is_link(search_graph.entrances[0], search_graph.nodes.size, triangle_count)
-  prove search_graph.nodes.size == 0 or search_graph.nodes[0].leads_on(0, triangle_count)
-}
-
 // The map is a triangle, so each row has one cell less than the row before it.
 pub inline fn cells_before(row: Int, side: Side) -> Int { (row * (2 * side + 1 - row)) >> 1 }
 
@@ -86,10 +78,6 @@ pub inline fn Graph.search(self, spot: Spot, is_left_of: fn(Line) -> Bool) -> Si
 
   var link = entrance_at(@entrances, u32.wrap(cell_of(spot, @side)))
   while link >= 0 {
-    invariant link < @nodes.size and every count: Int {
-      if @is_sound(count) { link >= -count }
-    }
-
     decreases link
 
     node = @nodes[link]

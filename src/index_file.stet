@@ -93,7 +93,6 @@ fn put_products(edit out: List<u8>, products: [Product]) {
 
   put_word(edit out, u32(products.size))
   for done, product in products {
-    invariant every earlier in products[..done] { earlier.name.size <= u32.max_value() }
     invariant out == old out + word_bytes(products.size) + products[..done].flat_map(product_bytes)
 
     put_product(edit out, product)
@@ -213,10 +212,6 @@ fn read_triangles(edit input: Cursor, product_count: Size) -> List<Corners> {
   var triangles = List<Corners>()
   count = read_count(edit input, 12, edit triangles)
   for done in 0..Int(count) {
-    invariant every triangle in triangles {
-      triangle[0] < triangle[1] < triangle[2] < product_count
-    }
-
     invariant every saved: List<Corners> {
       if are_countable([], saved) and (old input.rest).starts_with(triangles_bytes(saved)) {
         count == saved.size

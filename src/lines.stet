@@ -11,7 +11,6 @@ pub fn is_blank_or_comment(line: [u8]) -> Bool {
   claim result == is_skipped(line)
 
   content = line.trim_start()
-  prove content == line[line.word_start(0)..]
   content.is_empty() or content.starts_with("#")
 }
 
@@ -60,20 +59,10 @@ pub proof fn three_words(line: [u8], first: Span, second: Span, third: Span) {
   next_word(line, 0, first)
   next_word(line, first.to, second)
   next_word(line, second.to, third)
-  rest = line[third.to..]
-  prove rest.word_start(0) == rest.size
 }
 
 proof fn next_word(line: [u8], at: Int, word: Span) {
   require is_gap(line, at, word.from), is_word(line, word.from, word.to)
   require word.to == line.size or line[word.to].is_space()
   claim line[at..].word_list() == [line[word.from..word.to]] + line[word.to..].word_list()
-
-  rest = line[at..]
-  prove not rest[word.from - at].is_space()
-  prove rest.word_start(0) == word.from - at
-  prove word.to == line.size or rest[word.to - at].is_space()
-  prove rest.word_end(word.from - at + 1) == word.to - at
-  prove rest[word.to - at..] == line[word.to..]
-  prove rest[word.from - at..word.to - at] == line[word.from..word.to]
 }

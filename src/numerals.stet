@@ -9,10 +9,7 @@ pub spec fn value_of(text: [u8]) -> Int { value_of_digits(text, 10) }
 pub proof fn digits_join(front: [u8], back: [u8]) {
   claim value_of(front + back) == value_of(front) * Int(10).power(back.size) + value_of(back)
 
-  if back.size > 0 {
-    digits_join(front, back[..back.size - 1])
-    prove (front + back)[..front.size + back.size - 1] == front + back[..back.size - 1]
-  }
+  if back.size > 0 { digits_join(front, back[..back.size - 1]) }
 }
 
 pub proof fn zeros_are_zero(text: [u8]) {
@@ -30,23 +27,7 @@ pub proof fn dropping_zeros(text: [u8], start: Int) {
 
   zeros_are_zero(text[..start])
   digits_join(text[..start], text[start..])
-  prove text == text[..start] + text[start..]
   one_decimal(text[start..])
-}
-
-pub proof fn eight_digits(text: [u8]) {
-  require text.size == 8, is_digits(text)
-  claim value_of(text)
-      == 10_000_000 * (text[0] - 48)
-        + 1_000_000 * (text[1] - 48)
-        + 100_000 * (text[2] - 48)
-        + 10_000 * (text[3] - 48)
-        + 1000 * (text[4] - 48)
-        + 100 * (text[5] - 48)
-        + 10 * (text[6] - 48)
-        + (text[7] - 48) by {
-    unfold value_of_digits(text, 10) 9
-  }
 }
 
 // A number's last digits, with their leading zeros, are those that follow the 1 of a power of ten
@@ -58,19 +39,7 @@ pub proof fn low_digits_follow(high: Int, low: Int, count: Int) {
   claim signed_decimal(high * Int(10).power(count) + low)
     == signed_decimal(high) + signed_decimal(Int(10).power(count) + low)[1..]
 
-  if count > 0 {
-    unit = Int(10).power(count - 1)
-    low_digits_follow(high, low / 10, count - 1)
-    prove high * unit > 0
-    last_digit_follows(high * unit + low / 10, low % 10)
-    last_digit_follows(unit + low / 10, low % 10)
-    prove high * Int(10).power(count) + low == (high * unit + low / 10) * 10 + low % 10
-  }
-}
-
-proof fn last_digit_follows(front: Int, digit: Int) {
-  require front > 0, 0 <= digit <= 9
-  claim signed_decimal(front * 10 + digit) == signed_decimal(front) + [u8('0' + digit)]
+  if count > 0 { low_digits_follow(high, low / 10, count - 1) }
 }
 
 pub proof fn trailing_zeros(text: [u8], size: Int) {
@@ -79,7 +48,6 @@ pub proof fn trailing_zeros(text: [u8], size: Int) {
 
   zeros_are_zero(text[size..])
   digits_join(text[..size], text[size..])
-  prove text == text[..size] + text[size..]
 }
 
 pub proof fn digits_are_bounded(text: [u8]) {

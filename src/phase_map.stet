@@ -91,9 +91,6 @@ pub fn compile(compounds: [Compound]) -> PhaseMap {
   corners = corners_by_name(lowest, compounds)
   numbers = number_corners(corners, compounds.size)
   products = corners.map(i => Product { name: compounds[i].name, formula: compounds[i].formula })
-  prove every triangle in lowest {
-    every index in triangle { is_product_of(numbers[index], products, index, compounds) }
-  }
 
   map = PhaseMap {
     products,
@@ -133,13 +130,7 @@ fn number_corners(corners: [Size], compound_count: Size) -> List<u32> {
   }
 
   var numbers = List.filled(compound_count, u32(0))
-  for number, index in corners {
-    invariant numbers.size == compound_count and every earlier in corners[..number] {
-      earlier < compound_count and corners.get(numbers[earlier]) == earlier
-    }
-
-    numbers[index] = u32(number)
-  }
+  for number, index in corners { numbers[index] = u32(number) }
 
   numbers
 }

@@ -73,7 +73,6 @@ inline fn power_of_ten(exponent: Int) -> Int {
   require 0 <= exponent <= max_digits
   claim result == Int(10).power(exponent)
 
-  prove every n in 0..=max_digits { powers_of_ten[n] == Int(10).power(n) }
   powers_of_ten[exponent]
 }
 
@@ -98,16 +97,11 @@ inline fn next_decimal(line: [u8], edit at: Size) -> PlainDecimal? {
   if not (1 <= whole_size + places <= 19) or places > max_digits { return none }
 
   end = at
-  prove digits == value_of(decimals.without_point(line[start..end], whole_size))
   prove says(line[start..end], digits, -places) by {
     decimals.unsigned_word(line[start..end], whole_size, end - start, 0)
   }
 
-  while at < line.size and line[at].is_space() {
-    invariant is_gap(line, end, at)
-
-    at += 1
-  }
+  while at < line.size and line[at].is_space() { at += 1 }
 
   if at == end and at < line.size { return none }
   PlainDecimal { digits, places, end }
@@ -130,12 +124,6 @@ inline fn add_digits(
   start = at
   spec var all = front
   while at < line.size and line[at].is_digit() {
-    invariant start <= at
-      and (at == start or at <= line.size)
-      and every k in start..at { line[k].is_digit() }
-    invariant all == front + if at > start { line[start..at] } else { [] }
-    invariant is_digits(all) and if all.size <= 19 { digits == value_of(all) }
-
     proof one_more_digit_fits(all, line[at])
     spec all = all + [line[at]]
     digits = digits *% 10 +% u64(line[at] - '0')
@@ -149,10 +137,6 @@ proof fn one_more_digit_fits(front: [u8], digit: u8) {
   require is_digits(front), digit.is_digit()
   claim value_of(front + [digit]) == 10 * value_of(front) + (digit - '0')
   claim if front.size <= max_digits { value_of(front) < amount_limit }
-
-  numerals.digits_are_bounded(front)
-  if front.size <= max_digits { power_grows_with_exponent(10, front.size, max_digits) }
-  prove Int(10).power(max_digits) == amount_limit by { unfold Int(10).power(max_digits) 19 }
 }
 
 pub fn write_number(number: i128, edit out: List<u8>) {
@@ -167,7 +151,6 @@ pub fn write_number(number: i128, edit out: List<u8>) {
   one_at = out.size
   out.extend_number(amount_limit + low, 10)
   proof numerals.low_digits_follow(high, low, 18)
-  prove Int(10).power(18) == amount_limit by { unfold Int(10).power(18) 19 }
   _ = out.remove(one_at)
 }
 

@@ -36,14 +36,11 @@ pub fn check(triangles: [Triangle], compounds: [Compound], order: [Size]) -> Boo
   for position in 0..triangles.size {
     invariant every done in 0..position { bends_up(tiles, compounds, done) }
 
-    prove tiles.is_fitted(position)
     if not is_convex_at(tiles, compounds, position) { return false }
   }
 
   homes = find_homes(tiles, order)
   for index, compound in compounds {
-    invariant every done in 0..index { is_over(tiles, compounds, homes[done], compounds[done]) }
-
     if not is_at_home(tiles, compounds, homes[index], compound) { return false }
   }
 
@@ -57,9 +54,7 @@ fn is_convex_at(tiles: Tiling, compounds: [Compound], position: Size) -> Bool {
   claim if result { bends_up(tiles, compounds, position) }
 
   [p, q, r] = tiles.triangles[position]
-  for k, twin in tiles.twins[position] {
-    invariant every done in 0..k { bends_up_at(tiles, compounds, position, done) }
-
+  for twin in tiles.twins[position] {
     if twin.edge >= 3 or twin.triangle < position { continue }
     far = tiles.triangles[twin.triangle][next(next(twin.edge))]
     if height_over(compounds[p], compounds[q], compounds[r], compounds[far]) < 0 { return false }
@@ -92,7 +87,6 @@ inline fn weighted_energy(own: Compound, p: Compound, q: Compound, r: Compound) 
   claim result == lifted(own).energy * area(lifted(p).point, lifted(q).point, lifted(r).point)
 
   weight = turn(p.formula, q.formula, r.formula)
-  prove weight == area(lifted(p).point, lifted(q).point, lifted(r).point)
   own.energy * i128(Int(weight * own.formula.atoms()))
 }
 
@@ -220,7 +214,6 @@ pub proof fn nothing_beats_the_corners(
 
   plane = plane_of(triangle, compounds)
   corners_are_on_the_plane(triangle, compounds)
-  prove every compound in compounds { exact_height(plane, compound) >= 0 }
   prove every portion in rival { exact_height(plane, portion.compound) >= 0 }
   heights_add_up(plane, named)
   heights_add_up(plane, rival)

@@ -53,13 +53,7 @@ pub proof fn one_more_reply(
   claim are_replies(map, text[start..next], output + reply + "\n", count + 1)
 
   (input, longer) = (text[start..next], output + reply + "\n")
-  prove count >= 0
-  prove is_line(input, at - start, input.size)
-  prove input[at - start..input.size - 1] == text[at..next - 1]
   prove longer[output.size..longer.size - 1] == reply
-  prove ends_with_a_reply(map, input, longer, at - start, output.size)
-  prove input[..at - start] == text[start..at] and longer[..output.size] == output
-  prove are_replies(map, input[..at - start], longer[..output.size], count + 1 - 1)
 }
 
 // Whether the output answers the first `count` lines of `text[start..end]`, and the next one has no
@@ -110,10 +104,6 @@ pub proof fn replying(map: PhaseMap, line: [u8], reading: Reading, text: [u8]) {
   require reading.is_of(line), is_true_answer(map, reading.recipe, text)
   require reading.recipe.a >= 0, reading.recipe.b >= 0, reading.recipe.c >= 0
   claim is_reply(map, line, text)
-
-  prove reading.recipe.total() > 0
-
-  reading_keeps_the_signs(line, reading)
 }
 
 // Whether the line is three numbers, of which none is negative and not all are zero.
@@ -139,11 +129,6 @@ pub spec fn Reading.is_of(self, line: [u8]) -> Bool {
 pub proof fn reading_keeps_the_signs(line: [u8], reading: Reading) {
   require reading.is_of(line)
   claim is_recipe(line) == reading.recipe.is_mixture()
-
-  words = line.word_list()
-  decimals.units_keep_the_sign(words[0], reading.recipe.a, reading.unit)
-  decimals.units_keep_the_sign(words[1], reading.recipe.b, reading.unit)
-  decimals.units_keep_the_sign(words[2], reading.recipe.c, reading.unit)
 }
 
 // A triangle of the map, and a share for each of its corners.
@@ -209,6 +194,5 @@ pub proof fn terms_make_an_answer(
   claim is_true_answer(map, recipe, text)
 
   shares.reducing_keeps_the_answer([p.formula, q.formula, r.formula], parts, whole, found, recipe)
-  prove found[0].numerator != 0 or found[1].numerator != 0 or found[2].numerator != 0
   explained(map, recipe, text, Answer { triangle, shares: found })
 }

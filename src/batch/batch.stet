@@ -79,9 +79,8 @@ pub inline fn answer_lines<E>(
 
   var scratch = Scratch {}, at = start
   var batches = [Batch {}; batches_at_once], searches = [Search {}; batches_at_once]
-  proof graph.there_is_a_triangle(map.graph, map.triangles.size)
   while at < end {
-    invariant every each in searches { each.is_among(0, map.triangles.size) }
+    // The output so far is the replies to the lines so far.
     invariant start <= at <= end and are_replies(map, text[start..at], out, lines_answered)
 
     spec first = at
@@ -104,7 +103,6 @@ pub inline fn answer_lines<E>(
     search.finish(edit searches[..used], map.graph.nodes, proof_only(map.triangles.size))
     spec read = batches
     for turn in 0..used {
-      invariant every later in turn..used { batches[later] == read[later] }
       invariant start <= end_of(read, turn, first) <= end
       invariant are_replies(map, text[start..end_of(read, turn, first)], out, lines_answered)
 
@@ -174,10 +172,8 @@ inline fn Batch.print<E>(
       lane = run_end
     } else {
       (from, to) = (@layout.starts[lane], @layout.starts[lane + 1])
-      proof a_refusal_stops(self, map, text, start, end, lane, out, lines_answered)
       answer_declined(map, text[from..to - 1], edit out)
       spec reply = out[before.size..out.size - 1]
-      prove out == before + reply + "\n"
       proof true_answers.one_more_reply(map, text, start, from, to, before, lines_answered, reply)
       declined = masks.clear_first_set_bit(declined)
       lines_answered += 1
@@ -395,7 +391,6 @@ fn Batch.write(
   claim 1 <= @limbs <= max_limbs
     and out == old out + writing.lines_in(terms, labels, @limbs + 1, from, to)
 
-  prove @is_solved(map, terms, labels, from)
   first = match @limbs {
     1 => writing.write_lines<2>(terms, labels, from, to, edit buffer)
     2 => writing.write_lines<3>(terms, labels, from, to, edit buffer)

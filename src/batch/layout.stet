@@ -102,7 +102,6 @@ pub simd fn Layout.find(edit self, text: [u8], start: Size, end: Size) {
 
   size = text[start..end].find_or_end('\n') + 1
   if lanes * size <= end - start and are_alike(text, start, size) {
-    prove is_line(text, start, start + size)
     return @copy_first_line(text, start, size)
   }
 
@@ -172,8 +171,6 @@ inline fn Layout.copy_first_line(edit self, text: [u8], start: Size, size: Size)
   prove every lane in 0..lanes {
     is_line(text, @starts[lane], @starts[lane + 1]) and has_fields(text, @starts, @fields, lane)
   } by {
-    prove @starts[lane] == nth_start(start, size, lane)
-      and @starts[lane + 1] == nth_start(start, size, lane + 1)
     each_line_is_like_the_first(text, start, size, lane)
     alike_lines_have_alike_fields(
       text,
@@ -190,11 +187,7 @@ inline fn space_evenly(start: Size, size: Size, edit starts: [Int; lanes + 64]) 
   proved require size <= 128
   claim every lane in 0..=lanes { starts[lane] == nth_start(start, size, lane) }
 
-  for lane in 0..lanes + 1 {
-    invariant every done in 0..lane { starts[done] == nth_start(start, size, done) }
-
-    starts[lane] = start_of(lane, start, size)
-  }
+  for lane in 0..lanes + 1 { starts[lane] = start_of(lane, start, size) }
 }
 
 inline fn start_of(lane: Int, start: Size, size: Size) -> Int {
@@ -215,10 +208,6 @@ inline fn Fields.fill(edit self, field: Field, text: [u8], start: Size, size: Si
   // The digits of a tail only matter in an exponent.
   if not could_be_exponent(field.tail) { return }
   for lane in 0..lanes {
-    invariant every done in 0..lane {
-      is_tail(@tail[done], text, nth_start(start, size, done) + field.end)
-    }
-
     @tail[lane] = text.load_be32(start_of(lane, start, size) +% field.end -% 4)
   }
 }
@@ -246,7 +235,6 @@ inline fn find_starts(
     at += 64
   }
 
-  proof starts_rise(text, starts, min(count, lanes), count)
   min(count, lanes)
 }
 
@@ -292,9 +280,7 @@ inline fn store_bits(mask: u64, base: Size, edit positions: [Int]) -> Int {
     stored += 1
   }
 
-  prove every i in 0..=64 { (cleared(mask, i) == 0) == (i >= mask.count_ones()) } by {
-    clearing_counts_down(mask, i)
-  }
+  prove every i in 0..=64 { (cleared(mask, i) == 0) == (i >= mask.count_ones()) }
 
   mask.count_ones()
 }
@@ -319,13 +305,11 @@ inline fn find_fields(text: [u8], start: Int, end: Int) -> [Field; 3] {
   head = text[start - 4..start + 64]
   filled = masks.bitmask_x64(k => is_in_field(head[4 + k]))
   points = masks.bitmask_x64(k => head[4 + k] == '.')
-  prove are_masks_of(text, start, filled, points)
   bounds = first_edges(filled)
 
   // The last field is found from the line's end.
   rear = text[end - 36..end]
   ending = masks.bitmask_x32(k => is_in_field(rear[4 + k]))
-  prove is_ending_of(text, end, ending)
   (trailing, size) = last_run(ending)
   from = bounds[4]
   is_third = (end - trailing - size == start + from) & (from < 64)
@@ -342,9 +326,6 @@ inline fn find_fields(text: [u8], start: Int, end: Int) -> [Field; 3] {
 
   proof if is_third and size > 0 {
     masks_show_three_words(text, start, end, filled, points, ending, bounds, trailing, size)
-    masks_show_the_marks(text, start, end, filled, points, found[0])
-    masks_show_the_marks(text, start, end, filled, points, found[1])
-    masks_show_the_marks(text, start, end, filled, points, found[2])
   }
 
   found
@@ -361,11 +342,6 @@ inline fn first_edges(mask: u64) -> [Bound; 5] {
   for edit bound in bounds {
     bound = masks.first_set_bit(edges)
     edges = masks.clear_first_set_bit(edges)
-  }
-
-  prove every i in 0..5 { bounds[i] == masks.first_set_bit(cleared(edges_in(mask), i)) } by {
-    cases i
-    unfold cleared(edges_in(mask), i) 5
   }
 
   proof edges_bound_runs(mask, bounds)

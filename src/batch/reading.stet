@@ -145,37 +145,11 @@ simd fn align(fields: [Fields; 3], edit numbers: [Numbers; 3], edit declined: Wo
   var places = [i16(0); lanes], widths = [i16(0); lanes]
   find_places(numbers, edit places)
   find_widths(numbers, places, edit widths)
-  spec measured = numbers
   numbers[0].pad(places, widths)
   numbers[1].pad(places, widths)
   numbers[2].pad(places, widths)
   decline_wide(widths, edit declined)
   limbs = Int(widest_of(widths)).ceil_div(8)
-  prove every lane in 0..lanes {
-    if declined[lane] == 0 { limbs > 0 and is_aligned(fields, numbers, limbs, lane) }
-  } by {
-    padding_aligns(
-      fields[0].at(lane),
-      measured[0].at(lane),
-      numbers[0].at(lane),
-      places[lane],
-      limbs,
-    )
-    padding_aligns(
-      fields[1].at(lane),
-      measured[1].at(lane),
-      numbers[1].at(lane),
-      places[lane],
-      limbs,
-    )
-    padding_aligns(
-      fields[2].at(lane),
-      measured[2].at(lane),
-      numbers[2].at(lane),
-      places[lane],
-      limbs,
-    )
-  }
 
   limbs
 }
@@ -216,11 +190,6 @@ inline fn Numbers.pad(edit self, places: Counts, widths: Counts) {
   }
 
   for lane in 0..lanes {
-    invariant every k in 0..lanes {
-      @at(k)
-        == if k < lane { (old self).at(k).padded(places[k], widths[k]) } else { (old self).at(k) }
-    }
-
     padded = @at(lane).padded(places[lane], widths[lane])
     (@zeros[lane], @end[lane]) = (padded.zeros, padded.end)
   }
@@ -253,8 +222,6 @@ inline fn Numbers.measure(edit self, fields: Fields) {
   claim every lane in 0..lanes { @at(lane) == measured(fields.at(lane)) }
 
   for lane in 0..lanes {
-    invariant every done in 0..lane { @at(done) == measured(fields.at(done)) }
-
     number = measured(fields.at(lane))
     (@end[lane], @size[lane], @digits[lane]) = (number.end, number.size, number.digits)
     (@after_point[lane], @places[lane], @zeros[lane]) =
@@ -339,10 +306,6 @@ inline fn Numbers.load<limbs>(self, text: [u8], lines: Layout, edit words: [Word
   }
 
   for lane in 0..lines.count {
-    invariant every done in 0..lane {
-      is_loaded(words, done, limbs, text, lines.starts[done] +% @end[done])
-    }
-
     end = lines.starts[lane] +% @end[lane]
     window = text[end - 8 * limbs..end]
     for j in 0..limbs { words[j][lane] = window.load_be64(8 * (limbs - 1 - j)) }
@@ -367,10 +330,6 @@ simd fn Numbers.convert_limb(
 
   var zeros_at = [i16(0); lanes], point_at = [i16(0); lanes], start_at = [i16(0); lanes]
   for lane in 0..lanes {
-    invariant every done in 0..lane {
-      (zeros_at[done], point_at[done], start_at[done]) == @at(done).bits_at(offset)
-    }
-
     (zeros_at[lane], point_at[lane], start_at[lane]) = @at(lane).bits_at(offset)
   }
 

@@ -126,17 +126,12 @@ pub fn finish(edit searches: [Search], nodes: [Node], triangle_count: ProofOnly<
   spec var ahead = nodes.size
   loop {
     invariant ahead >= 0 and every search in searches { search.is_among(ahead, triangle_count) }
-    invariant ahead <= nodes.size
     decreases ahead
 
     var has_moved = false
     for turn in 0..searches.size {
       invariant every done in 0..turn {
         searches[done].is_among(if has_moved { ahead - 1 } else { 0 }, triangle_count)
-      }
-
-      invariant every later in turn..searches.size {
-        searches[later].is_among(ahead, triangle_count)
       }
 
       invariant ahead > 0 or not has_moved

@@ -122,7 +122,6 @@ pub simd fn Splits.split<limbs>(
   } by {
     (p, q, r) = (unpacked(corners[0][lane]), unpacked(corners[1][lane]), unpacked(corners[2][lane]))
     recipe = recipe_in(amounts, limbs, lane)
-    geometry.rotating_keeps_area(p, q, r)
     is_cramers_whole(@lines[0], lane, p, q, r, recipe)
     is_cramers_part(@lines[0], lane, p, q, r, recipe)
     is_cramers_part(@lines[1], lane, q, r, p, recipe)
@@ -233,9 +232,7 @@ proof fn totals_make_the_whole(
 ) {
   require 1 <= limbs <= max_limbs, whole.factor[lane] == signed_area.abs() <= max_area
   require every j in 0..limbs { whole.limbs[j][lane] == limbs_at(amounts, j, lane).total() }
-  claim whole.holds(limbs, lane, whole_for(signed_area, recipe_in(amounts, limbs, lane))) by {
-    cases limbs
-  }
+  claim whole.holds(limbs, lane, whole_for(signed_area, recipe_in(amounts, limbs, lane)))
 }
 
 inline fn drop_signs(areas: Ints, edit sizes: [i32; lanes]) {

@@ -121,12 +121,7 @@ pub simd fn write_lines<width>(
 
   var at = buffer_size
   for lane in reverse from..to {
-    invariant 0 <= at <= buffer_size and buffer[at..] == lines_in(terms, labels, width, lane, to)
-
-    spec later = buffer[at..]
     start = write_line<width>(terms, labels, lane, edit buffer[at - window_size..at])
-    prove buffer[at..] == later
-    prove buffer[at - window_size + start..at] == answer_in(terms, labels, width, lane) + "\n"
     at -= window_size - start
   }
 
@@ -148,7 +143,6 @@ inline fn write_line<width>(
   third = write_term<width>(terms[2], labels, lane, window_size - 1, edit line)
   second = write_term<width>(terms[1], labels, lane, third, edit line)
   first = write_term<width>(terms[0], labels, lane, second, edit line)
-  prove line[first..] == spaced_answer(terms, labels, width, lane) + "\n"
 
   // The line doesn't start with a space.
   first + 1
@@ -168,9 +162,7 @@ inline fn write_term<width>(
   claim line[result..] == terms.text(labels, width, lane) + (old line)[end..]
 
   slash = write_number<width>(terms.denominator, lane, end, edit line) - 1
-  spec under = line[slash + 1..]
   line[slash] = '/'
-  prove line[slash..] == "/" + under
   start = write_number<width>(terms.numerator, lane, slash, edit line)
   write_name(labels[terms.products[lane]], start, edit line)
 }

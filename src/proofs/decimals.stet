@@ -19,13 +19,6 @@ proof fn equal_in_a_lower_unit(x: Value, y: Value, unit: Int) {
   claim (x.scaled(y.exponent) == y.digits) == (x.scaled(unit) == y.scaled(unit))
 
   power_of_sum(10, x.exponent - y.exponent, y.exponent - unit)
-  prove x.scaled(unit) == x.scaled(y.exponent) * Int(10).power(y.exponent - unit)
-  scaling_keeps_equality(x.scaled(y.exponent), y.digits, Int(10).power(y.exponent - unit))
-}
-
-proof fn scaling_keeps_equality(x: Int, y: Int, scale: Int) {
-  require scale > 0
-  claim (x * scale == y * scale) == (x == y)
 }
 
 proof fn equality_carries_over(x: Value, y: Value, z: Value) {
@@ -47,13 +40,6 @@ pub proof fn rescaling(word: [u8], number: Value, count: Int, unit: Int) {
   if written(word) is some(value) {
     equality_carries_over(value, number, Value { digits: count, exponent: unit })
   }
-}
-
-pub proof fn units_keep_the_sign(word: [u8], count: Int, unit: Int) {
-  require says(word, count, unit)
-  claim written(word) is some(value)
-    and (value.digits > 0) == (count > 0)
-    and (value.digits < 0) == (count < 0)
 }
 
 proof fn powers_agree(exponent: Int) { claim big.power(10, exponent) == Int(10).power(exponent) }
@@ -85,13 +71,7 @@ pub proof fn unsigned_word(word: [u8], point: Int, mark: Int, exponent: Int) {
   )
 
   mantissa = word[..mark]
-  prove every at in 0..mark { word[at] == mantissa[at] }
-  prove (word.find_where(byte => byte == 'e' or byte == 'E') else word.size) == mark
   unsigned_mantissa(mantissa, point)
-  prove written(word) == Value {
-    digits: value_of(without_point(mantissa, point)),
-    exponent: exponent - max(mark - point - 1, 0),
-  }
 }
 
 proof fn unsigned_mantissa(text: [u8], point: Int) {
@@ -100,10 +80,6 @@ proof fn unsigned_mantissa(text: [u8], point: Int) {
     digits: value_of(without_point(text, point)),
     exponent: -max(text.size - point - 1, 0),
   }
-
-  prove not text.starts_with("-") and not text.starts_with("+")
-  prove text.find('.') == if point < text.size { some(point) } else { none }
-  prove is_digits(without_point(text, point))
 }
 
 // Zeros on the end of a count make up for a smaller unit.

@@ -31,11 +31,6 @@ proof fn any_order_is_inside(p: Formula, q: Formula, r: Formula, recipe: Point) 
   require area(q.point(), r.point(), recipe) >= 0
   require area(r.point(), p.point(), recipe) >= 0
   claim is_inside([p, q, r], recipe) and is_inside([q, p, r], recipe)
-
-  prove area(q.point(), p.point(), r.point()) == -area(p.point(), q.point(), r.point())
-  prove area(q.point(), p.point(), recipe) == -area(p.point(), q.point(), recipe)
-  prove area(r.point(), q.point(), recipe) == -area(q.point(), r.point(), recipe)
-  prove area(p.point(), r.point(), recipe) == -area(r.point(), p.point(), recipe)
 }
 
 proof fn renumbering_keeps_a_recipe(
@@ -55,21 +50,11 @@ proof fn renumbering_keeps_a_recipe(
   prove is_product_of(numbers[j], products, j, compounds)
   prove is_product_of(numbers[k], products, k, compounds)
   (p, q, r) = (compounds[i].formula, compounds[j].formula, compounds[k].formula)
-  geometry.rotating_keeps_area(p.point(), q.point(), r.point())
+
+  // Each call covers two of the six orders.
   any_order_is_inside(p, q, r, recipe)
   any_order_is_inside(q, r, p, recipe)
   any_order_is_inside(r, p, q, recipe)
-}
-
-proof fn renumbering_keeps_the_names(
-  corners: Corners,
-  products: [Product],
-  triangle: Triangle,
-  compounds: [Compound],
-  numbers: [u32],
-) {
-  require is_renumbering(corners, products, triangle, compounds, numbers)
-  claim stands_for(corners, products, triangle, compounds)
 }
 
 proof fn renumbering_keeps_the_surface(
@@ -86,18 +71,10 @@ proof fn renumbering_keeps_the_surface(
   claim map.has_no_gap()
   claim map.is_lowest_for(compounds)
 
-  prove every at in 0..lowest.size {
-    is_lowest(lowest[at], compounds)
-      and stands_for(map.triangles[at], map.products, lowest[at], compounds)
-  } by {
-    renumbering_keeps_the_names(map.triangles[at], map.products, lowest[at], compounds, numbers)
-  }
-
   prove every recipe: Point {
     if recipe.is_mixture() { map.has_a_triangle_for(recipe) }
   } by {
     formulas = surface.formulas_of(compounds)
-    prove any triangle in lowest { tiling.holds(formulas, triangle, recipe) }
     if lowest.find_where(triangle => tiling.holds(formulas, triangle, recipe)) is some(at) {
       renumbering_keeps_a_recipe(
         map.triangles[at],

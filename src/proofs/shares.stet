@@ -32,7 +32,6 @@ pub proof fn cramers_rule(corners: [Formula; 3], parts: (Int, Int, Int), recipe:
   sizes = (p.total(), q.total(), r.total())
   (size, total) = (area(p, q, r), recipe.total())
   direction = sign_of(size)
-  prove area(q, r, p) == size and area(r, p, q) == size
   whole_is_area(parts, sides, sizes, direction, size, total)
   one_element(parts, sides, sizes, direction, size, total, (p.a, q.a, r.a), recipe.a)
   one_element(parts, sides, sizes, direction, size, total, (p.b, q.b, r.b), recipe.b)
@@ -110,10 +109,6 @@ pub proof fn reducing_keeps_the_answer(
     y.numerator * x.denominator * z.denominator,
     z.numerator * x.denominator * y.denominator,
   )
-  prove common > 0
-  prove over.0 * whole == parts.0 * common
-  prove over.1 * whole == parts.1 * common
-  prove over.2 * whole == parts.2 * common
   proportions_keep_the_split(corners, parts, whole, over, common, recipe)
 }
 
@@ -185,8 +180,6 @@ proof fn proportions_keep_the_sum(
   require parts.0 >= 0, parts.1 >= 0, parts.2 >= 0, parts.0 + parts.1 + parts.2 == whole
   claim over.0 >= 0 and over.1 >= 0 and over.2 >= 0
   claim over.0 + over.1 + over.2 == common
-
-  prove (over.0 + over.1 + over.2) * whole == common * whole
 }
 
 proof fn proportions_keep_an_element(
@@ -202,27 +195,4 @@ proof fn proportions_keep_an_element(
   require are_proportional(parts, whole, over, common), whole > 0
   require reproduces(parts, whole, counts, sizes, amount, total)
   claim reproduces(over, common, counts, sizes, amount, total)
-
-  weights = (
-    counts.0 * sizes.1 * sizes.2 * total,
-    counts.1 * sizes.0 * sizes.2 * total,
-    counts.2 * sizes.0 * sizes.1 * total,
-  )
-  proportions_keep_a_mean(parts, whole, over, common, weights, amount * sizes.0 * sizes.1 * sizes.2)
-}
-
-proof fn proportions_keep_a_mean(
-  parts: (Int, Int, Int),
-  whole: Int,
-  over: (Int, Int, Int),
-  common: Int,
-  weights: (Int, Int, Int),
-  mean: Int,
-) {
-  require are_proportional(parts, whole, over, common), whole > 0
-  require parts.0 * weights.0 + parts.1 * weights.1 + parts.2 * weights.2 == mean * whole
-  claim over.0 * weights.0 + over.1 * weights.1 + over.2 * weights.2 == mean * common
-
-  sum = over.0 * weights.0 + over.1 * weights.1 + over.2 * weights.2
-  prove sum * whole == mean * common * whole
 }

@@ -82,9 +82,7 @@ proof fn a_plane_gives_a_height(triangle: Triangle, compounds: [Compound], compo
   spec p = lifted(compounds[triangle[0]])
   spec q = lifted(compounds[triangle[1]])
   spec r = lifted(compounds[triangle[2]])
-  claim plane_of(triangle, compounds).height_of(compound) == height(p, q, r, lifted(compound)) by {
-    unfold height(p, q, r, lifted(compound))
-  }
+  claim plane_of(triangle, compounds).height_of(compound) == height(p, q, r, lifted(compound))
 }
 
 proof fn rotating_keeps_height(p: Lifted, q: Lifted, r: Lifted, s: Lifted) {
@@ -103,9 +101,6 @@ proof fn across_an_edge(p: Lifted, q: Lifted, r: Lifted, far: Lifted, s: Lifted)
   claim height(q, p, far, s) < 0
 
   planes_differ_by_a_line(p, q, r, far, s)
-  tiling.scaling_keeps_sign(height(p, q, r, s), area(q.point, p.point, far.point))
-  tiling.scaling_keeps_sign(height(q, p, far, s), area(p.point, q.point, r.point))
-  prove height(p, q, r, far) * area(p.point, q.point, s.point) <= 0
 }
 
 proof fn planes_differ_by_a_line(p: Lifted, q: Lifted, r: Lifted, far: Lifted, s: Lifted) {
@@ -195,11 +190,6 @@ proof fn from_any_corner(tiles: Tiling, compounds: [Compound], position: Int, k:
     corner_of(tiles, compounds, position, 2),
     s,
   )
-  geometry.rotating_keeps_area(
-    tiles.corner(position, 0),
-    tiles.corner(position, 1),
-    tiles.corner(position, 2),
-  )
 }
 
 // Going toward a compound that's under a triangle's plane, it's under the next one's too.
@@ -221,7 +211,6 @@ proof fn still_under(
     (corner_of(tiles, compounds, position, k), corner_of(tiles, compounds, position, next(k)))
   prove corner_of(tiles, compounds, twin.triangle, twin.edge) == q
   prove corner_of(tiles, compounds, twin.triangle, next(twin.edge)) == p
-  prove bends_up(tiles, compounds, position)
   prove bends_up_at(tiles, compounds, position, k)
   prove bends_up(tiles, compounds, twin.triangle)
   prove bends_up_at(tiles, compounds, twin.triangle, twin.edge)
@@ -248,7 +237,6 @@ proof fn is_not_undercut(
   claim not is_under(tiles, compounds, position, compound)
 
   point = compound.formula.point()
-  prove 0 <= home < tiles.triangles.size and not is_under(tiles, compounds, home, compound)
   tiling.inner_point_is_inside(tiles, position)
   tiling.inner_point_is_inside(tiles, home)
   route = Route { start: tiles.inner_point(position), end: nudged(point, tiles.inner_point(home)) }

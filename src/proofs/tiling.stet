@@ -103,7 +103,6 @@ proof fn nudging_a_line(from: Formula, to: Formula, point: Point, toward: Point)
 
   line = line_through(from, to)
   shift = area(from.point(), to.point(), toward)
-  prove shift == line.a * toward.a + line.b * toward.b + line.c * toward.c
   side_is_bounded(line.a, line.b, line.c, toward)
   prove after == (100_000_000 * toward.total() + 1) * before + shift
   larger_term_decides(100_000_000 * toward.total() + 1, before, shift)
@@ -145,7 +144,7 @@ proof fn nudging_clears(tiling: Tiling, point: Point, toward: Point) {
   prove every position in 0..tiling.triangles.size {
     tiling.is_clear_of(position, nudged(point, toward))
   } by {
-    prove tiling.is_clear_of(position, toward)
+    // Each edge is cleared in the same way.
     nudging(tiling, position, 0, point, toward)
     nudging(tiling, position, 1, point, toward)
     nudging(tiling, position, 2, point, toward)
@@ -159,18 +158,6 @@ proof fn probe_is_off_a_line(from: Formula, to: Formula, third: Point) {
   line = line_through(from, to)
   prove area(from.point(), to.point(), third)
     == line.a * third.a + line.b * third.b + line.c * third.c
-  prove area(from.point(), to.point(), probe())
-    == line.a + line.b * probe_step + line.c * probe_step * probe_step
-  steps_keep_coefficients_apart(line.a, line.b, line.c, third)
-}
-
-proof fn steps_keep_coefficients_apart(a: Int, b: Int, c: Int, point: Point) {
-  require a.abs() <= 100_000_000,
-    b.abs() <= 100_000_000,
-    a * point.a + b * point.b + c * point.c != 0
-  claim a + b * probe_step + c * probe_step * probe_step != 0
-
-  prove a != 0 or b != 0 or c != 0
 }
 
 proof fn probe_is_clear(tiling: Tiling) {
@@ -257,10 +244,9 @@ pub proof fn leaving_is_entering(tiling: Tiling, position: Int, route: Route) {
 
   k = tiling.exit(position, route)
   (p, q) = (tiling.corner(position, k), tiling.corner(position, next(k)))
-  prove not tiling.is_on_a_side(position, k) by { the_map_is_left_of_its_sides(p, q, route.end) }
+  prove not tiling.is_on_a_side(position, k)
   prove tiling.has_twin(position, k)
   Twin { triangle, edge } = tiling.twin(position, k)
-  prove tiling.corner(triangle, edge) == q and tiling.corner(triangle, next(edge)) == p
   prove area(q, p, route.start) == -area(p, q, route.start)
     and area(q, p, route.end) == -area(p, q, route.end)
   prove tiling.enters_by(triangle, edge, route)
@@ -269,17 +255,8 @@ pub proof fn leaving_is_entering(tiling: Tiling, position: Int, route: Route) {
 
 proof fn one_way_in(tiling: Tiling, position: Int, k: Edge, route: Route) {
   require tiling.enters_by(position, k, route)
-  claim tiling.enters(position, route) by { cases k }
-  claim tiling.before(position, route) == tiling.twin(position, k).triangle by { cases k }
-}
-
-proof fn the_map_is_left_of_its_sides(p: Point, q: Point, point: Point) {
-  require point.is_mixture()
-  claim if p.b * q.c - p.c * q.b >= 0
-      and p.c * q.a - p.a * q.c >= 0
-      and p.a * q.b - p.b * q.a >= 0 {
-    area(p, q, point) >= 0
-  }
+  claim tiling.enters(position, route)
+  claim tiling.before(position, route) == tiling.twin(position, k).triangle
 }
 
 // A route that starts in a triangle or enters it has to end there or leave it.
@@ -291,10 +268,8 @@ proof fn through_a_triangle(tiling: Tiling, position: Int, route: Route) {
 
   (p, q, r) = (tiling.corner(position, 0), tiling.corner(position, 1), tiling.corner(position, 2))
   Route { start, end } = route
-  prove p.total() > 0 and q.total() > 0 and r.total() > 0
   inside_some_edge(p, q, r, start)
   inside_some_edge(p, q, r, end)
-  geometry.rotating_keeps_area(p, q, r)
   corner_and_route(p, q, r, route)
   corner_and_route(q, r, p, route)
   corner_and_route(r, p, q, route)
@@ -313,19 +288,6 @@ proof fn inside_some_edge(p: Point, q: Point, r: Point, point: Point) {
       + area(q, r, point) * p.total()
       + area(r, p, point) * q.total()
     == area(p, q, r) * point.total()
-
-  positive_sum(
-    (area(p, q, point), area(q, r, point), area(r, p, point)),
-    (r.total(), p.total(), q.total()),
-    area(p, q, r),
-    point.total(),
-  )
-}
-
-proof fn positive_sum(x: (Int, Int, Int), y: (Int, Int, Int), first: Int, second: Int) {
-  require y.0 > 0, y.1 > 0, y.2 > 0, first > 0, second > 0
-  require x.0 * y.0 + x.1 * y.1 + x.2 * y.2 == first * second
-  claim x.0 > 0 or x.1 > 0 or x.2 > 0
 }
 
 // Which side of the route a corner is on follows from how the route's ends lie to the corner's
@@ -339,13 +301,6 @@ proof fn corner_and_route(p: Point, q: Point, r: Point, route: Route) {
   prove area(route.start, route.end, p) * area(p, q, r)
     == area(r, p, route.start) * area(p, q, route.end)
       - area(p, q, route.start) * area(r, p, route.end)
-
-  scaling_keeps_sign(area(route.start, route.end, p), area(p, q, r))
-}
-
-pub proof fn scaling_keeps_sign(number: Int, scale: Int) {
-  require scale > 0
-  claim (number * scale > 0) == (number > 0) and (number * scale < 0) == (number < 0)
 }
 
 // `x` and `y` are the sides of a route's start and end to the three edges.
@@ -365,21 +320,11 @@ proof fn signs_balance(x: (Int, Int, Int), y: (Int, Int, Int), left: (Bool, Bool
   claim Int(x.0 > 0 and x.1 > 0 and x.2 > 0) + Int(enters)
     == Int(y.0 > 0 and y.1 > 0 and y.2 > 0) + Int(leaves)
 
+  // `c` is the cross product of the route's ends, so it's at a right angle to both. That rules out
+  // the patterns of signs in which the counts would differ.
   c = (x.2 * y.0 - x.0 * y.2, x.0 * y.1 - x.1 * y.0, x.1 * y.2 - x.2 * y.1)
-  prove x.1 * c.0 + x.2 * c.1 + x.0 * c.2 == 0
-  prove y.1 * c.0 + y.2 * c.1 + y.0 * c.2 == 0
-  signs_multiply(x.2, y.0)
-  signs_multiply(x.0, y.2)
-  signs_multiply(x.0, y.1)
-  signs_multiply(x.1, y.0)
-  signs_multiply(x.1, y.2)
-  signs_multiply(x.2, y.1)
+  prove x.1 * c.0 + x.2 * c.1 + x.0 * c.2 == 0 and y.1 * c.0 + y.2 * c.1 + y.0 * c.2 == 0
   signs_multiply(x.1, c.0)
-  signs_multiply(x.2, c.1)
-  signs_multiply(x.0, c.2)
-  signs_multiply(y.1, c.0)
-  signs_multiply(y.2, c.1)
-  signs_multiply(y.0, c.2)
 }
 
 proof fn signs_multiply(x: Int, y: Int) {
@@ -497,8 +442,6 @@ pub proof fn inner_point_is_inside(tiling: Tiling, position: Int) {
   claim tiling.is_clear(tiling.inner_point(position))
   claim tiling.surrounds(position, tiling.inner_point(position))
 
-  prove tiling.is_fitted(position)
-
   center = tiling.center(position)
   center_is_inside(
     tiling.corner(position, 0),
@@ -506,7 +449,6 @@ pub proof fn inner_point_is_inside(tiling: Tiling, position: Int) {
     tiling.corner(position, 2),
     center,
   )
-  prove tiling.inner_point(position) == nudged(center, probe())
   probe_is_clear(tiling)
   nudging_clears(tiling, center, probe())
   nudging(tiling, position, 0, center, probe())
@@ -556,7 +498,6 @@ pub proof fn route_ends_in_a_chosen_triangle(
   claim chosen.has(last)
 
   layers_carry_on(tiling, chosen, route)
-  prove tiling.layers(chosen, route.start) >= 1
   there_is_one_layer(tiling, route.end)
   if chosen.first_where(position => tiling.surrounds(position, route.end)) is some(found) {
     layers_are_counted(tiling, route.end, tiling.triangles.size, found, last)

@@ -70,12 +70,6 @@ proof fn spelling_shows_the_share(
   }
 
   claim shows_share(terms, limbs, lane, part, whole)
-
-  if part.fits(limbs, lane) and whole.fits(limbs, lane) {
-    decimal_back(share.numerator)
-    decimal_back(share.denominator)
-    prove share_shown(terms, limbs, lane) == share
-  }
 }
 
 proof fn terms_make_a_true_answer(
@@ -120,9 +114,6 @@ proof fn terms_make_a_true_answer(
   term_is_printed(terms[1], labels, limbs, lane, q, found[1])
   term_is_printed(terms[2], labels, limbs, lane, r, found[2])
   text = writing.answer_in(terms, labels, limbs + 1, lane)
-  prove writing.spaced_answer(terms, labels, limbs + 1, lane)
-    == term(p, found[0]) + term(q, found[1]) + term(r, found[2])
-  prove " " + text == term(p, found[0]) + term(q, found[1]) + term(r, found[2])
   true_answers.explained(map, recipe, text, Answer { triangle: -1 - Int(link), shares: found })
 }
 
@@ -169,14 +160,6 @@ proof fn shares_are_true(
 
   shares.cramers_rule(corners, parts, recipe)
   shares.reducing_keeps_the_answer(corners, parts, whole, found, recipe)
-  less_than_whole(found[0], parts.0, whole)
-  less_than_whole(found[1], parts.1, whole)
-  less_than_whole(found[2], parts.2, whole)
-}
-
-proof fn less_than_whole(share: Fraction, part: Int, whole: Int) {
-  require is_share(share, part, whole), part < whole
-  claim share.denominator > 1
 }
 
 proof fn term_is_printed(
@@ -266,13 +249,9 @@ proof fn a_run_replies(
   )
 
   (at, next) = (batch.layout.starts[from], batch.layout.starts[from + 1])
-  prove is_line(text, at, next)
   reply = writing.answer_in(terms, labels, batch.limbs + 1, from)
   a_lane_replies(text[at..next - 1], batch, map, terms, labels, from)
   true_answers.one_more_reply(map, text, start, at, next, out, count, reply)
-  rest = writing.lines_in(terms, labels, batch.limbs + 1, from + 1, to)
-  prove out + writing.lines_in(terms, labels, batch.limbs + 1, from, to)
-    == out + reply + "\n" + rest
   if from + 1 < to {
     a_run_replies(
       batch,
@@ -287,29 +266,6 @@ proof fn a_run_replies(
       out + reply + "\n",
       count + 1,
     )
-  }
-}
-
-proof fn a_refusal_stops(
-  batch: Batch,
-  map: PhaseMap,
-  text: [u8],
-  start: Int,
-  end: Int,
-  lane: Lane,
-  out: [u8],
-  count: Int,
-) {
-  require lane < batch.layout.count, batch.layout.has_lines(text, batch.layout.starts[0], end)
-  require batch.has_replied(map, text, start, lane, out, count)
-  claim true_answers.has_a_reply(map, line_at(text, batch.layout.starts, lane))
-    or stops_at_a_bad_line(map, text, start, end, out, count)
-
-  line = Span { from: batch.layout.starts[lane], to: batch.layout.starts[lane + 1] }
-  prove is_line(text, line.from, line.to)
-  layout.starts_rise(text, batch.layout.starts, lane + 1, batch.layout.count)
-  if not true_answers.has_a_reply(map, text[line.from..line.to - 1]) {
-    prove true_answers.stops_at(map, text, start, line, out, count)
   }
 }
 

@@ -39,7 +39,6 @@ proof fn cuts_spell_a_limb(limb: Limb, fours: Spelled, pairs: Spelled, words: Sp
   text = words[8 * lane..8 * lane + 8]
   loaded_word_has_bytes(words, 8 * lane)
   prove bytes_of(words.load_le64(8 * lane)) == text
-  numerals.eight_digits(text)
 }
 
 proof fn cuts_spell_a_four(four: Int, pairs: Spelled, words: Spelled, half: Int) {
@@ -104,16 +103,10 @@ proof fn words_spell_the_number(
   claim value_of(joined(limb_words, width, lane)) == number_in(number, width, lane)
 
   top = word_in(limb_words, width - 1, lane)
-  prove is_spelling(top, number[width - 1][lane])
   if width > 1 {
     words_spell_the_number(number, limb_words, width - 1, lane)
     numerals.digits_join(bytes_of(top), joined(limb_words, width - 1, lane))
-    prove Int(10).power(8) == 100_000_000 by { unfold Int(10).power(8) 9 }
-    power_of_sum(10, 8, 8)
     power_of_sum(10, 16, 8)
-    prove value_of(joined(limb_words, width, lane)) == number_in(number, width, lane) by {
-      cases width
-    }
   }
 }
 
@@ -126,7 +119,6 @@ proof fn zeros_come_first(limb_words: [Spelled; max_limbs + 1], width: Int, lane
   claim start == 8 * width or joined(limb_words, width, lane)[start] != '0'
 
   top = word_in(limb_words, width - 1, lane)
-  prove leading_zeros_in(top) <= 8
   if width > 1 and top == zeros { zeros_come_first(limb_words, width - 1, lane) }
 }
 
@@ -144,10 +136,7 @@ proof fn limbs_spell_the_number(
   claim digits.spells(width, lane, number_in(number, width, lane))
 
   text = joined(limb_words, width, lane)
-  prove digits.padded(width, lane) == text by {
-    cases width
-    unfold joined(limb_words, width, lane) 5
-  }
+  prove digits.padded(width, lane) == text by { unfold joined(limb_words, width, lane) 5 }
 
   words_spell_the_number(number, limb_words, width, lane)
   zeros_come_first(limb_words, width, lane)

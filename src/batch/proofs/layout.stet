@@ -28,14 +28,7 @@ proof fn each_line_is_like_the_first(text: [u8], start: Int, size: Int, lane: In
   claim is_like(text, start, nth_start(start, size, lane), size)
   claim nth_start(start, size, lane + 1) == nth_start(start, size, lane) + size
 
-  if lane > 0 {
-    each_line_is_like_the_first(text, start, size, lane - 1)
-    previous = nth_start(start, size, lane - 1)
-    prove previous + size <= start + (lanes - 1) * size
-    prove every k in 0..size {
-      without_digit(text[previous + k]) == without_digit(text[previous + size + k])
-    }
-  }
+  if lane > 0 { each_line_is_like_the_first(text, start, size, lane - 1) }
 }
 
 spec fn is_tail(tail: u32, text: [u8], end: Int) -> Bool {
@@ -65,23 +58,6 @@ proof fn alike_lines_have_alike_fields(
     is_copy(copies[2], first[2], text, other)
   claim is_line(text, other, other + size)
   claim are_fields_of(text[other..other + size - 1], copies[0], copies[1], copies[2])
-
-  (model, line) = (text[start..start + size - 1], text[other..other + size - 1])
-  prove without_digit(text[start + (size - 1)]) == without_digit(text[other + (size - 1)])
-  prove every k in 0..size - 1 { without_digit(model[k]) == without_digit(line[k]) }
-  prove every k in 0..size - 1 {
-    line[k] != '\n'
-      and line[k].is_space() == model[k].is_space()
-      and (line[k] == '.') == (model[k] == '.')
-  }
-
-  prove every at in other..other + size - 1 { text[at] == line[at - other] }
-  if first[2].size > 0 {
-    prove has_three_words(line, first[0].span(), first[1].span(), first[2].span())
-    prove copies[0].is_marked(line)
-    prove copies[1].is_marked(line)
-    prove copies[2].is_marked(line)
-  }
 }
 
 // ## Set bits, one after another
@@ -89,20 +65,6 @@ proof fn alike_lines_have_alike_fields(
 // The mask without this many of its lowest set bits.
 spec fn cleared(mask: u64, count: Int) -> u64 {
   if count <= 0 { mask } else { masks.clear_first_set_bit(cleared(mask, count - 1)) }
-}
-
-proof fn clearing_counts_down(mask: u64, count: Int) {
-  require count >= 0
-  claim cleared(mask, count).count_ones() == max(mask.count_ones() - count, 0)
-
-  if count > 0 {
-    clearing_counts_down(mask, count - 1)
-    clearing_takes_one(cleared(mask, count - 1))
-  }
-}
-
-proof fn clearing_takes_one(mask: u64) {
-  claim masks.clear_first_set_bit(mask).count_ones() == max(mask.count_ones() - 1, 0)
 }
 
 // The position after the last bit that's been cleared.
@@ -177,18 +139,10 @@ proof fn newlines_end_lines(
   )
 
   next_bit(newlines, found)
-  bit = masks.first_set_bit(cleared(newlines, found))
-  prove every k in at + cleared_up_to(newlines, found)..min(at + bit, end) {
-    not has_bit(newlines, k - at) and text[k] != '\n'
-  }
 
   if found > 0 {
     newlines_end_lines(text, before, starts, count, at, end, newlines, found - 1)
     next_bit(newlines, found - 1)
-    last = masks.first_set_bit(cleared(newlines, found - 1))
-    prove last < 64 and starts[count + 1 + (found - 1)] == at + 1 + last
-    prove at + last < end and text[at + last] == '\n'
-    prove is_line(text, starts[count + found - 1], starts[count + found])
   }
 }
 
@@ -242,8 +196,7 @@ proof fn edges_bound_runs(mask: u64, bounds: [Bound; 5]) {
   claim if bounds[4] < 64 { are_edges(mask, bounds) }
 
   edges = edges_in(mask)
-  prove is_next_bit(edges, 0, bounds[0]) by { next_bit(edges, 0) }
-  prove is_next_bit(edges, bounds[0] + 1, bounds[1]) by { next_bit(edges, 1) }
+  prove is_next_bit(edges, bounds[0] + 1, bounds[1])
   prove is_next_bit(edges, bounds[1] + 1, bounds[2]) by { next_bit(edges, 2) }
   prove is_next_bit(edges, bounds[2] + 1, bounds[3]) by { next_bit(edges, 3) }
   prove is_next_bit(edges, bounds[3] + 1, bounds[4]) by { next_bit(edges, 4) }
@@ -252,7 +205,6 @@ proof fn edges_bound_runs(mask: u64, bounds: [Bound; 5]) {
     next_run(mask, bounds[0], bounds[1], true)
     next_run(mask, bounds[1], bounds[2], false)
     next_run(mask, bounds[2], bounds[3], true)
-    next_run(mask, bounds[3], bounds[4], false)
   }
 }
 
@@ -263,7 +215,6 @@ proof fn next_run(mask: u64, from: Int, to: Int, is_set: Bool) {
   claim is_run(mask, from, to, is_set) and has_bit(mask, to) != is_set
 
   between_edges(mask, from + 1, to)
-  prove has_bit(mask, to - 1) == is_set
 }
 
 proof fn masks_show_three_words(
@@ -291,26 +242,4 @@ proof fn masks_show_three_words(
     Span { from: bounds[2], to: bounds[3] },
     Span { from: bounds[4], to: bounds[4] + size },
   )
-
-  line = text[start..end]
-  prove every k in 0..bounds[4] { line[k].is_space() == not has_bit(filled, k) }
-  prove every k in bounds[4]..line.size {
-    line[k].is_space() == not has_bit(ending, k + 32 - line.size)
-  }
-}
-
-proof fn masks_show_the_marks(
-  text: [u8],
-  start: Int,
-  end: Int,
-  filled: u64,
-  points: u64,
-  field: Field,
-) {
-  require are_masks_of(text, start, filled, points),
-    field.size <= field.end,
-    start + field.end <= end <= text.size
-  require field.size <= 64, field.point >= 64 or has_bit(points, field.span().from + field.point)
-  require is_tail(field.tail, text, start + field.end)
-  claim field.is_marked(text[start..end])
 }

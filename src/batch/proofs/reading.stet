@@ -28,14 +28,6 @@ spec fn is_aligned(fields: [Fields; 3], numbers: [Numbers; 3], limbs: Int, lane:
     and numbers[2].at(lane).is_padded(fields[2].at(lane), places, limbs)
 }
 
-proof fn padding_aligns(field: Field, plain: Number, number: Number, places: i16, limbs: Int) {
-  require plain == measured(field),
-    plain.places <= places <= 400,
-    plain.width(places) <= 8 * limbs <= max_width
-  require number == plain.padded(places, 0)
-  claim limbs > 0 and number.is_padded(field, places, limbs)
-}
-
 // ## Exponents
 
 spec fn is_exponent(tail: u32, value: Int) -> Bool {
@@ -50,15 +42,6 @@ spec fn is_exponent(tail: u32, value: Int) -> Bool {
 proof fn tail_is_an_exponent(text: [u8], value: Int) {
   require text.size == 4, is_exponent(text.load_be32(0), value)
   claim (text[0] == 'e' or text[0] == 'E') and parsed_int(text[1..]) == value
-
-  tail = text.load_be32(0)
-  prove text[0] == tail >> 24
-    and text[1] == (tail >> 16) & 0xff
-    and text[2] == (tail >> 8) & 0xff
-    and text[3] == tail & 0xff
-  prove value_of(text[1..][1..]) == 10 * (Int(text[2]) - '0') + (Int(text[3]) - '0') by {
-    unfold value_of_digits(text[1..][1..], 10) 3
-  }
 }
 
 // ## From words to limbs
@@ -195,7 +178,7 @@ proof fn bytes_between(word: u64, before: u64, zeros: i16, point: i16, start: i1
 
 proof fn loading_reverses(text: [u8], end: Int, k: Int) {
   require 8 <= end <= text.size, 0 <= k < 8
-  claim byte_of(text.load_be64(end - 8), k) == text[end - 1 - k] by { cases k }
+  claim byte_of(text.load_be64(end - 8), k) == text[end - 1 - k]
 }
 
 proof fn a_word_converts(
@@ -218,16 +201,11 @@ proof fn a_word_converts(
   figures = number.digits_at(offset, word, before)
   zeros = number.zeros - offset
   (point, start) = (zeros + number.after_point, zeros + number.digits)
-  prove figures == digits_between(word, before, bit_of(zeros), bit_of(point), bit_of(start))
   prove every k in 0..8 { byte_of(figures, k) == number.figure(text, end, offset + k) } by {
     bytes_between(word, before, zeros, point, start, k)
     loading_reverses(text, end - offset, k)
     if k < 7 { loading_reverses(text, end - offset, k + 1) }
     if offset + 8 < 8 * limbs { loading_reverses(text, end - offset - 8, 0) }
-  }
-
-  prove every k in Int(offset)..offset + 8 {
-    number.figure(text, end, k) == byte_of(figures, k - offset)
   }
 }
 
@@ -286,20 +264,6 @@ proof fn a_limb_joins(number: Number, text: [u8], end: Int, digits: [u8], i: Int
   } by {
     a_figure_joins(digits, k, number.figure(text, end, k))
   }
-
-  eight_figures_join(number, text, end, digits, i)
-}
-
-proof fn eight_figures_join(number: Number, text: [u8], end: Int, digits: [u8], i: Int) {
-  require every k in i..i + 8 {
-    front_value(digits, k) == number.figure(text, end, k) + 10 * front_value(digits, k + 1)
-  }
-
-  claim every limb: Int {
-    if number.has_limb(text, end, i, limb) {
-      front_value(digits, i) == limb + 100_000_000 * front_value(digits, i + 8)
-    }
-  }
 }
 
 proof fn a_figure_joins(digits: [u8], k: Int, figure: Int) {
@@ -308,11 +272,6 @@ proof fn a_figure_joins(digits: [u8], k: Int, figure: Int) {
     figure == if k < digits.size { Int(digits[digits.size - 1 - k] ^ '0') } else { 0 }
   claim k >= digits.size or digits[digits.size - 1 - k].is_digit()
   claim front_value(digits, k) == figure + 10 * front_value(digits, k + 1)
-
-  if k < digits.size {
-    prove figure == digit_of(digits[digits.size - 1 - k])
-    prove digits[..digits.size - k][..digits.size - k - 1] == digits[..digits.size - k - 1]
-  }
 }
 
 proof fn limbs_join(
@@ -333,8 +292,6 @@ proof fn limbs_join(
   a_limb_joins(number, text, end, digits, 0, amount[0][lane])
   if limbs > 1 { a_limb_joins(number, text, end, digits, 8, amount[1][lane]) }
   if limbs > 2 { a_limb_joins(number, text, end, digits, 16, amount[2][lane]) }
-  prove front_value(digits, 8 * limbs) == 0 and front_value(digits, 0) == value_of(digits)
-  prove every at in 0..digits.size { digits[digits.size - 1 - (digits.size - 1 - at)].is_digit() }
 }
 
 proof fn limbs_make_an_amount(
@@ -361,26 +318,14 @@ proof fn limbs_make_an_amount(
   (exponent_size, exponent) = exponent_in(field.tail)
   mark = word.size - exponent_size
   point = min(Int(field.point), mark)
-  prove mark > Int(point < mark) and number.digits == mark - Int(point < mark)
-  prove number.after_point == if point < mark { mark - point - 1 } else { mark }
-  prove number.end == from + mark + number.zeros
-    and number.zeros == places - max(mark - point - 1, 0) + exponent
-  if exponent_size > 0 {
-    prove field.tail == word[mark..].load_be32(0)
-    tail_is_an_exponent(word[mark..], exponent)
-    prove word[mark..][1..] == word[mark + 1..]
-  }
+  if exponent_size > 0 { tail_is_an_exponent(word[mark..], exponent) }
 
   plain = without_point(word[..mark], point)
   digits = plain + repeated_byte('0', number.zeros)
-  prove every at in 0..mark { text[start + from + at] == word[..mark][at] }
   figures_skip_the_point(number, text, start + from, word[..mark], point)
   limbs_join(number, text, start, digits, amount, limbs, lane)
-  prove digits[..plain.size] == plain
-  digits_around_the_point(word[..mark], point)
   decimals.unsigned_word(word, point, mark, exponent)
   numerals.trailing_zeros(digits, plain.size)
-  decimals.adding_zeros(word, value_of(plain), exponent - max(mark - point - 1, 0), number.zeros)
 }
 
 proof fn figures_skip_the_point(number: Number, text: [u8], from: Int, mantissa: [u8], point: Int) {
@@ -393,19 +338,6 @@ proof fn figures_skip_the_point(number: Number, text: [u8], from: Int, mantissa:
     from + mantissa.size + number.zeros,
     without_point(mantissa, point) + repeated_byte('0', number.zeros),
   )
-
-  plain = without_point(mantissa, point)
-  prove every at in 0..plain.size { plain[at] == text[from + at + Int(at >= point)] }
-}
-
-proof fn digits_around_the_point(mantissa: [u8], point: Int) {
-  require 0 <= point <= mantissa.size, mantissa.size > Int(point < mantissa.size)
-  require point == mantissa.size or mantissa[point] == '.',
-    is_digits(without_point(mantissa, point))
-  claim decimals.is_unsigned(mantissa, point)
-
-  plain = without_point(mantissa, point)
-  prove every at in 0..mantissa.size { at == point or mantissa[at] == plain[at - Int(at > point)] }
 }
 
 proof fn limbs_make_the_recipe(
@@ -428,10 +360,7 @@ proof fn limbs_make_the_recipe(
   (first, second, third) =
     (lines.fields[0].at(lane), lines.fields[1].at(lane), lines.fields[2].at(lane))
   places = Int(numbers[0].places[lane]) + numbers[0].zeros[lane]
-  prove numbers[2].at(lane).is_padded(third, places, limbs)
-  prove third.size > 0
   line_rules.three_words(line, first.span(), second.span(), third.span())
-  prove appears_at(text, line, start)
   limbs_make_an_amount(
     text,
     start,
