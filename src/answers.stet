@@ -37,6 +37,7 @@ pub type Finder { map: PhaseMap, labels: List<Label> }
 
 pub fn Finder.new(take map: PhaseMap) -> Finder {
   proved require map.is_sound()
+  claim result.map == map
 
   Finder { labels: batch.labels_of(map), map }
 }

@@ -97,3 +97,25 @@ test "the blocks hold each line once, whatever their size" (lengths: List<u8>, s
 
   expect joined == if text.is_empty() or text.ends_with("\n") { text } else { concat([text, "\n"]) }
 }
+
+test "a stream's blocks hold each line once, wherever its chunks end" (
+  lengths: List<u8>,
+  sizes: List<u8>,
+) {
+  text = lengths.map(length => "x".repeat(Int(length) % 5)).join("\n").bytes.list()
+  var chunks = List<List<u8>>(), rest = concat([each("", "\u{feff}"), text])
+  for size in sizes {
+    if rest.is_empty() { break }
+    chunks.push(rest.split_off(max(rest.size - 1 - Int(size) % 7, 0)))
+  }
+
+  if not rest.is_empty() { chunks.push(rest) }
+  var stream = Stream(), joined = List<u8>()
+  while stream.next(() => chunks.pop()) is some(block) {
+    joined.extend(block.bytes[block.start..block.end])
+    expect joined.is_empty() or joined.ends_with("\n")
+    expect block.start >= margin and block.bytes.size >= block.end + margin
+  }
+
+  expect joined == if text.is_empty() or text.ends_with("\n") { text } else { concat([text, "\n"]) }
+}
