@@ -5,6 +5,7 @@
 - **Are shares by atoms, by formula units or by weight?** They're by atoms, as recipes are. That's the one measure in which the shares both sum to one and reproduce the recipe without atomic weights.
 - **Which compounds are named when several mixtures tie for the lowest energy?** One of them is chosen, by the rules on ties below.
 - **Are the limits on formulas and energies enough?** The spec gives none. Those below come from fixed-width arithmetic, and a list that's past them is refused and never rounded.
+- **Should `find` go on when an index's checksum is right but its search graph leads astray?** Rule 5 says to answer, and rule 6 says to report. It does both: the answers come from the triangles, which are checked against each recipe, and the exit code is 2.
 
 ## Rules that must always hold
 1. My shares are exact fractions that are never negative, and they sum to one.

@@ -32,7 +32,7 @@ Each answer lists the products by name, with their shares of the atoms. Fe3B is 
     Nd2Fe14B 1
     Fe 1/2 FeB 1/2
 
-The exit code is 1 for a mistake in the compounds or a recipe, 2 for a bad command line, an unreadable file or a bad index, and 3 if the index or the answers couldn't be written. NOTES.md has the limits on numbers and the rules for ties, and src/index_file.stet has the index's layout.
+The exit code is 1 for a mistake in the compounds or a recipe, 2 for a bad command line, an unreadable file or a bad index (even one that could still answer every recipe), and 3 if the index or the answers couldn't be written. NOTES.md has the limits on numbers and the rules for ties, and src/index_file.stet has the index's layout.
 
 ## Speed
 
@@ -40,29 +40,47 @@ Seconds and peak memory on four cores with AVX-512, with the answers thrown away
 
 | Compounds | Compiling | 10 million recipes with 6 decimals | As floats in full | In NumPy's saved form |
 |-|-|-|-|-|
-| 5,000, of which 132 are stable | 0.004 s, 5 MB | 0.08 s, 8 MB | 0.17 s, 10 MB | 0.17 s, 8 MB |
-| 20,000, nearly all stable | 0.044 s, 18 MB | 0.11 s, 15 MB | 0.19 s, 16 MB | 0.20 s, 14 MB |
+| 5,000, of which 132 are stable | 0.004 s, 5 MB | 0.09 s, 8 MB | 0.19 s, 10 MB | 0.19 s, 8 MB |
+| 20,000, nearly all stable | 0.047 s, 18 MB | 0.12 s, 15 MB | 0.21 s, 16 MB | 0.22 s, 14 MB |
 
 `find` answers most recipes **in batches** of 64, with vector instructions (src/batch). It answers the rest **one at a time**, which is just as exact but from several to 50 times slower. Those include a recipe that's on a boundary, has a sign, or needs over 23 digits when its amounts are lined up, and one whose triangle has a name of over 22 bytes or spans widely different formulas of hundreds of atoms.
 
 ## What's proved
 
-- For a recipe that's answered one at a time, the shares that are worked out for a triangle are never negative, sum to one and reproduce the recipe. They're found exactly when the recipe is in that triangle, so a wrong turn in the search can't give wrong shares. **The shares that batches work out are only tested.**
-- For such a recipe, reducing a share to a fraction drops it exactly when it's zero.
-- If no compound is below a triangle's plane, no mixture of the listed compounds holds the same atoms as a mixture of its corners with less energy. That the triangles which `compile` finds are such triangles isn't proved. See the check below.
-- No file can crash the decoder of indexes.
+Unless a line says otherwise, it's about a step that finishes. That the program doesn't panic or hang is mostly only tested.
+
+**Answers,** in batches and one at a time alike. The claim is on `Finder.answer`, and src/true_answers.stet says what it means.
+
+- Every answer names corners of one of the index's triangles. The fractions that it prints are above zero, sum to one and reproduce the recipe, exactly as its digits were typed. So a compound with a zero share is never named.
+- A block of lines gets one line of output for each, in order. A blank line or a comment gets a blank one, and a line that isn't a recipe never gets an answer.
+- A block stops early only at a line that isn't a recipe, or if the index's triangles leave a gap. All the lines before that one have been answered, and are counted.
+
+Neither the search graph nor floating point is trusted. The graph proposes a triangle, and floats propose a fraction's lowest terms, and exact integers confirm both.
+
+**The surface.** The claims are on `phase_map.compile` and in src/surface.stet.
+
+- The list of compounds, if it's accepted, is read with each name, count and energy as it's written, and none is left out.
+- The triangles of a compiled map hold every mixture, and no listed compound is below the plane of any of them. **This holds because it's checked on every run.** What's proved is that the quick check is enough, and that the map has the checked triangles, under the right names and formulas. That the hull's finder always passes the check is only tested.
+- So no mixture of the listed compounds holds the same atoms as a mixture of a triangle's corners with less energy.
+
+**The index.** The claims are in src/index_file.stet and src/graph.stet.
+
+- If a file begins with the bytes that were made for a map's products and triangles, and it opens, then it has just those products and triangles. Writing those bytes to the file, and the graph and checksum after them, is only tested.
+- No file can crash the decoder. In an index that opens, every search ends at one of its triangles. That it's the right triangle is only tested.
 
 ## What's checked on every run
 
-- `compile` checks that its surface covers the map once, never bends downward at an edge, and has no compound under it. It then cuts each flat face into triangles again, by the rule for ties.
-- `find` checks the index's checksum and links, and that reducing a fraction left no remainder. A batch only answers a recipe if all three of its shares come out above zero. `find` trusts that an index which passes was written by `compile`, since an index holds no energies.
+- `compile` checks that its triangles tile the map and never bend downward at an edge, and that no compound is under them. If that failed, it would panic and write no index.
+- `find` checks the index's checksum and links. It trusts that an index which passes was written by `compile`, since an index holds no energies.
+- `find` checks that a recipe is in the triangle that the graph led to. If it isn't, it tries every triangle, and reports the index.
+- A batch checks each fraction that its floats propose, and leaves the recipe to be answered alone if one is wrong. There, reducing a fraction is checked to leave no remainder, and would panic if it did.
 
 ## What's only tested
 
-- That no compound is below the plane of any triangle, and that ties are settled by the rules in NOTES.md. The triangles are compared with those of a plain, slow search.
-- That the search reaches the right triangle.
-- That the index holds the triangles and names that were checked.
-- All the arithmetic of batches, which keeps whole numbers in floats. Their answers are compared with those of the proved code.
-- Reading the numbers, and printing each remaining share in its lowest terms beside the right name.
+- That a valid list of compounds is accepted and compiles, and that the index which is written then opens.
+- That ties are settled by the rules in NOTES.md. The triangles are compared with those of a plain, slow search.
+- That the graph leads to the right triangle, and that usual recipes stay in batches. A slip here could make `find` slow, or have it report a good index, but couldn't make an answer wrong.
+- That each share is in its lowest terms, and that the names in an answer are sorted and differ.
+- Cutting the input into blocks of whole lines (src/blocks.stet), and all of src/main.stet: the files, printing the blocks in order from several cores, the line numbers in messages, and the exit codes.
 
-Answers that are worked out one at a time are compared with a brute-force search for the lowest energy, on lists that are full of ties. The built program is also checked against Python's fractions, on lists of up to 20,000 compounds, with 18,000 or more recipes for each that are then repeated past two million.
+Answers are also compared with a brute-force search for the lowest energy, on lists that are full of ties. The built program is checked against Python's fractions, on lists of up to 20,000 compounds, with 18,000 or more recipes for each that are then repeated past two million.
