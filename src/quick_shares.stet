@@ -24,7 +24,10 @@ fn Recipe.spot(self) -> Spot {
   }
 }
 
-// Returns the triangle that the graph proposes. Most amounts are short enough for 64-bit tests.
+// Most amounts are this short, so that a line's test of them fits in 64 bits.
+type Short = Int where 0 <= it < 1 << 34
+
+// Returns the triangle that the graph proposes.
 pub inline fn Recipe.triangle_in(self, search_graph: Graph) -> Size {
   proved require search_graph.is_sound(graph.most_triangles)
   claim never panics
@@ -33,11 +36,11 @@ pub inline fn Recipe.triangle_in(self, search_graph: Graph) -> Size {
   }
 
   spot = @spot()
-  if max(@a, max(@b, @c)) >= 1 << 34 {
-    return search_graph.search(spot, line => @side_of(line) > 0)
+  if (Short.of(@a), Short.of(@b), Short.of(@c)) is (some(a), some(b), some(c)) {
+    return search_graph.search(spot, line => a * line.a + b * line.b + c * line.c > 0)
   }
 
-  search_graph.search(spot, line => @a * line.a + @b * line.b + @c * line.c > 0)
+  search_graph.search(spot, line => @side_of(line) > 0)
 }
 
 // Each corner's share of the atoms is its part, divided by the whole.
