@@ -75,6 +75,25 @@ test "a bad list of compounds leaves the old index" with scenarios {
   })
 }
 
+const hidden_line = "a comment has a carriage return inside it, so end each line with LF or CR LF"
+
+// Some spreadsheets end their lines with a carriage return alone.
+test "a comment doesn't hide the recipes that follow a carriage return" with scenarios {
+  with_index(() => {
+    expect run_command("find index", input: "# Nd Fe B\r2 15 1\r0 3 1\r")
+      == failure(1, "line 1: {hidden_line}")
+    expect run_command("find index", input: "# Nd Fe B\r\r\n2\r\t14\r\t1\r\r\n")
+      == CommandResult { stdout: "\nNd2Fe14B 1\n" }
+  })
+}
+
+test "nor does it hide compounds" with scenarios {
+  with_index(() => {
+    write_file("joined", "{elements}# borides\rFeB 0 1 1 -0.38\rFe3B 0 3 1 -0.1\r")
+    expect run_command("compile joined index") == failure(1, "line 4: {hidden_line}")
+  })
+}
+
 test "files that can't be used" with scenarios {
   with_index(() => {
     expect run_command("find index x") == failure(2, "\"x\": no such file or folder")
