@@ -1,10 +1,14 @@
 // The rules that the list of compounds and the list of recipes have in common.
 
+// Whether nothing is lost by passing over the line. Some programs end a line with a carriage return
+// alone, so what follows one isn't part of a comment.
 pub spec fn is_skipped(line: [u8]) -> Bool {
   opaque
 
   first = line.word_list().first() else return true
-  first.starts_with("#")
+  first.starts_with("#") and every at in 0..line.size {
+    if line[at] == '\r' { is_gap(line, 0, at) or is_gap(line, at, line.size) }
+  }
 }
 
 pub fn is_blank_or_comment(line: [u8]) -> Bool {
