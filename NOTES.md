@@ -21,6 +21,7 @@
 - A flat face with four or more corners is cut into a fan around the corner of highest energy, and then the last by name. A pure element is never that corner. The order of the list never changes an answer.
 - Fields are separated by spaces or tabs. A comma isn't a separator, as it could be a decimal point.
 - Blank lines, and lines that begin with `#`, are skipped in the compounds. Among recipes they get a blank answer, so that line n of the output answers line n of the input.
+- A line ends with LF or CR LF. A carriage return alone counts as a space, but a comment that goes on after one is refused, since it could hide whole lines.
 - A name is one word of printable UTF-8, and can't be used twice. Names are sorted by their bytes.
 - A formula has whole counts, and from 1 to 10,000 atoms. An energy may have 21 digits when it's written to as many places as the most precise one. These limits keep the hull exact in 128 bits.
 - A recipe's amounts may have any number of digits. In amounts and energies, an exponent may be from -999 to 999.

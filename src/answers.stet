@@ -6,7 +6,7 @@ import ./batch/writing { Label }
 import ./blocks { Block }
 import ./decimals
 import ./geometry { Point }
-import ./lines { is_blank_or_comment }
+import ./lines { hidden_line_message, hides_a_line, is_blank_or_comment }
 import ./phase_map { PhaseMap, Product, holds }
 import ./quick_shares
 import ./quick_text
@@ -16,6 +16,7 @@ import ./true_answers {
 }
 
 pub table Refusal   | message: Str {
+  hidden_line       | hidden_line_message
   wrong_field_count | "expected three amounts"
   bad_amount        | "an amount isn't a decimal number"
   negative_amount   | "an amount is negative"
@@ -108,7 +109,10 @@ inline fn add_reply(map: PhaseMap, line: [u8], edit out: List<u8>, edit has_stra
   }
 
   if is_blank_or_comment(line) { return }
-  (recipe, unit) = parse_recipe(line)
+  (recipe, unit) = parse_recipe(line) catch refusal {
+    fail if hides_a_line(line) { Refusal.hidden_line } else { refusal }
+  }
+
   answer_recipe(map, recipe, edit out, edit has_strayed)
   has_strayed |= quick is not none
 }

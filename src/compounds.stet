@@ -1,6 +1,8 @@
 // Reads the list of compounds, which has a line such as `Nd2Fe14B 2 14 1 -0.061` for each.
 import ./decimals
-import ./lines { is_blank_or_comment, is_skipped, without_byte_order_mark }
+import ./lines {
+  hidden_line_message, hides_a_line, is_blank_or_comment, is_skipped, without_byte_order_mark,
+}
 import ./geometry { Count, Formula, formula_of, max_atoms }
 
 // With the limit on atoms, this keeps the hull's determinants within 128 bits.
@@ -13,6 +15,7 @@ pub type Energy = i128 where -energy_limit < it < energy_limit
 pub data Compound { name: Text, formula: Formula, energy: Energy }
 
 pub type Mistake =
+  | hidden_line
   | wrong_field_count
   | bad_name
   | repeated_name(first_line: Int)
@@ -26,6 +29,7 @@ pub data BadLine { line_number: Int, mistake: Mistake }
 BadLine is Shown {
   fn text(self) -> Text {
     reason = match @mistake {
+      :hidden_line => hidden_line_message
       :wrong_field_count => "expected a name, three counts of atoms and an energy"
       :bad_name => "a name has to be printable UTF-8"
       :repeated_name(first_line) => "this name was already used on line {first_line}"
@@ -142,6 +146,7 @@ fn parse_entry(line: [u8]) -> Entry {
     )
   }
 
+  if hides_a_line(line) { fail Mistake.hidden_line }
   [name, a, b, c, energy] = line.words().list() else fail Mistake.wrong_field_count
   Entry {
     name: parse_name(name) else fail Mistake.bad_name,

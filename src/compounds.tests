@@ -22,6 +22,7 @@ fn mistake_in(line: [u8]) -> Mistake? {
   none
 }
 
+expect mistake_in("#note\r1 1 1 0") == :hidden_line
 expect mistake_in("X 1 1 1") == :wrong_field_count
 expect mistake_in("X 1 1 1 0 0") == :wrong_field_count
 expect mistake_in("X\u{1b}[2J 1 1 1 0") == :bad_name

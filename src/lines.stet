@@ -15,8 +15,17 @@ pub fn is_blank_or_comment(line: [u8]) -> Bool {
   claim result == is_skipped(line)
 
   content = line.trim_start()
-  content.is_empty() or content.starts_with("#")
+  content.is_empty() or (content.starts_with("#") and not hides_a_line(line))
 }
+
+// Whether the line starts as a comment, and goes on after a carriage return.
+pub fn hides_a_line(line: [u8]) -> Bool {
+  content = line.trim()
+  content.starts_with("#") and content.has('\r')
+}
+
+pub const hidden_line_message =
+  "a comment has a carriage return inside it, so end each line with LF or CR LF"
 
 // Some spreadsheets put this mark at the start of the text that they export.
 pub fn without_byte_order_mark(text: [u8]) -> [u8] { text.strip_prefix("\u{feff}") else text }
