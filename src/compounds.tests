@@ -28,6 +28,14 @@ expect mistake_in("X 1 1 1 0 0") == :wrong_field_count
 expect mistake_in("X\u{1b}[2J 1 1 1 0") == :bad_name
 expect mistake_in(concat([[u8(0xff)], " 1 1 1 0"])) == :bad_name
 expect mistake_in("Fe 0 1 0 0.1") == :repeated_name(1)
+
+// Joining two exported lists leaves the second one's byte order mark in front of a name.
+test "a name can't have a character that's invisible" {
+  name = each("\u{feff}Fe", "Fe\u{200b}", "F\u{ad}e", "Fe\u{2060}", "Fe\u{fe0f}", "\u{3164}")
+  expect mistake_in("{name} 0 1 0 -1") == :bad_name
+}
+
+expect mistake_in("Nd₂Fe₁₄B′(e\u{301}) 2 14 1 0") is none
 expect mistake_in("X 1 -1 1 0") == :bad_count
 expect mistake_in("X 1 0.5 1 0") == :bad_count
 expect mistake_in("X 1 10001 1 0") == :bad_count
