@@ -22,7 +22,7 @@
 - Fields are separated by spaces or tabs. A comma isn't a separator, as it could be a decimal point.
 - Blank lines, and lines that begin with `#`, are skipped in the compounds. Among recipes they get a blank answer, so that line n of the output answers line n of the input.
 - A line ends with LF or CR LF. A carriage return alone counts as a space, but a comment that goes on after one is refused, since it could hide whole lines.
-- A name is one word of printable UTF-8, and can't be used twice. Names are sorted by their bytes.
+- A name is one word of printable UTF-8, and can't be used twice. It can't have an invisible character, such as a byte order mark, and an older index that has one is refused. Names are sorted by their bytes.
 - A formula has whole counts, and from 1 to 10,000 atoms. An energy may have 21 digits when it's written to as many places as the most precise one. These limits keep the hull exact in 128 bits.
 - A recipe's amounts may have any number of digits. In amounts and energies, an exponent may be from -999 to 999.
 - `find` stops at the first bad recipe, names its line, and has printed all the answers before it.

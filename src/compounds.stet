@@ -1,4 +1,5 @@
 // Reads the list of compounds, which has a line such as `Nd2Fe14B 2 14 1 -0.061` for each.
+import unicode
 import ./decimals
 import ./lines {
   hidden_line_message, hides_a_line, is_blank_or_comment, is_skipped, without_byte_order_mark,
@@ -31,7 +32,7 @@ BadLine is Shown {
     reason = match @mistake {
       :hidden_line => hidden_line_message
       :wrong_field_count => "expected a name, three counts of atoms and an energy"
-      :bad_name => "a name has to be printable UTF-8"
+      :bad_name => "a name has to be printable UTF-8, with no invisible characters"
       :repeated_name(first_line) => "this name was already used on line {first_line}"
       :bad_count => "a count of atoms has to be a whole number from 0 to {max_atoms}"
       :bad_total => "a formula has to have from 1 to {max_atoms} atoms"
@@ -155,13 +156,18 @@ fn parse_entry(line: [u8]) -> Entry {
   }
 }
 
-// A name is printed as one word of an answer, so it can't hold a space or a control character.
+// A name is printed as one word of an answer, so it can't hold a space or a control character. An
+// invisible one would let it pass for another name.
 pub fn parse_name(word: [u8]) -> Str? {
   claim if result is some(name) { name == word }
 
   name = try word.utf8()
-  if name.is_empty() or name.chars.any(c => c.is_space() or c.is_unsafe_to_print()) { return none }
+  if name.is_empty() or not name.chars.all(is_visible) { return none }
   name
+}
+
+fn is_visible(c: Char) -> Bool {
+  not (c.is_space() or c.is_unsafe_to_print() or unicode.is_default_ignorable(c))
 }
 
 fn parse_count(word: [u8]) -> Count {
