@@ -38,3 +38,11 @@ awk 'BEGIN { for (i = 1; i <= 50000; i++) print i, i % 97, i % 13 }' > long
 test "$(wc -l < expected)" -eq 50000
 "$PROGRAM" find index < long | cmp - expected
 cat long | "$PROGRAM" find index | cmp - expected
+
+# Either command exits with 3 if it can't print. By then, compile has saved the index.
+"$PROGRAM" compile compounds new > /dev/full 2> errors && exit 1
+test $? = 3
+grep -q "^phasemap: the index was saved, but its summary couldn't be printed" errors
+cmp new index
+"$PROGRAM" find index long > /dev/full 2> errors && exit 1
+test $? = 3
