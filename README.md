@@ -32,7 +32,7 @@ Each answer lists the products by name, with their shares of the atoms. Fe3B is 
     Nd2Fe14B 1
     Fe 1/2 FeB 1/2
 
-The exit code is 1 for a mistake in the compounds or a recipe, 2 for a bad command line, an unreadable file or a bad index (even one that could still answer every recipe), and 3 if the index or the answers couldn't be written. NOTES.md has the limits on numbers and the rules for ties, and src/index_file.stet has the index's layout.
+The exit code is 1 for a mistake in the compounds or a recipe, 2 for a bad command line, an unreadable file or a bad index (even one that could still answer every recipe), and 3 if the index, its summary or the answers couldn't be written. NOTES.md has the limits on numbers and the rules for ties, and src/index_file.stet has the index's layout.
 
 ## Speed
 

@@ -42,10 +42,11 @@ fn compile(source: Path, index: Path) {
     fail Failure.write_failed("{e}")
   }
 
-  Console.print(
-    "{map.products.size} of {list.size} compounds are stable: "
-      + "{map.triangles.size.with_noun("triangle")}, {map.graph.nodes.size.with_noun("line test")}"
-  )
+  summary = "{map.products.size} of {list.size} compounds are stable: "
+    + "{map.triangles.size.with_noun("triangle")}, {map.graph.nodes.size.with_noun("line test")}\n"
+  io.write_stdout(summary) catch e {
+    fail Failure.write_failed("the index was saved, but its summary couldn't be printed: {e}")
+  }
 }
 
 fn find(index: Path, recipes: Path?) -> Progress {
