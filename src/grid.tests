@@ -1,11 +1,12 @@
+import random
 import ./compounds { Compound }
 import ./geometry { turn }
 import ./graph { Spot, spot_parts }
 import ./hull
 import ./samples { Sample, bowl, fan, with_pure_elements }
 
-// Searches from every corner, and from every mixture of this many atoms. Each spot is also tried a
-// few parts off, which the margins have to allow for.
+// Searches from every corner, and from every mixture of this many atoms. Each spot is also tried
+// nearly a whole margin off.
 fn expect_right_triangles(compounds: [Compound], atoms: Int, side: Side) {
   corners = compounds.map(compound => compound.formula)
   triangles = hull.lowest_surface(compounds)
@@ -17,8 +18,9 @@ fn expect_right_triangles(compounds: [Compound], atoms: Int, side: Side) {
     for b in 0..=atoms - a { points.push(Formula { a, b, c: atoms - a - b }) }
   }
 
+  off = spot_parts / (side * cell_width) - 8
   for point in points {
-    for (off_b, off_c) in [(0, 0), (-8, -8), (-8, 8), (8, -8), (8, 8)] {
+    for (off_b, off_c) in [(0, 0), (-off, -off), (-off, off), (off, -off), (off, off)] {
       b = (point.b * spot_parts / point.atoms() + off_b).clamp(0, spot_parts)
       c = (point.c * spot_parts / point.atoms() + off_c).clamp(0, spot_parts - b)
       found = triangles[search_graph.search(Spot { b, c }, line => line.side(point) > 0)]
@@ -37,6 +39,17 @@ test "so it does when corners are on the grid's lines, or cells are crowded" (
   side: u8,
 ) {
   expect_right_triangles(bowl(10, Int(bumps) % 30, seed), 30, 1 + Int(side) % 20)
+}
+
+test "so it does when corners are a hair from the grid's lines" (bumps: u8, seed: Int) {
+  var rng = random.new(seed), list = bowl(4, Int(bumps) % 8, seed)
+  for edit compound in list {
+    Formula { a, b, c } = copy compound.formula
+    counts = [a, b, c].map(count => if count == 0 { 0 } else { count * 2490 + rng.below(5) })
+    compound.formula = Formula { a: counts[0], b: counts[1], c: counts[2] }
+  }
+
+  expect_right_triangles(list, 4, each(2, 4))
 }
 
 test "so it does in a fan of slivers" { expect_right_triangles(fan(100), 50, each(1, 7, 50)) }
