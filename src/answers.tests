@@ -65,6 +65,17 @@ test "no search strays at a hair from a corner that's on the grid's lines" (bump
   }
 }
 
+test "a recipe that's exactly on a test's line takes the right link" {
+  var map = phase_map.compile(compounds.parse("A 1 0 0 0\nB 0 1 0 0\nC 0 0 1 0\nX 1 1 0 -1"))
+  map.triangles = [[0, 2, 3], [1, 2, 3]]
+  node = graph.Node { line: geometry.Line { a: 1, b: -2, c: 0 }, left: -2, right: -1 }
+  map.graph = graph.Graph { nodes: [node], side: 1, entrances: [0] }
+
+  // These lengths take 64-bit tests, 128-bit tests and big numbers.
+  zeros = "0".repeat(each(0, 16, 30))
+  expect answer(map, "2{zeros} 1{zeros} 0") == "A 1/3 X 2/3"
+}
+
 test "a line with no recipe gets a blank answer" {
   expect answer(magnets(), each("", " \r", "# Nd Fe B")) == ""
 }

@@ -202,9 +202,19 @@ simd fn Grid.find_cuts(self, members: [Size], edit cuts: List<Cut>) {
   }
 }
 
+// The side that a point by the center of the map is on. That point is on no line through two
+// formulas, since each step away from the center is larger than any coefficient times the next.
+spec fn side_of_center(line: Line) -> Int {
+  step = 1 << 29
+  (step * step + step) * line.a + (step * step + 1) * line.b + step * step * line.c
+}
+
 // A mixture that's on a line goes to the right. With every line directed this way, it goes as if it
 // were nudged toward one point by the center of the map, and so into a triangle that touches it.
 fn with_center_on_right(line: Line) -> Line {
+  claim result == line or result == Line { a: -line.a, b: -line.b, c: -line.c }
+  claim side_of_center(result) < 0 or line == Line { a: 0, b: 0, c: 0 }
+
   leaning = 4 * (Int(line.a) + line.b + line.c).sign() + 2 * Int(line.a).sign() + Int(line.b).sign()
   sign: i32 = if leaning < 0 { 1 } else { -1 }
   Line { a: sign * line.a, b: sign * line.b, c: sign * line.c }
