@@ -28,7 +28,11 @@ pub const hidden_line_message =
   "a comment has a carriage return inside it, so end each line with LF or CR LF"
 
 // Some spreadsheets put this mark at the start of the text that they export.
-pub fn without_byte_order_mark(text: [u8]) -> [u8] { text.strip_prefix("\u{feff}") else text }
+pub fn without_byte_order_mark(text: [u8]) -> [u8] {
+  claim text == if text.starts_with("\u{feff}") { "\u{feff}" + result } else { result }
+
+  text.strip_prefix("\u{feff}") else text
+}
 
 // Whether these bytes are one line, with its newline.
 pub spec fn is_line(text: [u8], from: Int, to: Int) -> Bool {
