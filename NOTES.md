@@ -4,7 +4,9 @@
 - **Is an energy per atom or per formula unit?** It's taken to be per atom, as the materials databases give it.
 - **Are shares by atoms, by formula units or by weight?** They're by atoms, as recipes are. That's the one measure in which the shares both sum to one and reproduce the recipe without atomic weights.
 - **Which compounds are named when several mixtures tie for the lowest energy?** One of them is chosen, by the rules on ties below.
-- **Are the limits on formulas and energies enough?** The spec gives none. Those below come from fixed-width arithmetic, and a list that's past them is refused and never rounded.
+- **Are the limits on formulas and energies enough?** The spec gives none. Those below come from fixed-width arithmetic, and a list that's past them is refused and never rounded. Floats that are printed in full can pass them: a list with both `-1.02` and `1.2345678901234567e-05` has to be rounded first.
+- **Should a last line with no newline be answered?** It is, as files that are typed by hand often end so. But if the recipes' writer dies in the middle of the third amount, or is still writing the file when `find` opens it, the shortened recipe is answered with no warning.
+- **Should `compile` replace a file that isn't an index?** It does, unless that's the list which it's reading. So `compile a.txt b.txt` loses b.txt.
 - **Should `find` go on when an index's checksum is right but its search graph leads astray?** Rule 5 says to answer, and rule 6 says to report. It does both: the answers come from the triangles, which are checked against each recipe, and the exit code is 2.
 
 ## Rules that must always hold
@@ -26,7 +28,7 @@
 - A formula has whole counts, and from 1 to 10,000 atoms. An energy may have 21 digits when it's written to as many places as the most precise one. These limits keep the hull exact in 128 bits.
 - A recipe's amounts may have any number of digits. In amounts and energies, an exponent may be from -999 to 999.
 - `find` stops at the first bad recipe, names its line, and has printed all the answers before it.
-- `find` answers each line from a pipe as it arrives.
+- `find` answers each line from a pipe as it arrives. It reads a file only as far as the size that it had when it was opened.
 - `compile` replaces the index all at once or not at all, and won't overwrite the list of compounds.
 - If the search graph leads a recipe to the wrong triangle, `find` tries every triangle and gives the right answer. It says once that the index is at fault, answers the rest, and exits with 2. A recipe that no triangle holds stops the run.
 - An index from the first version of the program still opens, and gives the same answers. Compiling it again makes `find` faster.

@@ -59,7 +59,7 @@ Neither the search graph nor floating point is trusted. The graph proposes a tri
 
 **The surface.** The claims are on `phase_map.compile` and in src/surface.stet.
 
-- The list of compounds, if it's accepted, is read with each name, count and energy as it's written, and none is left out.
+- The list of compounds, if it's accepted, is read with each name, count and energy as it's written. Only blank lines and comments are left out, and a line that starts with `#` is always taken for a comment.
 - The triangles of a compiled map hold every mixture, and no listed compound is below the plane of any of them. **This holds because it's checked on every run.** What's proved is that the quick check is enough, and that the map has the checked triangles, under the right names and formulas. That the hull's finder always passes the check is only tested.
 - So no mixture of the listed compounds holds the same atoms as a mixture of a triangle's corners with less energy.
 
@@ -78,6 +78,7 @@ Neither the search graph nor floating point is trusted. The graph proposes a tri
 ## What's only tested
 
 - That a valid list of compounds is accepted and compiles, and that the index which is written then opens.
+- That a repeated or unprintable name is refused.
 - That ties are settled by the rules in NOTES.md. The triangles are compared with those of a plain, slow search.
 - That the graph leads to the right triangle, and that usual recipes stay in batches. A slip here could make `find` slow, or have it report a good index, but couldn't make an answer wrong.
 - That each share is in its lowest terms, and that the names in an answer are sorted and differ.
