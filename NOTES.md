@@ -1,13 +1,8 @@
 # Notes
 
 ## Open questions about the spec
-- **Is an energy per atom or per formula unit?** It's taken to be per atom, as the materials databases give it.
-- **Are shares by atoms, by formula units or by weight?** They're by atoms, as recipes are. That's the one measure in which the shares both sum to one and reproduce the recipe without atomic weights.
-- **Which compounds are named when several mixtures tie for the lowest energy?** One of them is chosen, by the rules on ties below.
 - **Are the limits on formulas and energies enough?** The spec gives none. Those below come from fixed-width arithmetic, and a list that's past them is refused and never rounded. Floats that are printed in full can pass them: a list with both `-1.02` and `1.2345678901234567e-05` has to be rounded first.
-- **Should a last line with no newline be answered?** It is, as files that are typed by hand often end so. But if the recipes' writer dies in the middle of the third amount, or is still writing the file when `find` opens it, the shortened recipe is answered with no warning.
 - **Should `compile` replace a file that isn't an index?** It does, unless that's the list which it's reading. So `compile a.txt b.txt` loses b.txt.
-- **Should `find` go on when an index's checksum is right but its search graph leads astray?** Rule 5 says to answer, and rule 6 says to report. It does both: the answers come from the triangles, which are checked against each recipe, and the exit code is 2.
 
 ## Rules that must always hold
 1. My shares are exact fractions that are never negative, and they sum to one.
@@ -18,17 +13,19 @@
 6. A mistake in my input, or a damaged index, is reported. It's never rounded, skipped or turned into an answer.
 
 ## Other rules that a user would notice
+- An energy is per atom. Recipes and shares are by atoms, and not by formula units or by weight.
 - A compound that only ties with a mixture of others isn't a corner, and is never named.
 - Of compounds with the same proportions, the one with the lowest energy is used. If those tie, it's the first by name.
 - A flat face with four or more corners is cut into a fan around the corner of highest energy, and then the last by name. A pure element is never that corner. The order of the list never changes an answer.
 - Fields are separated by spaces or tabs. A comma isn't a separator, as it could be a decimal point.
 - Blank lines, and lines that begin with `#`, are skipped in the compounds. Among recipes they get a blank answer, so that line n of the output answers line n of the input.
 - A line ends with LF or CR LF. A carriage return alone counts as a space, but a comment that goes on after one is refused, since it could hide whole lines.
+- A last line with no newline is read like any other.
 - A name is one word of printable UTF-8, and can't be used twice. It can't have an invisible character, such as a byte order mark, and an older index that has one is refused. Names are sorted by their bytes.
 - A formula has whole counts, and from 1 to 10,000 atoms. An energy may have 21 digits when it's written to as many places as the most precise one. These limits keep the hull exact in 128 bits.
 - A recipe's amounts may have any number of digits. In amounts and energies, an exponent may be from -999 to 999.
 - `find` stops at the first bad recipe, names its line, and has printed all the answers before it.
 - `find` answers each line from a pipe as it arrives. It reads a file only as far as the size that it had when it was opened.
 - `compile` replaces the index all at once or not at all, and won't overwrite the list of compounds.
-- If the search graph leads a recipe to the wrong triangle, `find` tries every triangle and gives the right answer. It says once that the index is at fault, answers the rest, and exits with 2. A recipe that no triangle holds stops the run.
+- If the search graph leads a recipe to the wrong triangle, `find` tries every triangle and gives the right answer. It says once that the index is at fault, answers the rest, and exits with 2. That may be slow. A recipe that no triangle holds stops the run.
 - An index from the first version of the program still opens, and gives the same answers. Compiling it again makes `find` faster.

@@ -32,6 +32,8 @@ Each answer lists the products by name, with their shares of the atoms. Fe3B is 
     Nd2Fe14B 1
     Fe 1/2 FeB 1/2
 
+A last line with no newline is answered too, so **a recipe that its writer cut short can't be told from a whole one.** If `0.125 0.75 0.125` ends early, as `0.125 0.75 0.1`, that's what is answered, with no warning. Make sure that the writer has finished.
+
 The exit code is 1 for a mistake in the compounds or a recipe, 2 for a bad command line, an unreadable file or a bad index (even one that could still answer every recipe), and 3 if the index, its summary or the answers couldn't be written. NOTES.md has the limits on numbers and the rules for ties, and src/index_file.stet has the index's layout.
 
 ## Speed
