@@ -110,6 +110,17 @@ test "files that can't be used" with scenarios {
   })
 }
 
+fn not_an_index(name: Str) -> CommandResult {
+  failure(2, "won't replace \"{name}\", because it isn't an index")
+}
+
+test "a slip on the command line doesn't destroy the recipes" with scenarios {
+  with_index(() => {
+    expect run_command("compile magnets recipes") == not_an_index("recipes")
+    expect read_file("recipes") == "2 15 1\n0 3 1\n"
+  })
+}
+
 fn write_index(map: phase_map.PhaseMap) {
   var file = List<u8>()
   index_file.encode(map, piece => file.extend(piece))
