@@ -11,6 +11,19 @@ import ./hull
 import ./index_file
 import ./phase_map
 
+// A file is only saved over if what was read of it shows that it's empty or begins as an index
+// does.
+claim before io.save_with(path, _, _) {
+  (last io.stat(path) returned found and not (found is some(stat) and stat.kind is :file))
+    or every contents: List<u8> {
+      if io.holds(path.display(), contents) {
+        contents.is_empty() or contents.starts_with("PHASEMAP")
+      }
+    }
+}
+
+claim never uses files except [files.read, io.save_with]
+
 // Says which compounds a mixture of three elements would settle into.
 type Command =
   | compile(compounds: cli.File, index: cli.File)  // index lines of NAME A B C ENERGY_PER_ATOM

@@ -46,3 +46,22 @@ grep -q "^phasemap: the index was saved, but its summary couldn't be printed" er
 cmp new index
 "$PROGRAM" find index long > /dev/full 2> errors && exit 1
 test $? = 3
+
+# A file that's made while compile waits for its list is left alone too.
+mkfifo slow_list
+timeout 60 "$PROGRAM" compile slow_list late > summary 2> errors &
+exec 3> slow_list
+echo '2 15 1' > late
+cat compounds >&3
+exec 3>&-
+wait $! && exit 1
+test $? = 2
+test ! -s summary
+grep -q "^phasemap: won't replace \"late\", because it isn't an index" errors
+test "$(cat late)" = '2 15 1'
+
+# A folder, a pipe or a device isn't read to see what it holds. It just can't be written.
+for target in . recipes /dev/zero; do
+  timeout 60 "$PROGRAM" compile compounds "$target" 2> errors && exit 1
+  test $? = 3
+done
