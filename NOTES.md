@@ -2,7 +2,6 @@
 
 ## Open questions about the spec
 - **Are the limits on formulas and energies enough?** The spec gives none. Those below come from fixed-width arithmetic, and a list that's past them is refused and never rounded. Floats that are printed in full can pass them: a list with both `-1.02` and `1.2345678901234567e-05` has to be rounded first.
-- **Should `compile` replace a file that isn't an index?** It does, unless that's the list which it's reading. So `compile a.txt b.txt` loses b.txt.
 
 ## Rules that must always hold
 1. My shares are exact fractions that are never negative, and they sum to one.
@@ -11,6 +10,7 @@
 4. A recipe that's exactly on a boundary gets no compound with a zero share.
 5. Every possible mixture gets an answer.
 6. A mistake in my input, or a damaged index, is reported. It's never rounded, skipped or turned into an answer.
+7. `compile` never changes a file that has something in it and doesn't begin as an index does.
 
 ## Other rules that a user would notice
 - An energy is per atom. Recipes and shares are by atoms, and not by formula units or by weight.
@@ -27,5 +27,7 @@
 - `find` stops at the first bad recipe, names its line, and has printed all the answers before it.
 - `find` answers each line from a pipe as it arrives. It reads a file only as far as the size that it had when it was opened.
 - `compile` replaces the index all at once or not at all, and won't overwrite the list of compounds.
+- `compile` writes INDEX only if there's no such file, or it's empty, or it begins with `PHASEMAP`. A link counts as the file that it leads to. Any other file, or one that can't be read, is refused with exit code 2, before any mistake in the list.
+- A folder, a pipe or a device as INDEX is a failure to write, with exit code 3, except that /dev/null throws the index away.
 - If the search graph leads a recipe to the wrong triangle, `find` tries every triangle and gives the right answer. It says once that the index is at fault, answers the rest, and exits with 2. That may be slow. A recipe that no triangle holds stops the run.
 - An index from the first version of the program still opens, and gives the same answers. Compiling it again makes `find` faster.

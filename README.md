@@ -21,6 +21,8 @@ List the compounds, with a name, the atoms of each element in the formula, and t
     END
     tmp/phasemap compile tmp/magnets.txt tmp/magnets.index
 
+`compile` replaces an old or damaged index, or an empty file, and refuses to write over any other file.
+
 A recipe is three amounts **of atoms**, in the same order of elements, on any scale. `find` reads them from a file that's named after the index, or from standard input.
 
     printf '0.1 0.8 0.1\n2 15 1\n2 14 1\n0 3 1\n' | tmp/phasemap find tmp/magnets.index
@@ -34,7 +36,7 @@ Each answer lists the products by name, with their shares of the atoms. Fe3B is 
 
 A last line with no newline is answered too, so **a recipe that its writer cut short can't be told from a whole one.** If `0.125 0.75 0.125` ends early, as `0.125 0.75 0.1`, that's what is answered, with no warning. Make sure that the writer has finished.
 
-The exit code is 1 for a mistake in the compounds or a recipe, 2 for a bad command line, an unreadable file or a bad index (even one that could still answer every recipe), and 3 if the index, its summary or the answers couldn't be written. NOTES.md has the limits on numbers and the rules for ties, and src/index_file.stet has the index's layout.
+The exit code is 1 for a mistake in the compounds or a recipe, 2 for a bad command line, an unreadable file, a file that `compile` won't replace or a bad index (even one that could still answer every recipe), and 3 if the index, its summary or the answers couldn't be written. NOTES.md has the limits on numbers and the rules for ties, and src/index_file.stet has the index's layout.
 
 ## Speed
 
@@ -70,6 +72,10 @@ Neither the search graph nor floating point is trusted. The graph proposes a tri
 - If a file begins with the bytes that were made for a map's products and triangles, and it opens, then it has just those products and triangles. Writing those bytes to the file, and the graph and checksum after them, is only tested.
 - No file can crash the decoder. In an index that opens, every search ends at one of its triangles. That it's the right triangle is only tested.
 
+**Other files.** The claims are at the top of src/main.stet.
+
+- The program changes files only by saving, and only begins a save where it found no regular file, or one that it read to be empty or to begin with `PHASEMAP`. That takes it that nothing else is changing the file. `compile` looks again once it has written the new index beside the old one, which is only tested. A file that another program writes after that, while the index is synced and renamed, is still lost.
+
 ## What's checked on every run
 
 - `compile` checks that its triangles tile the map and never bend downward at an edge, and that no compound is under them. If that failed, it would panic and write no index.
@@ -84,6 +90,6 @@ Neither the search graph nor floating point is trusted. The graph proposes a tri
 - That ties are settled by the rules in NOTES.md. The triangles are compared with those of a plain, slow search.
 - That the graph leads to the right triangle, and that usual recipes stay in batches. A slip here could make `find` slow, or have it report a good index, but couldn't make an answer wrong.
 - That each share is in its lowest terms, and that the names in an answer are sorted and differ.
-- Cutting the input into blocks of whole lines (src/blocks.stet), and all of src/main.stet: the files, printing the blocks in order from several cores, the line numbers in messages, and the exit codes.
+- Cutting the input into blocks of whole lines (src/blocks.stet), and the rest of src/main.stet: the files, printing the blocks in order from several cores, the line numbers in messages, and the exit codes.
 
 Answers are also compared with a brute-force search for the lowest energy, on lists that are full of ties. The built program is checked against Python's fractions, on lists of up to 20,000 compounds, with 18,000 or more recipes for each that are then repeated past two million.

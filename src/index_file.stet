@@ -20,7 +20,7 @@ import ./geometry { Coefficient, Count, Line, formula_of }
 import ./graph { Graph, Link, Node, Side, cell_count, triangle_at }
 import ./phase_map { Corners, PhaseMap, Product }
 
-const signature = "PHASEMAP"
+pub const signature = "PHASEMAP"
 const version = 2
 
 pub table BadIndex | message: Str {

@@ -11,10 +11,9 @@ import ./hull
 import ./index_file
 import ./phase_map
 
-// A file is only saved over if what was read of it shows that it's empty or begins as an index
-// does.
+// A save only begins where no file was found, or one that's empty or begins as an index does.
 claim before io.save_with(path, _, _) {
-  (last io.stat(path) returned found and not (found is some(stat) and stat.kind is :file))
+  (any io.stat(seen) returned found { seen == path and found?.kind != :file })
     or every contents: List<u8> {
       if io.holds(path.display(), contents) {
         contents.is_empty() or contents.starts_with("PHASEMAP")
@@ -37,11 +36,30 @@ Find is cli.Cli { recipes as "RECIPES" }
 // The ways that a run can fail. Each one holds the message for the user.
 type Failure = bad_input(Text) | bad_file(Text) | write_failed(Text)
 
-fn compile(source: Path, index: Path) {
+// Fails if saving the index would destroy a file that isn't one. The save itself refuses a folder,
+// a pipe or a device, where even a read could wait forever.
+fn check_replaceable(source: Path, index: Path) {
+  stat = (io.stat(index) catch e { fail unreadable(e) }) else return
   if io.is_same_file(source, index) {
     fail Failure.bad_file("the index would overwrite the list of compounds")
   }
 
+  if stat.kind is :file and not (is_empty_or_index(index) catch e { fail unreadable(e) }) {
+    fail Failure.bad_file("won't replace \"{index.display()}\", because it isn't an index")
+  }
+}
+
+fn unreadable(reason: io.Error) -> Failure {
+  :bad_file("won't replace a file that can't be read: {reason}")
+}
+
+fn is_empty_or_index(path: Path) -> Bool {
+  var input = io.reader(path)
+  input.fill(index_file.signature.size) == 0 or input.buffered().starts_with(index_file.signature)
+}
+
+fn compile(source: Path, index: Path) {
+  check_replaceable(source, index)
   list = compounds.parse(io.reader(source).read_all()) catch compounds.BadLine(bad) {
     fail Failure.bad_input("{bad}")
   }
@@ -51,7 +69,12 @@ fn compile(source: Path, index: Path) {
     fail Failure.bad_input("the list needs a compound of the {ordinal} element alone")
   }
 
-  io.save_with(index, add => index_file.encode(map, add)) catch e {
+  io.save_with(index, add => {
+    index_file.encode(map, add)
+
+    // The file may have been made or changed while the list was read and compiled.
+    check_replaceable(source, index)
+  }) catch io.Error(e) {
     fail Failure.write_failed("{e}")
   }
 
