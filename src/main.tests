@@ -39,6 +39,54 @@ test "compile sums up the map, and find reads a file or standard input" with sce
   })
 }
 
+test "floats that are printed in full compile, though one is nearly zero" with scenarios {
+  with_index(() => {
+    write_file(
+      "floats",
+      """
+        Nd 1 0 0 0.0
+        Fe 0 1 0 0.0
+        B 0 0 1 0.0
+        FeB 0 1 1 -0.3812345678901234
+        Fe-hcp 0 1 0 1.7763568394002505e-15
+        """,
+    )
+    expect run_command("compile floats index")
+      == CommandResult { stdout: "4 of 5 compounds are stable: 2 triangles, 2 line tests\n" }
+    expect run_command("find index", input: "1 2 1\n0 1 0\n1 1 3\n")
+      == CommandResult { stdout: "Fe 1/4 FeB 1/2 Nd 1/4\nFe 1\nB 2/5 FeB 2/5 Nd 1/5\n" }
+  })
+}
+
+test "the smallest difference decides what's stable, and only an exact tie is a tie"
+    with scenarios {
+  with_index(() => {
+    write_file(
+      "close",
+      elements + """
+        FeB 0 1 1 -0.38
+        Fe3B 0 3 1 -0.19000000000000000000000000000000000000001
+        FeB3 0 1 3 -0.18999999999999999999999999999999999999999
+        FeB7 0 1 7 -0.095
+        NdFe 1 1 0 -5e-324
+        NdB 1 0 1 1e-999
+        """,
+    )
+    expect run_command("compile close index")
+      == CommandResult { stdout: "6 of 9 compounds are stable: 4 triangles, 6 line tests\n" }
+    expect run_command("find index", input: "0 3 1\n0 1 3\n0 1 7\n1 1 0\n1 0 1\n2 3 1\n").stdout
+      == "Fe3B 1\nB 1/2 FeB 1/2\nB 3/4 FeB 1/4\nNdFe 1\nB 1/2 Nd 1/2\nFe3B 2/3 Nd 1/3\n"
+  })
+}
+
+test "an energy's exponent may be from -999 to 999" with scenarios {
+  with_index(() => {
+    write_file("far", "Nd 1 0 0 1e999\nFe 0 1 0 -1e-999\nB 0 0 1 0.5\nFeB 0 1 1 1e-1000\n")
+    expect run_command("compile far index")
+      == failure(1, "line 4: the energy isn't a decimal number")
+  })
+}
+
 test "a bad recipe ends the run, after the answers before it" with scenarios {
   with_index(() => {
     good = "0 30 10\n".repeat(20_000)  // This is longer than one read.
