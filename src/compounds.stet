@@ -70,11 +70,38 @@ pub spec fn is_read_from(line: [u8], name: [u8], formula: Formula, energy: Int, 
     and decimals.says(last, energy, unit)
 }
 
+// Whether the line is wrong by itself, or has the name of an earlier one.
+spec fn is_at_fault(lines: [[u8]], index: Int) -> Bool {
+  0 <= index < lines.size and not is_skipped(lines[index]) and (
+    not is_well_formed(lines[index]) or any earlier in 0..index {
+      lines[earlier].word_list().first() == lines[index].word_list().first()
+    }
+  )
+}
+
+// Any number will do for the energy, however long, large or small it is.
+spec fn is_well_formed(line: [u8]) -> Bool {
+  opaque
+
+  [name, first, second, third, energy] = line.word_list() else return false
+  not name.starts_with("#")
+    and parse_name(name) is not none
+    and first.parse_digits(10) is some(a)
+    and second.parse_digits(10) is some(b)
+    and third.parse_digits(10) is some(c)
+    and 1 <= a + b + c <= max_atoms
+    and decimals.written(energy) is not none
+}
+
 pub fn parse(text: [u8]) -> List<Compound> {
   claim if succeeds {
     any unit: Int {
       are_read_from(result, entries_in(without_byte_order_mark(text).line_list()), unit)
     }
+  }
+
+  claim if fails BadLine { line_number, .. } {
+    is_at_fault(without_byte_order_mark(text).line_list(), line_number - 1)
   }
 
   lines = without_byte_order_mark(text).lines()
@@ -85,6 +112,10 @@ pub fn parse(text: [u8]) -> List<Compound> {
     invariant compounds.size == energies.size == entries_in(lines[..index]).size
     invariant every position, entry in entries_in(lines[..index]) {
       is_entry(entry, compounds[position], energies[position])
+    }
+
+    invariant every name, number in line_by_name {
+      1 <= number <= index and lines[number - 1].word_list().first() == name
     }
 
     line_number = index + 1
@@ -137,6 +168,7 @@ proof fn rescaling_an_entry(line: [u8], compound: Compound, energy: decimals.Val
 }
 
 fn parse_entry(line: [u8]) -> Entry {
+  claim if is_well_formed(line) { succeeds }
   claim if succeeds {
     is_read_from(
       line,

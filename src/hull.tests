@@ -1,7 +1,8 @@
+import big { Integer }
 import ./compounds as compound_list
-import ./geometry { edges_of, pure_elements, turn }
+import ./geometry { edges_of, formula_of, pure_elements, turn }
 import ./surface { Plane, plane_of }
-import ./samples { Sample, bowl, with_pure_elements }
+import ./samples { Sample, SmallEnergy, bowl, with_pure_elements }
 
 // Lists the triangles by their corners' names, in an order that doesn't depend on their positions.
 fn describe(compounds: [Compound]) -> Text {
@@ -147,6 +148,43 @@ test "ties are settled as the plain version settles them" (samples: List<Sample>
 
 test "so they are in a bumpy bowl, which has many flat faces" (bumps: u8, seed: Int) {
   expect_plain_triangles(bowl(12, Int(bumps) % 12, seed))
+}
+
+// An energy in three parts, each of which only settles the ties that the one before it leaves.
+data Layered { sample: Sample, middle: SmallEnergy, last: SmallEnergy }
+
+// Writes the list with the parts of each energy this many decimal places apart.
+fn written_out(list: [Layered], gaps: (Int, Int), exponent: Int) -> Text {
+  ten = Integer.from_int(10)
+  var text = "A 1 0 0 0\nB 0 1 0 0\nC 0 0 1 0\n"
+  for i, layered in list {
+    Sample { a, b, c, energy } = layered.sample
+    if formula_of(a, b, c) is none { continue }
+    digits = ten.pow(gaps.0)
+      .mul_int(energy)
+      .add_int(layered.middle)
+      .mul(ten.pow(gaps.1))
+      .add_int(layered.last)
+    text.add("c{i} {a} {b} {c} {digits}e{exponent}\n")
+  }
+
+  text
+}
+
+// With formulas this small, no part can outweigh one that's six places above it.
+type Gap = Int where 6 <= it <= 30
+type Exponent = Int where -999 <= it <= 999
+
+test "a difference decides the same, however far down it lies" (
+  list: List<Layered>,
+  first: Gap,
+  second: Gap,
+  exponent: Exponent,
+) {
+  short = compound_list.parse(written_out(list, (6, 6), 0))
+  long =
+    compound_list.parse(written_out(list, (first * each(1, 50), second * each(1, 50)), exponent))
+  expect in_order(lowest_surface(long)) == in_order(plain_surface(short))
 }
 
 test "the closest proportions have different places, and equal ones have the same" {
