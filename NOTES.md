@@ -1,20 +1,21 @@
 # Notes
 
 ## Open questions about the spec
-- **Are the limits on formulas and energies enough?** The spec gives none. Those below come from fixed-width arithmetic, and a list that's past them is refused and never rounded. Floats that are printed in full can pass them: a list with both `-1.02` and `1.2345678901234567e-05` has to be rounded first.
+None.
 
 ## Rules that must always hold
 1. My shares are exact fractions that are never negative, and they sum to one.
 2. Mixing the named compounds in those shares gives back exactly my recipe.
-3. I'm never told to expect a compound that's above the lowest surface.
+3. I'm never told to expect a compound that's above the lowest surface, by however little. Every digit of every energy counts.
 4. A recipe that's exactly on a boundary gets no compound with a zero share.
 5. Every possible mixture gets an answer.
 6. A mistake in my input, or a damaged index, is reported. It's never rounded, skipped or turned into an answer.
 7. `compile` never changes a file that has something in it and doesn't begin as an index does.
+8. A list is never refused for how precise its energies are.
 
 ## Other rules that a user would notice
 - An energy is per atom. Recipes and shares are by atoms, and not by formula units or by weight.
-- A compound that only ties with a mixture of others isn't a corner, and is never named.
+- A compound that only ties with a mixture of others isn't a corner, and is never named. Only an exact tie is a tie.
 - Of compounds with the same proportions, the one with the lowest energy is used. If those tie, it's the first by name.
 - A flat face with four or more corners is cut into a fan around the corner of highest energy, and then the last by name. A pure element is never that corner. The order of the list never changes an answer.
 - Fields are separated by spaces or tabs. A comma isn't a separator, as it could be a decimal point.
@@ -22,8 +23,8 @@
 - A line ends with LF or CR LF. A carriage return alone counts as a space, but a comment that goes on after one is refused, since it could hide whole lines.
 - A last line with no newline is read like any other.
 - A name is one word of printable UTF-8, and can't be used twice. It can't have an invisible character, such as a byte order mark, and an older index that has one is refused. Names are sorted by their bytes.
-- A formula has whole counts, and from 1 to 10,000 atoms. An energy may have 21 digits when it's written to as many places as the most precise one. These limits keep the hull exact in 128 bits.
-- A recipe's amounts may have any number of digits. In amounts and energies, an exponent may be from -999 to 999.
+- A formula has whole counts, and from 1 to 10,000 atoms.
+- Amounts and energies may have any number of digits, and an exponent from -999 to 999. An energy may be negative. Whether a line is accepted never depends on another line's energy.
 - `find` stops at the first bad recipe, names its line, and has printed all the answers before it.
 - `find` answers each line from a pipe as it arrives. It reads a file only as far as the size that it had when it was opened.
 - `compile` replaces the index all at once or not at all, and won't overwrite the list of compounds.

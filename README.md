@@ -8,7 +8,7 @@ Says which compounds a mixture of three elements would settle into, and the exac
 
     stet build -o tmp/phasemap
 
-List the compounds, with a name, the atoms of each element in the formula, and the energy **per atom**. Each element has to be there alone too. These energies are made up.
+List the compounds, with a name, the atoms of each element in the formula, and the energy **per atom**. Each element has to be there alone too. An energy may have any number of digits, and all of them count. These energies are made up.
 
     cat > tmp/magnets.txt <<END
     # name     Nd Fe  B  eV/atom
@@ -61,10 +61,11 @@ Unless a line says otherwise, it's about a step that finishes. That the program 
 
 Neither the search graph nor floating point is trusted. The graph proposes a triangle, and floats propose a fraction's lowest terms, and exact integers confirm both.
 
-**The surface.** The claims are on `phase_map.compile` and in src/surface.stet.
+**The surface.** The claims are on `compounds.parse` and `phase_map.compile`, and in src/surface.stet.
 
 - The list of compounds, if it's accepted, is read with each name, count and energy as it's written. Only blank lines and comments are left out, and a line that starts with `#` is always taken for a comment.
-- The triangles of a compiled map hold every mixture, and no listed compound is below the plane of any of them. **This holds because it's checked on every run.** What's proved is that the quick check is enough, and that the map has the checked triangles, under the right names and formulas. That the hull's finder always passes the check is only tested.
+- A list is only refused as it's read for a line that's wrong by itself, or that repeats a name. How long, large or small an energy is never makes a line wrong, so long as its exponent is from -999 to 999.
+- The triangles of a compiled map hold every mixture, and no listed compound is below the plane of any of them, by however little. **This holds because it's checked on every run.** What's proved is that the quick check is enough, and that the map has the checked triangles, under the right names and formulas. That the hull's finder always passes the check is only tested.
 - So no mixture of the listed compounds holds the same atoms as a mixture of a triangle's corners with less energy.
 
 **The index.** The claims are in src/index_file.stet and src/graph.stet.
@@ -85,7 +86,7 @@ Neither the search graph nor floating point is trusted. The graph proposes a tri
 
 ## What's only tested
 
-- That a valid list of compounds is accepted and compiles, and that the index which is written then opens.
+- That a valid list of compounds is read and compiles without a panic, and that the index which is written then opens.
 - That a repeated or unprintable name is refused.
 - That ties are settled by the rules in NOTES.md. The triangles are compared with those of a plain, slow search.
 - That the graph leads to the right triangle, and that usual recipes stay in batches. A slip here could make `find` slow, or have it report a good index, but couldn't make an answer wrong.

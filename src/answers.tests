@@ -4,6 +4,7 @@ import ./geometry { Formula }
 import ./graph
 import ./grid
 import ./hull
+import ./plain { energy_of }
 import ./samples { Sample, with_pure_elements }
 
 fn magnets() -> PhaseMap {
@@ -279,7 +280,9 @@ fn has_lower_mixture(list: [Compound], target: [Int; 3], energy: i128, denominat
         whole = area(p, q, r)
         parts = [area(target, q, r), area(p, target, r), area(p, q, target)]
         if whole == 0 or parts.any(part => part.sign() == -whole.sign()) { continue }
-        mixed = list[i].energy * parts[0] + list[j].energy * parts[1] + list[k].energy * parts[2]
+        mixed = energy_of(list[i]) * parts[0]
+          + energy_of(list[j]) * parts[1]
+          + energy_of(list[k]) * parts[2]
         if mixed * whole.sign() * denominator < energy * whole.abs() { return true }
       }
     }
@@ -317,7 +320,7 @@ test "every answer is a mixture of the lowest energy that reproduces the recipe"
       for term in terms {
         part = term.numerator * whole / term.denominator
         total += part
-        energy += term.compound.energy * part
+        energy += energy_of(term.compound) * part
         for element in 0..3 { mixed[element] += part * composition(term.compound)[element] }
       }
 
@@ -336,6 +339,11 @@ test "no mixture of other compounds even ties with a product" (samples: List<Sam
 
     // No triangle's area is this large, so no mixture is above the product by less than one part.
     parts = 2 * units * units
-    expect not has_lower_mixture(others, composition(compound), compound.energy * parts + 1, parts)
+    expect not has_lower_mixture(
+      others,
+      composition(compound),
+      energy_of(compound) * parts + 1,
+      parts,
+    )
   }
 }

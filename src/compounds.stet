@@ -1,18 +1,13 @@
 // Reads the list of compounds, which has a line such as `Nd2Fe14B 2 14 1 -0.061` for each.
 import unicode
 import ./decimals
+import ./energies { Energy }
 import ./lines {
   hidden_line_message, hides_a_line, is_blank_or_comment, is_skipped, without_byte_order_mark,
 }
 import ./geometry { Count, Formula, formula_of, max_atoms }
 
-// With the limit on atoms, this keeps the hull's determinants within 128 bits.
-const max_energy_digits = 21
-const energy_limit: i128 = 1_000_000_000_000_000_000_000
-
-// An energy per atom, in units of the finest decimal place that any energy in the list uses.
-pub type Energy = i128 where -energy_limit < it < energy_limit
-
+// The energy is per atom.
 pub data Compound { name: Text, formula: Formula, energy: Energy }
 
 pub type Mistake =
@@ -23,7 +18,6 @@ pub type Mistake =
   | bad_count
   | bad_total
   | bad_energy
-  | energy_too_long
 
 pub data BadLine { line_number: Int, mistake: Mistake }
 
@@ -37,9 +31,6 @@ BadLine is Shown {
       :bad_count => "a count of atoms has to be a whole number from 0 to {max_atoms}"
       :bad_total => "a formula has to have from 1 to {max_atoms} atoms"
       :bad_energy => "the energy isn't a decimal number"
-      :energy_too_long =>
-        "this energy has over {max_energy_digits} digits when it's written to as many decimal "
-          + "places as the most precise one, so round the energies"
     }
 
     "line {@line_number}: {reason}"
@@ -55,7 +46,7 @@ pub spec fn entries_in(lines: [[u8]]) -> [[u8]] { lines.filter(line => not is_sk
 // Whether the compounds are those of these lines, with their energies as multiples of 10^unit.
 pub spec fn are_read_from(compounds: [Compound], entries: [[u8]], unit: Int) -> Bool {
   compounds.size == entries.size and every position, compound in compounds {
-    is_read_from(entries[position], compound.name, compound.formula, compound.energy, unit)
+    is_read_from(entries[position], compound.name, compound.formula, compound.energy.value(), unit)
   }
 }
 
@@ -72,11 +63,11 @@ pub spec fn is_read_from(line: [u8], name: [u8], formula: Formula, energy: Int, 
 
 // Whether the line is wrong by itself, or has the name of an earlier one.
 spec fn is_at_fault(lines: [[u8]], index: Int) -> Bool {
-  0 <= index < lines.size and not is_skipped(lines[index]) and (
-    not is_well_formed(lines[index]) or any earlier in 0..index {
+  0 <= index < lines.size
+    and not is_skipped(lines[index])
+    and (not is_well_formed(lines[index]) or any earlier in 0..index {
       lines[earlier].word_list().first() == lines[index].word_list().first()
-    }
-  )
+    })
 }
 
 // Any number will do for the energy, however long, large or small it is.
@@ -106,12 +97,12 @@ pub fn parse(text: [u8]) -> List<Compound> {
 
   lines = without_byte_order_mark(text).lines()
   var compounds = List<Compound>()
-  var energies = List<decimals.Number>()
+  var numbers = List<decimals.Number>()
   var line_by_name = Map<Str, Int>()
   for index, line in lines {
-    invariant compounds.size == energies.size == entries_in(lines[..index]).size
+    invariant compounds.size == numbers.size == entries_in(lines[..index]).size
     invariant every position, entry in entries_in(lines[..index]) {
-      is_entry(entry, compounds[position], energies[position])
+      is_entry(entry, compounds[position], numbers[position])
     }
 
     invariant every name, number in line_by_name {
@@ -129,27 +120,26 @@ pub fn parse(text: [u8]) -> List<Compound> {
       fail BadLine { line_number, mistake: :repeated_name(first_line) }
     }
 
-    compounds.push(Compound { name, formula, energy: 0 })
-    energies.push(energy)
+    compounds.push(Compound { name, formula, energy: Energy.short(0) })
+    numbers.push(energy)
   }
 
   spec entries = entries_in(lines)
-  exponent = decimals.common_exponent(energies)
+  scale = energies.scale_of(numbers)
   for position in 0..compounds.size {
     invariant every done in 0..position {
       is_read_from(
         entries[done],
         compounds[done].name,
         compounds[done].formula,
-        compounds[done].energy,
-        exponent,
+        compounds[done].energy.value(),
+        scale.unit,
       )
     }
 
     edit compound = compounds[position]
-    compound.energy = scale_energy(energies[position], exponent)
-      else fail BadLine { line_number: line_by_name[compound.name], mistake: :energy_too_long }
-    proof rescaling_an_entry(entries[position], compound, energies[position].value(), exponent)
+    compound.energy = Energy(numbers[position], scale)
+    proof rescaling_an_entry(entries[position], compound, numbers[position].value(), scale.unit)
   }
 
   compounds
@@ -161,10 +151,10 @@ spec fn is_entry(line: [u8], compound: Compound, energy: decimals.Number) -> Boo
 
 proof fn rescaling_an_entry(line: [u8], compound: Compound, energy: decimals.Value, unit: Int) {
   require is_read_from(line, compound.name, compound.formula, energy.digits, energy.exponent)
-  require energy.equals(decimals.Value { digits: compound.energy, exponent: unit })
-  claim is_read_from(line, compound.name, compound.formula, compound.energy, unit)
+  require energy.equals(decimals.Value { digits: compound.energy.value(), exponent: unit })
+  claim is_read_from(line, compound.name, compound.formula, compound.energy.value(), unit)
 
-  decimals.rescaling(line.word_list()[4], energy, compound.energy, unit)
+  decimals.rescaling(line.word_list()[4], energy, compound.energy.value(), unit)
 }
 
 fn parse_entry(line: [u8]) -> Entry {
@@ -205,8 +195,4 @@ fn is_visible(c: Char) -> Bool {
 fn parse_count(word: [u8]) -> Count {
   count = word.parse_digits(10) else fail Mistake.bad_count
   Count.of(count) else fail Mistake.bad_count
-}
-
-fn scale_energy(energy: decimals.Number, exponent: Int) -> Energy? {
-  Energy.of(try energy.in_units(exponent).to_i128())
 }

@@ -3,15 +3,20 @@ test "energies are scaled to the finest place that any of them uses" {
     "\u{feff}# Nd Fe B\r\nα-Fe\t0 1 0  0\r\n\n Nd2Fe14B 2 14 1 -0.061\nFeB 0 1 1 -3.8e-1"
   )
     == [
-      Compound { name: "α-Fe", formula: Formula { a: 0, b: 1, c: 0 }, energy: 0 },
-      Compound { name: "Nd2Fe14B", formula: Formula { a: 2, b: 14, c: 1 }, energy: -61 },
-      Compound { name: "FeB", formula: Formula { a: 0, b: 1, c: 1 }, energy: -380 },
+      Compound { name: "α-Fe", formula: Formula { a: 0, b: 1, c: 0 }, energy: Energy.short(0) },
+      Compound {
+        name: "Nd2Fe14B",
+        formula: Formula { a: 2, b: 14, c: 1 },
+        energy: Energy.short(-61),
+      },
+      Compound { name: "FeB", formula: Formula { a: 0, b: 1, c: 1 }, energy: Energy.short(-380) },
     ]
 }
 
-test "the largest formula and the longest energy are accepted" {
+test "the largest formula is accepted, and an energy of 21 digits needs no tail" {
   compounds = parse("X 9998 1 1 -999.999999999999999999\nY 10000 0 0 1e-18")
-  expect compounds.map(compound => compound.energy) == [1 - energy_limit, 1]
+  expect compounds.map(compound => compound.energy)
+    == [Energy.short(-999_999_999_999_999_999_999), Energy.short(1)]
 }
 
 fn mistake_in(line: [u8]) -> Mistake? {
@@ -42,5 +47,5 @@ expect mistake_in("X 1 10001 1 0") == :bad_count
 expect mistake_in("X 0 0 0 0") == :bad_total
 expect mistake_in("X 9999 1 1 0") == :bad_total
 expect mistake_in("X 1 1 1 nan") == :bad_energy
-expect mistake_in("X 1 1 1 -1000") == :energy_too_long
-expect mistake_in("X 1 1 1 1e999") == :energy_too_long
+expect mistake_in("X 1 1 1 -1000") is none
+expect mistake_in("X 1 1 1 1e999") is none

@@ -3,7 +3,8 @@
 // A point is kept as its three counts of atoms, and is never divided by their total. Those are
 // homogeneous coordinates, so each test here is the sign of a sum of products of whole numbers.
 
-// This keeps the hull's determinants, which multiply four counts and an energy, within 128 bits.
+// This keeps the hull's determinants, which multiply four counts and an energy's head, within 128
+// bits.
 pub const max_atoms = 10_000
 
 pub type Count = Int where 0 <= it <= max_atoms

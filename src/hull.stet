@@ -30,9 +30,9 @@ pub fn lowest_surface(compounds: [Compound]) -> List<Triangle> {
 
   // A flat face is cut into a fan around its last corner in this order. The order is made from the
   // compounds, and not from their positions in the list.
-  triangles = mesh.triangles(
-    index => (not pure.has(index), compounds[index].energy, compounds[index].name[..])
-  )
+  triangles = mesh.triangles((i, j) => {
+    if pure.has(i) != pure.has(j) { pure.has(i) } else { is_before(compounds[i], compounds[j]) }
+  })
 
   if not surface.check(triangles, compounds, order.map(((_, index)) => index)) {
     panic("the surface that was found isn't the lowest")
@@ -48,9 +48,18 @@ fn find_pure(position: Size, compounds: [Compound], lowest: [Size]) -> Size {
 
 // Of compounds that have the same proportions, returns the lowest, and then the first by name.
 fn lowest_form(forms: [(Int, Size)], compounds: [Compound]) -> Size {
-  form = forms.min_by(((_, index)) => (compounds[index].energy, compounds[index].name[..]))
-    else panic("a group isn't empty")
-  form.1
+  var lowest = forms[0].1
+  for (_, index) in forms[1..] {
+    if is_before(compounds[index], compounds[lowest]) { lowest = index }
+  }
+
+  lowest
+}
+
+// Orders compounds by energy, and then by name.
+fn is_before(first: Compound, second: Compound) -> Bool {
+  order = first.energy.compare(second.energy)
+  order < 0 or (order == 0 and first.name < second.name)
 }
 
 // Returns the formula's place on a Z-order curve through the map. Two different shares of up to

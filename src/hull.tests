@@ -1,7 +1,7 @@
 import big { Integer }
 import ./compounds as compound_list
 import ./geometry { edges_of, formula_of, pure_elements, turn }
-import ./surface { Plane, plane_of }
+import ./plain { Plane, energy_of, plane_of }
 import ./samples { Sample, SmallEnergy, bowl, with_pure_elements }
 
 // Lists the triangles by their corners' names, in an order that doesn't depend on their positions.
@@ -93,7 +93,7 @@ fn plain_surface(compounds: [Compound]) -> List<Triangle> {
 // list. Of those that have the same proportions, the one with the lowest energy comes first.
 fn insertion_order(compounds: [Compound]) -> List<Size> {
   var order = List<Size>.filled_by(compounds.size, index => index)
-  order.sort_by(index => (compounds[index].energy, compounds[index].name[..]))
+  order.sort_by(index => (energy_of(compounds[index]), compounds[index].name[..]))
   order
 }
 

@@ -41,9 +41,9 @@ fn Mesh.turn(self, first: u32, second: u32, third: u32) -> Int {
 }
 
 // The result is positive if the compound is above the facet's plane, and zero if it's on it.
-fn Mesh.height(self, facet: u32, index: u32) -> i128 {
+fn Mesh.side(self, facet: u32, index: u32) -> Int {
   [p, q, r] = @facets[facet].corners
-  surface.height_over(@compounds[p], @compounds[q], @compounds[r], @compounds[index])
+  surface.side_of_plane(@compounds[p], @compounds[q], @compounds[r], @compounds[index])
 }
 
 // Returns a facet that holds the compound's proportions. On a convex surface, crossing any edge
@@ -60,7 +60,7 @@ fn Mesh.walk_to(edit self, index: u32) -> u32 {
 // Whether the surface is under the compound or touches it.
 fn Mesh.is_under(edit self, index: Size) -> Bool {
   facet = @walk_to(u32(index))
-  @height(facet, u32(index)) >= 0
+  @side(facet, u32(index)) >= 0
 }
 
 // If the compound is below the surface, replaces the facets that it can see with a fan around it.
@@ -109,7 +109,7 @@ fn Mesh.remove_seen_from(edit self, index: u32, start: u32) {
     at += 1
     for k, beyond in across {
       if beyond != outside and @facets[beyond].is_removed { continue }
-      if beyond != outside and @height(beyond, index) <= 0 {
+      if beyond != outside and @side(beyond, index) <= 0 {
         @remove(beyond)
       } else {
         @rim.push(RimEdge { from: corners[k], to: corners[next(k)], beyond })
@@ -133,8 +133,8 @@ fn Mesh.put(edit self, facet: Facet) -> u32 {
   u32(@facets.size - 1)
 }
 
-// Returns the surface with each flat face cut into a fan, around its corner of the highest rank.
-pub fn Mesh.triangles<K: Ordered>(self, rank: fn(Size) -> K) -> List<Triangle> {
+// Returns the surface with each flat face cut into a fan, around its last corner in this order.
+pub fn Mesh.triangles(self, is_before: fn(Size, Size) -> Bool) -> List<Triangle> {
   var triangles = List<Triangle>(), is_done = @facets.map(facet => facet.is_removed)
   var face = List<u32>(), rim = List<(u32, u32)>()
   triangles.reserve_exact(@facets.size - @removed.size)
@@ -147,7 +147,7 @@ pub fn Mesh.triangles<K: Ordered>(self, rank: fn(Size) -> K) -> List<Triangle> {
       Facet { corners, across, .. } = @facets[position]
       for k, beyond in across {
         to = corners[next(k)]
-        if beyond == outside or @height(start, @facets[beyond].corner_before(to)) != 0 {
+        if beyond == outside or @side(start, @facets[beyond].corner_before(to)) != 0 {
           rim.push((corners[k], to))
         } else if not is_done[beyond] {
           is_done[beyond] = true
@@ -156,7 +156,11 @@ pub fn Mesh.triangles<K: Ordered>(self, rank: fn(Size) -> K) -> List<Triangle> {
       }
     }
 
-    (apex, _) = rim.max_by(((from, _)) => rank(from)) else panic("a face has a rim")
+    var apex = rim[0].0
+    for (from, _) in rim[1..] {
+      if is_before(apex, from) { apex = from }
+    }
+
     for (from, to) in rim {
       if from != apex and to != apex { triangles.push([from, to, apex]) }
     }

@@ -1,6 +1,7 @@
 // Makes lists of compounds for the tests.
 import random
 import ./compounds { Compound }
+import ./energies { Energy }
 import ./geometry { Formula, formula_of, pure_elements }
 
 // Few values are used, so that compounds are often in line, level or of the same proportions.
@@ -41,5 +42,9 @@ pub fn fan(slivers: Int) -> List<Compound> {
 }
 
 fn named(list: [(Formula, Int)]) -> List<Compound> {
-  List.filled_by(list.size, i => Compound { name: "c{i}", formula: list[i].0, energy: list[i].1 })
+  List.filled_by(list.size, i => Compound {
+    name: "c{i}",
+    formula: list[i].0,
+    energy: Energy.short(list[i].1),
+  })
 }

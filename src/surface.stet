@@ -2,7 +2,8 @@
 part proofs/surface
 
 import ./compounds { Compound }
-import ./geometry { Coefficient, Formula, Triangle, area, line_through, turn }
+import ./energies { Term }
+import ./geometry { Formula, Triangle, area, line_through, turn }
 import ./tiling { Edge, Tiling, next }
 
 // Whether the triangles hold every mixture, and no compound is below the plane of any of them.
@@ -57,7 +58,7 @@ fn is_convex_at(tiles: Tiling, compounds: [Compound], position: Size) -> Bool {
   for twin in tiles.twins[position] {
     if twin.edge >= 3 or twin.triangle < position { continue }
     far = tiles.triangles[twin.triangle][next(next(twin.edge))]
-    if height_over(compounds[p], compounds[q], compounds[r], compounds[far]) < 0 { return false }
+    if side_of_plane(compounds[p], compounds[q], compounds[r], compounds[far]) < 0 { return false }
   }
 
   true
@@ -69,25 +70,27 @@ fn is_at_home(tiles: Tiling, compounds: [Compound], home: u32, compound: Compoun
 
   [p, q, r] = tiles.triangles[home]
   edge_before(tiles, home, compound.formula) is none
-    and height_over(compounds[p], compounds[q], compounds[r], compound) >= 0
+    and side_of_plane(compounds[p], compounds[q], compounds[r], compound) >= 0
 }
 
-// The result is positive if s is above the plane through the others, and zero if it's on it.
-pub inline fn height_over(p: Compound, q: Compound, r: Compound, s: Compound) -> i128 {
-  claim result == height(lifted(p), lifted(q), lifted(r), lifted(s))
+// Returns 1 if s is above the plane through the others, 0 if it's on it and -1 if it's below.
+pub inline fn side_of_plane(p: Compound, q: Compound, r: Compound, s: Compound) -> Int {
+  claim result == height(lifted(p), lifted(q), lifted(r), lifted(s)).sign()
 
-  weighted_energy(s, p, q, r)
-    - weighted_energy(p, q, r, s)
-    - weighted_energy(q, r, p, s)
-    - weighted_energy(r, p, q, s)
+  energies.sign_of_sum([
+    weighted_energy(s, p, q, r),
+    weighted_energy(p, r, q, s),
+    weighted_energy(q, p, r, s),
+    weighted_energy(r, q, p, s),
+  ])
 }
 
 // Returns the first compound's total energy, times the area of the others.
-inline fn weighted_energy(own: Compound, p: Compound, q: Compound, r: Compound) -> i128 {
-  claim result == lifted(own).energy * area(lifted(p).point, lifted(q).point, lifted(r).point)
+inline fn weighted_energy(own: Compound, p: Compound, q: Compound, r: Compound) -> Term {
+  claim result.value()
+    == lifted(own).energy * area(lifted(p).point, lifted(q).point, lifted(r).point)
 
-  weight = turn(p.formula, q.formula, r.formula)
-  own.energy * i128(Int(weight * own.formula.atoms()))
+  Term { energy: own.energy, weight: turn(p.formula, q.formula, r.formula) * own.formula.atoms() }
 }
 
 // Returns an edge of the triangle that has the formula on its far side.
@@ -123,20 +126,11 @@ fn find_homes(tiles: Tiling, order: [Size]) -> List<u32> {
 // The rest of this file says what it is to have nothing below. The program doesn't run it.
 
 // On this plane, the total energy of a formula is (a × its a + b × its b + c × its c) / scale.
-pub data Plane { a: Slope, b: Slope, c: Slope, scale: Scale }
-
-// These follow from the limits on energies and atoms, and show that a height fits in an i128.
-const max_total_energy: i128 = 10_000_000_000_000_000_000_000_000
-const max_slope: i128 = 3_000_000_000_000_000_000_000_000_000_000_000
-const max_scale = 3_000_000_000_000
-type TotalEnergy = i128 where -max_total_energy <= it <= max_total_energy
-pub type Slope = i128 where -max_slope <= it <= max_slope
-pub type Scale = Int where -max_scale <= it <= max_scale
+pub spec data Plane { a: Int, b: Int, c: Int, scale: Int }
 
 // Returns the plane through the triangle's three compounds, by Cramer's rule.
-pub fn plane_of(triangle: Triangle, compounds: [Compound]) -> Plane {
+pub spec fn plane_of(triangle: Triangle, compounds: [Compound]) -> Plane {
   require triangle[0] < compounds.size, triangle[1] < compounds.size, triangle[2] < compounds.size
-  claim never panics
 
   (p, q, r) = (compounds[triangle[0]], compounds[triangle[1]], compounds[triangle[2]])
   facing_p = line_through(q.formula, r.formula)
@@ -144,36 +138,29 @@ pub fn plane_of(triangle: Triangle, compounds: [Compound]) -> Plane {
   facing_r = line_through(p.formula, q.formula)
   (energy_p, energy_q, energy_r) = (total_energy(p), total_energy(q), total_energy(r))
   Plane {
-    a: term(energy_p, facing_p.a) + term(energy_q, facing_q.a) + term(energy_r, facing_r.a),
-    b: term(energy_p, facing_p.b) + term(energy_q, facing_q.b) + term(energy_r, facing_r.b),
-    c: term(energy_p, facing_p.c) + term(energy_q, facing_q.c) + term(energy_r, facing_r.c),
+    a: energy_p * facing_p.a + energy_q * facing_q.a + energy_r * facing_r.a,
+    b: energy_p * facing_p.b + energy_q * facing_q.b + energy_r * facing_r.b,
+    c: energy_p * facing_p.c + energy_q * facing_q.c + energy_r * facing_r.c,
     scale: facing_r.side(r.formula),
   }
 }
 
-fn term(energy: TotalEnergy, coefficient: Coefficient) -> i128 {
-  claim -max_slope / 3 <= result <= max_slope / 3
-
-  energy * coefficient
+spec fn total_energy(compound: Compound) -> Int {
+  compound.energy.value() * compound.formula.atoms()
 }
 
-fn total_energy(compound: Compound) -> TotalEnergy { compound.energy * compound.formula.atoms() }
-
 // The result is positive if the compound is above the plane, and zero if it's on it.
-pub fn Plane.height_of(self, compound: Compound) -> i128 {
-  claim never panics
-
+pub spec fn Plane.height_of(self, compound: Compound) -> Int {
   Formula { a, b, c } = compound.formula
   total_energy(compound) * @scale - (@a * a + @b * b + @c * c)
 }
 
 // Whether the triangle is counterclockwise, and no compound is below its plane.
-pub fn has_nothing_below(triangle: Triangle, compounds: [Compound]) -> Bool {
+pub spec fn has_nothing_below(triangle: Triangle, compounds: [Compound]) -> Bool {
   require triangle[0] < compounds.size, triangle[1] < compounds.size, triangle[2] < compounds.size
-  claim never panics
 
   plane = plane_of(triangle, compounds)
-  plane.scale > 0 and compounds.all(compound => plane.height_of(compound) >= 0)
+  plane.scale > 0 and every compound in compounds { plane.height_of(compound) >= 0 }
 }
 
 // Some formula units of a compound, as part of a mixture.
@@ -190,7 +177,7 @@ spec fn atoms_of(mixture: [Portion]) -> (Int, Int, Int) {
 spec fn energy_of(mixture: [Portion]) -> Int {
   mixture.sum(portion => {
     Formula { a, b, c } = portion.compound.formula
-    portion.units * portion.compound.energy * (a + b + c)
+    portion.units * portion.compound.energy.value() * (a + b + c)
   })
 }
 
@@ -214,7 +201,7 @@ pub proof fn nothing_beats_the_corners(
 
   plane = plane_of(triangle, compounds)
   corners_are_on_the_plane(triangle, compounds)
-  prove every portion in rival { exact_height(plane, portion.compound) >= 0 }
+  prove every portion in rival { plane.height_of(portion.compound) >= 0 }
   heights_add_up(plane, named)
   heights_add_up(plane, rival)
 }

@@ -1,5 +1,7 @@
 import ./compounds as compound_list
+import ./energies { Energy }
 import ./hull
+import ./plain
 import ./samples { Sample, with_pure_elements }
 
 fn with_elements(lines: Str) -> List<Compound> {
@@ -12,8 +14,8 @@ fn passes(triangles: [Triangle], compounds: [Compound]) -> Bool {
 
 test "the plain rule refuses a triangle that's too high, clockwise or flat" {
   compounds = compound_list.parse("A 1 0 0 0\nB 0 1 0 0\nC 0 0 1 0\nX 1 1 0 -1")
-  expect has_nothing_below([0, 3, 2], compounds)
-  expect not has_nothing_below(each([0, 1, 2], [3, 0, 2], [0, 3, 1]), compounds)
+  expect plain.has_nothing_below([0, 3, 2], compounds)
+  expect not plain.has_nothing_below(each([0, 1, 2], [3, 0, 2], [0, 3, 1]), compounds)
 }
 
 test "the check refuses a surface that bends down, has a hole or has a compound under it" {
@@ -33,7 +35,8 @@ test "the check agrees with the plain rule, after one energy has changed" (
 ) {
   var compounds = with_pure_elements(samples)
   triangles = hull.lowest_surface(compounds)
-  compounds[Int(which) % compounds.size].energy += each(-1, 0, 1)
+  edit changed = compounds[Int(which) % compounds.size]
+  changed.energy = Energy.short(changed.energy.head + each(-1, 0, 1))
   expect passes(triangles, compounds)
-    == triangles.all(triangle => has_nothing_below(triangle, compounds))
+    == triangles.all(triangle => plain.has_nothing_below(triangle, compounds))
 }

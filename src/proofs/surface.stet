@@ -10,20 +10,15 @@ spec fn height_of_mixture(plane: Plane, mixture: [Portion]) -> Int {
   )
 }
 
-spec fn exact_height(plane: Plane, compound: Compound) -> Int {
-  Formula { a, b, c } = compound.formula
-  compound.energy * (a + b + c) * plane.scale - (plane.a * a + plane.b * b + plane.c * c)
-}
-
 // Height is linear, so a mixture is above or on any plane that all its compounds are.
 proof fn heights_add_up(plane: Plane, mixture: [Portion]) {
   claim if every portion in mixture {
-    portion.units >= 0 and exact_height(plane, portion.compound) >= 0
+    portion.units >= 0 and plane.height_of(portion.compound) >= 0
   } {
     height_of_mixture(plane, mixture) >= 0
   }
 
-  claim if every portion in mixture { exact_height(plane, portion.compound) == 0 } {
+  claim if every portion in mixture { plane.height_of(portion.compound) == 0 } {
     height_of_mixture(plane, mixture) == 0
   }
 
@@ -31,15 +26,15 @@ proof fn heights_add_up(plane: Plane, mixture: [Portion]) {
     rest = mixture[..mixture.size - 1]
     heights_add_up(plane, rest)
     prove height_of_mixture(plane, mixture)
-      == height_of_mixture(plane, rest) + last.units * exact_height(plane, last.compound)
+      == height_of_mixture(plane, rest) + last.units * plane.height_of(last.compound)
   }
 }
 
 proof fn corners_are_on_the_plane(triangle: Triangle, compounds: [Compound]) {
   require every corner in triangle { corner < compounds.size }
-  claim exact_height(plane_of(triangle, compounds), compounds[triangle[0]]) == 0
-  claim exact_height(plane_of(triangle, compounds), compounds[triangle[1]]) == 0
-  claim exact_height(plane_of(triangle, compounds), compounds[triangle[2]]) == 0
+  claim plane_of(triangle, compounds).height_of(compounds[triangle[0]]) == 0
+  claim plane_of(triangle, compounds).height_of(compounds[triangle[1]]) == 0
+  claim plane_of(triangle, compounds).height_of(compounds[triangle[2]]) == 0
 }
 
 // A compound's atoms, and their total energy.
@@ -48,7 +43,7 @@ pub spec data Lifted { point: Point, energy: Int }
 pub spec fn lifted(compound: Compound) -> Lifted {
   Lifted {
     point: compound.formula.point(),
-    energy: compound.energy * compound.formula.point().total(),
+    energy: compound.energy.value() * compound.formula.point().total(),
   }
 }
 
