@@ -12,14 +12,14 @@ PROGRAM = os.environ["PROGRAM"]
 rng = random.Random(1)
 
 
-def make_compounds(size, largest_count, noise):
+def make_compounds(size, largest_count, noise, form="{:.17f}"):
     """Returns each name's counts and energy. With no noise, nearly every compound is stable."""
     compounds = {"A": ((1, 0, 0), "0"), "B": ((0, 1, 0), "0"), "C": ((0, 0, 1), "0")}
     while len(compounds) < size:
         counts = tuple(rng.randint(0, largest_count) * (rng.random() > 0.05) for _ in range(3))
         if sum(counts) > 0:
             bowl = sum((count / sum(counts)) ** 2 for count in counts) - 1
-            compounds[f"c{len(compounds)}"] = (counts, f"{bowl + noise * rng.random():.17f}")
+            compounds[f"c{len(compounds)}"] = (counts, form.format(bowl + noise * rng.random()))
     return compounds
 
 
@@ -54,11 +54,18 @@ def find(recipes):
     return subprocess.check_output([PROGRAM, "find", "index", "recipes"], text=True).splitlines()
 
 
-def try_map(compounds):
+def compile_index(compounds):
+    """Returns the index. Each list takes well under a second, unless every energy is made long."""
     with open("compounds", "w") as file:
         for name, (counts, energy) in compounds.items():
             print(name, *counts, energy, file=file)
-    subprocess.check_call([PROGRAM, "compile", "compounds", "index"])
+    subprocess.check_call([PROGRAM, "compile", "compounds", "index"], timeout=20)
+    with open("index", "rb") as file:
+        return file.read()
+
+
+def try_map(compounds):
+    compile_index(compounds)
     points = {name: proportions(counts) + [Fraction(e)] for name, (counts, e) in compounds.items()}
 
     # The forms are mixed, and then each fills whole batches. Last come the compounds' own recipes.
@@ -91,3 +98,21 @@ def try_map(compounds):
 try_map(make_compounds(5000, largest_count=20, noise=0.3))
 try_map(make_compounds(5000, largest_count=3333, noise=0))
 try_map(make_compounds(20000, largest_count=300, noise=0))
+
+floats = make_compounds(20000, largest_count=300, noise=0, form="{!r}")
+floats["A"] = ((1, 0, 0), "5e-324")
+floats["A-hcp"] = ((1, 0, 0), "1.7763568394002505e-15")
+try_map(floats)
+
+# A compound that's far above the rest changes nothing, however long its energy is.
+index = compile_index(floats)
+for energy in ["1e999", "7" * 1_000_000, "0." + "7" * 1_000_000]:
+    assert compile_index({**floats, "high": ((1, 1, 1), energy)}) == index
+
+# A bowl has the same triangles when all its differences are 1,000 places down.
+bowl = make_compounds(20000, largest_count=300, noise=0)
+deep = {
+    name: (counts, f"-1.{'0' * 1000}{int(-Fraction(energy) * 10**17):017}")
+    for name, (counts, energy) in bowl.items()
+}
+assert compile_index(deep) == compile_index(bowl)
