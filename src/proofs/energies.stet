@@ -4,15 +4,11 @@ proof fn more_zeros(digits: Int, some_zeros: Int, more: Int) {
   require some_zeros >= 0, more >= 0
   claim digits * Int(10).power(some_zeros) * Int(10).power(more)
     == digits * Int(10).power(some_zeros + more)
-
-  power_of_sum(10, some_zeros, more)
 }
 
 proof fn zeros_keep_a_bound(digits: Int, zeros: Int, places: Int) {
   require 0 <= zeros <= places, digits.abs() < Int(10).power(places - zeros)
   claim (digits * Int(10).power(zeros)).abs() < Int(10).power(places)
-
-  power_of_sum(10, places - zeros, zeros)
 }
 
 // A number has no more digits than it has bits.
@@ -23,7 +19,6 @@ proof fn few_bits_stay_below(number: Scaled, bits: Int, places: Int) {
   prove big.power(2, bits) == Int(2).power(bits)
 
   power_grows_with_base(2, 10, bits)
-  power_grows_with_exponent(10, bits, places - number.zeros)
   zeros_keep_a_bound(number.digits.value(), number.zeros, places)
 }
 
