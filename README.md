@@ -47,6 +47,8 @@ Seconds and peak memory on four cores with AVX-512, with the answers thrown away
 | 5,000, of which 132 are stable | 0.004 s, 5 MB | 0.09 s, 8 MB | 0.19 s, 10 MB | 0.19 s, 8 MB |
 | 20,000, nearly all stable | 0.047 s, 18 MB | 0.12 s, 15 MB | 0.21 s, 16 MB | 0.22 s, 14 MB |
 
+`compile` works from the energies' first 21 places, counted from the top of the largest one, and turns to the rest only when those can't decide (src/energies.stet). The larger list takes 0.06 s as floats in full with `5e-324` among them, and about 0.3 s with 1,000 digits in every energy or a million in one. It's only slow if a very long energy is in thousands of tests that those places can't decide. With one of 100,000 digits at a corner of every triangle, and `1e999` in the same list, it took 50 s.
+
 `find` answers most recipes **in batches** of 64, with vector instructions (src/batch). It answers the rest **one at a time**, which is just as exact but from several to 50 times slower. Those include a recipe that's on a boundary, has a sign, or needs over 23 digits when its amounts are lined up, and one whose triangle has a name of over 22 bytes or spans widely different formulas of hundreds of atoms.
 
 ## What's proved
@@ -64,7 +66,7 @@ Neither the search graph nor floating point is trusted. The graph proposes a tri
 **The surface.** The claims are on `compounds.parse` and `phase_map.compile`, and in src/surface.stet.
 
 - The list of compounds, if it's accepted, is read with each name, count and energy as it's written. Only blank lines and comments are left out, and a line that starts with `#` is always taken for a comment.
-- A list is only refused as it's read for a line that's wrong by itself, or that repeats a name. How long, large or small an energy is never makes a line wrong, so long as its exponent is from -999 to 999.
+- If a line is refused, it's wrong by itself or it repeats a name. How long, large or small an energy is never makes a line wrong, so long as its exponent is from -999 to 999.
 - The triangles of a compiled map hold every mixture, and no listed compound is below the plane of any of them, by however little. **This holds because it's checked on every run.** What's proved is that the quick check is enough, and that the map has the checked triangles, under the right names and formulas. That the hull's finder always passes the check is only tested.
 - So no mixture of the listed compounds holds the same atoms as a mixture of a triangle's corners with less energy.
 
@@ -93,4 +95,4 @@ Neither the search graph nor floating point is trusted. The graph proposes a tri
 - That each share is in its lowest terms, and that the names in an answer are sorted and differ.
 - Cutting the input into blocks of whole lines (src/blocks.stet), and the rest of src/main.stet: the files, printing the blocks in order from several cores, the line numbers in messages, and the exit codes.
 
-Answers are also compared with a brute-force search for the lowest energy, on lists that are full of ties. The built program is checked against Python's fractions, on lists of up to 20,000 compounds, with 18,000 or more recipes for each that are then repeated past two million.
+Answers are also compared with a brute-force search for the lowest energy, on lists that are full of ties. Lists whose ties are broken up to 3,000 places down have to give the same triangles as short ones. The built program is checked against Python's fractions, on lists of up to 20,000 compounds, with 18,000 or more recipes for each that are then repeated past two million.
