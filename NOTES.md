@@ -12,10 +12,13 @@ None.
 6. A mistake in my input, or a damaged index, is reported. It's never rounded, skipped or turned into an answer.
 7. `compile` never changes a file that has something in it and doesn't begin as an index does.
 8. A list is never refused for how precise its energies are.
+9. Every compound within my limit is shown, and no other.
+10. A printed gap or margin is the exact one rounded up, so only a true zero shows as zero.
+11. Asking what's near never changes a recipe's products or shares.
 
 ## Other rules that a user would notice
 - An energy is per atom. Recipes and shares are by atoms, and not by formula units or by weight.
-- A compound that only ties with a mixture of others isn't a corner, and is never named. Only an exact tie is a tie.
+- A compound that only ties with a mixture of others isn't a corner, and is never a product. Only an exact tie is a tie.
 - Of compounds with the same proportions, the one with the lowest energy is used. If those tie, it's the first by name.
 - A flat face with four or more corners is cut into a fan around the corner of highest energy, and then the last by name. A pure element is never that corner. The order of the list never changes an answer.
 - Fields are separated by spaces or tabs. A comma isn't a separator, as it could be a decimal point.
@@ -31,4 +34,7 @@ None.
 - `compile` writes INDEX only if there's no such file, or it's empty, or it begins with `PHASEMAP`. A link counts as the file that it leads to. Any other file, or one that can't be read, is refused with exit code 2, before any mistake in the list.
 - A folder, a pipe or a device as INDEX is a failure to write, with exit code 3, except that /dev/null throws the index away.
 - If the search graph leads a recipe to the wrong triangle, `find` tries every triangle and gives the right answer. It says once that the index is at fault, answers the rest, and exits with 2. That may be slow. A recipe that no triangle holds stops the run.
-- An index from the first version of the program still opens, and gives the same answers. Compiling it again makes `find` faster.
+- `list` treats a graph that leads astray as `find` does. If no triangle holds some compound, it prints nothing.
+- An index from before `list` was added still serves a plain `find`, and gives the same answers. `list` and `--within` refuse it with exit code 2, and say to compile it again. That also makes `find` faster, if the index was from the first version of the program.
+- LIMIT is written as an energy is. It may be zero, even as `-0`, but not less.
+- Limits and order go by the exact gaps and margins, so two that print the same needn't be in order of name. The order of the list never changes a line.
