@@ -1,15 +1,18 @@
-// Packs a phase map into bytes, and unpacks it. Every number is little-endian.
+// Packs a phase map and its list of compounds into bytes, and unpacks them. Every number is
+// little-endian.
 //
-//   signature   "PHASEMAP", and a u32 for the version, which is 2
+//   signature   "PHASEMAP", and a u32 for the version, which is 3
 //   products    a u32 count. Each has three u16 counts of atoms, a u32 length and a UTF-8 name
 //   triangles   a u32 count. Each has three u32 positions of products, in rising order
 //   nodes       a u32 count. Each has a line's three i32 coefficients, and its left and right links
 //   entrances   a u32 count of the cells along a side of the grid, and a link for each cell, by rows
+//   compounds   a u64 length, and the text of the list that was compiled
 //   checksum    the CRC-32 of all that's before it
 //
 // A link is an i32: the position of an earlier node, or -1 minus the position of a triangle.
 //
-// Version 1 is still read. Its grid is a single cell, and it leaves out the count that says so.
+// Earlier versions are still read, and have no compounds. In version 1 the grid is a single cell,
+// and the count that says so is left out.
 
 part proofs/index_file
 
@@ -21,7 +24,7 @@ import ./graph { Graph, Link, Node, Side, cell_count, triangle_at }
 import ./phase_map { Corners, PhaseMap, Product }
 
 pub const signature = "PHASEMAP"
-const version = 2
+const version = 3
 
 pub table BadIndex | message: Str {
   not_an_index     | "this isn't a phase map index"
@@ -29,8 +32,12 @@ pub table BadIndex | message: Str {
   damaged          | "this index is damaged, so compile it again"
 }
 
+// The compounds are kept as they were written, so no digit is lost and a plain `find` has none to
+// convert.
+pub data Index { map: PhaseMap, compounds: [u8]? }
+
 // Passes the file to `add` in pieces, so that the graph is never in memory twice.
-pub fn encode<E>(map: PhaseMap, add: fn([u8]) fails E) fails E {
+pub fn encode<E>(map: PhaseMap, list: [u8], add: fn([u8]) fails E) fails E {
   head = head_of(map)
   add(head)
 
@@ -48,8 +55,10 @@ pub fn encode<E>(map: PhaseMap, add: fn([u8]) fails E) fails E {
     out.pass_if_full(add)
   }
 
-  out.piece.put_le32(crc.crc32(out.checksum, out.piece))
+  out.piece.put_le64(u64(list.size))
   add(out.piece)
+  add(list)
+  add(crc.crc32(crc.crc32(out.checksum, out.piece), list).le_bytes())
 }
 
 // Returns the start of the file, up to the graph. What's true of the answers rests on this part
@@ -75,10 +84,10 @@ pub proof fn reads_back(map: PhaseMap, file: [u8], list: [compounds.Compound]) {
     head_of(map).is_prefix_of(file),
     head_of(map).size + 4 <= file.size
   claim if decode(file) returns opened {
-    opened.products == map.products
-      and opened.triangles == map.triangles
-      and opened.has_no_gap() == map.has_no_gap()
-      and opened.is_lowest_for(list) == map.is_lowest_for(list)
+    opened.map.products == map.products
+      and opened.map.triangles == map.triangles
+      and opened.map.has_no_gap() == map.has_no_gap()
+      and opened.map.is_lowest_for(list) == map.is_lowest_for(list)
   }
 }
 
@@ -130,12 +139,12 @@ inline fn Packer.pass_if_full<E>(edit self, add: fn([u8]) fails E) fails E {
   @piece.clear()
 }
 
-pub fn decode(file: [u8]) -> PhaseMap fails BadIndex {
+pub fn decode(file: [u8]) -> Index fails BadIndex {
   claim never panics
-  claim if succeeds { result.is_sound() }
+  claim if succeeds { result.map.is_sound() }
   claim every map: PhaseMap {
     if succeeds and starts_with_lists(file[signature.size + 4..file.size - 4], map) {
-      result.products == map.products and result.triangles == map.triangles
+      result.map.products == map.products and result.map.triangles == map.triangles
     }
   }
 
@@ -146,16 +155,16 @@ pub fn decode(file: [u8]) -> PhaseMap fails BadIndex {
   file_version = file.load_le32(signature.size)
   if not (1 <= file_version <= version) { fail :other_version }
   if file.load_le32(end) != crc.crc32(0, file[..end]) { fail :damaged }
-  read_map(file[start..end], file_version) catch _ { fail :damaged }
+  read_index(file[start..end], file_version) catch _ { fail :damaged }
 }
 
 // The checksum catches accidents. This also makes sure that every search ends, and that it stays
 // inside the lists. A list gets no more room than the file could fill, whatever its count says.
-fn read_map(body: [u8], file_version: u32) -> PhaseMap {
-  claim if succeeds { result.is_sound() }
+fn read_index(body: [u8], file_version: u32) -> Index {
+  claim if succeeds { result.map.is_sound() }
   claim every map: PhaseMap {
     if succeeds and starts_with_lists(body, map) {
-      result.products == map.products and result.triangles == map.triangles
+      result.map.products == map.products and result.map.triangles == map.triangles
     }
   }
 
@@ -165,8 +174,10 @@ fn read_map(body: [u8], file_version: u32) -> PhaseMap {
   nodes = read_nodes(edit input, triangles.size)
   side = Side.of(if file_version == 1 { 1 } else { input.le32() }) else fail BadIndex.damaged
   entrances = read_entrances(edit input, u32(cell_count(side)), nodes.size, triangles.size)
+  list: [u8]? = if file_version < 3 { none } else { read_compounds(edit input) }
   if not input.is_at_end() { fail BadIndex.damaged }
-  PhaseMap { products, triangles, graph: Graph { nodes, side, entrances } }
+  map = PhaseMap { products, triangles, graph: Graph { nodes, side, entrances } }
+  Index { map, compounds: list }
 }
 
 fn read_products(edit input: Cursor) -> List<Product> {
@@ -284,6 +295,11 @@ fn read_entrances(
   }
 
   entrances
+}
+
+fn read_compounds(edit input: Cursor) -> [u8] {
+  size = Size.of(input.le64()) else fail BadIndex.damaged
+  input.bytes(size)
 }
 
 // Reads how many items follow, which each take at least `item_size` bytes, and makes room for them.

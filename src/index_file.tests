@@ -2,15 +2,15 @@ import codec
 import ./graph
 import ./samples { Sample, bowl, with_pure_elements }
 
-fn bytes_of(map: PhaseMap) -> List<u8> {
+const small_list = "A 1 0 0 0\nB 0 1 0 0\nC 0 0 1 0\nX 1 2 0 -1"
+
+fn bytes_of(map: PhaseMap, list: [u8] = small_list) -> List<u8> {
   var file = List<u8>()
-  encode(map, piece => file.extend(piece))
+  encode(map, list, piece => file.extend(piece))
   file
 }
 
-fn small_map() -> PhaseMap {
-  phase_map.compile(compounds.parse("A 1 0 0 0\nB 0 1 0 0\nC 0 0 1 0\nX 1 2 0 -1"))
-}
+fn small_map() -> PhaseMap { phase_map.compile(compounds.parse(small_list)) }
 
 fn hand_made_map() -> PhaseMap {
   PhaseMap {
@@ -32,8 +32,13 @@ test "the format, worked by hand" {
     02000000 00000000 02000000 03000000  01000000 02000000 03000000
     01000000 02000000 ffffffff 00000000 ffffffff feffffff
     """
-  expect bytes_of(map) == file_from_hex("50484153454d4150 02000000 {lists} 01000000 00000000")
-  expect decode(file_from_hex("50484153454d4150 01000000 {lists} 00000000")) == map
+  grid = "01000000 00000000"
+  expect bytes_of(map, "A 1")
+    == file_from_hex("50484153454d4150 03000000 {lists} {grid} 0300000000000000 412031")
+
+  earlier = Index { map, compounds: none }
+  expect decode(file_from_hex("50484153454d4150 02000000 {lists} {grid}")) == earlier
+  expect decode(file_from_hex("50484153454d4150 01000000 {lists} 00000000")) == earlier
 }
 
 fn file_from_hex(fields: Str) -> List<u8> {
@@ -42,14 +47,15 @@ fn file_from_hex(fields: Str) -> List<u8> {
 
 fn with_checksum(body: [u8]) -> List<u8> { concat([body, crc.crc32(0, body).le_bytes()]) }
 
-test "decoding undoes encoding" (samples: List<Sample>) {
+test "decoding undoes encoding" (samples: List<Sample>, list: List<u8>) {
   map = phase_map.compile(with_pure_elements(samples))
-  expect decode(bytes_of(map)) == map
+  expect decode(bytes_of(map, list)) == Index { map, compounds: list }
 }
 
 test "so it does for a file of several pieces" {
   map = phase_map.compile(bowl(20, 0, 0))
-  expect bytes_of(map).size > 1 << 17 and decode(bytes_of(map)) == map
+  expect bytes_of(map).size > 1 << 17
+    and decode(bytes_of(map)) == Index { map, compounds: small_list }
 }
 
 fn refusal(file: [u8]) -> BadIndex? {
@@ -65,8 +71,9 @@ test "a file that's cut short, made longer or has a bit flipped is refused" {
     for bit in 0..8 {
       var changed = copy file
       changed[at] ^= u8(1) << bit
+      is_known_version = 1 <= changed.load_le32(8) <= 3
       expect refusal(changed)
-        == if at < 8 { :not_an_index } else if at < 12 { :other_version } else { :damaged }
+        == if at < 8 { :not_an_index } else if is_known_version { :damaged } else { :other_version }
     }
   }
 }
@@ -84,11 +91,18 @@ test "a right checksum doesn't excuse a loop or a position that's out of range" 
   expect decode(bytes_of(map)) fails :damaged
 }
 
+test "nor a list of compounds that isn't as long as it says" {
+  file = bytes_of(small_map())
+  body = file[..file.size - 4]
+  expect decode(with_checksum(body[..body.size - 1])) fails :damaged
+  expect decode(with_checksum(concat([body, "5"]))) fails :damaged
+}
+
 test "a forged file is refused, or every search of it reaches a triangle" (at: u16, byte: u8) {
   file = bytes_of(phase_map.compile(bowl(3, 0, 0)))
   var body = copy file[..file.size - 4]
   body[Int(at) % body.size] = byte
-  map = decode(with_checksum(body)) catch _ { return }
+  map = decode(with_checksum(body)).map catch _ { return }
   for point in geometry.pure_elements {
     spot = graph.Spot { b: point.b * graph.spot_parts, c: point.c * graph.spot_parts }
     triangle = map.triangles[map.graph.search(spot, line => line.side(point) > 0)]

@@ -60,9 +60,8 @@ fn is_empty_or_index(path: Path) -> Bool {
 
 fn compile(source: Path, index: Path) {
   check_replaceable(source, index)
-  list = compounds.parse(io.reader(source).read_all()) catch compounds.BadLine(bad) {
-    fail Failure.bad_input("{bad}")
-  }
+  text = io.reader(source).read_all()
+  list = compounds.parse(text) catch compounds.BadLine(bad) { fail Failure.bad_input("{bad}") }
 
   map = phase_map.compile(list) catch hull.MissingElement { position } {
     ordinal = ["first", "second", "third"][position]
@@ -70,7 +69,7 @@ fn compile(source: Path, index: Path) {
   }
 
   io.save_with(index, add => {
-    index_file.encode(map, add)
+    index_file.encode(map, text, add)
 
     // The file may have been made or changed while the list was read and compiled.
     check_replaceable(source, index)
@@ -86,7 +85,7 @@ fn compile(source: Path, index: Path) {
 }
 
 fn find(index: Path, recipes: Path?) -> Progress {
-  map = index_file.decode(io.reader(index).read_all()) catch index_file.BadIndex(bad) {
+  map = index_file.decode(io.reader(index).read_all()).map catch index_file.BadIndex(bad) {
     fail Failure.bad_file(bad.message)
   }
 

@@ -209,7 +209,7 @@ test "an index that can't be read isn't replaced" with scenarios {
 
 fn write_index(map: phase_map.PhaseMap) {
   var file = List<u8>()
-  index_file.encode(map, piece => file.extend(piece))
+  index_file.encode(map, magnets, piece => file.extend(piece))
   write_file("index", file)
 }
 

@@ -55,13 +55,15 @@ def find(recipes):
 
 
 def compile_index(compounds):
-    """Returns the index. Each list takes well under a second, unless every energy is made long."""
+    """Returns the index's map. Each list takes well under a second, unless every energy is long."""
     with open("compounds", "w") as file:
         for name, (counts, energy) in compounds.items():
             print(name, *counts, energy, file=file)
     subprocess.check_call([PROGRAM, "compile", "compounds", "index"], timeout=20)
-    with open("index", "rb") as file:
-        return file.read()
+    with open("index", "rb") as file, open("compounds", "rb") as source:
+        index, text = file.read(), source.read()
+    assert index[:-4].endswith(len(text).to_bytes(8, "little") + text)
+    return index[: -12 - len(text)]
 
 
 def try_map(compounds):
