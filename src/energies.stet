@@ -95,7 +95,7 @@ fn Scaled.without_zeros(self, count: Size) -> Integer {
   if count == @zeros { @digits } else { @digits.mul(power_of_ten(@zeros - count)) }
 }
 
-fn power_of_ten(exponent: Size) -> Integer {
+pub fn power_of_ten(exponent: Size) -> Integer {
   claim result.value() == Int(10).power(exponent)
 
   proof decimals.powers_agree(exponent)
