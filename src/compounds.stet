@@ -38,7 +38,7 @@ BadLine is Shown {
 }
 
 // A line as it's written. Its energy can't be scaled until all the lines have been read.
-data Entry { name: Str, formula: Formula, energy: decimals.Number }
+pub data Entry { name: Str, formula: Formula, energy: decimals.Number }
 
 // The lines that aren't blank or comments.
 pub spec fn entries_in(lines: [[u8]]) -> [[u8]] { lines.filter(line => not is_skipped(line)) }
@@ -95,58 +95,69 @@ pub fn parse(text: [u8]) -> List<Compound> {
     is_at_fault(without_byte_order_mark(text).line_list(), line_number - 1)
   }
 
-  lines = without_byte_order_mark(text).lines()
+  entries = parse_entries(text)
+  spec lines = entries_in(without_byte_order_mark(text).line_list())
+  scale = energies.scale_of(entries.map(entry => entry.energy))
   var compounds = List<Compound>()
-  var numbers = List<decimals.Number>()
-  var line_by_name = Map<Str, Int>()
-  for index, line in lines {
-    invariant compounds.size == numbers.size == entries_in(lines[..index]).size
-    invariant every position, entry in entries_in(lines[..index]) {
-      is_entry(entry, compounds[position], numbers[position])
+  compounds.reserve_exact(entries.size)
+  for position, entry in entries {
+    invariant are_read_from(compounds, lines[..position], scale.unit)
+
+    compound = Compound {
+      name: entry.name,
+      formula: entry.formula,
+      energy: Energy(entry.energy, scale),
     }
 
+    proof rescaling_an_entry(lines[position], compound, entry.energy.value(), scale.unit)
+    compounds.push(compound)
+  }
+
+  compounds
+}
+
+pub fn parse_entries(text: [u8]) -> List<Entry> {
+  claim if succeeds {
+    are_entries(result, entries_in(without_byte_order_mark(text).line_list()))
+  }
+
+  claim if fails BadLine { line_number, .. } {
+    is_at_fault(without_byte_order_mark(text).line_list(), line_number - 1)
+  }
+
+  lines = without_byte_order_mark(text).lines()
+  var entries = List<Entry>()
+  var line_by_name = Map<Str, Int>()
+  for index, line in lines {
+    invariant are_entries(entries, entries_in(lines[..index]))
     invariant every name, number in line_by_name {
       1 <= number <= index and lines[number - 1].word_list().first() == name
     }
 
     line_number = index + 1
     if is_blank_or_comment(line) { continue }
-    Entry { name, formula, energy } = parse_entry(line) catch mistake {
-      fail BadLine { line_number, mistake }
-    }
-
-    first_line = line_by_name.get_or_insert(name, line_number)
+    entry = parse_entry(line) catch mistake { fail BadLine { line_number, mistake } }
+    first_line = line_by_name.get_or_insert(entry.name, line_number)
     if first_line != line_number {
       fail BadLine { line_number, mistake: :repeated_name(first_line) }
     }
 
-    compounds.push(Compound { name, formula, energy: Energy.short(0) })
-    numbers.push(energy)
+    entries.push(entry)
   }
 
-  spec entries = entries_in(lines)
-  scale = energies.scale_of(numbers)
-  for position in 0..compounds.size {
-    invariant every done in 0..position {
-      is_read_from(
-        entries[done],
-        compounds[done].name,
-        compounds[done].formula,
-        compounds[done].energy.value(),
-        scale.unit,
-      )
-    }
-
-    edit compound = compounds[position]
-    compound.energy = Energy(numbers[position], scale)
-    proof rescaling_an_entry(entries[position], compound, numbers[position].value(), scale.unit)
-  }
-
-  compounds
+  entries
 }
 
-spec fn is_entry(line: [u8], compound: Compound, energy: decimals.Number) -> Bool {
-  is_read_from(line, compound.name, compound.formula, energy.digits.value(), energy.exponent)
+pub spec fn are_entries(entries: [Entry], lines: [[u8]]) -> Bool {
+  entries.size == lines.size and every position, entry in entries {
+    is_read_from(
+      lines[position],
+      entry.name,
+      entry.formula,
+      entry.energy.digits.value(),
+      entry.energy.exponent,
+    )
+  }
 }
 
 proof fn rescaling_an_entry(line: [u8], compound: Compound, energy: decimals.Value, unit: Int) {
