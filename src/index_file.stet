@@ -29,6 +29,7 @@ const version = 3
 pub table BadIndex | message: Str {
   not_an_index     | "this isn't a phase map index"
   other_version    | "this index is from another version of the program, so compile it again"
+  no_compounds     | "this index is from before energies were kept, so compile it again"
   damaged          | "this index is damaged, so compile it again"
 }
 

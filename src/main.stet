@@ -1,5 +1,6 @@
 // phasemap compile COMPOUNDS INDEX
 // phasemap find INDEX [RECIPES]
+// phasemap list INDEX [--within LIMIT]
 import cli
 import cores
 import io
@@ -7,8 +8,11 @@ import system
 import ./answers { Answers, Finder }
 import ./blocks
 import ./compounds
+import ./decimals
+import ./gaps
 import ./hull
-import ./index_file
+import ./index_file { BadIndex, Index }
+import ./landscape { Landscape }
 import ./phase_map
 
 // A save only begins where no file was found, or one that's empty or begins as an index does.
@@ -27,11 +31,30 @@ claim never uses files except [files.read, io.save_with]
 type Command =
   | compile(compounds: cli.File, index: cli.File)  // index lines of NAME A B C ENERGY_PER_ATOM
   | find(index: cli.File, Find)  // answer lines of A B C, which are amounts of atoms
+  | list(index: cli.File, Listing)  // print each compound's gap above the lowest surface
 
 data Find { recipes: cli.FileOrDash? }
 
+data Listing {
+  within: Limit?,  // keep only the compounds whose gap is at most LIMIT
+}
+
 Command is cli.Cli
 Find is cli.Cli { recipes as "RECIPES" }
+Listing is cli.Cli { within as "--within LIMIT" }
+
+data Limit { energy: decimals.Number }
+
+Limit is Shown, FromText {
+  misfit = "must be a decimal number that isn't below zero"
+
+  fn text(self) -> Text { "{@energy.digits}e{@energy.exponent}" }
+
+  fn read(text: Str) -> Limit? {
+    energy = try decimals.parse(text)
+    if energy.digits.sign() < 0 { none } else { Limit { energy } }
+  }
+}
 
 // The ways that a run can fail. Each one holds the message for the user.
 type Failure = bad_input(Text) | bad_file(Text) | write_failed(Text)
@@ -84,12 +107,28 @@ fn compile(source: Path, index: Path) {
   }
 }
 
-fn find(index: Path, recipes: Path?) -> Progress {
-  map = index_file.decode(io.reader(index).read_all()).map catch index_file.BadIndex(bad) {
-    fail Failure.bad_file(bad.message)
-  }
+fn landscape_of(index: Index) -> Landscape {
+  Landscape(index.map, index.compounds else fail BadIndex.no_compounds)
+}
 
-  finder = Finder(map)
+// Returns whether the search graph led any compound to the wrong triangle.
+fn list_compounds(path: Path, limit: decimals.Number?) -> Bool {
+  file = io.reader(path).read_all()
+  index = index_file.decode(file)
+  land = landscape_of(index)
+  answered = Finder(index.map).answer(gaps.own_recipes(land))
+  if answered.refusal is not none { fail BadIndex.damaged }
+  print(gaps.listing(land, answered.output.lines(), limit))
+  if answered.has_strayed { io.print_error("phasemap: {stray_message}") }
+  answered.has_strayed
+}
+
+fn print(output: [u8]) {
+  io.write_stdout(output) catch e { fail Failure.write_failed("the output is incomplete: {e}") }
+}
+
+fn find(index: Path, recipes: Path?) -> Progress {
+  finder = Finder(index_file.decode(io.reader(index).read_all()).map)
   file = if recipes is some(path) { io.open(path) } else { io.open_stdin() }
   match take file {
     some(opened) => {
@@ -157,10 +196,7 @@ const stray_message = "the index led a recipe to the wrong triangle, so compile 
 
 // Prints the answers that come before the first bad line, if there is one, and then fails.
 fn print_answers(take answered: Answers, edit progress: Progress) {
-  io.write_stdout(answered.output) catch e {
-    fail Failure.write_failed("the output is incomplete: {e}")
-  }
-
+  print(answered.output)
   Spares.give_back(take answered.output)
   progress.lines_done += answered.lines_answered
   if answered.has_strayed and not progress.has_strayed {
@@ -182,6 +218,7 @@ fn run(command: Command) -> u8 {
     :find(index, options) => with Spares = SpareBuffers {} {
       if find(index.path(), options.recipes?.path()).has_strayed { return 2 }
     }
+    :list(index, options) => if list_compounds(index.path(), options.within?.energy) { return 2 }
   }
 
   0
@@ -198,6 +235,7 @@ fn main() -> u8 {
     match e {
       Failure(:bad_input(message)) => report(1, message)
       Failure(:bad_file(message)) => report(2, message)
+      BadIndex(bad) => report(2, bad.message)
       io.Error(reason) => report(2, "{reason}")
       Failure(:write_failed(message)) => report(3, message)
     }

@@ -1,4 +1,5 @@
 // These tests run the real main on a simulated machine.
+import crc
 import file_details
 import server/scenarios {
   CommandResult, check_all_or_nothing, check_concurrent, main_host, read_file, read_file_bytes,
@@ -207,9 +208,9 @@ test "an index that can't be read isn't replaced" with scenarios {
   })
 }
 
-fn write_index(map: phase_map.PhaseMap) {
+fn write_index(map: phase_map.PhaseMap, list: Str = magnets) {
   var file = List<u8>()
-  index_file.encode(map, magnets, piece => file.extend(piece))
+  index_file.encode(map, list, piece => file.extend(piece))
   write_file("index", file)
 }
 
@@ -225,6 +226,17 @@ test "an index whose graph leads astray is reported once, and every recipe is an
   })
 }
 
+test "so it is when asking what's near" with scenarios {
+  var map = phase_map.compile(compounds.parse(magnets))
+  for edit link in map.graph.entrances { link = -1 }
+  command = each(asking_what_is_near)
+  with_index(() => {
+    sound = run_command(command)
+    write_index(map)
+    expect run_command(command) == failure(2, stray_message, sound.stdout)
+  })
+}
+
 test "an index with a gap gives no answer there" with scenarios {
   var map = phase_map.compile(compounds.parse(magnets))
   map.triangles = List.filled(map.triangles.size, [0, 2, 3])
@@ -232,12 +244,13 @@ test "an index with a gap gives no answer there" with scenarios {
     write_index(map)
     expect run_command("find index", input: "2 16 2\n")
       == failure(2, "line 1: {answers.Refusal.no_triangle.message}")
+    expect run_command("list index") == damaged
   })
 }
 
 test "lost output is reported" with scenarios {
   with_index(() => {
-    process = start_command("find index recipes")
+    process = start_command(each("find index recipes", "list index"))
     process.close_output()
     expect process.wait_for_exit(1m) == 3
   })
@@ -251,6 +264,7 @@ table Concurrent | arguments: Str {
   compile_one    | "compile elements index"
   compile_other  | "compile magnets index"
   find           | "find index recipes"
+  list           | "list index"
 }
 
 test "two commands at once act as if one ran after the other" (
@@ -258,4 +272,118 @@ test "two commands at once act as if one ran after the other" (
   second: Concurrent,
 ) with scenarios {
   with_index(() => check_concurrent(first.arguments, second.arguments))
+}
+
+const near_misses = "{magnets}Fe2B 0 2 1 -0.35\n"
+
+const ties = elements + """
+  Fe-hcp 0 1 0 2e-30
+  Fe-fcc 0 1 0 2.000000000000000000000000001e-30
+  Nd-fcc 1 0 0 1e-30
+  FeB-b 0 2 2 -0.4
+  FeB-a 0 1 1 -0.4
+  Fe3B 0 3 1 -0.2
+  NdB 1 0 1 -0.4
+  """
+
+// Compiles the list to the file `index`, and returns the summary.
+fn compiled(list: Str) -> Text {
+  write_file("list", list)
+  summary = run_command("compile list index").stdout
+  write_file("list", "")
+  summary
+}
+
+test "list gives each compound's gap, and what its formula settles into" with scenarios {
+  with_index(() => {
+    expect compiled(near_misses) == "5 of 7 compounds are stable: 3 triangles, 4 line tests\n"
+    stable = """
+      B stable 0.000000 B 1
+      Fe stable 0.000000 Fe 1
+      Fe2B stable 0.000000 Fe2B 1
+      FeB stable 0.000000 FeB 1
+      Nd stable 0.000000 Nd 1\n
+      """
+    near = "{stable}Nd2Fe14B above 0.001765 Fe 12/17 Fe2B 3/17 Nd 2/17\n"
+    all = CommandResult { stdout: "{near}Fe3B above 0.162500 Fe 1/4 Fe2B 3/4\n" }
+    expect run_command("list index") == all
+    expect run_command("list index --within 0.1625") == all
+    expect run_command("list index --within 1e999") == all
+    expect run_command("list index --within 0.1624{"9".repeat(2000)}").stdout == near
+    expect run_command("list index --within 0.00176471").stdout == near
+    expect run_command("list index --within 0.00176470").stdout == stable
+    expect run_command("list --within=-0 index").stdout == stable
+  })
+}
+
+test "list tells ties from the smallest gaps" with scenarios {
+  with_index(() => {
+    expect compiled(ties) == "5 of 10 compounds are stable: 3 triangles, 4 line tests\n"
+    expect run_command("list index --within 2e-30") == CommandResult {
+      stdout: """
+        B stable 0.000000 B 1
+        Fe stable 0.000000 Fe 1
+        FeB-a stable 0.000000 FeB-a 1
+        Nd stable 0.000000 Nd 1
+        NdB stable 0.000000 NdB 1
+        Fe3B tied 0.000000 Fe 1/2 FeB-a 1/2
+        FeB-b tied 0.000000 FeB-a 1
+        Nd-fcc above 0.000001 Nd 1
+        Fe-hcp above 0.000001 Fe 1\n
+        """,
+    }
+  })
+}
+
+// These need the index's energies.
+const asking_what_is_near = ["list index", "list index --within 0"]
+
+test "a limit that's below zero or isn't a number is a bad command line" with scenarios {
+  with_index(() => {
+    for limit in ["-1e-999", "-1", "x", "nan", "inf", "0,1", "1e1000", ""] {
+      outcome = run_command("list index --within={limit}")
+      expect outcome.exit_code == 2 and outcome.stdout == "" and outcome.stderr.contains("--within")
+    }
+  })
+}
+
+test "an index from before energies were kept only serves a plain find" with scenarios {
+  with_index(() => {
+    index = read_file_bytes("index") else panic("it was compiled")
+    var body = copy index[..index.size - 12 - magnets.size]
+    body[8] = 2
+    write_file("index", concat([body, crc.crc32(0, body).le_bytes()]))
+    expect run_command("find index recipes")
+      == CommandResult { stdout: "Fe 1/18 Nd2Fe14B 17/18\nFe 1/2 FeB 1/2\n" }
+    expect run_command(each(asking_what_is_near))
+      == failure(2, "this index is from before energies were kept, so compile it again")
+  })
+}
+
+const damaged = failure(2, "this index is damaged, so compile it again")
+
+test "damage to an energy is reported by every command" with scenarios {
+  with_index(() => {
+    expect run_command("list magnets") == failure(2, "this isn't a phase map index")
+    index = read_file_bytes("index") else panic("it was compiled")
+    write_file("index", index.replace("-0.38", "-0.39"))
+    expect run_command("find index recipes") == damaged
+    expect run_command(each(asking_what_is_near)) == damaged
+  })
+}
+
+test "a right checksum doesn't excuse compounds that don't fit the map" with scenarios {
+  map = phase_map.compile(compounds.parse(magnets))
+  with_index(() => {
+    for list in [
+      "",
+      "{magnets}x",
+      elements,
+      magnets.replace("0 1 1", "0 2 1"),
+      "{magnets}X 2 15 1 -9",
+    ] {
+      write_index(map, list)
+      for command in asking_what_is_near { expect run_command(command) == damaged }
+    }
+  })
 }

@@ -18,7 +18,7 @@ const float_places = 350
 // One long number doesn't make the others long: the heads grow with the average length.
 pub fn places_for(numbers: [Number]) -> Places {
   places = numbers.map(number => max(-number.exponent, 0))
-  most = places.max() else panic("a list has energies")
+  most = places.max() else return printed_places
   printed_places + min(most, float_places + 2 * places.sum() / places.size)
 }
 

@@ -1,0 +1,59 @@
+// Makes the lines of `list`, such as `Fe3B above 0.162500 Fe 1/4 Fe2B 3/4`.
+import ./blocks { Block }
+import ./decimals { Number }
+import ./landscape { Landscape }
+import ./sums { Quotient }
+
+// Returns each site's own formula as a recipe.
+pub fn own_recipes(land: Landscape) -> Block {
+  var recipes = ""
+  for site in land.sites {
+    recipes.add("{site.formula.a} {site.formula.b} {site.formula.c}\n")
+  }
+
+  Block.of(recipes)
+}
+
+data Row { site: Size, gap: Quotient }
+
+// `answers` has a line for each of `own_recipes`.
+pub fn listing(land: Landscape, answers: [[u8]], limit: Number?) -> List<u8> {
+  var rows = rows_within(land, answers, limit)
+  rows.sort_with((first, second) => is_before(land, first, second))
+
+  var out = List<u8>()
+  for Row { site, gap } in rows {
+    word = if land.is_stable(site) {
+      "stable"
+    } else if gap.sum.sign() == 0 {
+      "tied"
+    } else {
+      "above"
+    }
+
+    out.extend("{land.sites[site].name} {word} {gap.text()} ")
+    out.extend(answers[site])
+    out.push('\n')
+  }
+
+  out
+}
+
+fn rows_within(land: Landscape, answers: [[u8]], limit: Number?) -> List<Row> {
+  most = limit.map(number => land.as_height(number))
+  var rows = List<Row>()
+  for site in 0..land.sites.size {
+    gap = land.gap(site, land.products_in(answers[site]))
+    if most is some(height) and gap.compare(height) > 0 { continue }
+    rows.push(Row { site, gap })
+  }
+
+  rows
+}
+
+fn is_before(land: Landscape, first: Row, second: Row) -> Bool {
+  is_stable = land.is_stable(first.site)
+  if is_stable != land.is_stable(second.site) { return is_stable }
+  order = if is_stable { 0 } else { first.gap.compare(second.gap) }
+  order < 0 or (order == 0 and land.sites[first.site].name < land.sites[second.site].name)
+}
