@@ -29,6 +29,15 @@ pub fn Formula.atoms(self) -> Count { @a + @b + @c }
 // Whether the formula has only the element at this position.
 pub fn Formula.is_pure(self, position: Size) -> Bool { [@a, @b, @c][position] == @atoms() }
 
+// Which of the three elements something has.
+pub data Elements { a: Bool, b: Bool, c: Bool }
+
+pub fn Formula.elements(self) -> Elements { Elements { a: @a > 0, b: @b > 0, c: @c > 0 } }
+
+pub fn Elements.has_all(self, other: Elements) -> Bool {
+  (@a or not other.a) and (@b or not other.b) and (@c or not other.c)
+}
+
 // Returns the smallest formula that has the same proportions.
 pub fn Formula.reduced(self) -> Formula {
   divisor = @a.gcd(@b).gcd(@c)

@@ -1,7 +1,7 @@
 // Every compound that was compiled, and how high each is above the planes of the map's triangles.
 import ./compounds { Entry }
 import ./decimals { Number }
-import ./geometry { Formula, Triangle, turn }
+import ./geometry { Elements, Formula, Triangle, turn }
 import ./index_file { BadIndex }
 import ./phase_map { PhaseMap, Product }
 import ./quick_shares
@@ -85,6 +85,35 @@ pub fn Landscape.gap(self, site: Size, products: [Size]) -> Quotient fails BadIn
   }) else panic("the products are corners of a triangle that holds the recipe")
 
   @height_above(home, site)
+}
+
+// Returns the elements of a recipe that has these products.
+pub fn Landscape.elements_of(self, products: [Size]) -> Elements {
+  Elements {
+    a: products.any(product => @sites[product].formula.a > 0),
+    b: products.any(product => @sites[product].formula.b > 0),
+    c: products.any(product => @sites[product].formula.c > 0),
+  }
+}
+
+// Returns the triangles that touch a recipe which has these products.
+pub fn Landscape.triangles_with(self, products: [Size]) -> List<Size> {
+  @triangles_at[@least_crowded(products)].filter(
+    at => products.all(product => @triangles[at].has(product))
+  )
+}
+
+// Returns the site's greatest height above the triangles' planes, or none if that's over the limit.
+pub fn Landscape.margin(self, site: Size, triangles: [Size], limit: Quotient) -> Quotient?
+    fails BadIndex {
+  var greatest = @height_above(triangles[0], site)
+  for triangle in triangles[1..] {
+    if greatest.compare(limit) > 0 { return none }
+    height = @height_above(triangle, site)
+    if height.compare(greatest) > 0 { greatest = height }
+  }
+
+  if greatest.compare(limit) > 0 { none } else { greatest }
 }
 
 // One corner may have thousands of triangles, so a search starts from another if it can.

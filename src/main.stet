@@ -1,5 +1,5 @@
 // phasemap compile COMPOUNDS INDEX
-// phasemap find INDEX [RECIPES]
+// phasemap find INDEX [RECIPES] [--within LIMIT]
 // phasemap list INDEX [--within LIMIT]
 import cli
 import cores
@@ -13,6 +13,7 @@ import ./gaps
 import ./hull
 import ./index_file { BadIndex, Index }
 import ./landscape { Landscape }
+import ./margins { Margins, Notes }
 import ./phase_map
 
 // A save only begins where no file was found, or one that's empty or begins as an index does.
@@ -33,14 +34,17 @@ type Command =
   | find(index: cli.File, Find)  // answer lines of A B C, which are amounts of atoms
   | list(index: cli.File, Listing)  // print each compound's gap above the lowest surface
 
-data Find { recipes: cli.FileOrDash? }
+data Find {
+  recipes: cli.FileOrDash?,
+  within: Limit?,  // also name the compounds whose margin is at most LIMIT
+}
 
 data Listing {
   within: Limit?,  // keep only the compounds whose gap is at most LIMIT
 }
 
 Command is cli.Cli
-Find is cli.Cli { recipes as "RECIPES" }
+Find is cli.Cli { recipes as "RECIPES", within as "--within LIMIT" }
 Listing is cli.Cli { within as "--within LIMIT" }
 
 data Limit { energy: decimals.Number }
@@ -127,19 +131,26 @@ fn print(output: [u8]) {
   io.write_stdout(output) catch e { fail Failure.write_failed("the output is incomplete: {e}") }
 }
 
-fn find(index: Path, recipes: Path?) -> Progress {
-  finder = Finder(index_file.decode(io.reader(index).read_all()).map)
+fn open_to_find(path: Path, limit: decimals.Number?) -> (Finder, Margins?) {
+  file = io.reader(path).read_all()
+  index = index_file.decode(file)
+  near = limit.map(energy => Margins(landscape_of(index), energy))
+  (Finder(index.map), near)
+}
+
+fn find(index: Path, recipes: Path?, limit: decimals.Number?) -> Progress {
+  (finder, near) = open_to_find(index, limit)
   file = if recipes is some(path) { io.open(path) } else { io.open_stdin() }
   match take file {
     some(opened) => {
       stat = opened.stat()
       if stat.kind is :file and stat.size > block_size {
-        answer_file(finder, opened, stat.size)
+        answer_file(finder, near, opened, stat.size)
       } else {
-        answer_stream(finder, opened.into_reader())
+        answer_stream(finder, near, opened.into_reader())
       }
     }
-    none => answer_stream(finder, io.stdin())
+    none => answer_stream(finder, near, io.stdin())
   }
 }
 
@@ -155,7 +166,7 @@ locked port Spares = SpareBuffers { borrow, give_back }
 const block_size = 96 * 1024
 
 // Each core reads its own blocks, and whichever is free prints the answers that are next.
-fn answer_file(finder: Finder, file: io.File, size: Size) -> Progress {
+fn answer_file(finder: Finder, near: Margins?, file: io.File, size: Size) -> Progress {
   cores.fold_stream(
     0,
     (edit next: Int) => if next < size { replace(edit next, next + block_size) } else { none },
@@ -173,30 +184,34 @@ fn answer_file(finder: Finder, file: io.File, size: Size) -> Progress {
 
       finder.answer(block, Spares.borrow())
     },
-    (edit progress, take answered) => print_answers(answered, edit progress),
+    (edit progress, take answered) => print_answers(answered, near, edit progress),
   ).0
 }
 
 data Piped { input: io.Reader, stream: blocks.Stream }
 
-fn answer_stream(finder: Finder, take input: io.Reader) -> Progress {
+fn answer_stream(finder: Finder, near: Margins?, take input: io.Reader) -> Progress {
   cores.fold_stream(
     Piped { input, stream: blocks.Stream() },
     (edit piped) => piped.stream.next(() => piped.input.next()),
     :in_order,
     Progress {},
     (take block) => finder.answer(block, Spares.borrow()),
-    (edit progress, take answered) => print_answers(answered, edit progress),
+    (edit progress, take answered) => print_answers(answered, near, edit progress),
   ).0
 }
 
-data Progress { lines_done: Int = 0, has_strayed: Bool = false }
+data Progress { lines_done: Int = 0, has_strayed: Bool = false, notes: Notes = Notes() }
 
 const stray_message = "the index led a recipe to the wrong triangle, so compile it again. The answers are still right, but slow"
 
 // Prints the answers that come before the first bad line, if there is one, and then fails.
-fn print_answers(take answered: Answers, edit progress: Progress) {
-  print(answered.output)
+fn print_answers(take answered: Answers, near: Margins?, edit progress: Progress) {
+  match near {
+    some(within) => within.annotate(answered.output, edit progress.notes, piece => print(piece))
+    none => print(answered.output)
+  }
+
   Spares.give_back(take answered.output)
   progress.lines_done += answered.lines_answered
   if answered.has_strayed and not progress.has_strayed {
@@ -216,7 +231,9 @@ fn run(command: Command) -> u8 {
   match command {
     :compile(source, index) => compile(source.path(), index.path())
     :find(index, options) => with Spares = SpareBuffers {} {
-      if find(index.path(), options.recipes?.path()).has_strayed { return 2 }
+      if find(index.path(), options.recipes?.path(), options.within?.energy).has_strayed {
+        return 2
+      }
     }
     :list(index, options) => if list_compounds(index.path(), options.within?.energy) { return 2 }
   }

@@ -112,6 +112,33 @@ pub fn plain_gap(list: [Mixable], compound: Mixable) -> Ratio {
 
 pub data Named { name: Text, height: Ratio }
 
+// Returns how far each compound's energy could fall before a mixture that has it beat the best one.
+// A compound that's in no mixture for the recipe is left out.
+pub fn plain_margins(list: [Mixable], recipe: [Int; 3]) -> List<Named> {
+  mixtures = mixtures_for(list, recipe)
+  best = best_energy(mixtures)
+  var falls = List.filled(list.size, List<Ratio>())
+  for Mixture { members, atoms, energy } in mixtures {
+    excess = energy.minus(best)
+    for k, member in members {
+      if atoms[k] == 0 { continue }
+      falls[member].push(Ratio {
+        top: excess.top.mul_int(atoms.sum()),
+        bottom: excess.bottom * atoms[k],
+      })
+    }
+  }
+
+  var margins = List<Named>()
+  for position, compound in list {
+    if least(falls[position]) is some(height) {
+      margins.push(Named { name: compound.name, height })
+    }
+  }
+
+  margins
+}
+
 pub fn in_order(take list: List<Named>) -> List<Named> {
   list.sort_by(each => each.name[..])
   list.sort_with((first, second) => first.height.compare(second.height) < 0)
