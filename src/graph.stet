@@ -2,7 +2,7 @@
 //
 // The graph has an entrance for each cell of a grid over the map, so a search starts close to its
 // answer. The cells' columns go by the share of the second element, and their rows by the third's.
-import ./geometry { Line }
+import ./geometry { Formula, Line }
 
 // A link that isn't negative is the position of a node. The others stand for triangles.
 pub type Link = i32
@@ -52,6 +52,10 @@ pub fn cell_count(side: Side) -> Size { cells_before(side, side) }
 pub data Spot { b: SpotShare, c: SpotShare }
 pub const spot_parts = (1 << 30) - 1
 pub type SpotShare = Int where 0 <= it <= spot_parts
+
+pub fn spot_of(formula: Formula) -> Spot {
+  Spot { b: formula.b * spot_parts / formula.atoms(), c: formula.c * spot_parts / formula.atoms() }
+}
 
 pub inline fn cell_of(spot: Spot, side: Side) -> Int {
   cells_before((spot.c * side) >> 30, side) + ((spot.b * side) >> 30)

@@ -64,7 +64,7 @@ fn is_before(first: Compound, second: Compound) -> Bool {
 
 // Returns the formula's place on a Z-order curve through the map. Two different shares of up to
 // 10,000 atoms are at least 10^-8 apart, so only the same proportions have the same place.
-fn place_of(formula: Formula) -> Int {
+pub fn place_of(formula: Formula) -> Int {
   x = spread_bits((formula.b << 28) / formula.atoms())
   y = spread_bits((formula.c << 28) / formula.atoms())
   x | (y << 1)

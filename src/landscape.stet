@@ -1,7 +1,9 @@
 // Every compound that was compiled, and how high each is above the planes of the map's triangles.
+import arrays
 import ./compounds { Entry }
 import ./decimals { Number }
-import ./geometry { Elements, Formula, Triangle, turn }
+import ./floors { Plane }
+import ./geometry { Elements, Formula, Triangle, pure_elements, turn }
 import ./index_file { BadIndex }
 import ./phase_map { PhaseMap, Product }
 import ./quick_shares
@@ -116,6 +118,17 @@ pub fn Landscape.margin(self, site: Size, triangles: [Size], limit: Quotient) ->
   if greatest.compare(limit) > 0 { none } else { greatest }
 }
 
+// Returns a plane that's at least `limit` above the triangle's, and hardly more. Its energies are
+// in the unit of the sums' bounds.
+pub fn Landscape.ceiling(self, triangle: Size, limit: Quotient) -> Plane {
+  [p, q, r] = @triangles[triangle]
+  [a, b, c] = arrays.map(pure_elements, element => {
+    plane_at(@sites[p], @sites[q], @sites[r], element).high().add(limit.high())
+  })
+
+  Plane.through(a, b, c)
+}
+
 // One corner may have thousands of triangles, so a search starts from another if it can.
 fn Landscape.least_crowded(self, products: [Size]) -> Size {
   products.min_by(product => @triangles_at[product].size) else panic("an answer has a product")
@@ -131,13 +144,21 @@ fn Landscape.height_above(self, triangle: Size, site: Size) -> Quotient fails Ba
 
 // Returns how far s is above the plane through the others, per atom.
 fn height_of(p: Site, q: Site, r: Site, s: Site) -> Quotient {
+  plane = plane_at(p, q, r, s.formula)
+  Quotient {
+    sum: weighted(s, plane.divisor).plus(plane.sum.times(-1)),
+    divisor: plane.divisor * s.formula.atoms(),
+  }
+}
+
+// Returns the energy of a whole formula on the plane through the sites, by Cramer's rule.
+fn plane_at(p: Site, q: Site, r: Site, formula: Formula) -> Quotient {
   area = turn(p.formula, q.formula, r.formula)
   direction = area.sign()
-  sum = weighted(s, area * direction)
-    .plus(weighted(p, turn(r.formula, q.formula, s.formula) * direction))
-    .plus(weighted(q, turn(p.formula, r.formula, s.formula) * direction))
-    .plus(weighted(r, turn(q.formula, p.formula, s.formula) * direction))
-  Quotient { sum, divisor: area * direction * s.formula.atoms() }
+  sum = weighted(p, turn(q.formula, r.formula, formula) * direction)
+    .plus(weighted(q, turn(r.formula, p.formula, formula) * direction))
+    .plus(weighted(r, turn(p.formula, q.formula, formula) * direction))
+  Quotient { sum, divisor: area * direction }
 }
 
 // Returns a multiple of the energy of the site's whole formula.

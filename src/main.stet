@@ -134,7 +134,7 @@ fn print(output: [u8]) {
 fn open_to_find(path: Path, limit: decimals.Number?) -> (Finder, Margins?) {
   file = io.reader(path).read_all()
   index = index_file.decode(file)
-  near = limit.map(energy => Margins(landscape_of(index), energy))
+  near = limit.map(energy => Margins(landscape_of(index), index.map.graph, energy))
   (Finder(index.map), near)
 }
 

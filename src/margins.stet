@@ -3,14 +3,28 @@
 // A recipe's products say which triangle, edge or corner it's in, and which elements it has. So its
 // margins depend on those alone, and are worked out from the finished answer.
 import ./decimals { Number }
+import ./floors { Floors, Member }
+import ./graph { Graph }
 import ./index_file
 import ./landscape { Landscape }
 import ./sums { Quotient }
 
-pub type Margins { land: Landscape, limit: Quotient }
+pub type Margins { land: Landscape, limit: Quotient, floors: Floors }
 
-pub fn Margins.new(take land: Landscape, limit: Number) -> Margins {
-  Margins { limit: land.as_height(limit), land }
+// The search graph is the map's. Only speed depends on where it leads.
+pub fn Margins.new(take land: Landscape, search_graph: Graph, limit: Number) -> Margins {
+  proved require search_graph.is_sound(graph.most_triangles)
+
+  height = land.as_height(limit)
+  members = land.sites.map(site => Member { formula: site.formula, energy: site.energy.low() })
+  floors = Floors(members, formula => {
+    land.ceiling(
+      search_graph.search(graph.spot_of(formula), line => line.side(formula) > 0),
+      height,
+    )
+  })
+
+  Margins { land, limit: height, floors }
 }
 
 // Returns what follows an answer that has these products.
@@ -32,7 +46,10 @@ fn Margins.near(self, products: [Size]) -> List<Near> {
   touching = @land.triangles_with(products)
   elements = @land.elements_of(products)
   var found = List<Near>()
-  for site in 0..@land.sites.size {
+  for site in @floors.candidates(
+    elements,
+    touching.map(triangle => @land.ceiling(triangle, @limit)),
+  ) {
     if products.has(site) or not elements.has_all(@land.sites[site].formula.elements()) { continue }
     if @land.margin(site, touching, @limit) is some(margin) { found.push(Near { site, margin }) }
   }

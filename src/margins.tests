@@ -2,11 +2,12 @@ import ./answers { Finder }
 import ./blocks { Block }
 import ./compounds
 import ./phase_map
+import ./samples
 import ./mixtures { Mixable, Named, Traced, in_order, map_of, mixables, plain_margins, text_of }
 
-fn margins_of(list: [Mixable], tenths: Int) -> Margins {
-  limit = decimals.parse("{tenths}e-1") else panic("it's a number")
-  Margins(Landscape(map_of(list), text_of(list)), limit)
+fn margins_of(list: Str, limit: Str) -> Margins {
+  map = phase_map.compile(compounds.parse(list))
+  Margins(Landscape(map, list), map.graph, decimals.parse(limit) else panic("it's a number"))
 }
 
 fn annotated(margins: Margins, answers: Str, room: Size = usual_room) -> Text {
@@ -41,17 +42,14 @@ test "the lines are the slow model's, whatever the order of the list and the roo
   answers = Finder(map_of(list)).answer(Block.of(text)).output.utf8_lossy()
   var expected = ""
   for at, answer in answers.lines() { expected.add(plain_line(list, recipes[at], answer, limit)) }
-  expect annotated(margins_of(list, limit), answers.repeat(2)) == expected.repeat(2)
-  expect annotated(margins_of(list.reversed(), limit), answers, room: 0) == expected
+  expect annotated(margins_of(text_of(list), "0.{limit}"), answers.repeat(2)) == expected.repeat(2)
+  expect annotated(margins_of(text_of(list.reversed()), "0.{limit}"), answers, room: 0) == expected
 }
 
 test "long lines are printed in pieces, and their notes aren't all kept" {
   name = "x".repeat(100_000)
   list = "A 1 0 0 0\nB 0 1 0 0\nC 0 0 1 0\n{name} 1 0 0 1"
-  margins = Margins(
-    Landscape(phase_map.compile(compounds.parse(list)), list),
-    decimals.parse("1") else panic("it's a number"),
-  )
+  margins = margins_of(list, "1")
   answers = ["A 1", "A 1/2 B 1/2", "A 1/2 C 1/2", "A 1/3 B 1/3 C 1/3"]
   var out = List<u8>(), notes = Notes()
   margins.annotate(answers.map(answer => "{answer}\n").join("").repeat(3), edit notes, piece => {
@@ -61,4 +59,42 @@ test "long lines are printed in pieces, and their notes aren't all kept" {
 
   expect out.utf8() == answers.map(answer => "{answer} # {name} 1.000000\n").join("").repeat(3)
   expect notes.by_products.size <= 2
+}
+
+fn bowl_text(atoms: Int, bumps: Int, seed: Int) -> Text {
+  samples.bowl(atoms, bumps, seed)
+    .map(each => {
+      "{each.name} {each.formula.a} {each.formula.b} {each.formula.c} {each.energy.head}\n"
+    })
+    .join("")
+}
+
+// A bowl's margins are often whole numbers, so many are just at the limit.
+test "the floors hide no compound, in a triangle, on an edge or at a corner" (
+  bumps: u8,
+  seed: Int,
+  limit: u8,
+) {
+  margins = margins_of(bowl_text(7, Int(bumps) % 12, seed), "{limit % 16}")
+  land = margins.land
+  for triangle in land.triangles {
+    for count in 1..=3 {
+      products = triangle[..count]
+      expected = List<Size>.filled_by(land.sites.size, site => site).filter(site => {
+        not products.has(site)
+          and land.elements_of(products).has_all(land.sites[site].formula.elements())
+          and land.margin(site, land.triangles_with(products), margins.limit) is not none
+      })
+
+      expect margins.near(products).map(near => near.site).sorted() == expected
+    }
+  }
+}
+
+test "they leave few compounds to try" {
+  margins = margins_of(bowl_text(40, 0, 0), "0")
+  for at, triangle in margins.land.triangles {
+    ceiling = margins.land.ceiling(at, margins.limit)
+    expect margins.floors.candidates(margins.land.elements_of(triangle), [ceiling]).size <= 20
+  }
 }

@@ -61,7 +61,7 @@ fn Sum.doubt(self) -> Integer { Integer.from_i128(@tails.sum(tail => tail.weight
 
 // These are bounds on the sum, as multiples of 10^-places.
 pub fn Sum.low(self) -> Integer { @head.sub(@doubt()) }
-pub fn Sum.high(self) -> Integer { @head.add(@doubt()) }
+fn Sum.high(self) -> Integer { @head.add(@doubt()) }
 
 // Returns the head with the tails added.
 fn Sum.exact(self) -> Fraction {
@@ -104,6 +104,9 @@ pub fn ceil_div(number: Integer, divisor: Integer) -> Integer {
 }
 
 pub data Quotient { sum: Sum, divisor: Int } where divisor > 0
+
+// Returns an upper bound, as a multiple of 10^-places.
+pub fn Quotient.high(self) -> Integer { ceil_div(@sum.high(), Integer.from_int(@divisor)) }
 
 // Returns -1, 0 or 1, as this is below the other, the same or above it.
 pub fn Quotient.compare(self, other: Quotient) -> Int {

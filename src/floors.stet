@@ -1,0 +1,138 @@
+// Finds the few compounds that may be under some planes, without trying them all.
+//
+// The compounds are in nested groups of neighbors. Each group has a floor, which is a plane that
+// none of them is below. A search skips a group whose floor is above one of its planes.
+import big { Integer }
+import ./geometry { Elements, Formula }
+import ./hull
+import ./sums
+
+// A compound, with a lower bound on its energy per atom.
+pub data Member { formula: Formula, energy: Integer }
+
+// The energy per atom is `base`, plus `per_b` and `per_c` times the shares of those elements.
+pub data Plane { base: Integer, per_b: Integer, per_c: Integer }
+
+// Returns the plane on which the pure elements have these energies.
+pub fn Plane.through(a: Integer, b: Integer, c: Integer) -> Plane {
+  Plane { base: a, per_b: b.sub(a), per_c: c.sub(a) }
+}
+
+// Bounds on an element's share of the atoms, as parts of `whole`.
+data Shares { least: Int, most: Int }
+const whole = 1 << 40
+
+fn shares_of(count: Int, atoms: Int) -> Shares {
+  Shares { least: count * whole / atoms, most: (count * whole).ceil_div(atoms) }
+}
+
+fn Shares.with(self, other: Shares) -> Shares {
+  Shares { least: min(@least, other.least), most: max(@most, other.most) }
+}
+
+// Returns the least that a slope can add at any of these shares, times `whole`.
+fn Shares.least_rise(self, slope: Integer) -> Integer {
+  slope.mul_int(if slope.sign() < 0 { @most } else { @least })
+}
+
+// `common` has the elements that are in every member.
+data Group { size: Size, floor: Plane, b: Shares, c: Shares, common: Elements }
+
+// Returns the group of one member, with a floor that has this plane's slope.
+fn group_of(member: Member, slope: Plane) -> Group {
+  formula = member.formula
+  rise = slope.per_b.mul_int(formula.b).add(slope.per_c.mul_int(formula.c))
+  Group {
+    size: 1,
+    floor: Plane {
+      ..slope,
+      base: member.energy.sub(sums.ceil_div(rise, Integer.from_int(formula.atoms()))),
+    },
+    b: shares_of(formula.b, formula.atoms()),
+    c: shares_of(formula.c, formula.atoms()),
+    common: formula.elements(),
+  }
+}
+
+fn Group.add(edit self, member: Member) {
+  own = group_of(member, @floor)
+  if own.floor.base.compare(@floor.base) < 0 { @floor.base = own.floor.base }
+  @size += 1
+  @b = @b.with(own.b)
+  @c = @c.with(own.c)
+  @common = Elements {
+    a: @common.a and own.common.a,
+    b: @common.b and own.common.b,
+    c: @common.c and own.common.c,
+  }
+}
+
+// If this is true, every member is above the plane.
+fn Group.is_above(self, plane: Plane) -> Bool {
+  @floor.base.sub(plane.base)
+      .mul_int(whole)
+      .add(@b.least_rise(@floor.per_b.sub(plane.per_b)))
+      .add(@c.least_rise(@floor.per_c.sub(plane.per_c)))
+      .sign()
+    > 0
+}
+
+// A group is a run of `order`. `groups_at` has those that start at each place, largest first.
+pub type Floors { order: List<Size>, groups_at: List<List<Group>> }
+
+// Any slope gives the right answers. The lowest surface's lets a search skip the most.
+pub fn Floors.new(members: [Member], slope_at: fn(Formula) -> Plane) -> Floors {
+  places = members.map(member => hull.place_of(member.formula))
+  var order = List<Size>.filled_by(members.size, position => position)
+  order.sort_by_int(position => places[position])
+
+  var groups_at = List.filled(order.size, List<Group>())
+  for (start, end) in nested_runs(order.map(position => places[position])) {
+    var group = group_of(members[order[start]], slope_at(members[order[(start + end) / 2]].formula))
+    for at in start + 1..end { group.add(members[order[at]]) }
+    groups_at[start].push(group)
+  }
+
+  Floors { order, groups_at }
+}
+
+// Halves the map again and again, along the Z-order curve that these sorted places are on. Returns
+// where each part starts and ends, before those of its own halves.
+fn nested_runs(places: [Int]) -> List<(Size, Size)> {
+  var runs = List<(Size, Size)>(), waiting: List<(Size, Size)> = [(0, places.size)]
+  while waiting.pop() is some((start, end)) {
+    if end - start < 2 { continue }
+    runs.push((start, end))
+    (first, last) = (places[start], places[end - 1])
+    middle = if first == last {
+      (start + end) / 2
+    } else {
+      bit = 1 << ((first ^ last).bit_width() - 1)
+      start + places[start..end].partition_point(place => (place & bit) == 0)
+    }
+
+    waiting.extend([(start, middle), (middle, end)])
+  }
+
+  runs
+}
+
+// Returns the positions of the members that have only these elements and are above none of the
+// planes, along with a few others.
+pub fn Floors.candidates(self, elements: Elements, planes: [Plane]) -> List<Size> {
+  var found = List<Size>(), at = 0
+  while at < @order.size {
+    skipped = @groups_at[at].first_where(group => {
+      not elements.has_all(group.common) or planes.any(plane => group.is_above(plane))
+    })
+
+    if skipped is some(group) {
+      at += group.size
+    } else {
+      found.push(@order[at])
+      at += 1
+    }
+  }
+
+  found
+}
