@@ -53,7 +53,20 @@ pub fn Sum.times(self, weight: Int) -> Sum {
 pub fn Sum.plus(self, other: Sum) -> Sum {
   require @places == other.places
 
-  Sum { head: @head.add(other.head), tails: @tails + other.tails, places: @places }
+  var tails = copy @tails
+  for tail in other.tails { add_tail(edit tails, tail) }
+  Sum { head: @head.add(other.head), tails, places: @places }
+}
+
+// Two gaps that tie usually have the same tails, which cancel here without being multiplied out.
+fn add_tail(edit tails: List<Tail>, tail: Tail) {
+  same = tails.find_where(each => each.fraction == tail.fraction) else {
+    tails.push(tail)
+    return
+  }
+
+  weight = tails.remove(same).weight + tail.weight
+  if weight != 0 { tails.push(Tail { ..tail, weight }) }
 }
 
 // The tails can't move the head by more than this.
@@ -65,16 +78,16 @@ fn Sum.high(self) -> Integer { @head.add(@doubt()) }
 
 // Returns the head with the tails added.
 fn Sum.exact(self) -> Fraction {
-  var total = Fraction { numerator: Integer.from_int(0), denominator: Integer.from_int(1) }
+  var total = Fraction { numerator: @head, denominator: Integer.from_int(1) }
   for tail in @tails {
     numerator = tail.fraction.numerator.mul(Integer.from_i128(tail.weight))
     total = total.plus(numerator, tail.fraction.denominator)
   }
 
-  total.plus(@head, Integer.from_int(1))
+  total
 }
 
-// A sum often has the same tail twice, and multiplying two long numbers is slow.
+// Long energies often have the same number of places, and multiplying two long numbers is slow.
 fn Fraction.plus(self, numerator: Integer, denominator: Integer) -> Fraction {
   if denominator == @denominator {
     return Fraction { numerator: @numerator.add(numerator), denominator }

@@ -25,6 +25,7 @@ test "tails can cancel, or decide" {
   minus_one = Sum(number("-1"), coarse)
   expect third.times(3).plus(minus_one).sign() == -1
   expect third.plus(rest).plus(minus_one).sign() == 0
+  expect third.plus(rest).times(2).plus(third.times(-2)) == rest.times(2)
   expect Quotient { sum: third.plus(rest), divisor: 1 }.text() == "1.000000"
   expect Quotient { sum: rest.times(3), divisor: 2 }.text() == "1.000001"
 }
