@@ -32,6 +32,15 @@ for cores in 1 4; do
   done
 done
 
+# So it can when it asks what's near.
+timeout 60 "$PROGRAM" find index --within 1 < recipes > answers &
+exec 3> recipes 4< answers
+echo '2 15 1' >&3
+read -r answer <&4
+test "$answer" = 'Fe 1/18 Nd2Fe14B 17/18 # Nd 0.510000'
+exec 3>&- 4<&-
+wait $!
+
 # A long input gets the same answers from a file, a redirection and a pipe.
 awk 'BEGIN { for (i = 1; i <= 50000; i++) print i, i % 97, i % 13 }' > long
 "$PROGRAM" find index long > expected
@@ -39,12 +48,16 @@ test "$(wc -l < expected)" -eq 50000
 "$PROGRAM" find index < long | cmp - expected
 cat long | "$PROGRAM" find index | cmp - expected
 
-# Either command exits with 3 if it can't print. By then, compile has saved the index.
+# Each command exits with 3 if it can't print. By then, compile has saved the index.
 "$PROGRAM" compile compounds new > /dev/full 2> errors && exit 1
 test $? = 3
 grep -q "^phasemap: the index was saved, but its summary couldn't be printed" errors
 cmp new index
 "$PROGRAM" find index long > /dev/full 2> errors && exit 1
+test $? = 3
+"$PROGRAM" find index long --within 1 > /dev/full 2> errors && exit 1
+test $? = 3
+"$PROGRAM" list index > /dev/full 2> errors && exit 1
 test $? = 3
 
 # A file that's made while compile waits for its list is left alone too.
