@@ -2,8 +2,10 @@
 //
 // The compounds are in nested groups of neighbors. Each group has a floor, which is a plane that
 // none of them is below. A search skips a group whose floor is above one of its planes.
+part proofs/floors
+
 import big { Integer }
-import ./geometry { Elements, Formula }
+import ./geometry { Count, Elements, Formula }
 import ./hull
 import ./sums
 
@@ -13,8 +15,23 @@ pub data Member { formula: Formula, energy: Integer }
 // The energy per atom is `base`, plus `per_b` and `per_c` times the shares of those elements.
 pub data Plane { base: Integer, per_b: Integer, per_c: Integer }
 
+// The energy of a whole formula on the plane.
+pub spec fn Plane.at(self, formula: Formula) -> Int {
+  @base.value() * formula.atoms() + @per_b.value() * formula.b + @per_c.value() * formula.c
+}
+
+pub spec fn Member.is_above(self, plane: Plane) -> Bool {
+  opaque
+
+  @energy.value() * @formula.atoms() > plane.at(@formula)
+}
+
 // Returns the plane on which the pure elements have these energies.
 pub fn Plane.through(a: Integer, b: Integer, c: Integer) -> Plane {
+  claim every formula: Formula {
+    result.at(formula) == a.value() * formula.a + b.value() * formula.b + c.value() * formula.c
+  }
+
   Plane { base: a, per_b: b.sub(a), per_c: c.sub(a) }
 }
 
@@ -23,15 +40,26 @@ data Shares { least: Int, most: Int }
 const whole = 1 << 40
 
 fn shares_of(count: Int, atoms: Int) -> Shares {
+  proved require count >= 0, atoms > 0
+  claim result.has(count, atoms)
+
   Shares { least: count * whole / atoms, most: (count * whole).ceil_div(atoms) }
 }
 
 fn Shares.with(self, other: Shares) -> Shares {
+  claim every count: Count {
+    every atoms: Count {
+      if @has(count, atoms) or other.has(count, atoms) { result.has(count, atoms) }
+    }
+  }
+
   Shares { least: min(@least, other.least), most: max(@most, other.most) }
 }
 
 // Returns the least that a slope can add at any of these shares, times `whole`.
 fn Shares.least_rise(self, slope: Integer) -> Integer {
+  claim result.value() == @rise(slope.value())
+
   slope.mul_int(if slope.sign() < 0 { @most } else { @least })
 }
 
@@ -40,6 +68,9 @@ data Group { size: Size, floor: Plane, b: Shares, c: Shares, common: Elements }
 
 // Returns the group of one member, with a floor that has this plane's slope.
 fn group_of(member: Member, slope: Plane) -> Group {
+  claim result.size == 1 and result.holds(member)
+  claim result.floor.per_b == slope.per_b and result.floor.per_c == slope.per_c
+
   formula = member.formula
   rise = slope.per_b.mul_int(formula.b).add(slope.per_c.mul_int(formula.c))
   Group {
@@ -55,6 +86,11 @@ fn group_of(member: Member, slope: Plane) -> Group {
 }
 
 fn Group.add(edit self, member: Member) {
+  claim @size == old @size + 1 and @holds(member)
+  claim every other: Member {
+    if (old self).holds(other) { @holds(other) }
+  }
+
   own = group_of(member, @floor)
   if own.floor.base.compare(@floor.base) < 0 { @floor.base = own.floor.base }
   @size += 1
@@ -69,6 +105,8 @@ fn Group.add(edit self, member: Member) {
 
 // If this is true, every member is above the plane.
 fn Group.is_above(self, plane: Plane) -> Bool {
+  claim result == @clears(plane)
+
   @floor.base.sub(plane.base)
       .mul_int(whole)
       .add(@b.least_rise(@floor.per_b.sub(plane.per_b)))
@@ -78,22 +116,49 @@ fn Group.is_above(self, plane: Plane) -> Bool {
 }
 
 // A group is a run of `order`. `groups_at` has those that start at each place, largest first.
-pub type Floors { order: List<Size>, groups_at: List<List<Group>> }
+pub type Floors {
+  order: List<Size>,
+  groups_at: List<List<Group>>,
+  pub readonly members: ProofOnly<List<Member>>,
+}
+  claim is_an_order(@order, @members.size) and @groups_at.size == @order.size
+  claim every start, groups in @groups_at {
+    every group in groups { group.holds_run(@members, @order, start) }
+  }
 
 // Any slope gives the right answers. The lowest surface's lets a search skip the most.
 pub fn Floors.new(members: [Member], slope_at: fn(Formula) -> Plane) -> Floors {
+  claim result.members == members
+
   places = members.map(member => hull.place_of(member.formula))
   var order = List<Size>.filled_by(members.size, position => position)
   order.sort_by_int(position => places[position])
 
   var groups_at = List.filled(order.size, List<Group>())
   for (start, end) in nested_runs(order.map(position => places[position])) {
-    var group = group_of(members[order[start]], slope_at(members[order[(start + end) / 2]].formula))
-    for at in start + 1..end { group.add(members[order[at]]) }
-    groups_at[start].push(group)
+    invariant groups_at.size == order.size and every first, groups in groups_at {
+      every group in groups { group.holds_run(members, order, first) }
+    }
+
+    slope = slope_at(members[order[(start + end) / 2]].formula)
+    groups_at[start].push(group_of_run(members, order, start, end, slope))
   }
 
-  Floors { order, groups_at }
+  Floors { order, groups_at, members: proof_only(members) }
+}
+
+fn group_of_run(members: [Member], order: [Size], start: Size, end: Size, slope: Plane) -> Group {
+  require start < end <= order.size
+  claim result.holds_run(members, order, start)
+
+  var group = group_of(members[order[start]], slope)
+  for at in start + 1..end {
+    invariant group.size == at - start and group.holds_run(members, order, start)
+
+    group.add(members[order[at]])
+  }
+
+  group
 }
 
 // Halves the map again and again, along the Z-order curve that these sorted places are on. Returns
@@ -117,16 +182,38 @@ fn nested_runs(places: [Int]) -> List<(Size, Size)> {
   runs
 }
 
+pub spec fn Member.is_wanted(self, elements: Elements, planes: [Plane]) -> Bool {
+  elements.has_all(@formula.elements()) and every plane in planes { not @is_above(plane) }
+}
+
+pub spec fn has_no_repeats(positions: [Size]) -> Bool {
+  every later in 0..positions.size {
+    every earlier in 0..later { positions[earlier] != positions[later] }
+  }
+}
+
 // Returns the positions of the members that have only these elements and are above none of the
 // planes, along with a few others.
 pub fn Floors.candidates(self, elements: Elements, planes: [Plane]) -> List<Size> {
+  claim has_no_repeats(result) and every position in result { position < @members.size }
+  claim every position, member in @members {
+    if member.is_wanted(elements, planes) { result.has(position) }
+  }
+
   var found = List<Size>(), at = 0
   while at < @order.size {
+    invariant 0 <= at <= @order.size and has_no_repeats(found)
+    invariant every position in found { @order[..at].has(position) }
+    invariant every position in @order[..at] {
+      if @members[position].is_wanted(elements, planes) { found.has(position) }
+    }
+
     skipped = @groups_at[at].first_where(group => {
       not elements.has_all(group.common) or planes.any(plane => group.is_above(plane))
     })
 
     if skipped is some(group) {
+      proof skipping(group, @members, @order, at, elements, planes)
       at += group.size
     } else {
       found.push(@order[at])
