@@ -112,6 +112,8 @@ fn compile(source: Path, index: Path) {
 }
 
 fn landscape_of(index: Index) -> Landscape {
+  proved require index.map.is_sound()
+
   Landscape(index.map, index.compounds else fail BadIndex.no_compounds)
 }
 
