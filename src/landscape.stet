@@ -214,12 +214,14 @@ pub fn Landscape.elements_of(self, products: [Size]) -> Elements {
   }
 }
 
-// Returns the triangles that touch a recipe which has these products.
+// A triangle touches a recipe if all of the recipe's products are among its corners.
+pub spec fn Landscape.touches(self, triangle: Int, products: [Size]) -> Bool {
+  @triangles.get(triangle) is some(corners) and every product in products { corners.has(product) }
+}
+
 pub fn Landscape.triangles_with(self, products: [Size]) -> List<Size> {
   claim every at in result { at < @triangles.size }
-  claim every at, triangle in @triangles {
-    result.has(at) == every product in products { triangle.has(product) }
-  }
+  claim every at in 0..@triangles.size { result.has(at) == @touches(at, products) }
 
   @triangles_at[@least_crowded(products)].filter(
     at => products.all(product => @triangles[at].has(product))
