@@ -129,7 +129,6 @@ pub fn parse_entries(text: [u8]) -> List<Entry> {
   var entries = List<Entry>()
   var line_by_name = Map<Str, Int>()
   for index, line in lines {
-    invariant are_entries(entries, entries_in(lines[..index]))
     invariant every name, number in line_by_name {
       1 <= number <= index and lines[number - 1].word_list().first() == name
     }

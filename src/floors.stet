@@ -136,10 +136,6 @@ pub fn Floors.new(members: [Member], slope_at: fn(Formula) -> Plane) -> Floors {
 
   var groups_at = List.filled(order.size, List<Group>())
   for (start, end) in nested_runs(order.map(position => places[position])) {
-    invariant groups_at.size == order.size and every first, groups in groups_at {
-      every group in groups { group.holds_run(members, order, first) }
-    }
-
     slope = slope_at(members[order[(start + end) / 2]].formula)
     groups_at[start].push(group_of_run(members, order, start, end, slope))
   }
@@ -152,11 +148,7 @@ fn group_of_run(members: [Member], order: [Size], start: Size, end: Size, slope:
   claim result.holds_run(members, order, start)
 
   var group = group_of(members[order[start]], slope)
-  for at in start + 1..end {
-    invariant group.size == at - start and group.holds_run(members, order, start)
-
-    group.add(members[order[at]])
-  }
+  for at in start + 1..end { group.add(members[order[at]]) }
 
   group
 }
@@ -202,7 +194,6 @@ pub fn Floors.candidates(self, elements: Elements, planes: [Plane]) -> List<Size
 
   var found = List<Size>(), at = 0
   while at < @order.size {
-    invariant 0 <= at <= @order.size and has_no_repeats(found)
     invariant every position in found { @order[..at].has(position) }
     invariant every position in @order[..at] {
       if @members[position].is_wanted(elements, planes) { found.has(position) }

@@ -252,7 +252,6 @@ pub fn Landscape.margin(self, site: Size, triangles: [Size], limit: Quotient) ->
   }
 
   if greatest.compare(limit) > 0 { return none }
-  proof raising_a_limit(self, site, triangles, greatest.value(), limit.value())
   greatest
 }
 

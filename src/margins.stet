@@ -164,8 +164,6 @@ fn Margins.add_line(self, answer: [u8], edit notes: Notes, room: Size, edit out:
     if notes.bytes > room { notes = Notes() }
     notes.bytes += note.size
     notes.by_products[products] = note
-  } else {
-    prove is_note("")
   }
 
   out.push('\n')

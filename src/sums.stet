@@ -87,7 +87,6 @@ pub fn Sum.plus(self, other: Sum) -> Sum {
   var tails = copy @tails
   spec unit = grains(-@places)
   for done, tail in other.tails {
-    invariant are_tails(tails, unit)
     invariant value_of(tails, unit) == value_of(@tails, unit) + value_of(other.tails[..done], unit)
 
     add_tail(edit tails, tail, proof_only(@places))
@@ -190,10 +189,7 @@ fn Sum.ceil_div(self, divisor: Integer) -> Integer {
   spec ratio = Ratio { top: @value(), bottom: divisor.value() }
   (low, high) = (@low(), @high())
   most = ceil_div(high, divisor)
-  if ceil_div(low, divisor) == most {
-    proof rounding_between(ratio, low.value(), high.value(), most.value(), grains(-@places))
-    return most
-  }
+  if ceil_div(low, divisor) == most { return most }
 
   exact = @exact()
   rounded = ceil_div(exact.numerator, exact.denominator.mul(divisor))

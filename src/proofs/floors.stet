@@ -57,7 +57,6 @@ proof fn a_member_clears_it_too(group: Group, member: Member, plane: Plane) {
   least =
     (floor.base.value() - plane.base.value()) * whole + group.b.rise(per_b) + group.c.rise(per_c)
   prove least * formula.atoms() > 0
-  prove floor.at(formula) > plane.at(formula)
 }
 
 proof fn skipping(

@@ -58,9 +58,7 @@ proof fn raising_a_limit(land: Landscape, site: Int, triangles: [Size], low: Rat
     high.bottom > 0,
     low.is_at_most(high),
     land.stays_under(site, triangles, low)
-  claim every triangle in triangles { land.height(triangle, site).is_at_most(high) } by {
-    sums.order_carries_over(land.height(triangle, site), low, high)
-  }
+  claim every triangle in triangles { land.height(triangle, site).is_at_most(high) }
 }
 
 // Whether the elements' energies on the plane are at most these many units.

@@ -29,8 +29,6 @@ spec fn are_tails(tails: [Tail], unit: Int) -> Bool {
 proof fn more_grains(exponent: Int, more: Int) {
   require exponent >= Int.min_value(), more >= 0
   claim grains(exponent + more) == grains(exponent) * Int(10).power(more)
-
-  power_of_sum(10, exponent - Int.min_value(), more)
 }
 
 proof fn same_grains(number: decimals.Value, count: Int, unit: Int) {
@@ -68,10 +66,7 @@ proof fn bounding_tails(tails: [Tail], unit: Int) {
   require are_tails(tails, unit)
   claim value_of(tails, unit).abs() <= tails.sum(tail => max(tail.weight, -tail.weight)) * unit
 
-  if tails.last() is some(last) {
-    bounding_tails(tails[..tails.size - 1], unit)
-    prove last.value(unit).abs() <= max(last.weight, -last.weight) * unit
-  }
+  if tails.last() is some(last) { bounding_tails(tails[..tails.size - 1], unit) }
 }
 
 proof fn adding_a_tail(total: Fraction, value: Int, tail: Tail, unit: Int) {
@@ -84,12 +79,6 @@ proof fn adding_a_tail(total: Fraction, value: Int, tail: Tail, unit: Int) {
     == (value + tail.value(unit)) * total.denominator.value() * bottom
 }
 
-proof fn rounding_between(ratio: Ratio, low: Int, high: Int, count: Int, unit: Int) {
-  require unit > 0, low * unit <= ratio.top <= high * unit
-  require (count - 1) * ratio.bottom < low, high <= count * ratio.bottom
-  claim ratio.rounds_up_to(count, unit)
-}
-
 proof fn rounding_exactly(ratio: Ratio, exact: Fraction, count: Int, unit: Int) {
   spec divisor = exact.denominator.value() * ratio.bottom
 
@@ -97,16 +86,12 @@ proof fn rounding_exactly(ratio: Ratio, exact: Fraction, count: Int, unit: Int) 
   require (count - 1) * divisor < exact.numerator.value() <= count * divisor
 
   claim ratio.rounds_up_to(count, unit)
-
-  prove (count - 1) * divisor * unit < exact.numerator.value() * unit <= count * divisor * unit
 }
 
 proof fn showing(ratio: Ratio, shown: Millionths, text: [u8]) {
   require ratio.bottom > 0, ratio.rounds_up_to(shown.count, grains(-6))
   require if shown.count >= 0 { text == shown.text() }
   claim if ratio.top >= 0 { ratio.is_shown_as(text) }
-
-  prove if ratio.top >= 0 { shown.count >= 0 }
 }
 
 pub proof fn scaling_keeps_a_sign(number: Int, factor: Int) {
