@@ -36,5 +36,5 @@ None.
 - If the search graph leads a recipe to the wrong triangle, `find` tries every triangle and gives the right answer. It says once that the index is at fault, answers the rest, and exits with 2. That may be slow. A recipe that no triangle holds stops the run.
 - `list` treats a graph that leads astray as `find` does. If no triangle holds some compound, it prints nothing.
 - An index from before `list` was added still serves a plain `find`, and gives the same answers. `list` and `--within` refuse it with exit code 2, and say to compile it again. That also makes `find` faster, if the index was from the first version of the program.
-- LIMIT is written as an energy is. It may be zero, even as `-0`, but not less.
-- Limits and order go by the exact gaps and margins, so two that print the same needn't be in order of name. The order of the list never changes a line.
+- A LIMIT that's below zero or isn't a number is a bad command line. `-0` is zero.
+- The order of the list never changes a line of `list` or `--within`.

@@ -1,8 +1,8 @@
 # phasemap
 
-Says which compounds a mixture of three elements would settle into, and the exact share of each.
+Says which compounds a mixture of three elements would settle into, and the exact share of each. It also says which ones nearly formed.
 
-`compile` finds the compounds' lower convex hull, and packs its triangles into a search graph of line-side tests with shared branches. The graph has an entrance for each cell of a grid, and crowded cells share a trapezoidal map. `find` runs recipes through that graph. No amount, energy or share is ever rounded.
+`compile` finds the compounds' lower convex hull, and packs its triangles into a search graph of line-side tests with shared branches. The graph has an entrance for each cell of a grid, and crowded cells share a trapezoidal map. `find` runs recipes through that graph. No amount, energy or share is ever rounded, and gaps and margins are exact until they're printed.
 
 ## Using it
 
@@ -21,7 +21,7 @@ List the compounds, with a name, the atoms of each element in the formula, and t
     END
     tmp/phasemap compile tmp/magnets.txt tmp/magnets.index
 
-`compile` replaces an old or damaged index, or an empty file, and refuses to write over any other file.
+`compile` replaces an old or damaged index, or an empty file, and refuses to write over any other file. The index holds a copy of the list, with its comments.
 
 A recipe is three amounts **of atoms**, in the same order of elements, on any scale. `find` reads them from a file that's named after the index, or from standard input.
 
@@ -36,7 +36,43 @@ Each answer lists the products by name, with their shares of the atoms. Fe3B is 
 
 A last line with no newline is answered too, so **a recipe that its writer cut short can't be told from a whole one.** If `0.125 0.75 0.125` ends early, as `0.125 0.75 0.1`, that's what is answered, with no warning. Make sure that the writer has finished.
 
-The exit code is 1 for a mistake in the compounds or a recipe, 2 for a bad command line, an unreadable file, a file that `compile` won't replace or a bad index (even one that could still answer every recipe), and 3 if the index, its summary or the answers couldn't be written. NOTES.md has the limits on numbers and the rules for ties, and src/index_file.stet has the index's layout.
+The exit code is 1 for a mistake in the compounds or a recipe, 2 for a bad command line, an unreadable file, a file that `compile` won't replace or a bad index (even one that could still answer every recipe), and 3 if the index, its summary or any other output couldn't be written. NOTES.md has the limits on numbers and the rules for ties, and src/index_file.stet has the index's layout.
+
+## What nearly forms
+
+Calculated energies are only good to some hundredths of an eV. Add one compound to the list, and Nd2Fe14B vanishes from every answer. `list` shows how narrowly it missed.
+
+    echo 'Fe2B 0 2 1 -0.35' >> tmp/magnets.txt
+    tmp/phasemap compile tmp/magnets.txt tmp/magnets.index
+    tmp/phasemap list tmp/magnets.index
+
+Each line has a name, a word, the gap, and what `find` answers for the compound's own formula.
+
+    B stable 0.000000 B 1
+    Fe stable 0.000000 Fe 1
+    Fe2B stable 0.000000 Fe2B 1
+    FeB stable 0.000000 FeB 1
+    Nd stable 0.000000 Nd 1
+    Nd2Fe14B above 0.001765 Fe 12/17 Fe2B 3/17 Nd 2/17
+    Fe3B above 0.162500 Fe 1/4 Fe2B 3/4
+
+A compound's **gap** is its energy per atom minus the lowest surface's at its proportions. For Nd2Fe14B that's -0.06 minus 3/17 of -0.35. The word is `stable` for a corner of the surface, `tied` for any other compound with no gap, and `above` for the rest. Stable compounds come first, by name, and the rest follow by gap and then by name. `list INDEX --within LIMIT` keeps only the gaps that are at most LIMIT.
+
+A compound's **margin** for a recipe is the most that its energy per atom could fall, with all others unchanged, without lowering the energy of the recipe's best mixture. `find --within LIMIT` goes on to name every compound that isn't a product and whose margin is at most LIMIT, by margin and then by name.
+
+    printf '0.1 0.8 0.1\n0 3 1\n1 3 2\n' | tmp/phasemap find tmp/magnets.index --within 0.15
+
+FeB is stable, and so has no gap, but it would have to fall by over 0.145 to form in the first two recipes. Nothing is that near in the third.
+
+    Fe 3/5 Fe2B 3/10 Nd 1/10 # Nd2Fe14B 0.001765 FeB 0.145000
+    Fe 1/4 Fe2B 3/4 # FeB 0.145000
+    Fe2B 1/2 FeB 1/3 Nd 1/6
+
+- Inside a triangle, a margin is the compound's height above that triangle's plane, wherever on the map it lies.
+- On an edge or a corner, it's the greatest height above the planes of all the triangles that touch the recipe.
+- A compound that has an element which the recipe lacks has no margin. So Nd2Fe14B isn't shown for `0 3 1`.
+
+Gaps and margins are in the list's own unit, and are printed with six places, **rounded up**, so only a true zero shows as zero. Limits and order go by the exact values. LIMIT is written as an energy is, and may be zero. An index from before `list` was added only serves a plain `find`, until it's compiled again.
 
 ## Speed
 
@@ -50,6 +86,8 @@ Seconds and peak memory on four cores with AVX-512, with the answers thrown away
 `compile` works from the energies' first 21 places, counted from the top of the largest one, and turns to the rest only when those can't decide (src/energies.stet). The larger list takes 0.06 s as floats in full with `5e-324` among them, and about 0.3 s with 1,000 digits in every energy or a million in one. It's only slow if a very long energy is in thousands of tests that those places can't decide. With one of 100,000 digits at a corner of every triangle, and `1e999` in the same list, it took 50 s.
 
 `find` answers most recipes **in batches** of 64, with vector instructions (src/batch). It answers the rest **one at a time**, which is just as exact but from several to 50 times slower. Those include a recipe that's on a boundary, has a sign, or needs over 23 digits when its amounts are lined up, and one whose triangle has a name of over 22 bytes or spans widely different formulas of hundreds of atoms.
+
+With 20,000 compounds, `list` takes about 0.05 s, or 0.1 s with 1,000 digits in every energy. `find --within` works out the margins for each triangle, edge or corner when a recipe first falls there, on one core, and keeps up to 256 MB of them. A million recipes with a few near compounds each take 0.2 s if few compounds are stable, and 1 to 3 s if nearly all are, or twice that with very long energies. A surface that's curved ten million times more one way than the other took 9 s. At a corner, each near compound is tried against every triangle that meets there, so one recipe with 20,000 of each took 45 s.
 
 ## What's proved
 
@@ -70,9 +108,19 @@ Neither the search graph nor floating point is trusted. The graph proposes a tri
 - The triangles of a compiled map hold every mixture, and no listed compound is below the plane of any of them, by however little. **This holds because it's checked on every run.** What's proved is that the quick check is enough, and that the map has the checked triangles, under the right names and formulas. That the hull's finder always passes the check is only tested.
 - So no mixture of the listed compounds holds the same atoms as a mixture of a triangle's corners with less energy.
 
+**Gaps and margins.** The claims are in src/landscape.stet, src/gaps.stet, src/margins.stet and src/sums.stet.
+
+- They're worked out from the index's own triangles, and from the energies in its copy of the list, exactly as those are written.
+- `list` picks each compound once, unless its gap is over the limit, and picks no other. That gap is its exact height above a triangle that holds its formula, and isn't negative.
+- Given an answer's products, `find --within` picks just the compounds that aren't among them, have no element that they lack, and are within the limit of the plane of every triangle that has them all as corners. It picks each once, with the greatest of those heights as its margin. So the search that skips most compounds (src/floors.stet) never hides one.
+- Comparing two gaps or margins is exact. The text of one is the exact value rounded up to six places, and is `0.000000` only for zero.
+- A line of `find --within` is the plain answer that it was given, and then either nothing or text that begins with ` # `.
+
+What leads to these steps and follows them is only tested, as listed below. So is that a sound index is never called damaged by them.
+
 **The index.** The claims are in src/index_file.stet and src/graph.stet.
 
-- If a file begins with the bytes that were made for a map's products and triangles, and it opens, then it has just those products and triangles. Writing those bytes to the file, and the graph and checksum after them, is only tested.
+- If a file begins with the bytes that were made for a map's products and triangles, and it opens, then it has just those products and triangles. Writing those bytes to the file, and the graph, the list and the checksum after them, is only tested.
 - No file can crash the decoder. In an index that opens, every search ends at one of its triangles. That it's the right triangle is only tested.
 
 **Other files.** The claims are at the top of src/main.stet.
@@ -82,7 +130,8 @@ Neither the search graph nor floating point is trusted. The graph proposes a tri
 ## What's checked on every run
 
 - `compile` checks that its triangles tile the map and never bend downward at an edge, and that no compound is under them. If that failed, it would panic and write no index.
-- `find` checks the index's checksum and links. It trusts that an index which passes was written by `compile`, since an index holds no energies.
+- `find` checks the index's checksum and links. It trusts that an index which passes was written by `compile`.
+- `list` and `--within` also check that the index's list can be read and has the map's products, and that no height which they work out is negative. Otherwise they report damage.
 - `find` checks that a recipe is in the triangle that the graph led to. If it isn't, it tries every triangle, and reports the index.
 - A batch checks each fraction that its floats propose, and leaves the recipe to be answered alone if one is wrong. There, reducing a fraction is checked to leave no remainder, and would panic if it did.
 
@@ -93,6 +142,10 @@ Neither the search graph nor floating point is trusted. The graph proposes a tri
 - That ties are settled by the rules in NOTES.md. The triangles are compared with those of a plain, slow search.
 - That the graph leads to the right triangle, and that usual recipes stay in batches. A slip here could make `find` slow, or have it report a good index, but couldn't make an answer wrong.
 - That each share is in its lowest terms, and that the names in an answer are sorted and differ.
-- Cutting the input into blocks of whole lines (src/blocks.stet), and the rest of src/main.stet: the files, printing the blocks in order from several cores, the line numbers in messages, and the exit codes.
+- Reading the products back from an answer, and that the triangles which have them all as corners are those that touch the recipe.
+- Sorting the compounds that were picked and putting their lines together, the words `stable`, `tied` and `above`, and that margins which were kept are used again for the same products only.
+- Cutting the input into blocks of whole lines (src/blocks.stet), and the rest of src/main.stet: the command line, the files, printing the blocks in order from several cores, the line numbers in messages, and the exit codes.
 
 Answers are also compared with a brute-force search for the lowest energy, on lists that are full of ties. Lists whose ties are broken up to 3,000 places down have to give the same triangles as short ones. The built program is checked against Python's fractions, on lists of up to 20,000 compounds, with 18,000 or more recipes for each that are then repeated past two million.
+
+Gaps and margins are compared with a slow model that tries every mixture of three compounds and knows nothing of planes, on lists with ties and with differences of 1e-999. On 20,000 compounds, every gap and a sample of the margins are checked against Python's fractions.
