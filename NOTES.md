@@ -1,13 +1,13 @@
 # Notes
 
 ## Open questions about the spec
-None.
+- Should `--percent` round each share by itself, even where that breaks rule 1 or 4? Thirds would then add up to 99.99%, and a trace would be named with `0.00%`. The ticket lets the figures be a little off, but doesn't give up those rules, so they're kept: thirds are `33.34%`, `33.33%` and `33.33%`, and a trace is `0.01%`.
 
 ## Rules that must always hold
-1. My shares are exact fractions that are never negative, and they sum to one.
-2. Mixing the named compounds in those shares gives back exactly my recipe.
+1. My shares are exact fractions that are never negative, and they sum to one. With `--percent` they're rounded, and still add up to exactly 100.00%.
+2. Mixing the named compounds in the exact shares gives back exactly my recipe.
 3. I'm never told to expect a compound that's above the lowest surface, by however little. Every digit of every energy counts.
-4. A recipe that's exactly on a boundary gets no compound with a zero share.
+4. A recipe that's exactly on a boundary gets no compound with a zero share. Nor is a share ever shown as `0.00%`.
 5. Every possible mixture gets an answer.
 6. A mistake in my input, or a damaged index, is reported. It's never rounded, skipped or turned into an answer.
 7. `compile` never changes a file that has something in it and doesn't begin as an index does.
@@ -15,6 +15,8 @@ None.
 9. Every compound within my limit is shown, and no other.
 10. A printed gap or margin is the exact one rounded up, so only a true zero shows as zero.
 11. Asking what's near never changes a recipe's products or shares.
+12. Asking for percentages never changes which compounds are named.
+13. Without `--percent`, my answers are the exact ones, and take no longer because that option exists.
 
 ## Other rules that a user would notice
 - An energy is per atom. Recipes and shares are by atoms, and not by formula units or by weight.
@@ -35,6 +37,7 @@ None.
 - A folder, a pipe or a device as INDEX is a failure to write, with exit code 3, except that /dev/null throws the index away.
 - If the search graph leads a recipe to the wrong triangle, `find` tries every triangle and gives the right answer. It says once that the index is at fault, answers the rest, and exits with 2. That may be slow. A recipe that no triangle holds stops the run.
 - `list` treats a graph that leads astray as `find` does. If no triangle holds some compound, it prints nothing.
-- An index from before `list` was added still serves a plain `find`, and gives the same answers. `list` and `--within` refuse it with exit code 2, and say to compile it again. That also makes `find` faster, if the index was from the first version of the program.
+- An index from before `list` was added still serves a plain `find`, with or without `--percent`, and gives the same answers. `list` and `--within` refuse it with exit code 2, and say to compile it again. That also makes `find` faster, if the index was from the first version of the program.
 - A LIMIT that's below zero or isn't a number is a bad command line. `-0` is zero.
 - The order of the list never changes a line of `list` or `--within`.
+- A percentage is the nearest hundredth wherever that keeps rules 1 and 4. In full, each share is rounded down, but to no less than 0.01%. The hundredths that are left go to the shares that lost most, and of those that lost the same, to the first by name. If two traces take the total to 100.01%, the third share pays, and is 99.98%.
