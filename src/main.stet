@@ -1,6 +1,6 @@
 // phasemap compile COMPOUNDS INDEX
-// phasemap find INDEX [RECIPES] [--within LIMIT]
-// phasemap list INDEX [--within LIMIT]
+// phasemap find INDEX [RECIPES] [--within LIMIT] [--percent]
+// phasemap list INDEX [--within LIMIT] [--percent]
 import cli
 import cores
 import io
@@ -14,6 +14,7 @@ import ./hull
 import ./index_file { BadIndex, Index }
 import ./landscape { Landscape }
 import ./margins { Margins, Notes }
+import ./percents
 import ./phase_map
 
 // A save only begins where no file was found, or one that's empty or begins as an index does.
@@ -37,10 +38,12 @@ type Command =
 data Find {
   recipes: cli.FileOrDash?,
   within: Limit?,  // also name the compounds whose margin is at most LIMIT
+  percent: Bool,   // print shares as percentages, with two decimal places
 }
 
 data Listing {
   within: Limit?,  // keep only the compounds whose gap is at most LIMIT
+  percent: Bool,   // print shares as percentages, with two decimal places
 }
 
 Command is cli.Cli
@@ -117,12 +120,17 @@ fn landscape_of(index: Index) -> Landscape {
   Landscape(index.map, index.compounds else fail BadIndex.no_compounds)
 }
 
+fn as_asked(take answered: Answers, in_percent: Bool) -> Answers {
+  if in_percent { answered.output = percents.shown(answered.output) }
+  answered
+}
+
 // Returns whether the search graph led any compound to the wrong triangle.
-fn list_compounds(path: Path, limit: decimals.Number?) -> Bool {
+fn list_compounds(path: Path, limit: decimals.Number?, in_percent: Bool) -> Bool {
   file = io.reader(path).read_all()
   index = index_file.decode(file)
   land = landscape_of(index)
-  answered = Finder(index.map).answer(gaps.own_recipes(land))
+  answered = as_asked(Finder(index.map).answer(gaps.own_recipes(land)), in_percent)
   if answered.refusal is not none { fail BadIndex.damaged }
   print(gaps.listing(land, answered.output.lines(), limit))
   if answered.has_strayed { io.print_error("phasemap: {stray_message}") }
@@ -140,19 +148,19 @@ fn open_to_find(path: Path, limit: decimals.Number?) -> (Finder, Margins?) {
   (Finder(index.map), near)
 }
 
-fn find(index: Path, recipes: Path?, limit: decimals.Number?) -> Progress {
+fn find(index: Path, recipes: Path?, limit: decimals.Number?, in_percent: Bool) -> Progress {
   (finder, near) = open_to_find(index, limit)
   file = if recipes is some(path) { io.open(path) } else { io.open_stdin() }
   match take file {
     some(opened) => {
       stat = opened.stat()
       if stat.kind is :file and stat.size > block_size {
-        answer_file(finder, near, opened, stat.size)
+        answer_file(finder, near, in_percent, opened, stat.size)
       } else {
-        answer_stream(finder, near, opened.into_reader())
+        answer_stream(finder, near, in_percent, opened.into_reader())
       }
     }
-    none => answer_stream(finder, near, io.stdin())
+    none => answer_stream(finder, near, in_percent, io.stdin())
   }
 }
 
@@ -168,7 +176,13 @@ locked port Spares = SpareBuffers { borrow, give_back }
 const block_size = 96 * 1024
 
 // Each core reads its own blocks, and whichever is free prints the answers that are next.
-fn answer_file(finder: Finder, near: Margins?, file: io.File, size: Size) -> Progress {
+fn answer_file(
+  finder: Finder,
+  near: Margins?,
+  in_percent: Bool,
+  file: io.File,
+  size: Size,
+) -> Progress {
   cores.fold_stream(
     0,
     (edit next: Int) => if next < size { replace(edit next, next + block_size) } else { none },
@@ -184,7 +198,7 @@ fn answer_file(finder: Finder, near: Margins?, file: io.File, size: Size) -> Pro
         },
       )
 
-      finder.answer(block, Spares.borrow())
+      as_asked(finder.answer(block, Spares.borrow()), in_percent)
     },
     (edit progress, take answered) => print_answers(answered, near, edit progress),
   ).0
@@ -192,13 +206,18 @@ fn answer_file(finder: Finder, near: Margins?, file: io.File, size: Size) -> Pro
 
 data Piped { input: io.Reader, stream: blocks.Stream }
 
-fn answer_stream(finder: Finder, near: Margins?, take input: io.Reader) -> Progress {
+fn answer_stream(
+  finder: Finder,
+  near: Margins?,
+  in_percent: Bool,
+  take input: io.Reader,
+) -> Progress {
   cores.fold_stream(
     Piped { input, stream: blocks.Stream() },
     (edit piped) => piped.stream.next(() => piped.input.next()),
     :in_order,
     Progress {},
-    (take block) => finder.answer(block, Spares.borrow()),
+    (take block) => as_asked(finder.answer(block, Spares.borrow()), in_percent),
     (edit progress, take answered) => print_answers(answered, near, edit progress),
   ).0
 }
@@ -233,11 +252,13 @@ fn run(command: Command) -> u8 {
   match command {
     :compile(source, index) => compile(source.path(), index.path())
     :find(index, options) => with Spares = SpareBuffers {} {
-      if find(index.path(), options.recipes?.path(), options.within?.energy).has_strayed {
-        return 2
-      }
+      progress =
+        find(index.path(), options.recipes?.path(), options.within?.energy, options.percent)
+      if progress.has_strayed { return 2 }
     }
-    :list(index, options) => if list_compounds(index.path(), options.within?.energy) { return 2 }
+    :list(index, options) => {
+      if list_compounds(index.path(), options.within?.energy, options.percent) { return 2 }
+    }
   }
 
   0

@@ -52,3 +52,13 @@ test "the percentages are the closest that add up and show every product" (a: u1
   parts = [Int(a) % each(7, 65_536) + 1, Int(b) % each(7, 65_536), Int(c) * each(0, 1, 1000)]
   expect rounded(parts) == closest(parts)
 }
+
+test "both places are written, after a digit, and blank lines stay" {
+  expect shown("\nA 1\n\nA 1/200 B 199/200\nA 1/2000 B 1/10 C 1799/2000\n").utf8()
+    == "\nA 100.00%\n\nA 0.50% B 99.50%\nA 0.05% B 10.00% C 89.95%\n"
+  expect shown("").is_empty()
+}
+
+test "a name that looks like a share is left alone" {
+  expect shown("1 1/4 1/2 1/4 50% 1/2\n").utf8() == "1 25.00% 1/2 25.00% 50% 50.00%\n"
+}
