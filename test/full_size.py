@@ -5,6 +5,7 @@ The answers are checked with Python's own fractions, so nothing here is shared w
 """
 import os
 import random
+import re
 import subprocess
 from fractions import Fraction
 
@@ -36,6 +37,21 @@ def check_shares(recipe, answer, points):
     assert mixed == proportions([Fraction(word) for word in recipe.split()]), (recipe, answer)
 
 
+def check_percentages(answer, line):
+    exact, words = answer.split(), line.split(" ")
+    assert len(words) == len(exact) and words[::2] == exact[::2], (answer, line)
+    assert all(re.fullmatch(r"(0|[1-9]\d*)\.\d\d%", word) for word in words[1::2]), line
+    shown = [int(word[:-1].replace(".", "")) for word in words[1::2]]
+    assert min(shown) > 0 and sum(shown) == 10000, line
+
+    shares = [Fraction(word) * 10000 for word in exact[1::2]]
+    nearest = [round(share) for share in shares]
+    error = max(abs(count - share) for count, share in zip(shown, shares))
+    if min(nearest) > 0 and sum(nearest) == 10000:
+        assert error <= Fraction(1, 2), (answer, line)
+    assert error < 1 or (sorted(shown) == [1, 1, 9998] and error < 2), (answer, line)
+
+
 def check_nothing_below(names, points):
     """Solves for the chemical potentials of three compounds, and tries all the others on them."""
     rows = [points[name] for name in names]
@@ -48,10 +64,11 @@ def check_nothing_below(names, points):
         assert point[3] >= sum(rows[k][3] * point[k] for k in range(3)), (name, names)
 
 
-def find(recipes):
+def find(recipes, *options):
     with open("recipes", "w") as file:
         file.write("".join(recipe + "\n" for recipe in recipes))
-    return subprocess.check_output([PROGRAM, "find", "index", "recipes"], text=True).splitlines()
+    command = [PROGRAM, "find", "index", "recipes", *options]
+    return subprocess.check_output(command, text=True).splitlines()
 
 
 def compile_index(compounds):
@@ -95,6 +112,13 @@ def try_map(compounds):
 
     # That's over two million recipes.
     assert find(recipes * 140) == answers * 140
+
+    percentages = find(recipes, "--percent")
+    for answer, line in zip(answers, percentages, strict=True):
+        check_percentages(answer, line)
+
+    # And that's over a million.
+    assert find(recipes * 60, "--percent") == percentages * 60
 
 
 try_map(make_compounds(5000, largest_count=20, noise=0.3))

@@ -41,6 +41,15 @@ test "$answer" = 'Fe 1/18 Nd2Fe14B 17/18 # Nd 0.510000'
 exec 3>&- 4<&-
 wait $!
 
+# And when it asks for percentages.
+timeout 60 "$PROGRAM" find index --percent < recipes > answers &
+exec 3> recipes 4< answers
+echo '2 15 1' >&3
+read -r answer <&4
+test "$answer" = 'Fe 5.56% Nd2Fe14B 94.44%'
+exec 3>&- 4<&-
+wait $!
+
 # A long input gets the same answers from a file, a redirection and a pipe.
 awk 'BEGIN { for (i = 1; i <= 50000; i++) print i, i % 97, i % 13 }' > long
 "$PROGRAM" find index long > expected
