@@ -38,6 +38,7 @@ proof fn settling(split: Split, cuts: [Cut; 3], spare: Int, settled: [Int; 3]) {
   prove every other: [Int; 3] {
     if is_shared_out(split, other) and are_nearest(split, other) { are_nearest(split, settled) }
   } by {
+    // Both roundings are judged by the cuts' losses, and the largest losses were made up first.
     nearest_is_close(cuts[0], split.parts[0].value(), whole, other[0])
     nearest_is_close(cuts[1], split.parts[1].value(), whole, other[1])
     nearest_is_close(cuts[2], split.parts[2].value(), whole, other[2])
