@@ -2,7 +2,7 @@
 
 Says which compounds a mixture of three elements would settle into, and the exact share of each. It also says which ones nearly formed.
 
-`compile` finds the compounds' lower convex hull, and packs its triangles into a search graph of line-side tests with shared branches. The graph has an entrance for each cell of a grid, and crowded cells share a trapezoidal map. `find` runs recipes through that graph. No amount, energy or share is ever rounded, and gaps and margins are exact until they're printed.
+`compile` finds the compounds' lower convex hull, and packs its triangles into a search graph of line-side tests with shared branches. The graph has an entrance for each cell of a grid, and crowded cells share a trapezoidal map. `find` runs recipes through that graph. No amount or energy is ever rounded, nor is a share unless you ask for percentages, and gaps and margins are exact until they're printed.
 
 ## Using it
 
@@ -38,6 +38,21 @@ A last line with no newline is answered too, so **a recipe that its writer cut s
 
 The exit code is 1 for a mistake in the compounds or a recipe, 2 for a bad command line, an unreadable file, a file that `compile` won't replace or a bad index (even one that could still answer every recipe), and 3 if the index, its summary or any other output couldn't be written. NOTES.md has the limits on numbers and the rules for ties, and src/index_file.stet has the index's layout.
 
+## Percentages
+
+With `--percent`, `find` and `list` print each share in atomic percent, with two decimal places. The names and the rest of each line stay the same. It can come before or after `--within`, and gaps, margins and LIMIT stay in the list's own unit.
+
+    printf '2 15 1\n2 14 1\n2 1 3\n1 999999 0\n' | tmp/phasemap find tmp/magnets.index --percent
+
+The figures are rounded from the exact fractions, so every digit of the recipe counts.
+
+    Fe 5.56% Nd2Fe14B 94.44%
+    Nd2Fe14B 100.00%
+    B 33.34% FeB 33.33% Nd 33.33%
+    Fe 99.99% Nd 0.01%
+
+**A line always adds up to 100.00%, and no product is shown as 0.00%.** Each figure is the nearest hundredth wherever that allows. Otherwise some are rounded the other way, as for the thirds and the trace of Nd above. So `0.01%` may stand for far less, and equal shares may differ by 0.01. A figure is off by less than 0.01, except that 99.98% beside two traces is off by less than 0.02.
+
 ## What nearly forms
 
 Calculated energies are only good to some hundredths of an eV. Add one compound to the list, and Nd2Fe14B vanishes from every answer. `list` shows how narrowly it missed.
@@ -72,7 +87,7 @@ FeB is stable, and so has no gap, but it would have to fall by over 0.145 to for
 - On an edge or a corner, it's the greatest height above the planes of all the triangles that touch the recipe.
 - A compound that has an element which the recipe lacks has no margin. So Nd2Fe14B isn't shown for `0 3 1`.
 
-Gaps and margins are in the list's own unit, and are printed with six places, **rounded up**, so only a true zero shows as zero. Limits and order go by the exact values. LIMIT is written as an energy is, and may be zero. An index from before `list` was added only serves a plain `find`, until it's compiled again.
+Gaps and margins are in the list's own unit, and are printed with six places, **rounded up**, so only a true zero shows as zero. Limits and order go by the exact values. LIMIT is written as an energy is, and may be zero. An index from before `list` was added only serves a plain `find` or `find --percent`, until it's compiled again.
 
 ## Speed
 
@@ -86,6 +101,8 @@ Seconds and peak memory on four cores with AVX-512, with the answers thrown away
 `compile` works from the energies' first 21 places, counted from the top of the largest one, and turns to the rest only when those can't decide (src/energies.stet). The larger list takes 0.06 s as floats in full with `5e-324` among them, and about 0.3 s with 1,000 digits in every energy or a million in one. It's only slow if a very long energy is in thousands of tests that those places can't decide. With one of 100,000 digits at a corner of every triangle, and `1e999` in the same list, it took 50 s.
 
 `find` answers most recipes **in batches** of 64, with vector instructions (src/batch). It answers the rest **one at a time**, which is just as exact but from several to 50 times slower. Those include a recipe that's on a boundary, has a sign, or needs over 23 digits when its amounts are lined up, and one whose triangle has a name of over 22 bytes or spans widely different formulas of hundreds of atoms.
+
+With `--percent`, a million recipes take 0.1 to 0.2 s, or about 1.3 s with 50 digits in every amount, most of which goes to the exact fractions.
 
 With 20,000 compounds, `list` takes about 0.05 s, or 0.1 s with 1,000 digits in every energy. `find --within` works out the margins for each triangle, edge or corner when a recipe first falls there, on one core, and keeps up to 256 MB of them. A million recipes with a few near compounds each take 0.2 s if few compounds are stable, and 1 to 3 s if nearly all are, or twice that with very long energies. A surface that's curved ten million times more one way than the other took 9 s. At a corner, each near compound is tried against every triangle that meets there, so one recipe with 20,000 of each took 45 s.
 
@@ -118,6 +135,14 @@ Neither the search graph nor floating point is trusted. The graph proposes a tri
 
 What leads to these steps and follows them is only tested, as listed below. So is that a sound index is never called damaged by them.
 
+**Percentages.** The claims are in src/percents.stet.
+
+- Given exact shares that sum to one, the rounded ones add up to 100.00%, and just the shares that are above zero get at least 0.01%.
+- Each is the nearest hundredth, if any such rounding keeps those two rules. It's always off by less than 0.01, or by less than 0.02 if it's 99.98%.
+- Given an answer's words, the new line has the same names in the same order, each with its rounded share, written with two places and `%`.
+
+Cutting the answers into lines and words, and reading their fractions back, is only tested.
+
 **The index.** The claims are in src/index_file.stet and src/graph.stet.
 
 - If a file begins with the bytes that were made for a map's products and triangles, and it opens, then it has just those products and triangles. Writing those bytes to the file, and the graph, the list and the checksum after them, is only tested.
@@ -143,9 +168,10 @@ What leads to these steps and follows them is only tested, as listed below. So i
 - That the graph leads to the right triangle, and that usual recipes stay in batches. A slip here could make `find` slow, or have it report a good index, but couldn't make an answer wrong.
 - That each share is in its lowest terms, and that the names in an answer are sorted and differ.
 - Reading the products back from an answer, and that the triangles which have them all as corners are those that touch the recipe.
+- Which percentage is rounded the other way, when one has to be. That's compared with a search for the closest figures that add up.
 - Sorting the compounds that were picked and putting their lines together, the words `stable`, `tied` and `above`, and that margins which were kept are used again for the same products only.
 - Cutting the input into blocks of whole lines (src/blocks.stet), and the rest of src/main.stet: the command line, the files, printing the blocks in order from several cores, the line numbers in messages, and the exit codes.
 
-Answers are also compared with a brute-force search for the lowest energy, on lists that are full of ties. Lists whose ties are broken up to 3,000 places down have to give the same triangles as short ones. The built program is checked against Python's fractions, on lists of up to 20,000 compounds, with 18,000 or more recipes for each that are then repeated past two million.
+Answers are also compared with a brute-force search for the lowest energy, on lists that are full of ties. Lists whose ties are broken up to 3,000 places down have to give the same triangles as short ones. The built program is checked against Python's fractions, on lists of up to 20,000 compounds, with 18,000 or more recipes for each that are then repeated past two million. So are those recipes' percentages, which are repeated past one million.
 
 Gaps and margins are compared with a slow model that tries every mixture of three compounds and knows nothing of planes, on lists with ties and with differences of 1e-999. On 20,000 compounds, every gap and a sample of the margins are checked against Python's fractions.
