@@ -34,7 +34,7 @@ Each answer lists the products by name, with their shares of the atoms. Fe3B is 
     Nd2Fe14B 1
     Fe 1/2 FeB 1/2
 
-A last line with no newline is answered too, so **a recipe that its writer cut short can't be told from a whole one.** If `0.125 0.75 0.125` ends early, as `0.125 0.75 0.1`, that's what is answered, with no warning. Make sure that the writer has finished.
+A last line with no newline is answered too, so **a recipe that its writer cut short can't be told from a whole one.** If `0.125 0.75 0.125` ends early, as `0.125 0.75 0.1`, that's what is answered, with no warning. The same goes for the last energy in a list of compounds. Make sure that the writer has finished.
 
 The exit code is 1 for a mistake in the compounds or a recipe, 2 for a bad command line, an unreadable file, a file that `compile` won't replace or a bad index (even one that could still answer every recipe), and 3 if the index, its summary or any other output couldn't be written. NOTES.md has the limits on numbers and the rules for ties, and src/index_file.stet has the index's layout.
 
@@ -108,49 +108,55 @@ With 20,000 compounds, `list` takes about 0.05 s, or 0.1 s with 1,000 digits in 
 
 ## What's proved
 
-Unless a line says otherwise, it's about a step that finishes. That the program doesn't panic or hang is mostly only tested.
+Each rule below is proved of one step, when that step finishes. Reading the files, passing one step's results to the next and printing them are only tested. So, mostly, is that the program doesn't crash or hang.
 
-**Answers,** in batches and one at a time alike. The claim is on `Finder.answer`, and src/true_answers.stet says what it means.
+**Answers.** The claim is on `Finder.answer`, and src/true_answers.stet says what it means.
 
-- Every answer names corners of one of the index's triangles. The fractions that it prints are above zero, sum to one and reproduce the recipe, exactly as its digits were typed. So a compound with a zero share is never named.
-- A block of lines gets one line of output for each, in order. A blank line or a comment gets a blank one, and a line that isn't a recipe never gets an answer.
-- A block stops early only at a line that isn't a recipe, or if the index's triangles leave a gap. All the lines before that one have been answered, and are counted.
+- Every answer names corners of one of the index's triangles, and never one with a zero share.
+- Its fractions are above zero, sum to one and reproduce the recipe, exactly as its digits were typed.
+- Each line gets one line in reply, in order. A blank line or a comment gets a blank one, and a line that isn't a recipe never gets an answer.
+- Answering stops early only at a line that isn't a recipe, or if the index's triangles don't cover every mixture. All the lines before that one have been answered.
 
-Neither the search graph nor floating point is trusted. The graph proposes a triangle, and floats propose a fraction's lowest terms, and exact integers confirm both.
+These hold in batches and one at a time alike, even if the search graph or floating point goes wrong.
 
 **The surface.** The claims are on `compounds.parse` and `phase_map.compile`, and in src/surface.stet.
 
-- The list of compounds, if it's accepted, is read with each name, count and energy as it's written. Only blank lines and comments are left out, and a line that starts with `#` is always taken for a comment.
-- If a line is refused, it's wrong by itself or it repeats a name. How long, large or small an energy is never makes a line wrong, so long as its exponent is from -999 to 999.
-- The triangles of a compiled map hold every mixture, and no listed compound is below the plane of any of them, by however little. **This holds because it's checked on every run.** What's proved is that the quick check is enough, and that the map has the checked triangles, under the right names and formulas. That the hull's finder always passes the check is only tested.
-- So no mixture of the listed compounds holds the same atoms as a mixture of a triangle's corners with less energy.
+- If a list is accepted, each name, count and energy is read as it's written. Only blank lines and comments are left out, and a compound whose name starts with `#` is taken for a comment.
+- A line is only refused if it's wrong by itself or repeats a name. No energy is too long, large or small, so long as its exponent is from -999 to 999. Which names are allowed is only tested.
+- The triangles cover every mixture, and no listed compound is below the plane of any of them, by however little. So no other mixture of the same atoms has less energy than a mixture of one triangle's corners.
+
+**That last rule holds because `compile` checks it on every run,** and would crash rather than write a wrong index. What's proved is that its check is enough. That the check always passes is only tested.
 
 **Gaps and margins.** The claims are in src/landscape.stet, src/gaps.stet, src/margins.stet and src/sums.stet.
 
-- They're worked out from the index's own triangles, and from the energies in its copy of the list, exactly as those are written.
-- `list` picks each compound once, unless its gap is over the limit, and picks no other. That gap is its exact height above a triangle that holds its formula, and isn't negative.
-- Given an answer's products, `find --within` picks just the compounds that aren't among them, have no element that they lack, and are within the limit of the plane of every triangle that has them all as corners. It picks each once, with the greatest of those heights as its margin. So the search that skips most compounds (src/floors.stet) never hides one.
-- Comparing two gaps or margins is exact. The text of one is the exact value rounded up to six places, and is `0.000000` only for zero.
-- A line of `find --within` is the plain answer that it was given, and then either nothing or text that begins with ` # `.
+- They're worked out from the index's triangles and its copy of the list, with every digit of every energy.
+- `list` picks every compound whose gap is within the limit, once, and no other. That gap is exact, and is never negative.
+- `find --within` picks every compound that isn't a product and whose margin is within the limit, once, and no other. That margin is exact too. This takes the recipe's triangles to be those that have all its products as corners, which is only tested.
+- Gaps and margins are compared exactly. Each is written as the exact value rounded up to six places, so only zero is `0.000000`.
+- `--within` leaves an answer as it is, and can only add text that begins with ` # `.
 
-What leads to these steps and follows them is only tested, as listed below. So is that a sound index is never called damaged by them.
+Sorting the compounds that were picked and putting them on the right lines is only tested. So is that `list` and `--within` never call a good index damaged.
 
 **Percentages.** The claims are in src/percents.stet.
 
-- Given exact shares that sum to one, the rounded ones add up to 100.00%, and just the shares that are above zero get at least 0.01%.
-- Each is the nearest hundredth, if any such rounding keeps those two rules. It's always off by less than 0.01, or by less than 0.02 if it's 99.98%.
-- Given an answer's words, the new line has the same names in the same order, each with its rounded share, written with two places and `%`.
+- The percentages add up to 100.00%, and every product gets at least 0.01%.
+- Each is the nearest hundredth, wherever the nearest hundredths keep that rule.
+- Each is off by less than 0.01, or by less than 0.02 if it's 99.98%.
+- They're written with two places and `%`, after the same names in the same order.
 
-Cutting the answers into lines and words, and reading their fractions back, is only tested.
+What's proved is the rounding of exact shares that sum to one. Those shares are read back from the plain answer's text, and that reading is only tested.
 
 **The index.** The claims are in src/index_file.stet and src/graph.stet.
 
-- If a file begins with the bytes that were made for a map's products and triangles, and it opens, then it has just those products and triangles. Writing those bytes to the file, and the graph, the list and the checksum after them, is only tested.
-- No file can crash the decoder. In an index that opens, every search ends at one of its triangles. That it's the right triangle is only tested.
+- If an undamaged index opens, it has just the stable compounds and triangles that were packed into it. That its search graph and its copy of the list come back unchanged is only tested, and so is noticing damage.
+- No file can crash the code that unpacks an index.
+- In an index that opens, every search ends at one of its triangles. That it's the right one is checked for each recipe.
 
-**Other files.** The claims are at the top of src/main.stet.
+**Your other files.** The claims are at the top of src/main.stet.
 
-- The program changes files only by saving, and only begins a save where it found no regular file, or one that it read to be empty or to begin with `PHASEMAP`. That takes it that nothing else is changing the file. `compile` looks again once it has written the new index beside the old one, which is only tested. A file that another program writes after that, while the index is synced and renamed, is still lost.
+- The program only starts to write over a file if it found that file empty, or beginning with `PHASEMAP`.
+
+That assumes that nothing else is changing the file. `compile` looks once more just before it puts the new index in place, which is only tested. What another program writes there after that is still lost.
 
 ## What's checked on every run
 
