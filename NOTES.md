@@ -17,6 +17,7 @@
 11. Asking what's near never changes a recipe's products or shares.
 12. Asking for percentages never changes which compounds are named.
 13. Without `--percent`, my answers are the exact ones, and take no longer because that option exists.
+14. `find` never prints an answer to a line that wasn't in my file when it was opened, unless a change kept both its size and its modification time.
 
 ## Other rules that a user would notice
 - An energy is per atom. Recipes and shares are by atoms, and not by formula units or by weight.
@@ -31,7 +32,8 @@
 - A formula has whole counts, and from 1 to 10,000 atoms.
 - Amounts and energies may have any number of digits, and an exponent from -999 to 999. An energy may be negative. Whether a line is accepted never depends on another line's energy.
 - `find` stops at the first bad recipe, names its line, and has printed all the answers before it.
-- `find` answers each line from a pipe as it arrives. It reads a file only as far as the size that it had when it was opened.
+- `find` answers each line from a pipe as it arrives.
+- A file that's given as standard input counts as opened when `find` starts, and a message calls it "standard input". A file that has been read to its end may change freely, even if its answers aren't all printed yet.
 - `compile` replaces the index all at once or not at all, and won't overwrite the list of compounds.
 - `compile` writes INDEX only if there's no such file, or it's empty, or it begins with `PHASEMAP`. A link counts as the file that it leads to. Any other file, or one that can't be read, is refused with exit code 2, before any mistake in the list.
 - A folder, a pipe or a device as INDEX is a failure to write, with exit code 3, except that /dev/null throws the index away.

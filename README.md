@@ -36,7 +36,9 @@ Each answer lists the products by name, with their shares of the atoms. Fe3B is 
 
 A last line with no newline is answered too, so **a recipe that its writer cut short can't be told from a whole one.** If `0.125 0.75 0.125` ends early, as `0.125 0.75 0.1`, that's what is answered, with no warning. The same goes for the last energy in a list of compounds. Make sure that the writer has finished.
 
-The exit code is 1 for a mistake in the compounds or a recipe, 2 for a bad command line, an unreadable file, a file that `compile` won't replace or a bad index (even one that could still answer every recipe), and 3 if the index, its summary or any other output couldn't be written. NOTES.md has the limits on numbers and the rules for ties, and src/index_file.stet has the index's layout.
+If a file's size or modification time changes before `find` has read it all, `find` stops and says so. The answers that it has printed are those of the file's first lines, as they were when it was opened. Adding to the file counts, and so does a file that's given as standard input. Renaming another file over it does no harm. `compile` stops too if the list changes while it's being read, and leaves the index alone. **A change that keeps both the size and the time goes unseen,** as when a program puts the time back, or writes twice within one tick of the disk's clock.
+
+The exit code is 1 for a mistake in the compounds or a recipe, 2 for a bad command line, an unreadable file, a file that changed while it was read, a file that `compile` won't replace or a bad index (even one that could still answer every recipe), and 3 if the index, its summary or any other output couldn't be written. NOTES.md has the limits on numbers and the rules for ties, and src/index_file.stet has the index's layout.
 
 ## Percentages
 
@@ -176,6 +178,7 @@ That assumes that nothing else is changing the file. `compile` looks once more j
 - Reading the products back from an answer, and that the triangles which have them all as corners are those that touch the recipe.
 - Which percentage is rounded the other way, when one has to be. That's compared with a search for the closest figures that add up.
 - Sorting the compounds that were picked and putting their lines together, the words `stable`, `tied` and `above`, and that margins which were kept are used again for the same products only.
+- That a change to the recipes or the list is noticed. Each kind of change is made before each file operation in a simulation, and to real files of recipes.
 - Cutting the input into blocks of whole lines (src/blocks.stet), and the rest of src/main.stet: the command line, the files, printing the blocks in order from several cores, the line numbers in messages, and the exit codes.
 
 Answers are also compared with a brute-force search for the lowest energy, on lists that are full of ties. Lists whose ties are broken up to 3,000 places down have to give the same triangles as short ones. The built program is checked against Python's fractions, on lists of up to 20,000 compounds, with 18,000 or more recipes for each that are then repeated past two million. So are those recipes' percentages, which are repeated past one million.

@@ -4,7 +4,7 @@
 import cli
 import cores
 import io
-import system
+import system { Stat }
 import ./answers { Answers, Finder }
 import ./blocks
 import ./compounds
@@ -66,6 +66,43 @@ Limit is Shown, FromText {
 // The ways that a run can fail. Each one holds the message for the user.
 type Failure = bad_input(Text) | bad_file(Text) | write_failed(Text)
 
+// A list or recipes, and how they were when they were opened. There's no file for standard input
+// that has to be read in order, though that may be a file too, if some of it was read already.
+data Input { file: io.File?, opened: Stat? }
+
+fn Input.of(take file: io.File?) -> Input { Input { opened: stat_of(file), file } }
+
+fn stat_of(file: io.File?) -> Stat? {
+  if file is some(open) { open.stat() } else { io.stat("/dev/stdin") }
+}
+
+fn Input.reader(self) -> io.Reader {
+  if @file is some(file) { file.reader() } else { io.stdin() }
+}
+
+// Every read of the input goes through this. It looks for a change after the read, so what it
+// returns was there when the file was opened. A change may also be why the read failed.
+fn Input.if_unchanged<T: Owned>(self, read: fn() -> T fails io.Error) -> T {
+  contents = read() catch e {
+    @check_unchanged()
+    fail e
+  }
+
+  @check_unchanged()
+  contents
+}
+
+fn Input.check_unchanged(self) {
+  opened = @opened else return
+  if opened.kind is not :file { return }
+  if stat_of(@file) is some(now) and now.size == opened.size and now.modified == opened.modified {
+    return
+  }
+
+  name = @file?.name else "standard input"
+  fail Failure.bad_file("\"{name}\" changed while it was being read")
+}
+
 // Fails if saving the index would destroy a file that isn't one. The save itself refuses a folder,
 // a pipe or a device, where even a read could wait forever.
 fn check_replaceable(source: Path, index: Path) {
@@ -90,7 +127,8 @@ fn is_empty_or_index(path: Path) -> Bool {
 
 fn compile(source: Path, index: Path) {
   check_replaceable(source, index)
-  text = io.reader(source).read_all()
+  input = Input.of(io.open(source))
+  text = input.if_unchanged(() => input.reader().read_all())
   list = compounds.parse(text) catch compounds.BadLine(bad) { fail Failure.bad_input("{bad}") }
 
   map = phase_map.compile(list) catch hull.MissingElement { position } {
@@ -149,18 +187,19 @@ fn open_to_find(path: Path, limit: decimals.Number?) -> (Finder, Margins?) {
 }
 
 fn find(index: Path, recipes: Path?, limit: decimals.Number?, in_percent: Bool) -> Progress {
+  // Standard input is open already, and could change while the index is read.
+  standard_input = if recipes is none { Input.of(io.open_stdin()) } else { none }
   (finder, near) = open_to_find(index, limit)
-  file = if recipes is some(path) { io.open(path) } else { io.open_stdin() }
-  match take file {
-    some(opened) => {
-      stat = opened.stat()
-      if stat.kind is :file and stat.size > block_size {
-        answer_file(finder, near, in_percent, opened, stat.size)
-      } else {
-        answer_stream(finder, near, in_percent, opened.into_reader())
-      }
-    }
-    none => answer_stream(finder, near, in_percent, io.stdin())
+  input = standard_input else Input.of(recipes.map(path => io.open(path)))
+  if input.file is some(file)
+      and input.opened is some(stat)
+      and stat.kind is :file
+      and stat.size > block_size {
+    answer_file(finder, near, in_percent, stat.size, (at, edit to) => input.if_unchanged(() => {
+      if file.read_at(at, edit to) < to.size { fail file.error(:busy) }
+    }))
+  } else {
+    answer_stream(finder, near, in_percent, input)
   }
 }
 
@@ -180,8 +219,8 @@ fn answer_file(
   finder: Finder,
   near: Margins?,
   in_percent: Bool,
-  file: io.File,
   size: Size,
+  read_at: concurrent fn(Size, edit [u8]) fails io.Error | Failure,
 ) -> Progress {
   cores.fold_stream(
     0,
@@ -189,32 +228,25 @@ fn answer_file(
     :in_order,
     Progress {},
     (take start) => {
-      block = blocks.lines_starting_in(
-        start,
-        min(start + block_size, size),
-        size,
-        (at, edit to) => {
-          if file.read_at(at, edit to) < to.size { fail file.error(:busy) }
-        },
-      )
-
+      block = blocks.lines_starting_in(start, min(start + block_size, size), size, read_at)
       as_asked(finder.answer(block, Spares.borrow()), in_percent)
     },
     (edit progress, take answered) => print_answers(answered, near, edit progress),
   ).0
 }
 
-data Piped { input: io.Reader, stream: blocks.Stream }
+data Piped { reader: io.Reader, stream: blocks.Stream }
 
-fn answer_stream(
-  finder: Finder,
-  near: Margins?,
-  in_percent: Bool,
-  take input: io.Reader,
-) -> Progress {
+// Once a file has been read to its end, a change does no harm.
+fn next_chunk(input: Input, edit reader: io.Reader) -> List<u8>? {
+  if reader.position() > 0 and reader.position() == input.opened?.size { return none }
+  input.if_unchanged(() => reader.next())
+}
+
+fn answer_stream(finder: Finder, near: Margins?, in_percent: Bool, input: Input) -> Progress {
   cores.fold_stream(
-    Piped { input, stream: blocks.Stream() },
-    (edit piped) => piped.stream.next(() => piped.input.next()),
+    Piped { reader: input.reader(), stream: blocks.Stream() },
+    (edit piped) => piped.stream.next(() => next_chunk(input, edit piped.reader)),
     :in_order,
     Progress {},
     (take block) => as_asked(finder.answer(block, Spares.borrow()), in_percent),
