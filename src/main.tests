@@ -145,6 +145,28 @@ test "nor does it hide compounds" with scenarios {
   })
 }
 
+test "nor does a comment hide a compound behind a form feed" with scenarios {
+  with_index(() => {
+    write_file("hidden", "{magnets}# page 2\u{c}Fe2B 0 2 1 -0.35\n")
+    expect run_command("compile hidden index") == failure(1, "line 7: {hidden_line}")
+  })
+}
+
+test "a comment may hold any text, and end with line breaks, but not go on after one"
+    with scenarios {
+  with_index(() => {
+    comments = "\u{c}# page 2\n# cells in Å, relaxed … twice\u{c} \u{2028}\r\n"
+    expect compiled("{magnets}{comments}α-Fe2B 0 2 1 -0.35\n")
+      == "5 of 7 compounds are stable: 3 triangles, 4 line tests\n"
+
+    recipes = "2 14 1\n# 5 Å grains\u{85}\n0 3 1\n# run 2\u{2028}2 15 1\n1 1 3\n"
+    answers = "Fe 12/17 Nd 2/17 α-Fe2B 3/17\n\nFe 1/4 α-Fe2B 3/4\n"
+    expect run_command("find index", input: recipes) == failure(1, "line 4: {hidden_line}", answers)
+    expect run_command("find index --percent", input: "0 3 1\n# run 2\u{b}2 15 1\n")
+      == failure(1, "line 2: {hidden_line}", "Fe 25.00% α-Fe2B 75.00%\n")
+  })
+}
+
 test "files that can't be used" with scenarios {
   with_index(() => {
     expect run_command("find index x") == failure(2, "\"x\": no such file or folder")
