@@ -1,13 +1,33 @@
 // The rules that the list of compounds and the list of recipes have in common.
 
-// Whether nothing is lost by passing over the line. Some programs end a line with a carriage return
-// alone, so what follows one isn't part of a comment.
+// Whether nothing is lost by passing over the line. What follows a line break isn't part of a
+// comment, since some programs would show it as a line of its own.
 pub spec fn is_skipped(line: [u8]) -> Bool {
   opaque
 
   first = line.word_list().first() else return true
   first.starts_with("#") and every at in 0..line.size {
-    if line[at] == '\r' { is_gap(line, 0, at) or is_gap(line, at, line.size) }
+    if break_at(line, at) > 0 { is_gap(line, 0, at) or is_blank_from(line, at) }
+  }
+}
+
+// The size of the line break that starts here, or zero. These are all that Unicode has, apart from
+// the line feed at which the lines were cut.
+spec fn break_at(line: [u8], at: Int) -> Int {
+  if not (0 <= at < line.size) { return 0 }
+  rest = line[at..]
+  if rest.starts_with("\r") or rest.starts_with("\u{b}") or rest.starts_with("\u{c}") { return 1 }
+  if rest.starts_with("\u{85}") { return 2 }
+  if rest.starts_with("\u{2028}") or rest.starts_with("\u{2029}") { 3 } else { 0 }
+}
+
+// Whether each byte from here on is a space, a tab or part of a line break.
+spec fn is_blank_from(line: [u8], from: Int) -> Bool {
+  0 <= from and every at in from..line.size {
+    line[at].is_space()
+      or break_at(line, at) > 0
+      or break_at(line, at - 1) > 1
+      or break_at(line, at - 2) > 2
   }
 }
 
