@@ -18,6 +18,7 @@
 12. Asking for percentages never changes which compounds are named.
 13. Without `--percent`, my answers are the exact ones, and take no longer because that option exists.
 14. `find` never prints an answer to a line that wasn't in my file when it was opened, unless a change kept both its size and its modification time.
+15. No comment silently hides a compound or a recipe behind a line break.
 
 ## Other rules that a user would notice
 - An energy is per atom. Recipes and shares are by atoms, and not by formula units or by weight.
@@ -26,7 +27,8 @@
 - A flat face with four or more corners is cut into a fan around the corner of highest energy, and then the last by name. A pure element is never that corner. The order of the list never changes an answer.
 - Fields are separated by spaces or tabs. A comma isn't a separator, as it could be a decimal point.
 - Blank lines, and lines that begin with `#`, are skipped in the compounds. Among recipes they get a blank answer, so that line n of the output answers line n of the input.
-- A line ends with LF or CR LF. A carriage return alone counts as a space, but a comment that goes on after one is refused, since it could hide whole lines.
+- A line ends with LF or CR LF. A carriage return alone, or a form feed, counts as a space.
+- A comment that goes on after a carriage return, a form feed, a vertical tab, U+0085, U+2028 or U+2029 is refused, since it could hide whole lines. It doesn't go on if only spaces, tabs or such breaks follow. Any other text in a comment is fine, even if it isn't UTF-8.
 - A last line with no newline is read like any other.
 - A name is one word of printable UTF-8, and can't be used twice. It can't have an invisible character, such as a byte order mark, and an older index that has one is refused. Names are sorted by their bytes.
 - A formula has whole counts, and from 1 to 10,000 atoms.
@@ -40,6 +42,7 @@
 - If the search graph leads a recipe to the wrong triangle, `find` tries every triangle and gives the right answer. It says once that the index is at fault, answers the rest, and exits with 2. That may be slow. A recipe that no triangle holds stops the run.
 - `list` treats a graph that leads astray as `find` does. If no triangle holds some compound, it prints nothing.
 - An index from before `list` was added still serves a plain `find`, with or without `--percent`, and gives the same answers. `list` and `--within` refuse it with exit code 2, and say to compile it again. That also makes `find` faster, if the index was from the first version of the program.
+- If an older index holds a list that would now be refused, `list` and `--within` call it damaged, with exit code 2. A plain `find` doesn't read that list, and only refuses the index for a stable compound's name. So compile an older index again to find out whether a comment hid anything.
 - A LIMIT that's below zero or isn't a number is a bad command line. `-0` is zero.
 - The order of the list never changes a line of `list` or `--within`.
 - A percentage is the nearest hundredth wherever that keeps rules 1 and 4. In full, each share is rounded down, but to no less than 0.01%. The hundredths that are left go to the shares that lost most, and of those that lost the same, to the first by name. If two traces take the total to 100.01%, the third share pays, and is 99.98%.

@@ -23,6 +23,8 @@ List the compounds, with a name, the atoms of each element in the formula, and t
 
 `compile` replaces an old or damaged index, or an empty file, and refuses to write over any other file. The index holds a copy of the list, with its comments.
 
+A line that begins with `#` is a comment, in a list or among recipes. One that goes on after a form feed or any other line break is refused, since an editor may show the rest as a line of its own.
+
 A recipe is three amounts **of atoms**, in the same order of elements, on any scale. `find` reads them from a file that's named after the index, or from standard input.
 
     printf '0.1 0.8 0.1\n2 15 1\n2 14 1\n0 3 1\n' | tmp/phasemap find tmp/magnets.index
@@ -120,6 +122,10 @@ Each rule below is proved of one step, when that step finishes. Reading the file
 - Answering stops early only at a line that isn't a recipe, or if the index's triangles don't cover every mixture. All the lines before that one have been answered.
 
 These hold in batches and one at a time alike, even if the search graph or floating point goes wrong.
+
+**Comments.** The claim is on `is_blank_or_comment` in src/lines.stet, and those on answers and lists rest on it.
+
+- A line is passed over just if it's blank, or is a comment with nothing but spaces, tabs and breaks after its first line break. A break is a carriage return, a form feed, a vertical tab, U+0085, U+2028 or U+2029.
 
 **The surface.** The claims are on `compounds.parse` and `phase_map.compile`, and in src/surface.stet.
 

@@ -23,12 +23,14 @@ spec fn break_at(line: [u8], at: Int) -> Int {
 
 // Whether each byte from here on is a space, a tab or part of a line break.
 spec fn is_blank_from(line: [u8], from: Int) -> Bool {
-  0 <= from and every at in from..line.size {
-    line[at].is_space()
-      or break_at(line, at) > 0
-      or break_at(line, at - 1) > 1
-      or break_at(line, at - 2) > 2
-  }
+  every at in from..line.size { is_blank_at(line, at) }
+}
+
+spec fn is_blank_at(line: [u8], at: Int) -> Bool {
+  (0 <= at < line.size and line[at].is_space())
+    or break_at(line, at) > 0
+    or break_at(line, at - 1) > 1
+    or break_at(line, at - 2) > 2
 }
 
 pub fn is_blank_or_comment(line: [u8]) -> Bool {
@@ -38,14 +40,67 @@ pub fn is_blank_or_comment(line: [u8]) -> Bool {
   content.is_empty() or (content.starts_with("#") and not hides_a_line(line))
 }
 
-// Whether the line starts as a comment, and goes on after a carriage return.
+// Whether the line starts as a comment, and goes on after a line break.
 pub fn hides_a_line(line: [u8]) -> Bool {
-  content = line.trim()
-  content.starts_with("#") and content.has('\r')
+  comment = line.trim_start()
+  comment.starts_with("#") and goes_on(line, line.size - comment.size)
 }
 
-pub const hidden_line_message =
-  "a comment has a carriage return inside it, so end each line with LF or CR LF"
+// Whether the comment that starts here has text after a line break.
+fn goes_on(line: [u8], start: Size) -> Bool {
+  require start <= line.size
+  claim result
+    == any at in start..line.size { break_at(line, at) > 0 and not is_blank_from(line, at) }
+
+  first = first_break(line, start)
+  var at = first
+  while at < line.size {
+    invariant first <= at <= line.size and every k in first..at { is_blank_at(line, k) }
+    invariant break_at(line, at - 1) <= 1 and break_at(line, at - 2) <= 2
+
+    at += match line[at..] {
+      [' ' | '\t'..='\r', ..] => 1
+      [0xc2, 0x85, ..] => 2
+      [0xe2, 0x80, 0xa8 | 0xa9, ..] => 3
+      else => return true
+    }
+  }
+
+  false
+}
+
+const ascii_breaks = ascii_set("\r\u{b}\u{c}")
+const other_ascii = ascii_set_where(c => c is not 0x0b..=0x0d)
+
+// Returns where the first line break from `start` on is, or else the line's size.
+fn first_break(line: [u8], start: Size) -> Size {
+  require start <= line.size
+  claim start <= result <= line.size and (result == line.size or break_at(line, result) > 0)
+  claim every at in start..result { break_at(line, at) == 0 }
+
+  from = line.skip(start, other_ascii)
+  if from == line.size or line[from] < 0x80 { return from }
+
+  var first = from + (line[from..].find_in(ascii_breaks) else line.size - from)
+  first = min(first, find_or_end(line, from, "\u{85}"))
+  first = min(first, find_or_end(line, from, "\u{2028}"))
+  min(first, find_or_end(line, from, "\u{2029}"))
+}
+
+fn find_or_end(line: [u8], start: Size, mark: [u8]) -> Size {
+  require start <= line.size
+  claim start <= result <= line.size and (result == line.size or line[result..].starts_with(mark))
+  claim every at in start..result { not line[at..].starts_with(mark) }
+
+  prove every at in start..line.size {
+    line[at..].starts_with(mark) == appears_at(line[start..], mark, at - start)
+  }
+
+  start + (line[start..].find_bytes(mark) else line.size - start)
+}
+
+pub const hidden_line_message = "a comment has a carriage return, a form feed or another line "
+  + "break inside it, so end each line with LF or CR LF"
 
 // Some spreadsheets put this mark at the start of the text that they export.
 pub fn without_byte_order_mark(text: [u8]) -> [u8] {

@@ -126,7 +126,7 @@ test "a bad list of compounds leaves the old index" with scenarios {
   })
 }
 
-const hidden_line = "a comment has a carriage return inside it, so end each line with LF or CR LF"
+const hidden_line = "a comment has a carriage return, a form feed or another line break inside it, so end each line with LF or CR LF"
 
 // Some spreadsheets end their lines with a carriage return alone.
 test "a comment doesn't hide the recipes that follow a carriage return" with scenarios {
@@ -555,6 +555,18 @@ test "a right checksum doesn't excuse compounds that don't fit the map" with sce
       write_index(map, list)
       for command in asking_what_is_near { expect run_command(command) == damaged }
     }
+  })
+}
+
+test "an older index whose list is now refused only serves a plain find" with scenarios {
+  with_index(() => {
+    write_index(
+      phase_map.compile(compounds.parse(magnets)),
+      "{magnets}# page 2\u{c}X 0 2 1 -0.35\n",
+    )
+    expect run_command("find index recipes")
+      == CommandResult { stdout: "Fe 1/18 Nd2Fe14B 17/18\nFe 1/2 FeB 1/2\n" }
+    expect run_command(each(asking_what_is_near)) == damaged
   })
 }
 
