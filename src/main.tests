@@ -167,6 +167,14 @@ test "a comment may hold any text, and end with line breaks, but not go on after
   })
 }
 
+test "a name can't pass for another by ending in a blank" with scenarios {
+  with_index(() => {
+    write_file("blank", "{magnets}FeB\u{2800} 0 1 1 -0.39\n")
+    expect run_command("compile blank index")
+      == failure(1, "line 7: a name has to be printable UTF-8, with no invisible characters")
+  })
+}
+
 test "files that can't be used" with scenarios {
   with_index(() => {
     expect run_command("find index x") == failure(2, "\"x\": no such file or folder")
