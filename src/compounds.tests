@@ -40,6 +40,48 @@ test "a name can't have a character that's invisible" {
   expect mistake_in("{name} 0 1 0 -1") == :bad_name
 }
 
+// The first and last codes of each run of characters that show nothing, or only a blank.
+const invisible = [
+  (0x0, 0x20),           // controls and the space
+  (0x7f, 0xa0),          // controls and the no-break space
+  (0xad, 0xad),          // the soft hyphen
+  (0x34f, 0x34f),        // the grapheme joiner
+  (0x61c, 0x61c),        // the Arabic letter mark
+  (0x115f, 0x1160),      // Hangul fillers
+  (0x1680, 0x1680),      // the Ogham space
+  (0x17b4, 0x17b5),      // Khmer inherent vowels
+  (0x180b, 0x180f),      // Mongolian selectors
+  (0x2000, 0x200f),      // spaces, joiners and marks of direction
+  (0x2028, 0x202f),      // line breaks, marks of direction and a space
+  (0x205f, 0x206f),      // a space, invisible operators and marks of direction
+  (0x2800, 0x2800),      // the blank Braille pattern
+  (0x3000, 0x3000),      // the ideographic space
+  (0x3164, 0x3164),      // a Hangul filler
+  (0xfe00, 0xfe0f),      // variation selectors
+  (0xfeff, 0xfeff),      // the byte order mark
+  (0xffa0, 0xffa0),      // a Hangul filler
+  (0xfff0, 0xfffb),      // reserved codes, and the marks around an annotation
+  (0x1bca0, 0x1bca3),    // shorthand controls
+  (0x1d173, 0x1d17a),    // musical controls
+  (0xe0000, 0xe0fff),    // tags and variation selectors
+  (0x10fe80, 0x10feff),  // private codes that Stet uses for bytes that aren't UTF-8
+]
+
+test "of all of Unicode, a name may have just the characters that aren't invisible" {
+  var refused = List<(Int, Int)>()
+  for code in 0..=0x10ffff {
+    c = Char.of(u32(code)) else continue
+    if parse_name("Fe{c}B") is not none { continue }
+    if edit refused.last() is some(run) and run.1 == code - 1 {
+      run.1 = code
+    } else {
+      refused.push((code, code))
+    }
+  }
+
+  expect refused == invisible
+}
+
 expect mistake_in("Nd₂Fe₁₄B′(e\u{301}) 2 14 1 0") is none
 expect mistake_in("X 1 -1 1 0") == :bad_count
 expect mistake_in("X 1 0.5 1 0") == :bad_count
