@@ -30,7 +30,7 @@
 - A line ends with LF or CR LF. A carriage return alone, or a form feed, counts as a space.
 - A comment that goes on after a carriage return, a form feed, a vertical tab, U+0085, U+2028 or U+2029 is refused, since it could hide whole lines. It doesn't go on if only spaces, tabs or such breaks follow. Any other text in a comment is fine, even if it isn't UTF-8.
 - A last line with no newline is read like any other.
-- A name is one word of printable UTF-8, and can't be used twice. It can't have an invisible character, such as a byte order mark, and an older index that has one is refused. Names are sorted by their bytes.
+- A name is one word of printable UTF-8, and can't be used twice. It can't have an invisible character: a space, a control, one that Unicode calls ignorable (such as a byte order mark), U+2800, or U+FFF9 to U+FFFB. Names are sorted by their bytes.
 - A formula has whole counts, and from 1 to 10,000 atoms.
 - Amounts and energies may have any number of digits, and an exponent from -999 to 999. An energy may be negative. Whether a line is accepted never depends on another line's energy.
 - `find` stops at the first bad recipe, names its line, and has printed all the answers before it.

@@ -23,6 +23,8 @@ List the compounds, with a name, the atoms of each element in the formula, and t
 
 `compile` replaces an old or damaged index, or an empty file, and refuses to write over any other file. The index holds a copy of the list, with its comments.
 
+A name can't have an invisible character. But **names that merely look alike count as different,** such as `FeB` with a Latin B and with a Cyrillic one.
+
 A line that begins with `#` is a comment, in a list or among recipes. One that goes on after a form feed or any other line break is refused, since an editor may show the rest as a line of its own.
 
 A recipe is three amounts **of atoms**, in the same order of elements, on any scale. `find` reads them from a file that's named after the index, or from standard input.
@@ -177,7 +179,7 @@ That assumes that nothing else is changing the file. `compile` looks once more j
 ## What's only tested
 
 - That a valid list of compounds is read and compiles without a panic, and that the index which is written then opens.
-- That a repeated or unprintable name is refused.
+- That a repeated or unprintable name is refused. Every character of Unicode is tried in a name.
 - That ties are settled by the rules in NOTES.md. The triangles are compared with those of a plain, slow search.
 - That the graph leads to the right triangle, and that usual recipes stay in batches. A slip here could make `find` slow, or have it report a good index, but couldn't make an answer wrong.
 - That each share is in its lowest terms, and that the names in an answer are sorted and differ.

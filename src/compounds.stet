@@ -199,6 +199,8 @@ pub fn parse_name(word: [u8]) -> Str? {
 }
 
 fn is_visible(c: Char) -> Bool {
+  // Unicode's classes leave out the blank Braille pattern, and the marks around an annotation.
+  if c is '\u{2800}' | '\u{fff9}'..='\u{fffb}' { return false }
   not (c.is_space() or c.is_unsafe_to_print() or unicode.is_default_ignorable(c))
 }
 
