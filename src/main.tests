@@ -81,11 +81,22 @@ test "the smallest difference decides what's stable, and only an exact tie is a 
   })
 }
 
-test "an energy's exponent may be from -999 to 999" with scenarios {
+const bad_limit = failure(
+  2,
+  "--within must be a decimal number that isn't below zero, and its exponent has to be from -999 to 999 (see --help)",
+)
+
+test "an exponent may be from -999 to 999, and the message for any other says so" with scenarios {
   with_index(() => {
     write_file("far", "Nd 1 0 0 1e999\nFe 0 1 0 -1e-999\nB 0 0 1 0.5\nFeB 0 1 1 1e-1000\n")
     expect run_command("compile far index")
-      == failure(1, "line 4: the energy isn't a decimal number")
+      == failure(1, "line 4: the energy's exponent has to be from -999 to 999")
+    write_file("far", "{magnets}NdB 1 0 1 1e-1000\n")
+    expect run_command("compile far index")
+      == failure(1, "line 7: the energy's exponent has to be from -999 to 999")
+    expect run_command("find index", input: "1e-999 0 2e-999\n1e1000 1 1\n")
+      == failure(1, "line 2: an amount's exponent has to be from -999 to 999", "B 2/3 Nd 1/3\n")
+    expect run_command("list index --within 1e-1000") == bad_limit
   })
 }
 
