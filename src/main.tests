@@ -100,6 +100,58 @@ test "an exponent may be from -999 to 999, and the message for any other says so
   })
 }
 
+// The ways to write what's before an exponent. Some aren't numbers.
+table Mantissa | text: Str                   | is_number: Bool {
+  one          | "1"                         | true
+  zero         | "-0.00"                     | true
+  signed       | "+.5"                       | true
+  long         | "12345678901234567890123.4" | true
+  missing      | ""                          | false
+  comma        | "1,5"                       | false
+  twice        | "1e1"                       | false
+}
+
+type NearTheLimit = Int where 998 <= it <= 1001
+
+test "wherever a number is refused, the message gives the true reason" (
+  mantissa: Mantissa,
+  near: NearTheLimit,
+  far: u64,
+  form: u8,
+) with scenarios {
+  mark = ["e", "E", "e-", "E+", "e-000"][form % 5]
+  exponents = [
+    ("{near}", true, near <= 999),
+    ("{far}0000", true, far == 0),
+    ("{near}.5", false, false),
+    ("", form % 5 == 4, true),
+  ]
+  with_index(() => {
+    for (exponent, is_whole, is_in_range) in exponents {
+      number = "{mantissa.text}{mark}{exponent}"
+      write_file("list", "{elements}X 1 1 1 {number}\n")
+      as_energy = run_command("compile list other")
+      as_amount = run_command("find index", input: "1 {number} 1\n")
+      as_limit = run_command("list index --within={number}")
+      is_number = mantissa.is_number and is_whole
+      if is_number and is_in_range {
+        expect as_energy.exit_code == 0 and as_amount.exit_code == 0 and as_limit.exit_code == 0
+        continue
+      }
+
+      reason = if is_number {
+        "'s exponent has to be from -999 to 999"
+      } else {
+        " isn't a decimal number"
+      }
+
+      expect as_energy == failure(1, "line 4: the energy{reason}")
+      expect as_amount == failure(1, "line 1: an amount{reason}")
+      expect as_limit == bad_limit
+    }
+  })
+}
+
 test "a bad recipe ends the run, after the answers before it" with scenarios {
   with_index(() => {
     good = "0 30 10\n".repeat(20_000)  // This is longer than one read.
