@@ -32,7 +32,7 @@
 - A last line with no newline is read like any other.
 - A name is one word of printable UTF-8, and can't be used twice. It can't have an invisible character: a space, a control, one that Unicode calls ignorable (such as a byte order mark), U+2800, or U+FFF9 to U+FFFB. Names are sorted by their bytes.
 - A formula has whole counts, and from 1 to 10,000 atoms.
-- Amounts and energies may have any number of digits, and an exponent from -999 to 999. An energy may be negative. Whether a line is accepted never depends on another line's energy.
+- Amounts and energies may have any number of digits, and an exponent from -999 to 999. A message for any other exponent gives that range. An energy may be negative. Whether a line is accepted never depends on another line's energy.
 - `find` stops at the first bad recipe, names its line, and has printed all the answers before it.
 - `find` answers each line from a pipe as it arrives.
 - A file that's given as standard input counts as opened when `find` starts, and a message calls it "standard input". A file that has been read to its end may change freely, even if its answers aren't all printed yet.
@@ -43,6 +43,6 @@
 - `list` treats a graph that leads astray as `find` does. If no triangle holds some compound, it prints nothing.
 - An index from before `list` was added still serves a plain `find`, with or without `--percent`, and gives the same answers. `list` and `--within` refuse it with exit code 2, and say to compile it again. That also makes `find` faster, if the index was from the first version of the program.
 - If an older index holds a list that would now be refused, `list` and `--within` call it damaged, with exit code 2. A plain `find` doesn't read that list, and only refuses the index for a stable compound's name. So compile an older index again to find out whether a comment hid anything.
-- A LIMIT that's below zero or isn't a number is a bad command line. `-0` is zero.
+- A LIMIT that's below zero, isn't a number or has an exponent out of range is a bad command line. `-0` is zero.
 - The order of the list never changes a line of `list` or `--within`.
 - A percentage is the nearest hundredth wherever that keeps rules 1 and 4. In full, each share is rounded down, but to no less than 0.01%. The hundredths that are left go to the shares that lost most, and of those that lost the same, to the first by name. If two traces take the total to 100.01%, the third share pays, and is 99.98%.

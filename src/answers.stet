@@ -19,6 +19,7 @@ pub table Refusal   | message: Str {
   hidden_line       | hidden_line_message
   wrong_field_count | "expected three amounts"
   bad_amount        | "an amount isn't a decimal number"
+  far_exponent      | "an amount's {decimals.exponent_rule}"
   negative_amount   | "an amount is negative"
   nothing_to_mix    | "all three amounts are zero"
   no_triangle       | "the index has no triangle that holds this recipe, so compile it again"
@@ -150,7 +151,10 @@ fn parse_recipe(line: [u8]) -> (Recipe, Int) {
   (recipe, unit)
 }
 
-fn parse_amount(word: [u8]) -> decimals.Number { decimals.parse(word) else fail Refusal.bad_amount }
+fn parse_amount(word: [u8]) -> decimals.Number {
+  if decimals.parse(word) is some(number) { return number }
+  fail if decimals.has_far_exponent(word) { Refusal.far_exponent } else { Refusal.bad_amount }
+}
 
 fn answer_recipe(map: PhaseMap, recipe: Recipe, edit out: List<u8>, edit has_strayed: Bool) {
   proved require map.is_sound()

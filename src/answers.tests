@@ -84,7 +84,8 @@ test "a line with no recipe gets a blank answer" {
 test "a line that isn't a recipe is refused" {
   map = magnets()
   expect answer(map, each("1 2", "1 2 3 4", "1,5 2", "1 2 3 # note")) fails :wrong_field_count
-  expect answer(map, each("1 2 x", "1 . 3", "1 2 3.4.5", "1 2 1e1000", "1 2 3\0")) fails :bad_amount
+  expect answer(map, each("1 2 x", "1 . 3", "1 2 3.4.5", "1 2 3\0")) fails :bad_amount
+  expect answer(map, "1 2 1e1000") fails :far_exponent
   expect answer(map, "1 -1e-30 1") fails :negative_amount
   expect answer(map, each("0 0 0", "0.0 -0 0e9")) fails :nothing_to_mix
 }

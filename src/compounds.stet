@@ -18,6 +18,7 @@ pub type Mistake =
   | bad_count
   | bad_total
   | bad_energy
+  | far_exponent
 
 pub data BadLine { line_number: Int, mistake: Mistake }
 
@@ -31,6 +32,7 @@ BadLine is Shown {
       :bad_count => "a count of atoms has to be a whole number from 0 to {max_atoms}"
       :bad_total => "a formula has to have from 1 to {max_atoms} atoms"
       :bad_energy => "the energy isn't a decimal number"
+      :far_exponent => "the energy's {decimals.exponent_rule}"
     }
 
     "line {@line_number}: {reason}"
@@ -184,7 +186,7 @@ fn parse_entry(line: [u8]) -> Entry {
   Entry {
     name: parse_name(name) else fail Mistake.bad_name,
     formula: formula_of(parse_count(a), parse_count(b), parse_count(c)) else fail Mistake.bad_total,
-    energy: decimals.parse(energy) else fail Mistake.bad_energy,
+    energy: parse_energy(energy),
   }
 }
 
@@ -207,4 +209,9 @@ fn is_visible(c: Char) -> Bool {
 fn parse_count(word: [u8]) -> Count {
   count = word.parse_digits(10) else fail Mistake.bad_count
   Count.of(count) else fail Mistake.bad_count
+}
+
+fn parse_energy(word: [u8]) -> decimals.Number {
+  if decimals.parse(word) is some(number) { return number }
+  fail if decimals.has_far_exponent(word) { Mistake.far_exponent } else { Mistake.bad_energy }
 }

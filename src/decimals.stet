@@ -63,6 +63,19 @@ pub fn parse(word: [u8]) -> Number? {
   Number { digits: number.digits, exponent: number.exponent + exponent }
 }
 
+// Whether a word that `parse` refuses is a decimal number all the same, whose exponent is too far
+// from zero. That may be too far for an Int.
+pub fn has_far_exponent(refused: [u8]) -> Bool {
+  mark = refused.find_where(byte => byte == 'e' or byte == 'E') else return false
+  exponent = refused[mark + 1..]
+  digits = exponent[Int(exponent.starts_with("-") or exponent.starts_with("+"))..]
+  parse_plain(refused[..mark]) is not none
+    and not digits.is_empty()
+    and digits.all(byte => byte.is_digit())
+}
+
+pub const exponent_rule = "exponent has to be from -999 to 999"
+
 fn parse_plain(mantissa: [u8]) -> Number? {
   claim (result is none) == (written_plainly(mantissa) is none)
   claim if result is some(number) {

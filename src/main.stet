@@ -53,7 +53,7 @@ Listing is cli.Cli { within as "--within LIMIT" }
 data Limit { energy: decimals.Number }
 
 Limit is Shown, FromText {
-  misfit = "must be a decimal number that isn't below zero"
+  misfit = "must be a decimal number that isn't below zero, and its {decimals.exponent_rule}"
 
   fn text(self) -> Text { "{@energy.digits}e{@energy.exponent}" }
 
