@@ -108,9 +108,15 @@ Seconds and peak memory on four cores with AVX-512, with the answers thrown away
 
 `find` answers most recipes **in batches** of 64, with vector instructions (src/batch). It answers the rest **one at a time**, which is just as exact but from several to 50 times slower. Those include a recipe that's on a boundary, has a sign, or needs over 23 digits when its amounts are lined up, and one whose triangle has a name of over 22 bytes or spans widely different formulas of hundreds of atoms.
 
-With `--percent`, a million recipes take 0.1 to 0.2 s, or about 1.3 s with 50 digits in every amount, most of which goes to the exact fractions.
+With `--percent`, a million recipes take 0.1 to 0.2 s, or about 1.3 s with 50 digits in every amount, most of which goes to the exact fractions. A million recipes that mix `e999` and `e-999` took 15 s, or 22 s with `--percent`.
 
-With 20,000 compounds, `list` takes about 0.05 s, or 0.1 s with 1,000 digits in every energy. `find --within` works out the margins for each triangle, edge or corner when a recipe first falls there, on one core, and keeps up to 256 MB of them. A million recipes with a few near compounds each take 0.2 s if few compounds are stable, and 1 to 3 s if nearly all are, or twice that with very long energies. A surface that's curved ten million times more one way than the other took 9 s. At a corner, each near compound is tried against every triangle that meets there, so one recipe with 20,000 of each took 45 s.
+With 20,000 compounds, `list` takes about 0.05 s, or 0.1 s with 1,000 digits in every energy. `find --within` works out the margins for each triangle, edge or corner when a recipe first falls there, on one core, and keeps up to 256 MB of them. A million recipes with a few near compounds each take 0.2 s if few compounds are stable, and 1 to 3 s if nearly all are, or twice that with very long energies. Some lists take far longer:
+
+- At a corner, each near compound is tried against every triangle that meets there. One recipe at a corner of 20,000 triangles took 174 s with `--within 100`.
+- Once the margins outgrow the 256 MB, they're worked out again and again, and it helps to sort the recipes. With 20,301 stable compounds and `--within 0.015`, 20,000 random recipes took 25 s.
+- A surface that's straight in one direction is slow even if nothing is near. With a cone of 20,000 compounds, a million recipes took 7 s with `--within 0`. On a surface that's curved ten million times more one way than the other, they took 9 s.
+
+REVIEWS.md has the inputs for the corner, the 20,301 compounds, the cone and the far exponents, as 4, 9 and 10.
 
 ## What's proved
 
