@@ -1,7 +1,7 @@
 # Notes
 
 ## Open questions about the spec
-- Should `--percent` round each share by itself, even where that breaks rule 1 or 4? Thirds would then add up to 99.99%, and a trace would be named with `0.00%`. The ticket lets the figures be a little off, but doesn't give up those rules, so they're kept: thirds are `33.34%`, `33.33%` and `33.33%`, and a trace is `0.01%`.
+None.
 
 ## Rules that must always hold
 1. My shares are exact fractions that are never negative, and they sum to one. With `--percent` they're rounded, and still add up to exactly 100.00%.

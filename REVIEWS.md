@@ -43,3 +43,7 @@ These are unlikely in real work. The numbers go on from the list above.
 9. **Extreme recipes miss the ticket's "few seconds" for a million.** With amounts such as `0.94e999 0.99e-999 0.35`, `--percent` took 28 s, and a plain `find` 19 s. Traces that a float can hold took under 4 s. One recipe with a million digits in each amount took 31 s.
 10. **`find --within` can be slow even with a limit of 0 and nothing near,** if the surface is straight in one direction. Take random formulas with up to 3,333 atoms of each element, and the energy √(x² + y² + z² − 1/3) − √(2/3) for the shares x, y and z. With 20,000 compounds, a million recipes took 7 s. With 200,000, a fifth as many took over a minute, where a plain `find` took 0.1 s.
 11. **An index that was edited, and had its checksum mended, can give wrong answers with exit code 0,** as README.md warns. Change FeB's `-0.38` to `-0.88` in the magnets' index, and `list` still calls Nd2Fe14B stable, though `find --within 1` reports damage. That takes a deliberate edit.
+
+## What the owner decided
+
+All eleven questions are settled. 2, 7 and 8 are mended, and README.md gives the waits of 4, 9 and 10. The rest stay as they are, and so does the rounding of `--percent`.
