@@ -737,3 +737,77 @@ test "percentages stop at a bad recipe, in a pipe or a file of several blocks" w
       == failure(1, "line 201: an amount is negative", "{answer}\n".repeat(100))
   })
 }
+
+// This has a byte order mark, tabs, CR LF, a blank line and no last newline, as an export may.
+const exported = "\u{feff}# name\tNd\tFe\tB\teV/atom\r\n"
+  + "Nd\t1\t0\t0\t0\r\nFe\t0\t1\t0\t0\r\nB\t0\t0\t1\t0\r\n\r\n"
+  + "NdB\t1\t0\t1\t-0.2\r\nNd9999B\t9999\t0\t1\t0\r\nNdFe\t1\t1\t0\t4.1e-5\r\nFe3B\t0\t3\t1\t-.1"
+
+test "a list and recipes may be written as a spreadsheet exports them" with scenarios {
+  with_index(() => {
+    expect compiled(exported) == "5 of 7 compounds are stable: 3 triangles, 4 line tests\n"
+    recipes = "\u{feff}1 3 1\r\n+2.\t.3E1\u{c}2\r\n-0 3 1\n1 7 1\n1 3 5"
+    expect run_command("find index -", input: recipes) == CommandResult {
+      stdout: """
+        Fe3B 4/5 Nd 1/5
+        Fe3B 4/7 Nd 1/7 NdB 2/7
+        Fe3B 1
+        Fe 4/9 Fe3B 4/9 Nd 1/9
+        B 1/3 Fe3B 4/9 NdB 2/9\n
+        """,
+    }
+  })
+}
+
+test "a list is refused for a repeated name, a missing element or too many atoms" with scenarios {
+  with_index(() => {
+    before = read_file_bytes("index")
+    write_file("bad", "{elements}FeB 0 1 1 -0.38\n\nFeB 0 2 2 -0.39\n")
+    expect run_command("compile bad index")
+      == failure(1, "line 6: this name was already used on line 4")
+    write_file("bad", "Nd 1 0 0 0\nB 0 0 1 0\nFeB 0 1 1 -0.38\n")
+    expect run_command("compile bad index")
+      == failure(1, "the list needs a compound of the second element alone")
+    write_file("bad", "{elements}Nd9999FeB 9999 1 1 -0.01\n")
+    expect run_command("compile bad index")
+      == failure(1, "line 4: a formula has to have from 1 to 10000 atoms")
+    expect read_file_bytes("index") == before
+  })
+}
+
+test "percentages show each trace, up to a recipe of nothing" with scenarios {
+  with_index(() => {
+    _ = compiled(exported)
+    answers = """
+      Fe 33.34% Fe3B 33.33% Nd 33.33%
+      Fe 99.99% Nd 0.01%
+      Fe 99.98% Fe3B 0.01% Nd 0.01%\n
+      """
+    recipes = "4 7 1\n1e-9 1 0\n1e-9 1 1e-9\n0 0.0 -0\n1 1 1\n"
+    expect run_command("find index --percent", input: recipes)
+      == failure(1, "line 4: all three amounts are zero", answers)
+  })
+}
+
+test "list keeps a gap that's just at the limit, for the largest formula" with scenarios {
+  with_index(() => {
+    _ = compiled(exported)
+    expect run_command("list --within=4e-5 index") == CommandResult {
+      stdout: """
+        B stable 0.000000 B 1
+        Fe stable 0.000000 Fe 1
+        Fe3B stable 0.000000 Fe3B 1
+        Nd stable 0.000000 Nd 1
+        NdB stable 0.000000 NdB 1
+        Nd9999B above 0.000040 Nd 4999/5000 NdB 1/5000\n
+        """,
+    }
+  })
+}
+
+test "an index that has only its signature is damaged" with scenarios {
+  with_index(() => {
+    write_file("index", "PHASEMAP")
+    expect run_command("find index", input: "2 14 1\n") == damaged
+  })
+}
