@@ -4,18 +4,18 @@
 import cli
 import cores
 import io
-import system { Stat }
+import system
 import ./answers { Answers, Finder }
 import ./blocks
-import ./compounds
+import ./commands/compile
+import ./commands/inputs { Input }
+import ./commands/outcomes { Failure }
 import ./decimals
 import ./gaps
-import ./hull
 import ./index_file { BadIndex, Index }
 import ./landscape { Landscape }
 import ./margins { Margins, Notes }
 import ./percents
-import ./phase_map
 
 // A save only begins where no file was found, or one that's empty or begins as an index does.
 claim before io.save_with(path, _, _) {
@@ -63,95 +63,6 @@ Limit is Shown, FromText {
   }
 }
 
-// The ways that a run can fail. Each one holds the message for the user.
-type Failure = bad_input(Text) | bad_file(Text) | write_failed(Text)
-
-// A list or recipes, and how they were when they were opened. There's no file for standard input
-// that has to be read in order, though that may be a file too, if some of it was read already.
-data Input { file: io.File?, opened: Stat? }
-
-fn Input.of(take file: io.File?) -> Input { Input { opened: stat_of(file), file } }
-
-fn stat_of(file: io.File?) -> Stat? {
-  if file is some(open) { open.stat() } else { io.stat("/dev/stdin") }
-}
-
-fn Input.reader(self) -> io.Reader {
-  if @file is some(file) { file.reader() } else { io.stdin() }
-}
-
-// Every read of the input goes through this. It looks for a change after the read, so what it
-// returns was there when the file was opened. A change may also be why the read failed.
-fn Input.if_unchanged<T: Owned>(self, read: fn() -> T fails io.Error) -> T {
-  contents = read() catch e {
-    @check_unchanged()
-    fail e
-  }
-
-  @check_unchanged()
-  contents
-}
-
-fn Input.check_unchanged(self) {
-  opened = @opened else return
-  if opened.kind is not :file { return }
-  if stat_of(@file) is some(now) and now.size == opened.size and now.modified == opened.modified {
-    return
-  }
-
-  name = @file?.name else "standard input"
-  fail Failure.bad_file("\"{name}\" changed while it was being read")
-}
-
-// Fails if saving the index would destroy a file that isn't one. The save itself refuses a folder,
-// a pipe or a device, where even a read could wait forever.
-fn check_replaceable(source: Path, index: Path) {
-  stat = (io.stat(index) catch e { fail unreadable(e) }) else return
-  if io.is_same_file(source, index) {
-    fail Failure.bad_file("the index would overwrite the list of compounds")
-  }
-
-  if stat.kind is :file and not (is_empty_or_index(index) catch e { fail unreadable(e) }) {
-    fail Failure.bad_file("won't replace \"{index.display()}\", because it isn't an index")
-  }
-}
-
-fn unreadable(reason: io.Error) -> Failure {
-  :bad_file("won't replace a file that can't be read: {reason}")
-}
-
-fn is_empty_or_index(path: Path) -> Bool {
-  var input = io.reader(path)
-  input.fill(index_file.signature.size) == 0 or input.buffered().starts_with(index_file.signature)
-}
-
-fn compile(source: Path, index: Path) {
-  check_replaceable(source, index)
-  input = Input.of(io.open(source))
-  text = input.if_unchanged(() => input.reader().read_all())
-  list = compounds.parse(text) catch compounds.BadLine(bad) { fail Failure.bad_input("{bad}") }
-
-  map = phase_map.compile(list) catch hull.MissingElement { position } {
-    ordinal = ["first", "second", "third"][position]
-    fail Failure.bad_input("the list needs a compound of the {ordinal} element alone")
-  }
-
-  io.save_with(index, add => {
-    index_file.encode(map, text, add)
-
-    // The file may have been made or changed while the list was read and compiled.
-    check_replaceable(source, index)
-  }) catch io.Error(e) {
-    fail Failure.write_failed("{e}")
-  }
-
-  summary = "{map.products.size} of {list.size} compounds are stable: "
-    + "{map.triangles.size.with_noun("triangle")}, {map.graph.nodes.size.with_noun("line test")}\n"
-  io.write_stdout(summary) catch e {
-    fail Failure.write_failed("the index was saved, but its summary couldn't be printed: {e}")
-  }
-}
-
 fn landscape_of(index: Index) -> Landscape {
   proved require index.map.is_sound()
 
@@ -188,16 +99,11 @@ fn open_to_find(path: Path, limit: decimals.Number?) -> (Finder, Margins?) {
 
 fn find(index: Path, recipes: Path?, limit: decimals.Number?, in_percent: Bool) -> Progress {
   // Standard input is open already, and could change while the index is read.
-  standard_input = if recipes is none { Input.of(io.open_stdin()) } else { none }
+  standard_input = if recipes is none { inputs.standard_input() } else { none }
   (finder, near) = open_to_find(index, limit)
-  input = standard_input else Input.of(recipes.map(path => io.open(path)))
-  if input.file is some(file)
-      and input.opened is some(stat)
-      and stat.kind is :file
-      and stat.size > block_size {
-    answer_file(finder, near, in_percent, stat.size, (at, edit to) => input.if_unchanged(() => {
-      if file.read_at(at, edit to) < to.size { fail file.error(:busy) }
-    }))
+  input = standard_input else inputs.open(recipes else panic("it's not standard input"))
+  if input.file_size() is some(size) and size > block_size {
+    answer_file(finder, near, in_percent, size, (at, edit to) => input.read_at(at, edit to))
   } else {
     answer_stream(finder, near, in_percent, input)
   }
@@ -237,16 +143,10 @@ fn answer_file(
 
 data Piped { reader: io.Reader, stream: blocks.Stream }
 
-// Once a file has been read to its end, a change does no harm.
-fn next_chunk(input: Input, edit reader: io.Reader) -> List<u8>? {
-  if reader.position() > 0 and reader.position() == input.opened?.size { return none }
-  input.if_unchanged(() => reader.next())
-}
-
 fn answer_stream(finder: Finder, near: Margins?, in_percent: Bool, input: Input) -> Progress {
   cores.fold_stream(
     Piped { reader: input.reader(), stream: blocks.Stream() },
-    (edit piped) => piped.stream.next(() => next_chunk(input, edit piped.reader)),
+    (edit piped) => piped.stream.next(() => input.next_chunk(edit piped.reader)),
     :in_order,
     Progress {},
     (take block) => as_asked(finder.answer(block, Spares.borrow()), in_percent),
@@ -282,7 +182,7 @@ fn print_answers(take answered: Answers, near: Margins?, edit progress: Progress
 // Returns the exit code.
 fn run(command: Command) -> u8 {
   match command {
-    :compile(source, index) => compile(source.path(), index.path())
+    :compile(source, index) => compile.run(source.path(), index.path())
     :find(index, options) => with Spares = SpareBuffers {} {
       progress =
         find(index.path(), options.recipes?.path(), options.within?.energy, options.percent)

@@ -6,6 +6,8 @@ import server/scenarios {
   CommandResult, check_all_or_nothing, check_concurrent, main_host, read_file, read_file_bytes,
   run_command, start_command, wait, write_file,
 }
+import ./compounds
+import ./phase_map
 
 const elements = "Nd 1 0 0 0\nFe 0 1 0 0\nB 0 0 1 0\n"
 const magnets = "{elements}Nd2Fe14B 2 14 1 -0.06\nFeB 0 1 1 -0.38\nFe3B 0 3 1 -0.1\n"
