@@ -6,6 +6,9 @@ import server/scenarios {
   CommandResult, check_all_or_nothing, check_concurrent, main_host, read_file, read_file_bytes,
   run_command, start_command, wait, write_file,
 }
+import ./answers
+import ./commands/find { block_size }
+import ./commands/outcomes { stray_message }
 import ./compounds
 import ./phase_map
 
