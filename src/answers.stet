@@ -1,18 +1,18 @@
 // Turns a line of recipe, such as `2 15 1`, into a line of answer, such as
-// `Fe 1/18 Nd2Fe14B 17/18`.
-import big { Integer }
+// `Fe 1/18 Nd2Fe14B 17/18`. answer_text.stet gives an answer's form.
+import ./answer_text { add_quick_term, add_term }
 import ./batch/batch
 import ./batch/writing { Label }
 import ./blocks { Block }
 import ./decimals
 import ./geometry { Point }
 import ./lines { hidden_line_message, hides_a_line, is_blank_or_comment }
-import ./phase_map { PhaseMap, Product, holds }
+import ./phase_map { PhaseMap, holds }
 import ./quick_shares
 import ./quick_text
-import ./shares { Fraction, Recipe, Split }
+import ./shares { Recipe, Split }
 import ./true_answers {
-  Reading, are_replies, has_a_reply, is_recipe, is_reply, is_true_answer, stops_at_a_bad_line, term,
+  Reading, are_replies, has_a_reply, is_recipe, is_reply, is_true_answer, stops_at_a_bad_line,
 }
 
 pub table Refusal   | message: Str {
@@ -210,48 +210,6 @@ fn answer_in(map: PhaseMap, triangle: Size, recipe: Recipe, edit out: List<u8>) 
   true
 }
 
-// The terms of an answer that starts at `start`, with a space before the first one too.
-spec fn terms_in(out: [u8], start: Int) -> [u8] {
-  if 0 <= start < out.size { " " + out[start..] } else { [] }
-}
-
-// Returns the share that it printed.
-fn add_term(
-  product: Product,
-  part: Integer,
-  whole: Integer,
-  start: Size,
-  edit out: List<u8>,
-) -> ProofOnly<Fraction> {
-  proved require start <= out.size, part.value() >= 0, whole.value() > 0
-  claim result.equals(part.value(), whole.value())
-  claim (old out).is_prefix_of(out)
-    and terms_in(out, start) == terms_in(old out, start) + term(product, result)
-
-  share =
-    shares.share_of(part, whole) else return proof_only(Fraction { numerator: 0, denominator: 1 })
-  add_name(product, start, edit out)
-  out.extend(share.numerator.decimal())
-  if share.denominator.to_int() != 1 {
-    out.push('/')
-    out.extend(share.denominator.decimal())
-  }
-
-  proof_only(
-    Fraction { numerator: share.numerator.value(), denominator: share.denominator.value() }
-  )
-}
-
-inline fn add_name(product: Product, start: Size, edit out: List<u8>) {
-  proved require start <= out.size
-  claim (old out).is_prefix_of(out) and start < out.size
-  claim terms_in(out, start) == terms_in(old out, start) + " " + product.name + " "
-
-  if out.size > start { out.push(' ') }
-  out.extend(product.name)
-  out.push(' ')
-}
-
 // Returns false, and adds nothing, if the recipe isn't in the triangle that the graph proposes.
 fn answer_quickly(map: PhaseMap, recipe: quick_shares.Recipe, edit out: List<u8>) -> Bool {
   proved require map.is_sound()
@@ -274,29 +232,4 @@ fn answer_quickly(map: PhaseMap, recipe: quick_shares.Recipe, edit out: List<u8>
     out[start..],
   )
   true
-}
-
-inline fn add_quick_term(
-  product: Product,
-  part: i128,
-  whole: i128,
-  divisor: i128,
-  start: Size,
-  edit out: List<u8>,
-) -> ProofOnly<Fraction> {
-  proved require start <= out.size, whole > 0
-  claim result.equals(part, whole)
-  claim (old out).is_prefix_of(out)
-    and terms_in(out, start) == terms_in(old out, start) + term(product, result)
-
-  share = quick_shares.share_of(part, whole, divisor)
-    else return proof_only(Fraction { numerator: 0, denominator: 1 })
-  add_name(product, start, edit out)
-  quick_text.write_number(share.numerator, edit out)
-  if share.denominator != 1 {
-    out.push('/')
-    quick_text.write_number(share.denominator, edit out)
-  }
-
-  proof_only(Fraction { numerator: share.numerator, denominator: share.denominator })
 }

@@ -4,7 +4,8 @@ import ./decimals { Number }
 import ./landscape { Landscape }
 import ./sums { Quotient, Ratio, in_grains }
 
-// Returns each site's own formula as a recipe.
+// Returns each site's own formula as a recipe. The formulas are printed only for a Finder to parse
+// them again, so that `list` shows just what `find` would answer, by the same proved code.
 pub fn own_recipes(land: Landscape) -> Block {
   var recipes = ""
   for site in land.sites {

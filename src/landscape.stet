@@ -1,6 +1,7 @@
 // Every compound that was compiled, and how high each is above the planes of the map's triangles.
 part proofs/landscape
 
+import ./answer_text { terms_of }
 import ./compounds
 import ./decimals { Number }
 import ./floors { Member, Plane }
@@ -170,18 +171,11 @@ pub fn Landscape.is_stable(self, site: Size) -> Bool {
   not @triangles_at[site].is_empty()
 }
 
-// Returns the positions of the products that one of the map's answers names.
+// Returns the positions of the products that one of the map's answers names. Its shares aren't
+// read, so they may be fractions or, with `--percent`, percentages.
 pub fn Landscape.products_in(self, answer: [u8]) -> List<Size> {
-  var products = List<Size>(), is_name = true
-  for word in answer.words() {
-    if is_name {
-      products.push(@position_by_name.get(word) else panic("each product is a site"))
-    }
-
-    is_name = not is_name
-  }
-
-  products
+  terms_of(answer)
+    .map(term => @position_by_name.get(term.name) else panic("each product is a site"))
 }
 
 // Returns a number in a form that heights can be compared with.

@@ -4,7 +4,8 @@
 part proofs/percents
 
 import big { Integer }
-import ./shares { Share, Split }
+import ./answer_text { Term, split_of, terms_of }
+import ./shares { Split }
 
 // Percentages are counted in hundredths, so this is 100.00%.
 const full = 10_000
@@ -13,7 +14,7 @@ const full = 10_000
 pub fn shown(answers: [u8]) -> List<u8> {
   var out = List<u8>()
   for answer in answers.lines() {
-    add_terms(answer.words().list(), edit out)
+    add_terms(terms_of(answer).list(), edit out)
     out.push('\n')
   }
 
@@ -21,35 +22,34 @@ pub fn shown(answers: [u8]) -> List<u8> {
 }
 
 // The first `count` names of an answer, each with its percentage.
-spec fn terms(words: [[u8]], hundredths: [Int; 3], count: Int) -> [u8] {
+spec fn text_of(terms: [Term], hundredths: [Int; 3], count: Int) -> [u8] {
   decreases count
 
-  if not (0 < count <= 3 and 2 * count <= words.size) { return [] }
-  last = words[2 * count - 2] + " " + percentage(hundredths[count - 1])
-  if count == 1 { last } else { terms(words, hundredths, count - 1) + " " + last }
+  if not (0 < count <= 3 and count <= terms.size) { return [] }
+  last = terms[count - 1].name + " " + percentage(hundredths[count - 1])
+  if count == 1 { last } else { text_of(terms, hundredths, count - 1) + " " + last }
 }
 
 spec fn percentage(hundredths: Int) -> [u8] {
   signed_decimal(hundredths / 100) + "." + zero_padded(hundredths % 100, 2) + "%"
 }
 
-// A name may look like a share, so only a word's position says which it is.
-fn add_terms(words: [[u8]], edit out: List<u8>) {
-  claim if words.size > 0 {
-    out == old out + terms(words, hundredths_of(split_in(words)), words.size / 2)
+fn add_terms(terms: [Term], edit out: List<u8>) {
+  claim if terms.size > 0 {
+    out == old out + text_of(terms, hundredths_of(split_of(terms)), terms.size)
   } else {
     out == old out
   }
 
-  if words.is_empty() { return }
-  hundredths = hundredths_of(split_in(words))
-  for term in 0..words.size / 2 {
-    invariant out == old out + terms(words, hundredths, term)
+  if terms.is_empty() { return }
+  hundredths = hundredths_of(split_of(terms))
+  for at, term in terms {
+    invariant out == old out + text_of(terms, hundredths, at)
 
-    if term > 0 { out.push(' ') }
-    out.extend(words[2 * term])
+    if at > 0 { out.push(' ') }
+    out.extend(term.name)
     out.push(' ')
-    add_percentage(hundredths[term], edit out)
+    add_percentage(hundredths[at], edit out)
   }
 }
 
@@ -59,26 +59,6 @@ fn add_percentage(hundredths: Int, edit out: List<u8>) {
 
   out.extend_number(hundredths / 100, 10)
   out.extend(['.', '0' + u8(hundredths / 10 % 10), '0' + u8(hundredths % 10), '%'])
-}
-
-// Shares sum to one, so the third is what the first two leave.
-fn split_in(words: [[u8]]) -> Split {
-  first = read_share(words[1])
-  second = read_share(if words.size > 3 { words[3] } else { "0" })
-  whole = first.denominator.mul(second.denominator)
-  (p, q) = (first.numerator.mul(second.denominator), second.numerator.mul(first.denominator))
-  Split { parts: [p, q, whole.sub(p).sub(q)], whole }
-}
-
-fn read_share(word: [u8]) -> Share {
-  (numerator, denominator) = word.cut('/')
-  Share { numerator: read_number(numerator), denominator: read_number(denominator else "1") }
-}
-
-fn read_number(word: [u8]) -> Integer {
-  digits = word.utf8() else panic("a share is written in digits")
-  number = big.Nat.parse_decimal(digits, digits.size) else panic("a share is written in digits")
-  number.to_integer()
 }
 
 // Whether the shares are never negative, and sum to one.

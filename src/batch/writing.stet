@@ -1,5 +1,6 @@
 // Prints a batch's answers. The lines are written backward, from the end of a buffer. So a name or
 // a number can be stored at its full width, and what comes before it overwrites the padding.
+// answer_text.stet gives their form.
 import ../geometry { Point }
 import ../phase_map { Product }
 import ./columns { Lane, lanes }
