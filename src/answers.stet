@@ -15,14 +15,23 @@ import ./true_answers {
   Reading, are_replies, has_a_reply, is_recipe, is_reply, is_true_answer, stops_at_a_bad_line,
 }
 
-pub table Refusal   | message: Str {
-  hidden_line       | hidden_line_message
-  wrong_field_count | "expected three amounts"
-  bad_amount        | "an amount isn't a decimal number"
-  far_exponent      | "an amount's {decimals.exponent_rule}"
-  negative_amount   | "an amount is negative"
-  nothing_to_mix    | "all three amounts are zero"
-  no_triangle       | "the index has no triangle that holds this recipe, so compile it again"
+pub type Refusal =
+  | hidden_line
+  | wrong_field_count
+  | bad_amount(decimals.BadNumber)
+  | negative_amount
+  | nothing_to_mix
+  | no_triangle
+
+pub fn Refusal.message(self) -> Text {
+  match self {
+    :hidden_line => hidden_line_message
+    :wrong_field_count => "expected three amounts"
+    :bad_amount(bad) => bad.message("an amount")
+    :negative_amount => "an amount is negative"
+    :nothing_to_mix => "all three amounts are zero"
+    :no_triangle => "the index has no triangle that holds this recipe, so compile it again"
+  }
 }
 
 // The answers to some lines. If a line was refused, they stop just before it.
@@ -110,11 +119,12 @@ inline fn add_reply(map: PhaseMap, line: [u8], edit out: List<u8>, edit has_stra
   }
 
   if is_blank_or_comment(line) { return }
-  (recipe, unit) = parse_recipe(line) catch refusal {
-    fail if hides_a_line(line) { Refusal.hidden_line } else { refusal }
-  }
-
+  (recipe, unit) = parse_recipe(line)
   answer_recipe(map, recipe, edit out, edit has_strayed)
+
+  // If the quick reader took the line, it only came here because the graph proposed the wrong
+  // triangle. The search just above may have missed that, since it rounds the recipe's spot another
+  // way, and so can start from another cell.
   has_strayed |= quick is not none
 }
 
@@ -126,9 +136,17 @@ fn parse_recipe(line: [u8]) -> (Recipe, Int) {
       and result.0.point().is_mixture()
   }
 
+  if hides_a_line(line) { fail Refusal.hidden_line }
   words = line.words().list()
   if words.size != 3 { fail Refusal.wrong_field_count }
-  amounts = [parse_amount(words[0]), parse_amount(words[1]), parse_amount(words[2])]
+  amounts = [
+    decimals.parse(words[0]),
+    decimals.parse(words[1]),
+    decimals.parse(words[2]),
+  ] catch bad {
+    fail Refusal.bad_amount(bad)
+  }
+
   unit = decimals.common_exponent(amounts)
   recipe = Recipe {
     a: amounts[0].in_units(unit),
@@ -149,11 +167,6 @@ fn parse_recipe(line: [u8]) -> (Recipe, Int) {
   }
 
   (recipe, unit)
-}
-
-fn parse_amount(word: [u8]) -> decimals.Number {
-  if decimals.parse(word) is some(number) { return number }
-  fail if decimals.has_far_exponent(word) { Refusal.far_exponent } else { Refusal.bad_amount }
 }
 
 fn answer_recipe(map: PhaseMap, recipe: Recipe, edit out: List<u8>, edit has_strayed: Bool) {

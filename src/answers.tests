@@ -84,8 +84,8 @@ test "a line with no recipe gets a blank answer" {
 test "a line that isn't a recipe is refused" {
   map = magnets()
   expect answer(map, each("1 2", "1 2 3 4", "1,5 2", "1 2 3 # note")) fails :wrong_field_count
-  expect answer(map, each("1 2 x", "1 . 3", "1 2 3.4.5", "1 2 3\0")) fails :bad_amount
-  expect answer(map, "1 2 1e1000") fails :far_exponent
+  expect answer(map, each("1 2 x", "1 . 3", "1 2 3.4.5", "1 2 3\0")) fails :bad_amount(:malformed)
+  expect answer(map, "1 2 1e1000") fails :bad_amount(:far_exponent)
   expect answer(map, "1 -1e-30 1") fails :negative_amount
   expect answer(map, each("0 0 0", "0.0 -0 0e9")) fails :nothing_to_mix
 }
@@ -253,8 +253,8 @@ test "the quick path accepts no line that the general one refuses" (pieces: List
 }
 
 fn expect_same_answer(map: PhaseMap, line: Str) {
-  expect (answer(map, line) catch refusal { refusal.name })
-    == (general_answer(map, line) catch refusal { refusal.name })
+  expect (answer(map, line) catch refusal { refusal.message() })
+    == (general_answer(map, line) catch refusal { refusal.message() })
 }
 
 // The model below works from the spec's words, and uses none of the program's geometry. Every size

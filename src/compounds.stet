@@ -17,8 +17,7 @@ pub type Mistake =
   | repeated_name(first_line: Int)
   | bad_count
   | bad_total
-  | bad_energy
-  | far_exponent
+  | bad_energy(decimals.BadNumber)
 
 pub data BadLine { line_number: Int, mistake: Mistake }
 
@@ -31,8 +30,7 @@ BadLine is Shown {
       :repeated_name(first_line) => "this name was already used on line {first_line}"
       :bad_count => "a count of atoms has to be a whole number from 0 to {max_atoms}"
       :bad_total => "a formula has to have from 1 to {max_atoms} atoms"
-      :bad_energy => "the energy isn't a decimal number"
-      :far_exponent => "the energy's {decimals.exponent_rule}"
+      :bad_energy(bad) => bad.message("the energy")
     }
 
     "line {@line_number}: {reason}"
@@ -186,7 +184,7 @@ fn parse_entry(line: [u8]) -> Entry {
   Entry {
     name: parse_name(name) else fail Mistake.bad_name,
     formula: formula_of(parse_count(a), parse_count(b), parse_count(c)) else fail Mistake.bad_total,
-    energy: parse_energy(energy),
+    energy: decimals.parse(energy) catch bad { fail Mistake.bad_energy(bad) },
   }
 }
 
@@ -209,9 +207,4 @@ fn is_visible(c: Char) -> Bool {
 fn parse_count(word: [u8]) -> Count {
   count = word.parse_digits(10) else fail Mistake.bad_count
   Count.of(count) else fail Mistake.bad_count
-}
-
-fn parse_energy(word: [u8]) -> decimals.Number {
-  if decimals.parse(word) is some(number) { return number }
-  fail if decimals.has_far_exponent(word) { Mistake.far_exponent } else { Mistake.bad_energy }
 }

@@ -88,6 +88,6 @@ expect mistake_in("X 1 0.5 1 0") == :bad_count
 expect mistake_in("X 1 10001 1 0") == :bad_count
 expect mistake_in("X 0 0 0 0") == :bad_total
 expect mistake_in("X 9999 1 1 0") == :bad_total
-expect mistake_in("X 1 1 1 nan") == :bad_energy
+expect mistake_in("X 1 1 1 nan") == :bad_energy(:malformed)
 expect mistake_in("X 1 1 1 -1000") is none
 expect mistake_in("X 1 1 1 1e999") is none

@@ -49,32 +49,43 @@ pub spec fn says(word: [u8], count: Int, unit: Int) -> Bool {
   written(word) is some(number) and number.equals(Value { digits: count, exponent: unit })
 }
 
-// Reads a number such as 14, -0.061, .5 or 2.5e-07. The exponent may have three digits, which is
-// enough for any float. A longer one would let a few bytes stand for gigabytes of digits.
-pub fn parse(word: [u8]) -> Number? {
-  claim (result is none) == (written(word) is none)
-  claim if result is some(number) { says(word, number.digits.value(), number.exponent) }
+// This is enough for any float. A longer exponent would let a few bytes stand for gigabytes of
+// digits.
+const max_exponent = 999
+pub const exponent_rule = "exponent has to be from -{max_exponent} to {max_exponent}"
+
+pub type BadNumber = malformed | far_exponent
+
+// The subject is what the number was meant to be, such as "an amount".
+pub fn BadNumber.message(self, subject: Str) -> Text {
+  match self {
+    :malformed => "{subject} isn't a decimal number"
+    :far_exponent => "{subject}'s {exponent_rule}"
+  }
+}
+
+// Reads a number such as 14, -0.061, .5 or 2.5e-07.
+pub fn parse(word: [u8]) -> Number fails BadNumber {
+  claim fails == (written(word) is none)
+  claim if succeeds { says(word, result.digits.value(), result.exponent) }
 
   mark = word.find_where(byte => byte == 'e' or byte == 'E') else word.size
-  exponent = if mark < word.size { try word[mark + 1..].to_int() } else { 0 }
-  if not (-999 <= exponent <= 999) { return none }
-  number = try parse_plain(word[..mark])
+  number = parse_plain(word[..mark]) else fail :malformed
+  exponent = if mark < word.size { parse_exponent(word[mark + 1..]) } else { 0 }
   if number.digits.is_zero() { return number }
   Number { digits: number.digits, exponent: number.exponent + exponent }
 }
 
-// Whether a word that `parse` refuses is a decimal number all the same, whose exponent is too far
-// from zero. That may be too far for an Int.
-pub fn has_far_exponent(refused: [u8]) -> Bool {
-  mark = refused.find_where(byte => byte == 'e' or byte == 'E') else return false
-  exponent = refused[mark + 1..]
-  digits = exponent[Int(exponent.starts_with("-") or exponent.starts_with("+"))..]
-  parse_plain(refused[..mark]) is not none
-    and not digits.is_empty()
-    and digits.all(byte => byte.is_digit())
-}
+fn parse_exponent(text: [u8]) -> Int fails BadNumber {
+  if text.to_int() is some(exponent) and -max_exponent <= exponent <= max_exponent {
+    return exponent
+  }
 
-pub const exponent_rule = "exponent has to be from -999 to 999"
+  // A whole number may be too far from zero even for an Int.
+  digits = text[Int(text.starts_with("-") or text.starts_with("+"))..]
+  is_whole = not digits.is_empty() and digits.all(byte => byte.is_digit())
+  fail if is_whole { :far_exponent } else { :malformed }
+}
 
 fn parse_plain(mantissa: [u8]) -> Number? {
   claim (result is none) == (written_plainly(mantissa) is none)

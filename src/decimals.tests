@@ -1,5 +1,5 @@
 fn lined_up(text: Str) -> Text {
-  numbers = text.words().map(word => parse(word) else panic("{word} is a number"))
+  numbers = text.words().map(word => parse(word))
   exponent = common_exponent(numbers)
   numbers.map(number => number.in_units(exponent).decimal()).join(" ")
 }
@@ -13,8 +13,14 @@ expect lined_up("1e999 20e+998") == "1 2"
 expect lined_up("1 0.0000000000000000000000003") == "10000000000000000000000000 3"
 
 test "other words aren't numbers" {
-  word = each("", ".", "-", "+-1", "1.2.3", ".-5", "e5", "1e", "1e1.5", "1e1000", "nan", "1/3", "٣")
-  expect parse(word) is none
+  word = each("", ".", "-", "+-1", "1.2.3", ".-5", "e5", "1e", "1e1.5", "nan", "1/3", "٣")
+  expect parse(word) fails :malformed
+}
+
+test "an exponent is only called too far in a word that's otherwise a number" {
+  exponent = each("1000", "-1000", "+01000", "9".repeat(30), "-" + "9".repeat(30))
+  expect parse("{each("1", "0", "-.5")}e{exponent}") fails :far_exponent
+  expect parse(each("e{exponent}", "1,5e{exponent}", "1e{exponent}.5")) fails :malformed
 }
 
 test "moving the point is the same as changing the exponent" (whole: i32, fraction: u8) {

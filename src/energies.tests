@@ -1,5 +1,5 @@
 fn listed(text: Str) -> List<Energy> {
-  numbers = text.words().map(word => decimals.parse(word) else panic("{word} is a number"))
+  numbers = text.words().map(word => decimals.parse(word))
   scale = scale_of(numbers)
   numbers.map(number => Energy(number, scale))
 }

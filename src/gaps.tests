@@ -4,7 +4,7 @@ import ./mixtures { Mixable, Named, Traced, in_order, map_of, mixables, plain_ga
 fn listing_of(list: [Mixable], tenths: Int?) -> Text {
   map = map_of(list)
   land = Landscape(map, text_of(list))
-  limit = decimals.parse(if tenths is some(count) { "{count}e-1" } else { "" })
+  limit = tenths.map(count => decimals.parse("{count}e-1"))
   listing(land, Finder(map).answer(own_recipes(land)).output.lines(), limit).utf8_lossy()
 }
 

@@ -56,7 +56,7 @@ Limit is Shown, FromText {
   fn text(self) -> Text { "{@energy.digits}e{@energy.exponent}" }
 
   fn read(text: Str) -> Limit? {
-    energy = try decimals.parse(text)
+    energy = decimals.parse(text) catch _ { return none }
     if energy.digits.sign() < 0 { none } else { Limit { energy } }
   }
 }

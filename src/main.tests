@@ -342,7 +342,7 @@ test "an index with a gap gives no answer there" with scenarios {
   with_index(() => {
     write_index(map)
     expect run_command("find index", input: "2 16 2\n")
-      == failure(2, "line 1: {answers.Refusal.no_triangle.message}")
+      == failure(2, "line 1: {answers.Refusal.no_triangle.message()}")
     expect run_command("list index") == damaged
   })
 }

@@ -7,7 +7,7 @@ import ./mixtures { Mixable, Named, Traced, in_order, map_of, mixables, plain_ma
 
 fn margins_of(list: Str, limit: Str) -> Margins {
   map = phase_map.compile(compounds.parse(list))
-  Margins(Landscape(map, list), map.graph, decimals.parse(limit) else panic("it's a number"))
+  Margins(Landscape(map, list), map.graph, decimals.parse(limit))
 }
 
 fn annotated(margins: Margins, answers: Str, room: Size = usual_room) -> Text {

@@ -1,4 +1,4 @@
-fn number(word: Str) -> Number { decimals.parse(word) else panic("{word} is a number") }
+fn number(word: Str) -> Number { decimals.parse(word) }
 
 // Only six places are kept, so that most numbers have a tail.
 const coarse = 6

@@ -102,7 +102,7 @@ test "a line that's read has the general parser's proportions" (seed: Int, size:
   lines = List.filled_by(rng.between(1, lanes), _ => random_line(edit rng, Int(size) % 27))
   for lane, found in read(lines) {
     amounts = found else continue
-    numbers = lines[lane].words().map(word => decimals.parse(word) else panic("{word} was read"))
+    numbers = lines[lane].words().map(word => decimals.parse(word))
     expect numbers.size == 3
     expected = numbers.map(number => number.in_units(decimals.common_exponent(numbers)))
     for i in 0..3 {

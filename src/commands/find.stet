@@ -99,7 +99,7 @@ fn Search.print_answers(self, take answered: Answers, edit progress: Progress) {
   progress.outcome.report_straying(answered)
   Spares.give_back(take answered.output)
   if answered.refusal is some(reason) {
-    message = "line {progress.lines_done + 1}: {reason.message}"
+    message = "line {progress.lines_done + 1}: {reason.message()}"
     if reason is :no_triangle { fail Failure.bad_file(message) }
     fail Failure.bad_input(message)
   }
