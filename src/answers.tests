@@ -25,6 +25,31 @@ fn answer(map: PhaseMap, line: Str) -> Text {
   out.utf8_lossy().trim_suffix("\n")
 }
 
+fn general_answer(map: PhaseMap, line: Str) -> Text {
+  var out = List<u8>(), has_strayed = false
+  answer_recipe(map, parse_recipe(line).0, edit out, edit has_strayed)
+  expect not has_strayed
+  out.utf8_lossy()
+}
+
+// The plain version, which answers one line at a time in big numbers.
+fn plain_answers(map: PhaseMap, text: Str) -> Answers {
+  var answers = Answers {}
+  for line in text.lines() {
+    if not is_blank_or_comment(line) {
+      answers.output.extend(general_answer(map, line) catch refusal {
+        answers.refusal = refusal
+        break
+      })
+    }
+
+    answers.output.push('\n')
+    answers.lines_answered += 1
+  }
+
+  answers
+}
+
 test "inside a triangle, on an edge and at a corner" {
   map = magnets()
   expect answer(map, "2 16 2") == "Fe 1/20 FeB 1/10 Nd2Fe14B 17/20"
@@ -126,24 +151,6 @@ test "every line gets one line of answer" {
   expect answers.lines_answered == 7
 }
 
-// The plain version, which answers one line at a time in big numbers.
-fn plain_answers(map: PhaseMap, text: Str) -> Answers {
-  var answers = Answers {}
-  for line in text.lines() {
-    if not is_blank_or_comment(line) {
-      answers.output.extend(general_answer(map, line) catch refusal {
-        answers.refusal = refusal
-        break
-      })
-    }
-
-    answers.output.push('\n')
-    answers.lines_answered += 1
-  }
-
-  answers
-}
-
 // Each `#` becomes a random digit.
 const amount_forms = [
   "#",
@@ -194,11 +201,9 @@ test "batches give the plain version's answers, up to the first bad line" (seed:
   expect Finder(map).answer(Block.of(text)) == plain_answers(map, text)
 }
 
-fn general_answer(map: PhaseMap, line: Str) -> Text {
-  var out = List<u8>(), has_strayed = false
-  answer_recipe(map, parse_recipe(line).0, edit out, edit has_strayed)
-  expect not has_strayed
-  out.utf8_lossy()
+fn expect_same_answer(map: PhaseMap, line: Str) {
+  expect (answer(map, line) catch refusal { refusal.message() })
+    == (general_answer(map, line) catch refusal { refusal.message() })
 }
 
 fn random_digits(edit rng: random.Rng, most: Int) -> Text {
@@ -250,11 +255,6 @@ test "the quick path accepts no line that the general one refuses" (pieces: List
   for line in ["1 2 {middle}", "0 {middle}0", "{middle}3 1", "1{middle}"] {
     expect_same_answer(map, line)
   }
-}
-
-fn expect_same_answer(map: PhaseMap, line: Str) {
-  expect (answer(map, line) catch refusal { refusal.message() })
-    == (general_answer(map, line) catch refusal { refusal.message() })
 }
 
 // The model below works from the spec's words, and uses none of the program's geometry. Every size

@@ -33,7 +33,7 @@ test "a search ends in a triangle that holds the mixture" (samples: List<Sample>
   expect_right_triangles(with_pure_elements(samples), 24, 1 + Int(side) % 25)
 }
 
-test "so it does when corners are on the grid's lines, or cells are crowded" (
+test "a search finds its triangle when corners are on the grid's lines, or cells are crowded" (
   bumps: u8,
   seed: Int,
   side: u8,
@@ -41,7 +41,10 @@ test "so it does when corners are on the grid's lines, or cells are crowded" (
   expect_right_triangles(bowl(10, Int(bumps) % 30, seed), 30, 1 + Int(side) % 20)
 }
 
-test "so it does when corners are a hair from the grid's lines" (bumps: u8, seed: Int) {
+test "a search finds its triangle when corners are a hair from the grid's lines" (
+  bumps: u8,
+  seed: Int,
+) {
   var rng = random.new(seed), list = bowl(4, Int(bumps) % 8, seed)
   for edit compound in list {
     Formula { a, b, c } = copy compound.formula
@@ -52,7 +55,9 @@ test "so it does when corners are a hair from the grid's lines" (bumps: u8, seed
   expect_right_triangles(list, 4, each(2, 4))
 }
 
-test "so it does in a fan of slivers" { expect_right_triangles(fan(100), 50, each(1, 7, 50)) }
+test "a search finds its triangle in a fan of slivers" {
+  expect_right_triangles(fan(100), 50, each(1, 7, 50))
+}
 
 fn graph_for(compounds: [Compound]) -> Graph {
   build_graph(compounds.map(compound => compound.formula), hull.lowest_surface(compounds))

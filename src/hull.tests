@@ -146,7 +146,10 @@ test "ties are settled as the plain version settles them" (samples: List<Sample>
   expect_plain_triangles(with_pure_elements(samples))
 }
 
-test "so they are in a bumpy bowl, which has many flat faces" (bumps: u8, seed: Int) {
+test "a bumpy bowl's many flat faces are cut as the plain version cuts them" (
+  bumps: u8,
+  seed: Int,
+) {
   expect_plain_triangles(bowl(12, Int(bumps) % 12, seed))
 }
 

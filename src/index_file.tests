@@ -52,7 +52,7 @@ test "decoding undoes encoding" (samples: List<Sample>, list: List<u8>) {
   expect decode(bytes_of(map, list)) == Index { map, compounds: list }
 }
 
-test "so it does for a file of several pieces" {
+test "decoding undoes encoding for a file of several pieces" {
   map = phase_map.compile(bowl(20, 0, 0))
   expect bytes_of(map).size > 1 << 17
     and decode(bytes_of(map)) == Index { map, compounds: small_list }
@@ -91,7 +91,7 @@ test "a right checksum doesn't excuse a loop or a position that's out of range" 
   expect decode(bytes_of(map)) fails :damaged
 }
 
-test "nor a list of compounds that isn't as long as it says" {
+test "a right checksum doesn't excuse a list of compounds that isn't as long as it says" {
   file = bytes_of(small_map())
   body = file[..file.size - 4]
   expect decode(with_checksum(body[..body.size - 1])) fails :damaged

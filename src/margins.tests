@@ -91,7 +91,7 @@ test "the floors hide no compound, in a triangle, on an edge or at a corner" (
   }
 }
 
-test "they leave few compounds to try" {
+test "the floors leave few compounds to try" {
   margins = margins_of(bowl_text(40, 0, 0), "0")
   for at, triangle in margins.land.triangles {
     ceiling = margins.land.ceiling(at, margins.limit)

@@ -21,12 +21,12 @@ test "no triangles, a hole or a missing corner isn't a tiling" {
   expect not is_tiling([[3, 1, 4], [5, 4, 2], [3, 4, 5]])
 }
 
-test "nor are triangles that are clockwise or flat, or don't meet edge to edge" {
+test "triangles that are clockwise or flat, or don't meet edge to edge, aren't a tiling" {
   expect not is_tiling([[0, 2, 1]])
   expect not is_tiling([[0, 3, 2], [3, 1, 2], [0, 1, 3]])
   expect not is_tiling([[0, 3, 2], [3, 1, 6], [1, 2, 6]])
 }
 
-test "nor are two layers, though each triangle fits its neighbors" {
+test "two layers aren't a tiling, though each triangle fits its neighbors" {
   expect not is_tiling([[0, 1, 2], [0, 3, 2], [3, 1, 2]])
 }

@@ -31,7 +31,7 @@ test "a search ends in a triangle that holds the mixture" (samples: List<Sample>
   expect_right_triangles(with_pure_elements(samples), 24)
 }
 
-test "so it does when many corners are on the same walls" (bumps: u8, seed: Int) {
+test "a search finds its triangle when many corners are on the same walls" (bumps: u8, seed: Int) {
   expect_right_triangles(bowl(10, Int(bumps) % 30, seed), 30)
 }
 
@@ -60,14 +60,14 @@ test "the graph of 1,600 triangles is small and shallow" {
   expect search_graph.nodes.size < 5 * 1600 and longest_search(search_graph) < 60
 }
 
+test "the graph of a fan of 500 slivers is small and shallow" {
+  search_graph = graph_for(fan(500))
+  expect search_graph.nodes.size < 5 * 500 and longest_search(search_graph) < 40
+}
+
 // On a regular grid no floor crosses a wall, so the graph would be a tree.
 test "the graph of an irregular map shares its branches" {
   search_graph = graph_for(bowl(40, 20, 0))
   links = search_graph.nodes.flat_map(node => [node.left, node.right]).filter(link => link >= 0)
   expect Set.of(links).size < links.size
-}
-
-test "so is the graph of a fan of 500 slivers" {
-  search_graph = graph_for(fan(500))
-  expect search_graph.nodes.size < 5 * 500 and longest_search(search_graph) < 40
 }

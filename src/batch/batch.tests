@@ -35,7 +35,7 @@ test "recipes in the usual forms are answered in batches" {
 }
 
 // A wrong turn in a batch's search only gets the recipe declined, so no other test would show it.
-test "so are recipes from all over a map of many triangles" {
+test "recipes from all over a map of many triangles are answered in batches" {
   var rng = random.new(1), text = ""
   map = phase_map.compile(samples.bowl(8, each(0, 8), 1))
   count = 6 * lanes

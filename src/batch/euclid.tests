@@ -57,7 +57,7 @@ test "the divisors are the plain ones, for numbers of every size" (seed: Int, si
   }))
 }
 
-test "so they are at the limits" {
+test "the divisors are the plain ones at the limits" {
   most = i128(10_000_000_000_000_000) * 1_000_000_000_000_000 - 1
   edge = each(most, (1 << 50) - 2, 1 << 50, 1 << 53)
   expect_plain_divisors([

@@ -96,7 +96,7 @@ test "an index whose graph leads astray is reported once, and every recipe is an
   })
 }
 
-test "so it is when asking what's near" with scenarios {
+test "list and --within report a graph that leads astray, and print the same lines" with scenarios {
   var map = phase_map.compile(compounds.parse(magnets))
   for edit link in map.graph.entrances { link = -1 }
   command = each(asking_what_is_near)

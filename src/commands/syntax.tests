@@ -48,14 +48,14 @@ test "a comment doesn't hide the recipes that follow a carriage return" with sce
   })
 }
 
-test "nor does it hide compounds" with scenarios {
+test "a comment doesn't hide the compounds that follow a carriage return" with scenarios {
   with_index(() => {
     write_file("joined", "{elements}# borides\rFeB 0 1 1 -0.38\rFe3B 0 3 1 -0.1\r")
     expect run_command("compile joined index") == failure(1, "line 4: {hidden_line}")
   })
 }
 
-test "nor does a comment hide a compound behind a form feed" with scenarios {
+test "a comment doesn't hide a compound behind a form feed" with scenarios {
   with_index(() => {
     write_file("hidden", "{magnets}# page 2\u{c}Fe2B 0 2 1 -0.35\n")
     expect run_command("compile hidden index") == failure(1, "line 7: {hidden_line}")
