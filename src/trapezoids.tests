@@ -1,7 +1,7 @@
 import ./compounds { Compound }
 import ./graph { Graph, Spot }
-import ./hull
 import ./samples { Sample, bowl, fan, with_pure_elements }
+import ./searches { mixtures_of, searchable }
 
 // Returns a graph of all the triangles, whose one entrance is the root.
 fn build_graph(corners: [Formula], triangles: [Triangle]) -> Graph {
@@ -10,38 +10,13 @@ fn build_graph(corners: [Formula], triangles: [Triangle]) -> Graph {
 }
 
 // Searches from every mixture of this many atoms. A mixture that's on a line is sent both ways.
-fn expect_right_triangles(compounds: [Compound], atoms: Int) {
-  corners = compounds.map(compound => compound.formula)
-  triangles = hull.lowest_surface(compounds)
-  search_graph = build_graph(corners, triangles)
-  for a in 0..=atoms {
-    for b in 0..=atoms - a {
-      point = Formula { a, b, c: atoms - a - b }
-      for least_left in [0, 1] {
-        found = triangles[
-          search_graph.search(Spot { b: 0, c: 0 }, line => line.side(point) >= least_left)
-        ]
-        expect edges_of(found).all(((from, to)) => turn(corners[from], corners[to], point) >= 0)
-      }
+fn search_both_ways(compounds: [Compound], atoms: Int) {
+  map = searchable(compounds, build_graph)
+  for point in mixtures_of(atoms) {
+    for ties_go_left in [false, true] {
+      map.expect_right_triangle(point, Spot { b: 0, c: 0 }, ties_go_left)
     }
   }
-}
-
-test "a search ends in a triangle that holds the mixture" (samples: List<Sample>) {
-  expect_right_triangles(with_pure_elements(samples), 24)
-}
-
-test "a search finds its triangle when many corners are on the same walls" (bumps: u8, seed: Int) {
-  expect_right_triangles(bowl(10, Int(bumps) % 30, seed), 30)
-}
-
-fn graph_for(compounds: [Compound]) -> Graph {
-  build_graph(compounds.map(compound => compound.formula), hull.lowest_surface(compounds))
-}
-
-test "a map of one triangle needs no tests" {
-  expect graph_for(with_pure_elements([]))
-    == Graph { nodes: [], side: 1, entrances: [link_to_triangle(0)] }
 }
 
 fn longest_search(search_graph: Graph) -> Int {
@@ -55,19 +30,32 @@ fn longest_search(search_graph: Graph) -> Int {
   depths[search_graph.entrances[0]]
 }
 
+test "a search ends in a triangle that holds the mixture" (samples: List<Sample>) {
+  search_both_ways(with_pure_elements(samples), 24)
+}
+
+test "a search finds its triangle when many corners are on the same walls" (bumps: u8, seed: Int) {
+  search_both_ways(bowl(10, Int(bumps) % 30, seed), 30)
+}
+
+test "a map of one triangle needs no tests" {
+  expect searchable(with_pure_elements([]), build_graph).graph
+    == Graph { nodes: [], side: 1, entrances: [link_to_triangle(0)] }
+}
+
 test "the graph of 1,600 triangles is small and shallow" {
-  search_graph = graph_for(bowl(40, 0, 0))
+  search_graph = searchable(bowl(40, 0, 0), build_graph).graph
   expect search_graph.nodes.size < 5 * 1600 and longest_search(search_graph) < 60
 }
 
 test "the graph of a fan of 500 slivers is small and shallow" {
-  search_graph = graph_for(fan(500))
+  search_graph = searchable(fan(500), build_graph).graph
   expect search_graph.nodes.size < 5 * 500 and longest_search(search_graph) < 40
 }
 
 // On a regular grid no floor crosses a wall, so the graph would be a tree.
 test "the graph of an irregular map shares its branches" {
-  search_graph = graph_for(bowl(40, 20, 0))
+  search_graph = searchable(bowl(40, 20, 0), build_graph).graph
   links = search_graph.nodes.flat_map(node => [node.left, node.right]).filter(link => link >= 0)
   expect Set.of(links).size < links.size
 }

@@ -1,7 +1,7 @@
 #!/usr/bin/env python3
 """Changes a real file of recipes in each way, while `find` is held up by a slow reader.
 
-src/main.tests tries every moment for a change, but can't give a file as standard input.
+src/commands/inputs.tests tries every moment for a change, but can't give a file as standard input.
 """
 import os
 import subprocess

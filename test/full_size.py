@@ -3,25 +3,10 @@
 
 The answers are checked with Python's own fractions, so nothing here is shared with the program.
 """
-import os
-import random
 import re
-import subprocess
 from fractions import Fraction
 
-PROGRAM = os.environ["PROGRAM"]
-rng = random.Random(1)
-
-
-def make_compounds(size, largest_count, noise, form="{:.17f}"):
-    """Returns each name's counts and energy. With no noise, nearly every compound is stable."""
-    compounds = {"A": ((1, 0, 0), "0"), "B": ((0, 1, 0), "0"), "C": ((0, 0, 1), "0")}
-    while len(compounds) < size:
-        counts = tuple(rng.randint(0, largest_count) * (rng.random() > 0.05) for _ in range(3))
-        if sum(counts) > 0:
-            bowl = sum((count / sum(counts)) ** 2 for count in counts) - 1
-            compounds[f"c{len(compounds)}"] = (counts, form.format(bowl + noise * rng.random()))
-    return compounds
+from common import as_recipes, compile_index, find, make_compounds, rng
 
 
 def proportions(amounts):
@@ -64,25 +49,6 @@ def check_nothing_below(names, points):
         assert point[3] >= sum(rows[k][3] * point[k] for k in range(3)), (name, names)
 
 
-def find(recipes, *options):
-    with open("recipes", "w") as file:
-        file.write("".join(recipe + "\n" for recipe in recipes))
-    command = [PROGRAM, "find", "index", "recipes", *options]
-    return subprocess.check_output(command, text=True).splitlines()
-
-
-def compile_index(compounds):
-    """Returns the index's map. Each list takes well under a second, unless every energy is long."""
-    with open("compounds", "w") as file:
-        for name, (counts, energy) in compounds.items():
-            print(name, *counts, energy, file=file)
-    subprocess.check_call([PROGRAM, "compile", "compounds", "index"], timeout=20)
-    with open("index", "rb") as file, open("compounds", "rb") as source:
-        index, text = file.read(), source.read()
-    assert index[:-4].endswith(len(text).to_bytes(8, "little") + text)
-    return index[: -12 - len(text)]
-
-
 def try_map(compounds):
     compile_index(compounds)
     points = {name: proportions(counts) + [Fraction(e)] for name, (counts, e) in compounds.items()}
@@ -94,7 +60,7 @@ def try_map(compounds):
         for _ in range(600):
             amounts = [rng.expovariate(1) for _ in range(3)]
             recipes.append(" ".join(form.format(amount / sum(amounts)) for amount in amounts))
-    recipes += ["%d %d %d" % counts for counts, _ in compounds.values()]
+    recipes += as_recipes(counts for counts, _ in compounds.values())
     answers = find(recipes)
     assert len(answers) == len(recipes)
     for recipe, answer in zip(recipes, answers):
@@ -107,7 +73,7 @@ def try_map(compounds):
     # A recipe that's on an edge names just the two ends.
     edges = [sorted(rng.sample(names, 2)) for names in triangles]
     on_edges = [[x + y for x, y in zip(compounds[p][0], compounds[q][0])] for p, q in edges]
-    edge_answers = find("%d %d %d" % tuple(counts) for counts in on_edges)
+    edge_answers = find(as_recipes(on_edges))
     assert [answer.split()[::2] for answer in edge_answers] == edges
 
     # That's over two million recipes.

@@ -4,36 +4,10 @@
 Gaps and margins are checked with Python's own fractions, so nothing here is shared with the program.
 """
 import math
-import os
-import random
 import struct
-import subprocess
 from fractions import Fraction
 
-PROGRAM = os.environ["PROGRAM"]
-rng = random.Random(1)
-
-
-def run(*arguments, timeout):
-    return subprocess.check_output([PROGRAM, *arguments], text=True, timeout=timeout).splitlines()
-
-
-def make_compounds(largest_count, noise, form):
-    """Returns each name's counts and energy. With no noise, nearly every compound is stable."""
-    compounds = {"A": ((1, 0, 0), "0"), "B": ((0, 1, 0), "0"), "C": ((0, 0, 1), "0")}
-    while len(compounds) < 20000:
-        counts = tuple(rng.randint(0, largest_count) * (rng.random() > 0.05) for _ in range(3))
-        if sum(counts) > 0:
-            bowl = sum((count / sum(counts)) ** 2 for count in counts) - 1
-            compounds[f"c{len(compounds)}"] = (counts, form.format(bowl + noise * rng.random()))
-    return compounds
-
-
-def compile_index(compounds):
-    with open("compounds", "w") as file:
-        for name, (counts, energy) in compounds.items():
-            print(name, *counts, energy, file=file)
-    run("compile", "compounds", "index", timeout=20)
+from common import as_recipes, compile_index, find, make_compounds, rng, run
 
 
 def read_triangles():
@@ -50,19 +24,14 @@ def read_triangles():
     return [[names[corner] for corner in triangle] for triangle in triangles]
 
 
-def find(recipes, *options):
-    with open("recipes", "w") as file:
-        file.write("".join("%d %d %d\n" % recipe for recipe in recipes))
-    return run("find", "index", "recipes", *options, timeout=60)
-
-
 def rounded_up(number):
     return "%d.%06d" % divmod(math.ceil(number * 10**6), 10**6)
 
 
 def check_list(compounds, energies, limit):
     rows = []
-    for name, answer in zip(compounds, find(counts for counts, _ in compounds.values())):
+    answers = find(as_recipes(counts for counts, _ in compounds.values()))
+    for name, answer in zip(compounds, answers):
         words = answer.split()
         mixed = sum(energies[each] * Fraction(share) for each, share in zip(words[::2], words[1::2]))
         gap = energies[name] - mixed
@@ -102,8 +71,8 @@ def check_margins(compounds, energies, limit):
         corners = [compounds[name][0] for name in names]
         recipes += [tuple(map(sum, zip(*corners[:count]))) for count in (1, 2, 3)]
 
-    most = Fraction(limit)
-    for recipe, answer, line in zip(recipes, find(recipes), find(recipes, "--within", limit)):
+    most, written = Fraction(limit), as_recipes(recipes)
+    for recipe, answer, line in zip(recipes, find(written), find(written, "--within", limit)):
         near = {
             name: 0
             for name, (counts, _) in compounds.items()
@@ -122,8 +91,8 @@ def check_margins(compounds, energies, limit):
 
 
 def check_a_million(compounds, limit):
-    recipes = [tuple(rng.randint(1, 10**6) for _ in range(3)) for _ in range(80_000)]
-    recipes += [counts for counts, _ in compounds.values()]
+    recipes = as_recipes([rng.randint(1, 10**6) for _ in range(3)] for _ in range(80_000))
+    recipes += as_recipes(counts for counts, _ in compounds.values())
     lines = find(recipes * 10, "--within", limit)
     assert lines == lines[: len(recipes)] * 10
     assert [line.partition(" # ")[0] for line in lines[: len(recipes)]] == find(recipes)
@@ -137,10 +106,10 @@ def try_map(compounds, limit):
     check_a_million(compounds, limit)
 
 
-try_map(make_compounds(largest_count=300, noise=0, form="{!r}"), "5e-5")
+try_map(make_compounds(20000, largest_count=300, noise=0, form="{!r}"), "5e-5")
 
 # Few are stable, many gaps tie, and two corners are too long for the heads.
-few = make_compounds(largest_count=20, noise=0.3, form="{:.3f}")
+few = make_compounds(20000, largest_count=20, noise=0.3, form="{:.3f}")
 few["A"] = ((1, 0, 0), "-0." + "7" * 500)
 few["B"] = ((0, 1, 0), "-1e-999")
 try_map(few, "0.002")
@@ -151,7 +120,7 @@ fan.update({f"B{k}": ((0, 1, 0), f"{k}e-3") for k in range(9999)})
 try_map(fan, "1e-7")
 
 # Each gap ties with many others, and rests on three very long energies.
-tied = make_compounds(largest_count=4, noise=0, form="1")
+tied = make_compounds(20000, largest_count=4, noise=0, form="1")
 for name, size in [("A", 100_000), ("B", 90_000), ("C", 80_000)]:
     tied[name] = (tied[name][0], "0." + "".join(rng.choices("123456789", k=size)))
 compile_index(tied)

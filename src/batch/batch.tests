@@ -3,6 +3,24 @@ import ../blocks { Block }
 import ../compounds
 import ../samples
 
+// Returns how many lines were answered, and the answers. It panics if a batch declines a line.
+fn answered_in_batches(map: PhaseMap, recipes: Str) -> (Int, Text) {
+  block = Block.of(recipes)
+  var out = List<u8>(), answered = 0
+  answer_lines(
+    map,
+    labels_of(map),
+    block.bytes,
+    block.start,
+    block.end,
+    edit out,
+    edit answered,
+    (_, _, edit _out) => panic("a line was declined"),
+  )
+
+  (answered, out.utf8_lossy())
+}
+
 // The other tests would still pass if every line were declined, and only be slower.
 test "recipes in the usual forms are answered in batches" {
   map = phase_map.compile(compounds.parse("Nd 1 0 0 0\nFe 0 1 0 0\nB 0 0 1 0\nFeB 0 1 1 -0.38"))
@@ -19,19 +37,7 @@ test "recipes in the usual forms are answered in batches" {
     ),
   )
   count = each(1, lanes, 5 * lanes + 1)
-  block = Block.of("{recipe}\n".repeat(count))
-  var out = List<u8>(), answered = 0
-  answer_lines(
-    map,
-    labels_of(map),
-    block.bytes,
-    block.start,
-    block.end,
-    edit out,
-    edit answered,
-    (_, _, edit _out) => panic("a line was declined"),
-  )
-  expect answered == count and out.utf8() == "{answer}\n".repeat(count)
+  expect answered_in_batches(map, "{recipe}\n".repeat(count)) == (count, "{answer}\n".repeat(count))
 }
 
 // A wrong turn in a batch's search only gets the recipe declined, so no other test would show it.
@@ -43,17 +49,5 @@ test "recipes from all over a map of many triangles are answered in batches" {
     text.add(List.filled_by(3, _ => "{rng.below(1 << 40)}").join(" ") + "\n")
   }
 
-  block = Block.of(text)
-  var out = List<u8>(), answered = 0
-  answer_lines(
-    map,
-    labels_of(map),
-    block.bytes,
-    block.start,
-    block.end,
-    edit out,
-    edit answered,
-    (_, _, edit _out) => panic("a line was declined"),
-  )
-  expect answered == count
+  expect answered_in_batches(map, text).0 == count
 }
