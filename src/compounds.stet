@@ -1,4 +1,18 @@
 // Reads the list of compounds, which has a line such as `Nd2Fe14B 2 14 1 -0.061` for each.
+//
+// A compound takes four forms. They differ in how they hold its energy, since each job needs
+// different arithmetic:
+//
+// - An `Entry` has it as it's written, in digits and an exponent. That's all that one line gives.
+//   The other forms take their unit from the whole list, and so have to wait for its last line.
+// - A `Compound` is for `compile`, which only needs the signs of sums of energies, but needs very
+//   many. Its `Energy` gives those in 128 bits, nearly always (energies.stet).
+// - A `landscape.Site` is for `list` and `--within`, which print gaps and margins, and so need the
+//   sums' values. Its `Sum` gives those in big integers (sums.stet). It's made from an Entry too.
+// - A `floors.Member` has just a lower bound on a Site's energy, as one big integer, and no name.
+//   That's enough to rule out most compounds for `find --within`, with no exact sums.
+//
+// A plain `find` needs no energy, so the map's `Product` has only a name and a formula.
 import unicode
 import ./decimals
 import ./energies { Energy }

@@ -9,10 +9,10 @@ import ./geometry { Count, Elements, Formula }
 import ./hull
 import ./sums
 
-// A compound, with a lower bound on its energy per atom.
+// A compound, with a lower bound on its energy per atom. compounds.stet compares its other forms.
 pub data Member { formula: Formula, energy: Integer }
 
-// The energy per atom is `base`, plus `per_b` and `per_c` times the shares of those elements.
+// The energy per atom is `base`, plus `per_b` and `per_c` times the proportions of those elements.
 pub data Plane { base: Integer, per_b: Integer, per_c: Integer }
 
 // The energy of a whole formula on the plane.
@@ -35,36 +35,36 @@ pub fn Plane.through(a: Integer, b: Integer, c: Integer) -> Plane {
   Plane { base: a, per_b: b.sub(a), per_c: c.sub(a) }
 }
 
-// Bounds on an element's share of the atoms, as parts of `whole`.
-data Shares { least: Int, most: Int }
+// Bounds on an element's proportion of the atoms, as parts of `whole`.
+data Bounds { least: Int, most: Int }
 const whole = 1 << 40
 
-fn shares_of(count: Int, atoms: Int) -> Shares {
+fn bounds_of(count: Int, atoms: Int) -> Bounds {
   proved require count >= 0, atoms > 0
   claim result.has(count, atoms)
 
-  Shares { least: count * whole / atoms, most: (count * whole).ceil_div(atoms) }
+  Bounds { least: count * whole / atoms, most: (count * whole).ceil_div(atoms) }
 }
 
-fn Shares.with(self, other: Shares) -> Shares {
+fn Bounds.with(self, other: Bounds) -> Bounds {
   claim every count: Count {
     every atoms: Count {
       if @has(count, atoms) or other.has(count, atoms) { result.has(count, atoms) }
     }
   }
 
-  Shares { least: min(@least, other.least), most: max(@most, other.most) }
+  Bounds { least: min(@least, other.least), most: max(@most, other.most) }
 }
 
-// Returns the least that a slope can add at any of these shares, times `whole`.
-fn Shares.least_rise(self, slope: Integer) -> Integer {
+// Returns the least that a slope can add at any of these proportions, times `whole`.
+fn Bounds.least_rise(self, slope: Integer) -> Integer {
   claim result.value() == @rise(slope.value())
 
   slope.mul_int(if slope.sign() < 0 { @most } else { @least })
 }
 
 // `common` has the elements that are in every member.
-data Group { size: Size, floor: Plane, b: Shares, c: Shares, common: Elements }
+data Group { size: Size, floor: Plane, b: Bounds, c: Bounds, common: Elements }
 
 // Returns the group of one member, with a floor that has this plane's slope.
 fn group_of(member: Member, slope: Plane) -> Group {
@@ -79,8 +79,8 @@ fn group_of(member: Member, slope: Plane) -> Group {
       ..slope,
       base: member.energy.sub(sums.ceil_div(rise, Integer.from_int(formula.atoms()))),
     },
-    b: shares_of(formula.b, formula.atoms()),
-    c: shares_of(formula.c, formula.atoms()),
+    b: bounds_of(formula.b, formula.atoms()),
+    c: bounds_of(formula.c, formula.atoms()),
     common: formula.elements(),
   }
 }

@@ -1,7 +1,8 @@
 // A search graph of line-side tests, which leads from a mixture to a triangle that holds it.
 //
 // The graph has an entrance for each cell of a grid over the map, so a search starts close to its
-// answer. The cells' columns go by the share of the second element, and their rows by the third's.
+// answer. The cells' columns go by the proportion of the second element, and their rows by the
+// third's.
 import ./geometry { Formula, Line }
 
 // A link that isn't negative is the position of a node. The others stand for triangles.
@@ -47,11 +48,11 @@ pub inline fn cells_before(row: Int, side: Side) -> Int { (row * (2 * side + 1 -
 
 pub fn cell_count(side: Side) -> Size { cells_before(side, side) }
 
-// Roughly where a mixture is: its shares of the second and third elements, as parts of
+// Roughly where a mixture is: its proportions of the second and third elements, as parts of
 // `spot_parts`. They may be a few parts off, as each entrance also serves a margin around its cell.
-pub data Spot { b: SpotShare, c: SpotShare }
+pub data Spot { b: Proportion, c: Proportion }
 pub const spot_parts = (1 << 30) - 1
-pub type SpotShare = Int where 0 <= it <= spot_parts
+pub type Proportion = Int where 0 <= it <= spot_parts
 
 pub fn spot_of(formula: Formula) -> Spot {
   Spot { b: formula.b * spot_parts / formula.atoms(), c: formula.c * spot_parts / formula.atoms() }

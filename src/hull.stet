@@ -62,8 +62,8 @@ fn is_before(first: Compound, second: Compound) -> Bool {
   order < 0 or (order == 0 and first.name < second.name)
 }
 
-// Returns the formula's place on a Z-order curve through the map. Two different shares of up to
-// 10,000 atoms are at least 10^-8 apart, so only the same proportions have the same place.
+// Returns the formula's place on a Z-order curve through the map. Two different proportions of up
+// to 10,000 atoms are at least 10^-8 apart, so only the same proportions have the same place.
 pub fn place_of(formula: Formula) -> Int {
   x = spread_bits((formula.b << 28) / formula.atoms())
   y = spread_bits((formula.c << 28) / formula.atoms())

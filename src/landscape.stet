@@ -14,7 +14,8 @@ import ./shares
 import ./sums { Places, Quotient, Ratio, Sum, grains, in_grains }
 import ./surface { Lifted }
 
-// The energy is per atom, and in the list's own unit.
+// One of a compound's forms, which compounds.stet compares. The energy is per atom, and in the
+// list's own unit.
 pub data Site { name: Text, formula: Formula, energy: Sum }
 
 // The triangles are the map's, with their corners as positions of sites.

@@ -3,7 +3,7 @@ part proofs/shares
 
 import big { Integer }
 import ./geometry { Formula, Line, Point, area, line_through, turn }
-import ./graph { Spot, SpotShare, spot_parts }
+import ./graph { Proportion, Spot, spot_parts }
 
 // The amounts of the three elements, by atoms. Only their proportions matter.
 pub data Recipe { a: Integer, b: Integer, c: Integer }
@@ -14,10 +14,10 @@ pub fn Recipe.side_of(self, line: Line) -> Integer {
 
 pub fn Recipe.spot(self) -> Spot {
   total = @a.add(@b).add(@c)
-  Spot { b: spot_share(@b, total), c: spot_share(@c, total) }
+  Spot { b: proportion_of(@b, total), c: proportion_of(@c, total) }
 }
 
-fn spot_share(amount: Integer, total: Integer) -> SpotShare {
+fn proportion_of(amount: Integer, total: Integer) -> Proportion {
   division = amount.mul_int(spot_parts).div_rem_floor(total) else panic("a recipe isn't empty")
   division.quotient.to_int() else panic("an amount isn't more than the total")
 }

@@ -1,10 +1,11 @@
 // Builds part of the search graph as a randomized trapezoidal map (Mulmuley; Seidel). For n
 // triangles of any shape, it can be expected to have O(n) nodes, and to take O(log n) tests.
 //
-// Picture the map with the share of the second element growing to the right, and that of the third
-// growing upward. A triangle's *floors* are the edges that it rests on, so a mixture belongs to the
-// triangle of the nearest floor below it. *Walls* rise and fall from the ends of each floor until
-// they meet another, and so cut the map into trapezoids. An upright edge is already part of a wall.
+// Picture the map with the proportion of the second element growing to the right, and that of the
+// third growing upward. A triangle's *ledges* are the edges that it rests on, so a mixture belongs
+// to the triangle of the nearest ledge below it. *Walls* rise and fall from the ends of each ledge
+// until they meet another, and so cut the map into trapezoids. An upright edge is already part of a
+// wall.
 import random
 import ./geometry { Formula, Line, Triangle, edges_of, line_through, turn }
 import ./graph { Link, Node, NodeSet, link_to_triangle }
@@ -16,22 +17,22 @@ pub fn build_nodes(
   triangles: [Triangle],
   chosen: [Size],
 ) -> (List<Node>, Link?) {
-  var floors = List<Floor>()
+  var ledges = List<Ledge>()
   for position in chosen {
     for (from, to) in edges_of(triangles[position]) {
       if is_before(corners[from], corners[to]) {
-        floors.push(Floor { from: corners[from], to: corners[to], triangle: position })
+        ledges.push(Ledge { from: corners[from], to: corners[to], triangle: position })
       }
     }
   }
 
   // The seed is fixed, so that the same compounds always give the same index.
   var rng = random.new(1)
-  rng.shuffle(edit floors)
+  rng.shuffle(edit ledges)
 
   everything = Trapezoid { from: geometry.pure_elements[0], to: geometry.pure_elements[1] }
-  var map = TrapezoidMap { floors, cells: [:open(everything)] }
-  for floor in 0..map.floors.size { map.insert(floor) }
+  var map = TrapezoidMap { ledges, cells: [:open(everything)] }
+  for ledge in 0..map.ledges.size { map.insert(ledge) }
 
   var packer = Packer {}
   root = packer.pack(map, 0)
@@ -46,37 +47,37 @@ fn wall_at(point: Formula) -> Line {
 }
 
 // An edge that runs from left to right, and the triangle that's above it.
-data Floor { from: Formula, to: Formula, triangle: Size }
+data Ledge { from: Formula, to: Formula, triangle: Size }
 
-// The two floors have to be different, and some upright line has to cross both.
-fn Floor.is_above(self, other: Floor) -> Bool {
+// The two ledges have to be different, and some upright line has to cross both.
+fn Ledge.is_above(self, other: Ledge) -> Bool {
   if is_before(@from, other.from) { return not other.is_above(self) }
   start = turn(other.from, other.to, @from)
   if start != 0 { start > 0 } else { turn(other.from, other.to, @to) > 0 }
 }
 
-// The space between the walls at two points, and between two floors. Its width is never zero.
-data Trapezoid { from: Formula, to: Formula, floor: Size? = none, ceiling: Size? = none }
+// The space between the walls at two points, and between two ledges. Its width is never zero.
+data Trapezoid { from: Formula, to: Formula, bottom: Size? = none, top: Size? = none }
 
 // When a trapezoid is split, its cell becomes the test that chooses among the pieces.
 type Cell =
   | open(Trapezoid)
   | wall(point: Formula, before: Size, after: Size)
-  | floor(floor: Size, above: Size, below: Size)
+  | ledge(ledge: Size, above: Size, below: Size)
 
-data TrapezoidMap { floors: List<Floor>, cells: List<Cell> }
+data TrapezoidMap { ledges: List<Ledge>, cells: List<Cell> }
 
-// Splits each trapezoid that the floor crosses, from left to right.
-fn TrapezoidMap.insert(edit self, floor: Size) {
-  Floor { from, to, .. } = @floors[floor]
+// Splits each trapezoid that the ledge crosses, from left to right.
+fn TrapezoidMap.insert(edit self, ledge: Size) {
+  Ledge { from, to, .. } = @ledges[ledge]
   var start = from, last_above: Size? = none, last_below: Size? = none
   while is_before(start, to) {
-    (position, crossed) = @find_crossed(@floors[floor], start)
+    (position, crossed) = @find_crossed(@ledges[ledge], start)
     end = if is_before(crossed.to, to) { crossed.to } else { to }
-    above = @join_or_add(last_above, Trapezoid { ..crossed, from: start, to: end, floor })
-    below = @join_or_add(last_below, Trapezoid { ..crossed, from: start, to: end, ceiling: floor })
+    above = @join_or_add(last_above, Trapezoid { ..crossed, from: start, to: end, bottom: ledge })
+    below = @join_or_add(last_below, Trapezoid { ..crossed, from: start, to: end, top: ledge })
 
-    var cell = Cell.floor(floor, above, below)
+    var cell = Cell.ledge(ledge, above, below)
     if is_before(to, crossed.to) {
       cell = :wall(to, @add(cell), @add(:open(Trapezoid { ..crossed, from: to })))
     }
@@ -90,23 +91,23 @@ fn TrapezoidMap.insert(edit self, floor: Size) {
   }
 }
 
-// Returns the trapezoid that a new floor is in just after it passes the wall at `start`.
-fn TrapezoidMap.find_crossed(self, new: Floor, start: Formula) -> (Size, Trapezoid) {
+// Returns the trapezoid that a new ledge is in just after it passes the wall at `start`.
+fn TrapezoidMap.find_crossed(self, new: Ledge, start: Formula) -> (Size, Trapezoid) {
   var position: Size = 0
   loop {
     position = match @cells[position] {
       :open(trapezoid) => return (position, trapezoid)
       :wall(point, before, after) => if is_before(start, point) { before } else { after }
-      :floor(floor, above, below) => if new.is_above(@floors[floor]) { above } else { below }
+      :ledge(ledge, above, below) => if new.is_above(@ledges[ledge]) { above } else { below }
     }
   }
 }
 
-// A new floor cuts off the walls that it crosses, which joins the pieces on either side of them.
+// A new ledge cuts off the walls that it crosses, which joins the pieces on either side of them.
 // Several tests then lead to one cell, and that's how the graph comes to share its branches.
 fn TrapezoidMap.join_or_add(edit self, previous: Size?, piece: Trapezoid) -> Size {
   if previous is some(position) and edit @cells[position] is :open(neighbor) {
-    if neighbor.floor == piece.floor and neighbor.ceiling == piece.ceiling {
+    if neighbor.bottom == piece.bottom and neighbor.top == piece.top {
       neighbor.to = piece.to
       return position
     }
@@ -123,14 +124,14 @@ fn TrapezoidMap.add(edit self, cell: Cell) -> Size {
 // Turns cells into nodes. It leaves out the tests that decide nothing, and stores equal nodes once.
 data Packer { tests: NodeSet = NodeSet {}, link_by_cell: Map<Size, Link?> = Map() }
 
-// Returns none for a space with no floor below it, which no search is for.
+// Returns none for a space with no ledge below it, which no search is for.
 fn Packer.pack(edit self, map: TrapezoidMap, position: Size) -> Link? {
   if @link_by_cell.get(position) is some(link) { return link }
   link = match map.cells[position] {
-    :open(trapezoid) => trapezoid.floor.map(floor => link_to_triangle(map.floors[floor].triangle))
+    :open(trapezoid) => trapezoid.bottom.map(ledge => link_to_triangle(map.ledges[ledge].triangle))
     :wall(point, before, after) => @test(wall_at(point), @pack(map, before), @pack(map, after))
-    :floor(floor, above, below) => {
-      line = line_through(map.floors[floor].from, map.floors[floor].to)
+    :ledge(ledge, above, below) => {
+      line = line_through(map.ledges[ledge].from, map.ledges[ledge].to)
       @test(line, @pack(map, above), @pack(map, below))
     }
   }

@@ -53,7 +53,7 @@ test "the graph of a fan of 500 slivers is small and shallow" {
   expect search_graph.nodes.size < 5 * 500 and longest_search(search_graph) < 40
 }
 
-// On a regular grid no floor crosses a wall, so the graph would be a tree.
+// On a regular grid no ledge crosses a wall, so the graph would be a tree.
 test "the graph of an irregular map shares its branches" {
   search_graph = searchable(bowl(40, 20, 0), build_graph).graph
   links = search_graph.nodes.flat_map(node => [node.left, node.right]).filter(link => link >= 0)

@@ -27,8 +27,8 @@ pub simd fn Search.locate<limbs>(edit self, side: graph.Side, amounts: Amounts) 
       + rough<limbs>(amounts[1], lane)
       + rough<limbs>(amounts[2], lane)
 
-    // Scaling a little short leaves room for both shares to be rounded up. The tiny term changes no
-    // total but zero, whose recipe is declined later.
+    // Scaling a little short leaves room for both proportions to be rounded up. The tiny term
+    // changes no total but zero, whose recipe is declined later.
     scales[lane] = F64(spot_parts - 2) / (total + 1e-30)
   })
 

@@ -1,10 +1,10 @@
 part of floors
 
-spec fn Shares.has(self, count: Int, atoms: Int) -> Bool {
+spec fn Bounds.has(self, count: Int, atoms: Int) -> Bool {
   @least * atoms <= count * whole <= @most * atoms
 }
 
-spec fn Shares.rise(self, slope: Int) -> Int {
+spec fn Bounds.rise(self, slope: Int) -> Int {
   slope * if slope < 0 { @most } else { @least }
 }
 
@@ -40,9 +40,9 @@ spec fn is_an_order(order: [Size], count: Int) -> Bool {
     and every position in 0..count { order.has(position) }
 }
 
-proof fn rising(shares: Shares, slope: Int, count: Int, atoms: Int) {
-  require shares.has(count, atoms)
-  claim shares.rise(slope) * atoms <= slope * count * whole
+proof fn rising(bounds: Bounds, slope: Int, count: Int, atoms: Int) {
+  require bounds.has(count, atoms)
+  claim bounds.rise(slope) * atoms <= slope * count * whole
 }
 
 proof fn a_member_clears_it_too(group: Group, member: Member, plane: Plane) {
