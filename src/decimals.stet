@@ -2,6 +2,7 @@
 part proofs/decimals
 
 import big { Integer }
+import ./integers { power_of_ten }
 import ./numerals { is_digits, value_of }
 
 // The number digits × 10^exponent.
@@ -123,6 +124,5 @@ pub fn Number.in_units(self, exponent: Int) -> Integer {
   claim @value().equals(Value { digits: result.value(), exponent })
 
   if @digits.is_zero() or @exponent == exponent { return @digits }
-  proof powers_agree(@exponent - exponent)
-  @digits.mul(Integer.from_int(10).pow(@exponent - exponent))
+  @digits.mul(power_of_ten(@exponent - exponent))
 }

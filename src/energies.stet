@@ -8,6 +8,7 @@ part proofs/energies
 
 import big { Integer }
 import ./decimals { Number, Value }
+import ./integers { power_of_ten }
 
 // With the limit on atoms, this keeps the hull's determinants of heads within 128 bits.
 const head_digits = 21
@@ -93,13 +94,6 @@ fn Scaled.without_zeros(self, count: Size) -> Integer {
 
   proof more_zeros(@digits.value(), @zeros - count, count)
   if count == @zeros { @digits } else { @digits.mul(power_of_ten(@zeros - count)) }
-}
-
-pub fn power_of_ten(exponent: Size) -> Integer {
-  claim result.value() == Int(10).power(exponent)
-
-  proof decimals.powers_agree(exponent)
-  Integer.from_int(10).pow(exponent)
 }
 
 fn Scaled.plus(take self, take other: Scaled) -> Scaled {

@@ -5,9 +5,8 @@
 part proofs/floors
 
 import big { Integer }
-import ./geometry { Count, Elements, Formula }
-import ./hull
-import ./sums
+import ./geometry { Count, Elements, Formula, place_of }
+import ./integers { ceil_div }
 
 // A compound, with a lower bound on its energy per atom. compounds.stet compares its other forms.
 pub data Member { formula: Formula, energy: Integer }
@@ -77,7 +76,7 @@ fn group_of(member: Member, slope: Plane) -> Group {
     size: 1,
     floor: Plane {
       ..slope,
-      base: member.energy.sub(sums.ceil_div(rise, Integer.from_int(formula.atoms()))),
+      base: member.energy.sub(ceil_div(rise, Integer.from_int(formula.atoms()))),
     },
     b: bounds_of(formula.b, formula.atoms()),
     c: bounds_of(formula.c, formula.atoms()),
@@ -130,7 +129,7 @@ pub type Floors {
 pub fn Floors.new(members: [Member], slope_at: fn(Formula) -> Plane) -> Floors {
   claim result.members == members
 
-  places = members.map(member => hull.place_of(member.formula))
+  places = members.map(member => place_of(member.formula))
   var order = List<Size>.filled_by(members.size, position => position)
   order.sort_by_int(position => places[position])
 

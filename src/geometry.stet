@@ -38,10 +38,21 @@ pub fn Elements.has_all(self, other: Elements) -> Bool {
   (@a or not other.a) and (@b or not other.b) and (@c or not other.c)
 }
 
-// Returns the smallest formula that has the same proportions.
-pub fn Formula.reduced(self) -> Formula {
-  divisor = @a.gcd(@b).gcd(@c)
-  Formula { a: @a / divisor, b: @b / divisor, c: @c / divisor }
+// Returns the formula's place on a Z-order curve through the map. Two different proportions of up
+// to 10,000 atoms are at least 10^-8 apart, so only the same proportions have the same place.
+pub fn place_of(formula: Formula) -> Int {
+  x = spread_bits((formula.b << 28) / formula.atoms())
+  y = spread_bits((formula.c << 28) / formula.atoms())
+  x | (y << 1)
+}
+
+// Moves each bit k of a 29-bit number to bit 2k.
+fn spread_bits(number: Int) -> Int {
+  var bits = (number | (number << 16)) & 0x0000_ffff_0000_ffff
+  bits = (bits | (bits << 8)) & 0x00ff_00ff_00ff_00ff
+  bits = (bits | (bits << 4)) & 0x0f0f_0f0f_0f0f_0f0f
+  bits = (bits | (bits << 2)) & 0x3333_3333_3333_3333
+  (bits | (bits << 1)) & 0x5555_5555_5555_5555
 }
 
 // A directed line, which holds the points whose dot product with these coefficients is zero.
@@ -96,7 +107,8 @@ test "a point is left of a line, on it or right of it" {
   expect turn(a, b, Formula { a: 2, b: 7, c: 0 }) == 0
 }
 
-test "reducing a formula divides out the common factor" {
-  expect Formula { a: 8, b: 56, c: 4 }.reduced() == Formula { a: 2, b: 14, c: 1 }
-  expect Formula { a: 0, b: 0, c: 12 }.reduced() == pure_elements[2]
+test "the closest proportions have different places, and equal ones have the same" {
+  expect place_of(Formula { a: 9999, b: 1, c: 0 }) != place_of(Formula { a: 9998, b: 1, c: 0 })
+  expect place_of(Formula { a: 0, b: 1, c: 9999 }) != place_of(Formula { a: 0, b: 1, c: 9998 })
+  expect place_of(Formula { a: 3, b: 6, c: 12 }) == place_of(Formula { a: 1000, b: 2000, c: 4000 })
 }

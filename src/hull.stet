@@ -1,6 +1,6 @@
 // Finds the lower convex hull of the compounds, which is the surface of lowest energy.
 import ./compounds { Compound }
-import ./geometry { Formula, Triangle }
+import ./geometry { Triangle, place_of }
 import ./mesh { Mesh }
 import ./surface { is_lowest_surface }
 
@@ -60,21 +60,4 @@ fn lowest_form(forms: [(Int, Size)], compounds: [Compound]) -> Size {
 fn is_before(first: Compound, second: Compound) -> Bool {
   order = first.energy.compare(second.energy)
   order < 0 or (order == 0 and first.name < second.name)
-}
-
-// Returns the formula's place on a Z-order curve through the map. Two different proportions of up
-// to 10,000 atoms are at least 10^-8 apart, so only the same proportions have the same place.
-pub fn place_of(formula: Formula) -> Int {
-  x = spread_bits((formula.b << 28) / formula.atoms())
-  y = spread_bits((formula.c << 28) / formula.atoms())
-  x | (y << 1)
-}
-
-// Moves each bit k of a 29-bit number to bit 2k.
-fn spread_bits(number: Int) -> Int {
-  var bits = (number | (number << 16)) & 0x0000_ffff_0000_ffff
-  bits = (bits | (bits << 8)) & 0x00ff_00ff_00ff_00ff
-  bits = (bits | (bits << 4)) & 0x0f0f_0f0f_0f0f_0f0f
-  bits = (bits | (bits << 2)) & 0x3333_3333_3333_3333
-  (bits | (bits << 1)) & 0x5555_5555_5555_5555
 }

@@ -1,6 +1,6 @@
 import big { Integer }
 import ./compounds as compound_list
-import ./geometry { edges_of, formula_of, pure_elements, turn }
+import ./geometry { Formula, edges_of, formula_of, pure_elements, turn }
 import ./plain { Plane, energy_of, plane_of }
 import ./samples { Sample, SmallEnergy, bowl, with_pure_elements }
 
@@ -75,6 +75,18 @@ test "every compound of a smooth bowl is a corner" {
   expect lowest_surface(bowl(20, 0, 0)).size == 400
 }
 
+// Returns the smallest formula that has the same proportions.
+fn reduced(formula: Formula) -> Formula {
+  Formula { a, b, c } = formula
+  divisor = a.gcd(b).gcd(c)
+  Formula { a: a / divisor, b: b / divisor, c: c / divisor }
+}
+
+test "reducing a formula divides out the common factor" {
+  expect reduced(Formula { a: 8, b: 56, c: 4 }) == Formula { a: 2, b: 14, c: 1 }
+  expect reduced(Formula { a: 0, b: 0, c: 12 }) == pure_elements[2]
+}
+
 // The plain version, which tries each compound against every facet.
 fn plain_surface(compounds: [Compound]) -> List<Triangle> {
   order = insertion_order(compounds)
@@ -98,7 +110,7 @@ fn insertion_order(compounds: [Compound]) -> List<Size> {
 }
 
 fn first_pure(position: Size, compounds: [Compound], order: [Size]) -> Size {
-  order.first_where(index => compounds[index].formula.reduced() == pure_elements[position])
+  order.first_where(index => reduced(compounds[index].formula) == pure_elements[position])
     else fail MissingElement { position }
 }
 
@@ -188,10 +200,4 @@ test "a difference decides the same, however far down it lies" (
   long =
     compound_list.parse(written_out(list, (first * each(1, 50), second * each(1, 50)), exponent))
   expect in_order(lowest_surface(long)) == in_order(plain_surface(short))
-}
-
-test "the closest proportions have different places, and equal ones have the same" {
-  expect place_of(Formula { a: 9999, b: 1, c: 0 }) != place_of(Formula { a: 9998, b: 1, c: 0 })
-  expect place_of(Formula { a: 0, b: 1, c: 9999 }) != place_of(Formula { a: 0, b: 1, c: 9998 })
-  expect place_of(Formula { a: 3, b: 6, c: 12 }) == place_of(Formula { a: 1000, b: 2000, c: 4000 })
 }

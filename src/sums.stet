@@ -7,7 +7,7 @@ part proofs/sums
 
 import big { Integer }
 import ./decimals { Number }
-import ./energies
+import ./integers { ceil_div, power_of_ten }
 
 const printed_places = 6
 
@@ -59,7 +59,7 @@ pub fn Sum.new(number: Number, places: Places) -> Sum {
     return Sum { head, tails: [], places }
   }
 
-  denominator = energies.power_of_ten(-places - number.exponent)
+  denominator = power_of_ten(-places - number.exponent)
   division = number.digits.div_rem_floor(denominator) else panic("it isn't zero")
   fraction = Frozen.of(Fraction { numerator: division.remainder, denominator })
   proof more_grains(number.exponent, -places - number.exponent)
@@ -197,14 +197,6 @@ fn Sum.ceil_div(self, divisor: Integer) -> Integer {
   rounded
 }
 
-pub fn ceil_div(number: Integer, divisor: Integer) -> Integer {
-  claim if divisor.value() > 0 {
-    (result.value() - 1) * divisor.value() < number.value() <= result.value() * divisor.value()
-  }
-
-  number.div_rounded(divisor, :ceiling) else panic("a divisor isn't zero")
-}
-
 pub data Quotient { sum: Sum, divisor: Int } where divisor > 0
 
 // A number of grains, which needn't be whole.
@@ -258,7 +250,7 @@ pub fn Quotient.text(self) -> Text {
   // Only a true zero shows as zero.
   claim if @sum.value() >= 0 { (result == "0.000000") == (@sum.value() == 0) }
 
-  millionth = energies.power_of_ten(@sum.places - printed_places)
+  millionth = power_of_ten(@sum.places - printed_places)
   millionths = @sum.ceil_div(millionth.mul_int(@divisor))
   proof more_grains(-@sum.places, @sum.places - printed_places)
   division = millionths.div_rem_floor(Integer.from_int(1_000_000)) else panic("it isn't zero")

@@ -42,10 +42,6 @@ pub proof fn rescaling(word: [u8], number: Value, count: Int, unit: Int) {
   }
 }
 
-pub proof fn powers_agree(exponent: Int) {
-  claim big.power(10, exponent) == Int(10).power(exponent)
-}
-
 // Whether the text is digits with a point at this position, or with none if that's its end.
 pub spec fn is_unsigned(text: [u8], point: Int) -> Bool {
   0 <= point <= text.size and text.size > Int(point < text.size) and every at, byte in text {

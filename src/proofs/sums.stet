@@ -98,8 +98,3 @@ pub proof fn scaling_keeps_a_sign(number: Int, factor: Int) {
   require factor > 0
   claim (number * factor).sign() == number.sign()
 }
-
-pub proof fn order_carries_over(x: Ratio, y: Ratio, z: Ratio) {
-  require x.bottom > 0, y.bottom > 0, z.bottom > 0, x.is_at_most(y), y.is_at_most(z)
-  claim x.is_at_most(z)
-}
