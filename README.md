@@ -1,14 +1,14 @@
 # phasemap
 
-Says which compounds a mixture of three elements would settle into, and the exact share of each. It also says which ones nearly formed.
+phasemap is a command that predicts which compounds a mixture of three elements would settle into. You give it a list of compounds with their calculated energies, and then any number of recipes. For each recipe, it names the mixture of compounds that has the lowest energy, and gives the exact share of each. It can also say which compounds nearly formed.
 
-`compile` finds the compounds' lower convex hull, and packs its triangles into a search graph of line-side tests with shared branches. The graph has an entrance for each cell of a grid, and crowded cells share a trapezoidal map. `find` runs recipes through that graph. No amount or energy is ever rounded, nor is a share unless you ask for percentages, and gaps and margins are exact until they're printed.
+It's proved that an answer's exact shares are above zero, sum to one and reproduce the recipe. That no other mixture has less energy is checked each time that a list is compiled. Reading the files and printing are only tested. The last three sections say just what's [proved](#whats-proved), [checked on every run](#whats-checked-on-every-run) and [only tested](#whats-only-tested).
 
-## Using it
+## An example
+
+Run these commands in the project's folder. They build the program, write a list of compounds, compile the list into an index, and ask about four recipes. The energies are made up.
 
     stet build -o tmp/phasemap
-
-List the compounds, with a name, the atoms of each element in the formula, and the energy **per atom**. Each element has to be there alone too. An energy may have any number of digits, and all of them count. These energies are made up.
 
     cat > tmp/magnets.txt <<END
     # name     Nd Fe  B  eV/atom
@@ -19,30 +19,39 @@ List the compounds, with a name, the atoms of each element in the formula, and t
     FeB         0  1  1  -0.38
     Fe3B        0  3  1  -0.10
     END
+
     tmp/phasemap compile tmp/magnets.txt tmp/magnets.index
-
-`compile` replaces an old or damaged index, or an empty file, and refuses to write over any other file. The index holds a copy of the list, with its comments.
-
-A name can't have an invisible character. But **names that merely look alike count as different,** such as `FeB` with a Latin B and with a Cyrillic one.
-
-A line that begins with `#` is a comment, in a list or among recipes. One that goes on after a form feed or any other line break is refused, since an editor may show the rest as a line of its own.
-
-A recipe is three amounts **of atoms**, in the same order of elements, on any scale. `find` reads them from a file that's named after the index, or from standard input.
-
     printf '0.1 0.8 0.1\n2 15 1\n2 14 1\n0 3 1\n' | tmp/phasemap find tmp/magnets.index
 
-Each answer lists the products by name, with their shares of the atoms. Fe3B is above the surface, so even its own recipe splits.
+`compile` prints a summary, and then `find` prints an answer for each recipe.
 
+    5 of 6 compounds are stable: 4 triangles, 9 line tests
     Fe 1/20 FeB 1/10 Nd2Fe14B 17/20
     Fe 1/18 Nd2Fe14B 17/18
     Nd2Fe14B 1
     Fe 1/2 FeB 1/2
 
-A last line with no newline is answered too, so **a recipe that its writer cut short can't be told from a whole one.** If `0.125 0.75 0.125` ends early, as `0.125 0.75 0.1`, that's what is answered, with no warning. The same goes for the last energy in a list of compounds. Make sure that the writer has finished.
+Each answer lists the **products** by name, with their shares of the atoms. So 2 parts of Nd, 15 of Fe and 1 of B settle into Nd2Fe14B, with one atom in 18 left over as iron. The last recipe is Fe3B's own formula, but a mixture of Fe and FeB has less energy, so Fe3B doesn't form.
 
-If a file's size or modification time changes before `find` has read it all, `find` stops and says so. The answers that it has printed are those of the file's first lines, as they were when it was opened. Adding to the file counts, and so does a file that's given as standard input. Renaming another file over it does no harm. `compile` stops too if the list changes while it's being read, and leaves the index alone. **A change that keeps both the size and the time goes unseen,** as when a program puts the time back, or writes twice within one tick of the disk's clock.
+The compounds that can form are **stable**. They're the corners of the **lowest surface** of energy, which divides all possible mixtures into triangles. A recipe's products are the corners of its triangle, or fewer if it's on an edge or at a corner.
 
-The exit code is 1 for a mistake in the compounds or a recipe, 2 for a bad command line, an unreadable file, a file that changed while it was read, a file that `compile` won't replace or a bad index (even one that could still answer every recipe), and 3 if the index, its summary or any other output couldn't be written. NOTES.md has the limits on numbers and the rules for ties, and src/index_file.stet has the index's layout.
+## Lists and recipes
+
+Each line of a list has a name, the atoms of each element in the formula, and the energy **per atom**. Each element has to be there alone too. An energy may have any number of digits, and all of them count.
+
+A recipe is three amounts **of atoms**, and not of weight or of formula units. They're in the same order of elements as the list, and on any scale. `find` reads recipes from a file that's named after the index, or from standard input. No amount or energy is ever rounded, nor is a share unless you ask for percentages.
+
+A line that begins with `#` is a comment, in a list or among recipes. `find` prints a blank line for a comment or a blank line, so each answer stays level with its recipe.
+
+`compile` replaces an old or damaged index, or an empty file, and refuses to write over any other file. The index holds a copy of the list, with its comments.
+
+A run that goes wrong prints a message, and ends with one of these exit codes:
+
+- It's 1 for a mistake in the compounds or in a recipe.
+- It's 2 for a bad command line, an unreadable file, a file that changed while it was read, a file that `compile` won't replace, or a bad index, even one that could still answer every recipe.
+- It's 3 if the index, its summary or any other output couldn't be written.
+
+NOTES.md has the limits on names and numbers, and the rules for ties.
 
 ## Percentages
 
@@ -93,30 +102,50 @@ FeB is stable, and so has no gap, but it would have to fall by over 0.145 to for
 - On an edge or a corner, it's the greatest height above the planes of all the triangles that touch the recipe.
 - A compound that has an element which the recipe lacks has no margin. So Nd2Fe14B isn't shown for `0 3 1`.
 
-Gaps and margins are in the list's own unit, and are printed with six places, **rounded up**, so only a true zero shows as zero. Limits and order go by the exact values. LIMIT is written as an energy is, and may be zero. An index from before `list` was added only serves a plain `find` or `find --percent`, until it's compiled again.
+Gaps and margins are in the list's own unit, and are exact until they're printed. They then have six places, **rounded up**, so only a true zero shows as zero. Limits and order go by the exact values. LIMIT is written as an energy is, and may be zero. An index from before `list` was added only serves a plain `find` or `find --percent`, until it's compiled again.
+
+## Warnings
+
+**Names that merely look alike count as different,** such as `FeB` with a Latin B and with a Cyrillic one. But a name can't have an invisible character.
+
+**A compound whose name begins with `#` is taken for a comment.** A comment that goes on after a form feed or any other line break is refused, since an editor may show the rest as a line of its own.
+
+**A recipe that its writer cut short can't be told from a whole one,** because a last line with no newline is answered too. If `0.125 0.75 0.125` ends early, as `0.125 0.75 0.1`, that's what is answered, with no warning. The same goes for the last energy in a list of compounds. Make sure that the writer has finished.
+
+**Don't change a file while it's being read.** If its size or modification time changes before `find` has read it all, `find` stops and says so. The answers that it has printed are those of the file's first lines, as they were when it was opened. Adding to the file counts, and so does a file that's given as standard input. Renaming another file over it does no harm. `compile` stops too if the list changes while it's being read, and leaves the index alone. **A change that keeps both the size and the time goes unseen,** as when a program puts the time back, or writes twice within one tick of the disk's clock.
 
 ## Speed
 
-Seconds and peak memory on four cores with AVX-512, with the answers thrown away. Writing them to a file or a pipe takes longer than working them out.
+The table gives seconds and peak memory on four cores with AVX-512, with the answers thrown away. Writing them to a file or a pipe takes longer than working them out.
 
 | Compounds | Compiling | 10 million recipes with 6 decimals | As floats in full | In NumPy's saved form |
 |-|-|-|-|-|
 | 5,000, of which 132 are stable | 0.004 s, 5 MB | 0.09 s, 8 MB | 0.19 s, 10 MB | 0.19 s, 8 MB |
 | 20,000, nearly all stable | 0.047 s, 18 MB | 0.12 s, 15 MB | 0.21 s, 16 MB | 0.22 s, 14 MB |
 
-`compile` works from the energies' first 21 places, counted from the top of the largest one, and turns to the rest only when those can't decide (src/energies.stet). The larger list takes 0.06 s as floats in full with `5e-324` among them, and about 0.3 s with 1,000 digits in every energy or a million in one. It's only slow if a very long energy is in thousands of tests that those places can't decide. With one of 100,000 digits at a corner of every triangle, and `1e999` in the same list, it took 50 s.
+`compile` works from the energies' first 21 places, counted from the top of the largest one, and turns to the rest only when those can't decide (src/energies.stet). The larger list takes 0.06 s as floats in full with `5e-324` among them, and about 0.3 s with 1,000 digits in every energy or a million in one.
 
 `find` answers most recipes **in batches** of 64, with vector instructions (src/batch). It answers the rest **one at a time**, which is just as exact but from several to 50 times slower. Those include a recipe that's on a boundary, has a sign, or needs over 23 digits when its amounts are lined up, and one whose triangle has a name of over 22 bytes or spans widely different formulas of hundreds of atoms.
 
-With `--percent`, a million recipes take 0.1 to 0.2 s, or about 1.3 s with 50 digits in every amount, most of which goes to the exact fractions. A million recipes that mix `e999` and `e-999` took 15 s, or 22 s with `--percent`.
+With `--percent`, a million recipes take 0.1 to 0.2 s, or about 1.3 s with 50 digits in every amount, most of which goes to the exact fractions.
 
-With 20,000 compounds, `list` takes about 0.05 s, or 0.1 s with 1,000 digits in every energy. `find --within` works out the margins for each triangle, edge or corner when a recipe first falls there, on one core, and keeps up to 256 MB of them. A million recipes with a few near compounds each take 0.2 s if few compounds are stable, and 1 to 3 s if nearly all are, or twice that with very long energies. Some lists take far longer:
+With 20,000 compounds, `list` takes about 0.05 s, or 0.1 s with 1,000 digits in every energy. `find --within` works out the margins for each triangle, edge or corner when a recipe first falls there, on one core, and keeps up to 256 MB of them. A million recipes with a few near compounds each take 0.2 s if few compounds are stable, and 1 to 3 s if nearly all are, or twice that with very long energies.
 
-- At a corner, each near compound is tried against every triangle that meets there. One recipe at a corner of 20,000 triangles took 174 s with `--within 100`.
-- Once the margins outgrow the 256 MB, they're worked out again and again, and it helps to sort the recipes. With 20,301 stable compounds and `--within 0.015`, 20,000 random recipes took 25 s.
-- A surface that's straight in one direction is slow even if nothing is near. With a cone of 20,000 compounds, a million recipes took 7 s with `--within 0`. On a surface that's curved ten million times more one way than the other, they took 9 s.
+### Long waits
 
-REVIEWS.md has the inputs for the corner, the 20,301 compounds, the cone and the far exponents, as 4, 9 and 10.
+A few unusual inputs take far longer.
+
+- **`compile` is slow if a very long energy is in thousands of tests** that its first 21 places can't decide. With one of 100,000 digits at a corner of every triangle, and `1e999` in the same list, it took 50 s.
+- **`find` is slow if a recipe's exponents are far apart.** A million recipes such as `0.94e999 0.99e-999 0.35` took 15 s, or 22 s with `--percent`.
+- **`find --within` is slow at a crowded corner,** where each near compound is tried against every triangle that meets there. The recipe `1 1 1` took 174 s with `--within 100`, at a corner of 20,000 triangles. That list has the elements at 0, `X 1 1 1 -5`, and every formula of 6,667 atoms of two elements, with the energy −x(1 − x) for a proportion x.
+- **It's slow once the margins outgrow the 256 MB,** since they're then worked out again and again. It helps to sort the recipes. With `--within 0.015`, 20,000 random recipes took 25 s. That list has all 20,301 formulas of 200 atoms, with the energy (a² + b² + c²) / 40000 − 1 for the counts a, b and c.
+- **It's slow on a surface that's straight in one direction,** even if nothing is near. On a cone, a million recipes took 7 s with `--within 0`. That list has 20,000 random formulas with up to 3,333 atoms of each element, and the energy √(x² + y² + z² − 1/3) − √(2/3) for the proportions x, y and z. On a surface that's curved ten million times more one way than the other, they took 9 s.
+
+## How it works
+
+`compile` finds the lowest surface, which is the compounds' lower convex hull, and packs its triangles into a search graph of line-side tests with shared branches. The graph has an entrance for each cell of a grid, and crowded cells share a trapezoidal map. `find` runs recipes through that graph.
+
+To read the code, start with src/main.stet, which has the command line, and src/commands, which has the commands and all that touches a file. src/compounds.stet says which forms a compound takes, src/answer_text.stet gives an answer's form, and src/index_file.stet has the index's layout. `stet prove` proves the claims, and `stet test --scripts` runs the tests, including those in test/ that try the built program.
 
 ## What's proved
 
@@ -153,7 +182,7 @@ These hold in batches and one at a time alike, even if the search graph or float
 
 Sorting the compounds that were picked and putting them on the right lines is only tested. So is that `list` and `--within` never call a good index damaged.
 
-**Percentages.** The claims are in src/percents.stet.
+**Percentages.** The claims are in src/percents.stet and src/answer_text.stet.
 
 - The percentages add up to 100.00%, and every product gets at least 0.01%.
 - Each is the nearest hundredth, wherever the nearest hundredths keep that rule.
@@ -193,7 +222,7 @@ That assumes that nothing else is changing the file. `compile` looks once more j
 - Which percentage is rounded the other way, when one has to be. That's compared with a search for the closest figures that add up.
 - Sorting the compounds that were picked and putting their lines together, the words `stable`, `tied` and `above`, and that margins which were kept are used again for the same products only.
 - That a change to the recipes or the list is noticed. Each kind of change is made before each file operation in a simulation, and to real files of recipes.
-- Cutting the input into blocks of whole lines (src/blocks.stet), and the rest of src/main.stet: the command line, the files, printing the blocks in order from several cores, the line numbers in messages, and the exit codes.
+- Cutting the input into blocks of whole lines (src/blocks.stet), and the rest of src/main.stet and src/commands: the command line, the files, printing the blocks in order from several cores, the line numbers in messages, and the exit codes.
 
 Answers are also compared with a brute-force search for the lowest energy, on lists that are full of ties. Lists whose ties are broken up to 3,000 places down have to give the same triangles as short ones. The built program is checked against Python's fractions, on lists of up to 20,000 compounds, with 18,000 or more recipes for each that are then repeated past two million. So are those recipes' percentages, which are repeated past one million.
 
