@@ -20,7 +20,7 @@ import ./shares { Fraction, Share, Split }
 import ./true_answers { term }
 
 // The terms of an answer that starts at `start`, with a space before the first one too.
-pub spec fn terms_in(out: [u8], start: Int) -> [u8] {
+spec fn terms_in(out: [u8], start: Int) -> [u8] {
   if 0 <= start < out.size { " " + out[start..] } else { [] }
 }
 
@@ -102,7 +102,7 @@ pub type Terms { words: ByteWordParts }
 pub spec fn Terms.remaining(self) -> [Term] { paired(@words.remaining()) }
 
 // A name may look like a share, so only a word's position says which it is.
-pub spec fn paired(words: [[u8]]) -> [Term] {
+spec fn paired(words: [[u8]]) -> [Term] {
   range_list(0, words.size / 2).map(at => Term { name: words[2 * at], share: words[2 * at + 1] })
 }
 
